@@ -1,0 +1,61 @@
+// Decides which version a save becomes. It knows nothing of folders, so its rules can be proved.
+import ./versions { Number, Version }
+
+// Puts one artist's saves of a scene in order. A later save has a larger stamp.
+pub type Stamp = Int where it >= 0
+
+// Who made a save, when, and from which version.
+pub data Origin { artist: Text, stamp: Stamp, came_from: Version }
+
+// A version that the project holds. Its origin is unknown if it has no record that can be read, as
+// when someone made the folder by hand.
+pub data Entry { version: Version, origin: Origin? }
+
+pub data NoNumberLeft {}
+
+NoNumberLeft is Shown {
+  fn text(self) -> LogLine { "the scene has run out of version numbers" }
+}
+
+// Returns true if the entry is work that the save would bury by becoming the latest version.
+fn would_bury(save: Origin, entry: Entry) -> Bool {
+  if not entry.version.is_main() or entry.version.number <= save.came_from.number { return false }
+  theirs = entry.origin else return true
+  theirs.artist != save.artist or theirs.stamp > save.stamp
+}
+
+// Returns the number of the latest version on the main line, or 0 if there's none.
+fn latest_main(history: [Entry]) -> Number {
+  var latest: Number = 0
+  for entry in history {
+    if entry.version.is_main() and entry.version.number > latest { latest = entry.version.number }
+  }
+
+  latest
+}
+
+fn latest_side(history: [Entry], number: Number) -> Number {
+  var latest: Number = 0
+  for entry in history {
+    if entry.version.number == number and entry.version.side > latest {
+      latest = entry.version.side
+    }
+  }
+
+  latest
+}
+
+fn successor(number: Number) -> Number { number.checked_add(1) else fail NoNumberLeft {} }
+
+// Returns the version that a save becomes: the next one if that buries nothing, and otherwise a
+// side version of the one that it came from. A save from a version beyond the latest, as after a
+// restore from a backup, goes to the side too, since nothing says what that version included.
+pub fn place(history: [Entry], save: Origin) -> Version {
+  latest = latest_main(history)
+  base = save.came_from
+  if base.is_main() and base.number <= latest and not history.any(e => would_bury(save, e)) {
+    return Version { number: successor(latest) }
+  }
+
+  Version { number: base.number, side: successor(latest_side(history, base.number)) }
+}

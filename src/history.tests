@@ -1,0 +1,56 @@
+fn version(name: Str) -> Version { versions.parse(name) else panic("not a version") }
+
+fn save(artist: Str, stamp: Stamp, came_from: Str) -> Origin {
+  Origin { artist, stamp, came_from: version(came_from) }
+}
+
+fn entry(name: Str, artist: Str, stamp: Stamp) -> Entry {
+  Entry { version: version(name), origin: save(artist, stamp, "v0") }
+}
+
+test "a new scene begins at v001" { expect place([], save("ann", 5, "v0")) == version("v1") }
+
+test "a save from the latest version is the next one, whatever order the history is in" {
+  history = [entry("v10", "bob", 9), entry("v2", "bob", 1), entry("v10-side1", "cy", 9)]
+  expect place(history, save("ann", 5, "v10")) == version("v11")
+}
+
+test "a save follows the artist's own earlier saves, even at a tie" {
+  history = [entry("v1", "bob", 1), entry("v2", "ann", each(4, 5))]
+  expect place(history, save("ann", 5, "v1")) == version("v3")
+}
+
+test "a save goes to the side of a colleague's version, whatever their clock said" {
+  history = [entry("v1", "ann", 1), entry("v2", "bob", each(0, 5, Int.max_value()))]
+  expect place(history, save("ann", 5, "v1")) == version("v1-side1")
+  expect place(history, save("ann", 5, "v0")) == version("v0-side1")
+}
+
+test "a colleague's version counts even if the artist has saved on top of it" {
+  history = [entry("v1", "ann", 1), entry("v2", "bob", 2), entry("v3", "ann", 3)]
+  expect place(history, save("ann", 5, "v1")) == version("v1-side1")
+}
+
+test "a version with no record counts as a colleague's" {
+  history = [entry("v1", "ann", 1), Entry { version: version("v2"), origin: none }]
+  expect place(history, save("ann", 5, "v1")) == version("v1-side1")
+}
+
+test "a save goes to the side of the artist's own newer work" {
+  history = [entry("v1", "ann", 1), entry("v2", "ann", 6)]
+  expect place(history, save("ann", 5, "v1")) == version("v1-side1")
+}
+
+test "a save from a side version stays at the side" {
+  history = [entry("v1", "ann", 1), entry("v1-side3", "ann", 2)]
+  expect place(history, save("ann", 5, "v1-side3")) == version("v1-side4")
+}
+
+test "a save from a version that the project never reached goes to the side" {
+  expect place([entry("v1", "ann", 1)], save("ann", 5, "v7")) == version("v7-side1")
+}
+
+test "the largest number has no successor" {
+  last = "v{Int.max_value()}"
+  expect place([entry(last, "ann", 1)], save("ann", 5, last)) fails NoNumberLeft {}
+}
