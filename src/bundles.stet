@@ -1,0 +1,93 @@
+// A bundle is a folder that holds one whole save: its files and its record. It's written under a
+// hidden name, synced and checked, and then renamed, so it appears whole or not at all.
+import io
+import uuid
+import ./records { Record }
+
+// A file whose bytes aren't those that the record describes.
+pub data Mismatch { path: Text }
+
+pub Mismatch is Shown {
+  fn text(self) -> LogLine { "{@path}: the bytes aren't those that were saved" }
+}
+
+// A folder with this prefix is being written or removed, and never counts as a save.
+const scratch_prefix = ".homeward-tmp-"
+
+fn new_scratch_name() -> Text { "{scratch_prefix}{uuid.v4(Random.bytes(16))}" }
+
+// Reads a bundle, and fails unless it has this record and all the bytes that it describes.
+pub fn verify(bundle: io.Folder, record: Record) {
+  if records.read(bundle) != record { fail Mismatch { path: bundle.name_of(records.file_name) } }
+  for name, expected in record.files {
+    if records.digest(bundle.open(name)) != expected {
+      fail Mismatch { path: bundle.name_of(name) }
+    }
+  }
+}
+
+// Makes the bundle `name` in `parent`, from the files that `open_source` opens. It replaces
+// nothing. If it succeeds, the bundle is durable. If it fails, it takes back what it can.
+pub fn deposit(
+  parent: io.Folder,
+  name: Str,
+  record: Record,
+  open_source: fn(Str) -> io.File fails io.Error,
+) {
+  scratch = new_scratch_name()
+  {
+    parent.make_folders(scratch, durable: false)
+    draft = parent.subfolder(scratch)
+    write_synced(draft, record, open_source)
+    verify(draft, record)
+    parent.rename_new(scratch, name, durable: false)
+  } catch e {
+    parent.remove_tree(scratch, durable: false) catch cause { warn_of_leftover(cause) }
+    fail e
+  }
+
+  // A sync is never tried again, since a second one can succeed though the data was dropped.
+  parent.sync() catch e {
+    discard(parent, name) catch cause { warn_of_leftover(cause) }
+    fail e
+  }
+}
+
+fn write_synced(draft: io.Folder, record: Record, open_source: fn(Str) -> io.File fails io.Error) {
+  folders = folders_of(record)
+  for folder in folders { draft.make_folders(folder, durable: false) }
+  for name, _ in record.files {
+    target = draft.create_new(name, replacing: none)
+    open_source(name).read_with(chunk => target.add(chunk))
+    target.sync()
+  }
+
+  record_file = draft.create_new(records.file_name, replacing: none)
+  record_file.add(record.encode())
+  record_file.sync()
+
+  for folder in folders { draft.sync(folder) }
+  draft.sync()
+}
+
+// Returns every folder below the top that leads to one of the record's files.
+fn folders_of(record: Record) -> Set<Text> {
+  var folders = Set<Text>()
+  for name, _ in record.files {
+    for at, byte in name.bytes {
+      if byte == '/' { folders.add(name[..at]) }
+    }
+  }
+
+  folders
+}
+
+// Removes a bundle. It loses its name first, durably, so that a crash can't leave half of it there.
+pub fn discard(parent: io.Folder, name: Str) {
+  scratch = new_scratch_name()
+  parent.rename_new(name, scratch, durable: false)
+  parent.sync()
+  parent.remove_tree(scratch)
+}
+
+fn warn_of_leftover(cause: io.Error) { Log.line("homeward: couldn't clean up: {cause}") }

@@ -1,0 +1,43 @@
+// The record that's kept beside a save's files. It's the same in a fallback folder and at home.
+import codec
+import io
+import json { Json }
+import sha256
+import uuid { Uuid }
+import ./history { Origin }
+
+pub const file_name = ".homeward.json"
+
+// A scene's name is a folder's name in the project. Those that begin with a dot are the program's.
+pub type SceneName = Text where is_scene_name(it), "must be one name that doesn't begin with a dot"
+
+const max_name_bytes = 255  // This is Linux's limit.
+
+fn is_scene_name(name: Str) -> Bool {
+  1 <= name.size <= max_name_bytes and not name.starts_with(".") and not name.has('/')
+}
+
+// The SHA-256 of each of a save's files, by its path in the save.
+pub type Digests = Map<Text, Text> where it.size > 0
+
+pub data Record {
+  id: Uuid,
+  project: Text,  // the absolute path of the project folder
+  scene: SceneName,
+  origin: Origin,
+  saved_at: Moment,  // This is only for people. The origin's stamp decides the order.
+  files: Digests,
+}
+
+pub Record is Json { is_saved = true }
+
+pub fn Record.encode(self) -> Text { "{json.pretty(json.encode(self))}\n" }
+
+// Fails with a `json.Error` if the record is there but damaged.
+pub fn read(save: io.Folder) -> Record { json.decode_saved<Record>(save.read(file_name)) }
+
+pub fn digest(file: io.File) -> Text {
+  var hash = sha256.Sha256.new()
+  file.fail_if_changed(() => file.read_with(chunk => hash.add(chunk)))
+  codec.hex(hash.digest())
+}
