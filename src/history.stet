@@ -59,3 +59,16 @@ pub fn place(history: [Entry], save: Origin) -> Version {
 
   Version { number: base.number, side: successor(latest_side(history, base.number)) }
 }
+
+// Returns a stamp for a new save: its time, unless the clock is behind one of the artist's earlier
+// saves. Only a forged record has the largest stamp, which nothing can follow.
+pub fn stamp_after(earlier: [Origin], artist: Str, time: Stamp) -> Stamp {
+  var stamp = time
+  for origin in earlier {
+    if origin.artist == artist and stamp <= origin.stamp < Int.max_value() {
+      stamp = origin.stamp + 1
+    }
+  }
+
+  stamp
+}

@@ -54,3 +54,9 @@ test "the largest number has no successor" {
   last = "v{Int.max_value()}"
   expect place([entry(last, "ann", 1)], save("ann", 5, last)) fails NoNumberLeft {}
 }
+
+test "a stamp follows the artist's own saves, and ignores a colleague's clock" {
+  earlier = [save("ann", 70, "v0"), save("bob", 900, "v0"), save("ann", 50, "v0")]
+  expect stamp_after(earlier, "ann", 100) == 100
+  expect stamp_after(earlier, "ann", each(0, 50, 70)) == 71
+}

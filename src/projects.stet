@@ -1,0 +1,99 @@
+// The project folder. It has a folder for each scene, which has a bundle for each version.
+import io
+import json
+import uuid { Uuid }
+import ./bundles
+import ./history { Entry }
+import ./records { Record }
+import ./versions { Version }
+
+// An unmounted share usually leaves an empty folder, and a save there would vanish under the mount
+// when it came back. So a folder only counts as the project if it has this file.
+const marker_name = ".homeward-project"
+
+// This is a file, since a lock on a folder may not keep out other machines on NFS or SMB.
+const lock_name = ".homeward-lock"
+const lock_wait = 30s
+
+pub data NotAProject { path: Text }
+
+pub NotAProject is Shown {
+  fn text(self) -> LogLine { "{@path}: not mounted, or not set up with `homeward init`" }
+}
+
+pub fn init(path: Path) {
+  io.Folder.open_or_create(path).save(marker_name, "This folder is a homeward project.\n")
+}
+
+pub fn open(path: Path) -> io.Folder {
+  project = io.Folder.open_to_edit(path)
+  if not project.exists(marker_name) { fail NotAProject { path: project.name } }
+  project
+}
+
+// A scene's folder, locked against other runs until this is dropped.
+pub type Scene { folder: io.Folder, lock: io.File, pub readonly history: List<Entry> }
+
+pub fn lock_scene(project: io.Folder, name: Str) -> Scene {
+  project.make_folders(name)
+  folder = project.subfolder(name)
+  lock = folder.open_to_write(lock_name, durable: false)
+  lock.lock(lock_wait)
+  entries = history_of(read_versions(folder))
+  Scene { folder, lock, history: entries }
+}
+
+data Stored { version: Version, record: Record? }
+
+fn read_versions(scene: io.Folder) -> List<Stored> {
+  var stored = List<Stored>()
+  for name in scene.list_names() {
+    version = versions.parse(name) else continue
+    stored.push(Stored { version, record: read_record(scene, name) })
+  }
+
+  stored
+}
+
+// Returns none if the version has no record that we could ever read. A passing failure mustn't be
+// taken for that, or a save that's already home would come home again.
+fn read_record(scene: io.Folder, name: Str) -> Record? {
+  records.read(scene.subfolder(name)) catch e {
+    match e {
+      json.Error(_) => none
+      io.Error(cause) => match cause.reason {
+        :missing | :denied | :not_folder | :is_folder | :not_file | :link => none
+        else => fail cause
+      }
+    }
+  }
+}
+
+// If two versions have one record, somebody has copied a folder by hand, and the record doesn't say
+// whose work is in it now.
+fn history_of(stored: [Stored]) -> List<Entry> {
+  var copies = Map<Uuid, Int>()
+  for each in stored {
+    if each.record is some(record) { copies.increment(record.id) }
+  }
+
+  stored.map(each => match each.record {
+    some(record) if copies.get(record.id) == 1 => Entry {
+      version: each.version,
+      origin: record.origin,
+    }
+    else => Entry { version: each.version, origin: none }
+  })
+}
+
+// Adds a save as a new version, durably.
+pub fn Scene.add(
+  edit self,
+  record: Record,
+  open_source: fn(Str) -> io.File fails io.Error,
+) -> Version {
+  version = history.place(@history, record.origin)
+  bundles.deposit(@folder, "{version}", record, open_source)
+  @history.push(Entry { version, origin: record.origin })
+  version
+}
