@@ -10,9 +10,10 @@ import ./saving
 import ./sources
 import ./versions { Version }
 
-// Saves scenes as numbered versions in a project folder.
+// Saves scenes as versions in a project folder, or in a fallback folder when that fails.
 data Homeward {
-  project: cli.File,  // the studio's project folder
+  project: cli.File,          // the studio's project folder
+  fallbacks: List<cli.File>,  // a spare folder; repeat it, in the order to try them
   command: Command,
 }
 
@@ -26,7 +27,11 @@ data Save {
   artist: Text?,        // who is saving (default: user@host)
 }
 
-Homeward is cli.Cli { project as "-p --project FOLDER", command as "COMMAND" }
+Homeward is cli.Cli {
+  project as "-p --project FOLDER"
+  fallbacks as "-f --fallback FOLDER"
+  command as "COMMAND"
+}
 
 Save is cli.Cli {
   came_from as "--from VERSION", name as "--name NAME", artist as "--artist NAME"
@@ -44,24 +49,37 @@ fn default_artist() -> Text {
   if Env.get("USER") is some(user) { "{user}@{host}" } else { "{Process.user()}@{host}" }
 }
 
-fn save(project: cli.File, scene: cli.File, companions: [cli.File], options: Save) {
+fn save(
+  project: cli.File,
+  spares: [cli.File],
+  scene: cli.File,
+  companions: [cli.File],
+  options: Save,
+) {
   files = sources.gather(scene, companions)
-  var record = saving.new_record(
+  record = saving.new_record(
     locations.absolute(project.text()),
     options.name else default_scene_name(scene),
     options.artist else default_artist(),
     options.came_from else versions.blank,
     files,
   )
-  version = saving.save_at_home(project.path(), edit record, files)
-  Console.line("saved {record.scene} as {version}")
+  match saving.save(project.path(), spares, record, files) {
+    :at_home(version) => Console.line("saved {record.scene} as {version}")
+    :stranded(path) => Console.line("saved {record.scene} in a fallback: {path}")
+  }
 }
 
 fn main() -> u8 {
-  Homeward { project, command } = cli.read<Homeward>("homeward") catch e { return cli.report(e) }
+  Homeward { project, fallbacks, command } = cli.read<Homeward>("homeward") catch e {
+    return cli.report(e)
+  }
+
   match command {
     :init => projects.init(project.path()) catch e { return io.report(1, "homeward: {e}") }
-    :save(scene, companions, options) => save(project, scene, companions, options) catch e {
+    :save(scene, companions, options) => save(
+      project, fallbacks, scene, companions, options,
+    ) catch e {
       return io.report(1, "homeward: NOT SAVED: {e}")
     }
   }

@@ -1,16 +1,25 @@
 // These tests run the real main on a simulated machine.
+import file_details
 import server/scenarios { CommandResult, main_host, read_file, run_command, write_file }
 
-// Runs a test on a machine that has a project, and a scene with one companion.
+// Runs a test on a machine that has a project, two fallbacks, and a scene with one companion.
 fn in_studio(test_body: fn()) {
   scenarios.run(main, autostart: false, () => {
     expect homeward("init") == CommandResult {}
+    on_machine(() => for spare in ["usb", "local"] { io.make_folders("./{spare}") })
     write_work("one")
     test_body()
   })
 }
 
-fn homeward(arguments: Str) -> CommandResult { run_command("-p film {arguments}") }
+fn on_machine<R>(f: fn() -> R fails io.Error) -> R {
+  main_host().run_function(() => f() catch e { panic("{e}") })
+}
+
+fn unplug(folder: Str) { on_machine(() => io.rename("./{folder}", "./{folder}-away")) }
+fn plug_in(folder: Str) { on_machine(() => io.rename("./{folder}-away", "./{folder}")) }
+
+fn homeward(arguments: Str) -> CommandResult { run_command("-p film -f usb -f local {arguments}") }
 
 fn write_work(text: Str) {
   write_file("work/shot.blend", "scene {text}")
@@ -30,8 +39,14 @@ fn holds_work(folder: Str, text: Str) -> Bool {
 
 // Returns the names in a folder that aren't hidden.
 fn names_in(folder: Path) -> List<Text> {
-  names = main_host().run_function(() => io.list_names(folder) catch e { panic("{e}") })
-  names.filter(name => not name.starts_with("."))
+  on_machine(() => io.list_names(folder)).filter(name => not name.starts_with("."))
+}
+
+// Returns the folder that a save says it fell back to.
+fn stranded_path(result: CommandResult) -> Text {
+  expect result.exit_code == 0
+  path = result.stdout.strip_prefix("saved shot in a fallback: ") else panic("{result.stdout}")
+  path.trim().trim_chars("\"")
 }
 
 test "saves become numbered versions, which record where they came from" with scenarios {
@@ -111,5 +126,71 @@ test "a wrong version or scene name is refused" with scenarios {
   in_studio(() => {
     expect save_as("ann", each("--from latest", "--name ../x", "--name .x", "--name ''")).exit_code
       == 2
+  })
+}
+
+type Outage = missing | empty_mount_point | read_only | failing_sync
+
+test "a save falls back, whole, however the project fails" (outage: Outage) with scenarios {
+  in_studio(() => {
+    match outage {
+      :missing => unplug("film")
+      :empty_mount_point => {
+        unplug("film")
+        on_machine(() => io.make_folders("film"))
+      }
+      :read_only => on_machine(() => file_details.chmod("film", 0o555))
+      :failing_sync => main_host().edit_disk(disk => disk.failing_syncs = 1)
+    }
+
+    result = save_as("ann", "--from v7")
+    path = stranded_path(result)
+    expect result.stderr.contains("homeward: can't save in the project: ")
+    expect path.starts_with("usb/") and holds_work(path, "one")
+    expect read_file("{path}/.homeward.json") is some(record)
+      and record.contains(`"came_from": "v007"`)
+    expect names_in("local").is_empty()
+    expect not on_machine(
+      () => io.exists(if outage is :missing { "film" } else { "film/shot/v007-side1" })
+    )
+  })
+}
+
+test "the fallbacks are tried in order, and a missing one isn't created" with scenarios {
+  in_studio(() => {
+    unplug("film")
+    unplug("usb")
+    expect stranded_path(save_as("ann")).starts_with("local/")
+    expect not on_machine(() => io.exists("usb"))
+  })
+}
+
+test "a save that no folder can hold says so, and why" with scenarios {
+  in_studio(() => {
+    main_host().edit_disk(disk => disk.free_bytes = 10)
+    result = save_as("ann")
+    expect result.exit_code == 1 and result.stdout == ""
+    expect result.stderr.count("homeward: can't save in") == 3
+    expect result.stderr.ends_with("homeward: NOT SAVED: no folder could hold the save\n")
+    expect names_in(each("film/shot", "usb", "local")).is_empty()
+  })
+}
+
+// The power fails as soon as the save is reported.
+test "whichever write, sync or rename fails in the project, the save is in a fallback"
+    with scenarios {
+  in_studio(() => {
+    _ = save_as("ann")
+    write_work("two")
+    failing = each(0..40)
+    main_host().edit_disk(disk => disk.failing_changes = [failing])
+    result = save_as("ann")
+    has_failed = main_host().edit_disk(disk => disk.failing_changes.is_empty())
+    if failing == 39 { expect not has_failed }
+    main_host().edit_disk(disk => disk.failing_changes = [])
+    scenarios.power_loss()
+
+    expect holds_work(if has_failed { stranded_path(result) } else { "film/shot/v002" }, "two")
+    expect names_in("film/shot") == if has_failed { ["v001"] } else { ["v001", "v002"] }
   })
 }

@@ -1,5 +1,7 @@
-// Makes one save.
+// Makes one save, in the first folder that can hold it.
+import cli
 import uuid
+import ./fallbacks
 import ./history { Origin, Stamp }
 import ./projects
 import ./records { Record, SceneName }
@@ -29,7 +31,36 @@ fn stamp_after(edit origin: Origin, earlier: [Origin]) {
   origin.stamp = history.stamp_after(earlier, origin.artist, origin.stamp)
 }
 
-pub fn save_at_home(project: Path, edit record: Record, files: Sources) -> Version {
+pub type Saved = at_home(Version) | stranded(path: Text)
+
+pub data NoFolderLeft {}
+
+pub NoFolderLeft is Shown {
+  fn text(self) -> LogLine { "no folder could hold the save" }
+}
+
+// Every attempt has the same record. So if a failed one can't be taken back, the two copies are
+// still one save, which comes home once.
+pub fn save(project: Path, spares: [cli.File], take record: Record, files: Sources) -> Saved {
+  {
+    return :at_home(save_at_home(project, edit record, files))
+  } catch e {
+    Log.line("homeward: can't save in the project: {e}")
+  }
+
+  for spare in spares {
+    path = fallbacks.strand(spare.path(), record, name => files.open(name)) catch e {
+      Log.line("homeward: can't save in a fallback: {e}")
+      continue
+    }
+
+    return :stranded(path)
+  }
+
+  fail NoFolderLeft {}
+}
+
+fn save_at_home(project: Path, edit record: Record, files: Sources) -> Version {
   var scene = projects.lock_scene(projects.open(project), record.scene)
   stamp_after(edit record.origin, scene.history.filter_map(entry => entry.origin))
   scene.add(record, name => files.open(name))
