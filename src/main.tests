@@ -194,3 +194,25 @@ test "whichever write, sync or rename fails in the project, the save is in a fal
     expect names_in("film/shot") == if has_failed { ["v001"] } else { ["v001", "v002"] }
   })
 }
+
+test "a companion folder is saved with all that's below it" with scenarios {
+  in_studio(() => {
+    write_file("work/maps/deep/elm.png", "elm")
+    write_file("work/.homeward.json", "an old record")
+    write_file("library/skies/noon.hdr", "noon")
+    expect homeward("save work/shot.blend {each("work/maps/", "work")} library/skies")
+      == printed("saved shot as v001")
+    expect holds_work("film/shot/v001", "one")
+    expect read_file("film/shot/v001/maps/deep/elm.png") == "elm"
+    expect read_file("film/shot/v001/skies/noon.hdr") == "noon"
+  })
+}
+
+test "a link in a companion folder isn't silently left out" with scenarios {
+  in_studio(() => {
+    on_machine(() => file_details.make_symlink("oak.png", "work/maps/elm.png"))
+    result = save_as("ann", "work/maps")
+    expect result.exit_code == 1 and result.stderr.contains("elm.png")
+    expect names_in("film").is_empty()
+  })
+}

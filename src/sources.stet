@@ -15,7 +15,7 @@ pub NameClash is Shown {
 }
 
 // A companion below the scene's folder keeps its path from there, so that the scene's relative
-// references still work. Any other goes beside the scene.
+// references still work. Any other goes beside the scene. A companion may be a folder.
 pub fn gather(scene: cli.File, companions: [cli.File]) -> Sources {
   scene_path = locations.absolute(scene.text())
   (scene_folder, scene_name) = locations.split(scene_path)
@@ -23,10 +23,29 @@ pub fn gather(scene: cli.File, companions: [cli.File]) -> Sources {
   sources.add(scene_name, scene.path())
   for companion in companions {
     path = locations.absolute(companion.text())
-    sources.add(path.strip_prefix(scene_folder) else locations.split(path).1, companion.path())
+    name = path.strip_prefix(scene_folder) else locations.split(path).1
+    if io.stat(companion.path())?.kind != :folder {
+      sources.add(name, companion.path())
+    } else {
+      sources.add_folder(if "{path}/" == scene_folder { "" } else { "{name}/" }, companion.path())
+    }
   }
 
   sources
+}
+
+// A link or a pipe in the folder fails the save, which would otherwise be silently incomplete.
+fn Sources.add_folder(edit self, prefix: Str, folder: Path) {
+  for entry in io.walk(folder, _ => true) {
+    name = "{prefix}{entry.name}"
+    match entry.stat.kind {
+      :folder => {}
+      // A working folder that began as a copy of a version still has that version's record.
+      :file => if name != records.file_name { @add(name, entry.path) }
+      :link => fail io.error(entry.path, :link)
+      else => fail io.error(entry.path, :not_file)
+    }
+  }
 }
 
 fn Sources.add(edit self, name: Str, path: Path) {
