@@ -1,6 +1,8 @@
 // A fallback folder. Each stranded save is a bundle at its top, so several users and projects can
 // share one.
+import cli
 import io
+import uuid
 import ./bundles
 import ./records { Record }
 
@@ -14,4 +16,54 @@ pub fn strand(path: Path, record: Record, open_source: fn(Str) -> io.File fails 
   name = "{stranded_prefix}{record.id}"
   bundles.deposit(folder, name, record, open_source)
   folder.name_of(name)
+}
+
+// A save that's waiting in a fallback folder.
+pub data Stranded { fallback: Path, name: Text, record: Record }
+
+pub fn Stranded.path(self) -> Path { "{@fallback}/{@name}" }
+
+pub type Findings {
+  pub saves: List<Stranded> = [],    // oldest first
+  pub missing: List<Path> = [],      // the fallbacks that aren't there
+  pub problems: List<LogLine> = [],  // what's there and couldn't be read
+}
+
+// Finds the stranded saves of every project. One folder or save that can't be read doesn't hide the
+// others.
+pub fn discover(spares: [cli.File]) -> Findings {
+  var findings = Findings {}
+  for spare in spares {
+    findings.search(spare.path()) catch e {
+      if e.reason is :missing {
+        findings.missing.push(spare.path())
+      } else {
+        findings.problems.push("{e}")
+      }
+    }
+  }
+
+  findings.saves.sort_by(save => (save.record.origin.stamp, save.record.id))
+  findings
+}
+
+fn Findings.search(edit self, fallback: Path) {
+  folder = io.Folder.open_to_read(fallback)
+  for name in folder.list_names() {
+    if not is_stranded_name(name) { continue }
+    record = records.read(folder.subfolder(name)) catch e {
+      // Another run may have brought it home since the listing.
+      if folder.exists(name) {
+        @problems.push("{folder.name_of(name)} has no usable record: {e}")
+      }
+
+      continue
+    }
+
+    @saves.push(Stranded { fallback, name, record })
+  }
+}
+
+fn is_stranded_name(name: Str) -> Bool {
+  name.strip_prefix(stranded_prefix) is some(id) and uuid.parse(id) is not none
 }

@@ -3,23 +3,25 @@ import cli
 import error
 import io
 import unix { Process }
+import ./fallbacks
 import ./locations
 import ./projects
-import ./records { SceneName }
+import ./records { Record, SceneName }
 import ./saving
 import ./sources
 import ./versions { Version }
 
 // Saves scenes as versions in a project folder, or in a fallback folder when that fails.
 data Homeward {
-  project: cli.File,          // the studio's project folder
-  fallbacks: List<cli.File>,  // a spare folder; repeat it, in the order to try them
+  project: cli.File,       // the studio's project folder
+  spares: List<cli.File>,  // a spare folder; repeat it, in the order to try them
   command: Command,
 }
 
 type Command =
-  | init                                                     // set up the project folder
+  | init  // set up the project folder
   | save(scene: cli.File, companions: List<cli.File>, Save)  // save a scene and its companions
+  | status  // list the stranded saves, oldest first
 
 data Save {
   came_from: Version?,  // the version that you opened, unless the scene is new
@@ -29,7 +31,7 @@ data Save {
 
 Homeward is cli.Cli {
   project as "-p --project FOLDER"
-  fallbacks as "-f --fallback FOLDER"
+  spares as "-f --fallback FOLDER"
   command as "COMMAND"
 }
 
@@ -70,16 +72,35 @@ fn save(
   }
 }
 
+fn status(project: cli.File, spares: [cli.File]) -> u8 {
+  claim never uses files except [files.read]
+
+  here = locations.absolute(project.text())
+  findings = fallbacks.discover(spares)
+  for stranded in findings.saves {
+    Record { scene, origin, saved_at, .. } = stranded.record
+    summary: LogLine = "{scene} from {origin.came_from} by {origin.artist} at {saved_at}"
+    if stranded.record.project == here {
+      Console.line("{summary}: {stranded.path()}")
+    } else {
+      Console.line("{summary}, for the project {stranded.record.project}: {stranded.path()}")
+    }
+  }
+
+  for path in findings.missing { Log.line("homeward: the fallback {path} is missing") }
+  for problem in findings.problems { Log.line("homeward: {problem}") }
+  if findings.problems.is_empty() { 0 } else { 1 }
+}
+
 fn main() -> u8 {
-  Homeward { project, fallbacks, command } = cli.read<Homeward>("homeward") catch e {
+  Homeward { project, spares, command } = cli.read<Homeward>("homeward") catch e {
     return cli.report(e)
   }
 
   match command {
     :init => projects.init(project.path()) catch e { return io.report(1, "homeward: {e}") }
-    :save(scene, companions, options) => save(
-      project, fallbacks, scene, companions, options,
-    ) catch e {
+    :status => return status(project, spares) catch e { io.report(1, "homeward: {e}") }
+    :save(scene, companions, options) => save(project, spares, scene, companions, options) catch e {
       return io.report(1, "homeward: NOT SAVED: {e}")
     }
   }

@@ -216,3 +216,54 @@ test "a link in a companion folder isn't silently left out" with scenarios {
     expect names_in("film").is_empty()
   })
 }
+
+// Saves new work while the project is away, and returns where it went.
+fn strand(text: Str, options: Str = "") -> Text {
+  write_work(text)
+  stranded_path(save_as("ann", options))
+}
+
+fn lists_in_order(paths: [Text]) -> Bool {
+  lines = homeward("status").stdout.lines().map(line => copy line)
+  lines.size == paths.size and every i in 0..paths.size { lines[i].contains(paths[i]) }
+}
+
+test "stranded saves keep their order across fallbacks, though the clock goes back" with scenarios {
+  in_studio(() => {
+    unplug("film")
+    unplug("usb")
+    first = strand("first")
+    plug_in("usb")
+    scenarios.move_clock(-1h)
+    second = strand("second")
+    scenarios.move_clock(-1h)
+    third = strand("third")
+    expect lists_in_order([first, second, third])
+  })
+}
+
+test "the clock keeps the order while an earlier save's fallback is unplugged" with scenarios {
+  in_studio(() => {
+    unplug("film")
+    first = strand("first")
+    second = strand("second")
+    unplug("usb")
+    scenarios.wait(1s)
+    third = strand("third")
+    expect homeward("status").stderr == "homeward: the fallback usb is missing\n"
+    plug_in("usb")
+    expect lists_in_order([first, second, third])
+  })
+}
+
+test "a damaged record is reported, and hides no other save" with scenarios {
+  in_studio(() => {
+    unplug("film")
+    write_file("usb/stranded-whale.png", "not a save")
+    write_file("{strand("first")}/.homeward.json", each("", "\{}", "[1"))
+    second = strand("second")
+    expect lists_in_order([second])
+    result = homeward("status")
+    expect result.exit_code == 1 and result.stderr.count("has no usable record") == 1
+  })
+}

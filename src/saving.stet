@@ -42,6 +42,9 @@ pub NoFolderLeft is Shown {
 // Every attempt has the same record. So if a failed one can't be taken back, the two copies are
 // still one save, which comes home once.
 pub fn save(project: Path, spares: [cli.File], take record: Record, files: Sources) -> Saved {
+  // A fallback that can't be read mustn't stop the save. The clock then has to keep the order.
+  stamp_after(edit record.origin, fallbacks.discover(spares).saves.map(each => each.record.origin))
+
   {
     return :at_home(save_at_home(project, edit record, files))
   } catch e {
