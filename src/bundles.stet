@@ -2,6 +2,7 @@
 // hidden name, synced and checked, and then renamed, so it appears whole or not at all.
 import io
 import uuid
+import ./messages { warn }
 import ./records { Record }
 
 // A file whose bytes aren't those that the record describes.
@@ -70,6 +71,14 @@ fn write_synced(draft: io.Folder, record: Record, open_source: fn(Str) -> io.Fil
   draft.sync()
 }
 
+// Syncs a bundle that this run may not have written.
+pub fn sync(bundle: io.Folder, record: Record) {
+  for name, _ in record.files { bundle.sync(name) }
+  bundle.sync(records.file_name)
+  for folder in folders_of(record) { bundle.sync(folder) }
+  bundle.sync()
+}
+
 // Returns every folder below the top that leads to one of the record's files.
 fn folders_of(record: Record) -> Set<Text> {
   var folders = Set<Text>()
@@ -90,4 +99,4 @@ pub fn discard(parent: io.Folder, name: Str) {
   parent.remove_tree(scratch)
 }
 
-fn warn_of_leftover(cause: io.Error) { Log.line("homeward: couldn't clean up: {cause}") }
+fn warn_of_leftover(cause: io.Error) { warn("couldn't clean up: {cause}") }

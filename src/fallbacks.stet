@@ -23,6 +23,36 @@ pub data Stranded { fallback: Path, name: Text, record: Record }
 
 pub fn Stranded.path(self) -> Path { "{@fallback}/{@name}" }
 
+// Opens the save, once its bytes are verified. Returns none if another run has taken it home.
+pub fn Stranded.open(self) -> io.Folder? {
+  folder = io.Folder.open_to_read(@fallback)
+  if not folder.exists(@name) { return none }
+  bundle = folder.subfolder(@name)
+  bundles.verify(bundle, @record)
+  bundle
+}
+
+pub data UnsavedFile { path: Text }
+
+pub UnsavedFile is Shown {
+  fn text(self) -> LogLine { "{@path}: not part of the save" }
+}
+
+// Removes the fallback copy, unless somebody has worked in it: it would be their only copy.
+pub fn Stranded.remove(self) {
+  folder = io.Folder.open_to_edit(@fallback)
+  bundle = folder.subfolder(@name)
+  bundles.verify(bundle, @record)
+  for entry in bundle.walk(enter: _ => true) {
+    is_recorded = entry.name == records.file_name or @record.files.has(entry.name)
+    if entry.stat.kind != :folder and not is_recorded {
+      fail UnsavedFile { path: bundle.name_of(entry.name) }
+    }
+  }
+
+  bundles.discard(folder, @name)
+}
+
 pub type Findings {
   pub saves: List<Stranded> = [],    // oldest first
   pub missing: List<Path> = [],      // the fallbacks that aren't there

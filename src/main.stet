@@ -5,8 +5,10 @@ import io
 import unix { Process }
 import ./fallbacks
 import ./locations
+import ./messages { say, warn }
 import ./projects
 import ./records { Record, SceneName }
+import ./returning
 import ./saving
 import ./sources
 import ./versions { Version }
@@ -22,11 +24,16 @@ type Command =
   | init  // set up the project folder
   | save(scene: cli.File, companions: List<cli.File>, Save)  // save a scene and its companions
   | status  // list the stranded saves, oldest first
+  | bring_home(Return)  // bring the stranded saves home
 
 data Save {
   came_from: Version?,  // the version that you opened, unless the scene is new
   name: SceneName?,     // the scene's name (default: its file's, without the extension)
   artist: Text?,        // who is saving (default: user@host)
+}
+
+data Return {
+  formerly: List<Text>,  // a path that the project had when the saves were made
 }
 
 Homeward is cli.Cli {
@@ -38,6 +45,9 @@ Homeward is cli.Cli {
 Save is cli.Cli {
   came_from as "--from VERSION", name as "--name NAME", artist as "--artist NAME"
 }
+
+Return is cli.Cli { formerly as "--formerly FOLDER" }
+Command is cli.Cli { bring_home as "return" }
 
 fn default_scene_name(scene: cli.File) -> SceneName {
   path = locations.absolute(scene.text())
@@ -67,29 +77,35 @@ fn save(
     files,
   )
   match saving.save(project.path(), spares, record, files) {
-    :at_home(version) => Console.line("saved {record.scene} as {version}")
-    :stranded(path) => Console.line("saved {record.scene} in a fallback: {path}")
+    :at_home(version) => say("saved {record.scene} as {version}")
+    :stranded(path) => say("saved {record.scene} in a fallback: {path}")
   }
 }
 
 fn status(project: cli.File, spares: [cli.File]) -> u8 {
   claim never uses files except [files.read]
 
-  here = locations.absolute(project.text())
+  known_paths = projects.known_paths(project)
   findings = fallbacks.discover(spares)
   for stranded in findings.saves {
     Record { scene, origin, saved_at, .. } = stranded.record
-    summary: LogLine = "{scene} from {origin.came_from} by {origin.artist} at {saved_at}"
-    if stranded.record.project == here {
-      Console.line("{summary}: {stranded.path()}")
+    summary = "{scene} from {origin.came_from} by {origin.artist} at {saved_at}"
+    if known_paths.has(stranded.record.project) {
+      say("{summary}: {stranded.path()}")
     } else {
-      Console.line("{summary}, for the project {stranded.record.project}: {stranded.path()}")
+      say("{summary}, for the project {stranded.record.project}: {stranded.path()}")
     }
   }
 
-  for path in findings.missing { Log.line("homeward: the fallback {path} is missing") }
-  for problem in findings.problems { Log.line("homeward: {problem}") }
+  for path in findings.missing { warn("the fallback {path} is missing") }
+  for problem in findings.problems { warn(problem) }
   if findings.problems.is_empty() { 0 } else { 1 }
+}
+
+fn bring_home(project: cli.File, spares: [cli.File], options: Return) -> u8 {
+  report = returning.bring_home(project, spares, options.formerly)
+  for line in report.lines() { warn(line) }
+  if report.problems.is_empty() { 0 } else { 1 }
 }
 
 fn main() -> u8 {
@@ -100,6 +116,9 @@ fn main() -> u8 {
   match command {
     :init => projects.init(project.path()) catch e { return io.report(1, "homeward: {e}") }
     :status => return status(project, spares) catch e { io.report(1, "homeward: {e}") }
+    :bring_home(options) => return bring_home(project, spares, options) catch e {
+      io.report(1, "homeward: {e}")
+    }
     :save(scene, companions, options) => save(project, spares, scene, companions, options) catch e {
       return io.report(1, "homeward: NOT SAVED: {e}")
     }

@@ -46,7 +46,7 @@ fn names_in(folder: Path) -> List<Text> {
 fn stranded_path(result: CommandResult) -> Text {
   expect result.exit_code == 0
   path = result.stdout.strip_prefix("saved shot in a fallback: ") else panic("{result.stdout}")
-  path.trim().trim_chars("\"")
+  path.trim()
 }
 
 test "saves become numbered versions, which record where they came from" with scenarios {
@@ -265,5 +265,119 @@ test "a damaged record is reported, and hides no other save" with scenarios {
     expect lists_in_order([second])
     result = homeward("status")
     expect result.exit_code == 1 and result.stderr.count("has no usable record") == 1
+  })
+}
+
+// Saves v001, and then strands "two" on usb and "three" on local, both from v001. Returns their
+// paths, with the project and both fallbacks back.
+fn strand_two_saves() -> (Text, Text) {
+  expect save_as("ann") == printed("saved shot as v001")
+  unplug("film")
+  first = strand("two", "--from v1")
+  on_machine(() => file_details.chmod("usb", 0o555))
+  second = strand("three", "--from v1")
+  on_machine(() => file_details.chmod("usb", 0o755))
+  plug_in("film")
+  (first, second)
+}
+
+fn expect_home(first: Str, second: Str) {
+  expect holds_work("film/shot/{first}", "two") and holds_work("film/shot/{second}", "three")
+  expect names_in("usb").is_empty() and names_in("local").is_empty()
+}
+
+fn expect_next_versions() {
+  expect names_in("film/shot") == ["v001", "v002", "v003"]
+  expect_home("v002", "v003")
+}
+
+test "stranded saves come home as the next versions, once" with scenarios {
+  in_studio(() => {
+    (first, second) = strand_two_saves()
+    expect run_command(
+      "-p /here/./film/ {each("-f usb -f local", "-f local -f usb -f usb")} return"
+    ) == printed("shot is home as v002, from {first}\nshot is home as v003, from {second}")
+    expect homeward("return") == CommandResult {}
+    expect_next_versions()
+  })
+}
+
+test "stranded saves come home as side versions if a colleague has saved since" with scenarios {
+  in_studio(() => {
+    _ = strand_two_saves()
+    write_work("bob's")
+    expect save_as("bob", "--from v1") == printed("saved shot as v002")
+    expect homeward("return").exit_code == 0
+    expect names_in("film/shot") == ["v001", "v001-side1", "v001-side2", "v002"]
+    expect holds_work("film/shot/v002", "bob's")
+    expect_home("v001-side1", "v001-side2")
+  })
+}
+
+test "a save that turns up late doesn't bury a newer one" with scenarios {
+  in_studio(() => {
+    _ = strand_two_saves()
+    unplug("usb")
+    expect homeward("return").exit_code == 0
+    plug_in("usb")
+    expect homeward("return").exit_code == 0
+    expect_home("v001-side1", "v002")
+  })
+}
+
+test "saves wait, in order, while the project is away or full" (is_full: Bool) with scenarios {
+  in_studio(() => {
+    (first, second) = strand_two_saves()
+    if is_full { main_host().edit_disk(disk => disk.free_bytes = 10) } else { unplug("film") }
+    result = homeward("return")
+    expect result.exit_code == 1 and result.stdout == ""
+    expect result.stderr.contains("can't bring shot home yet")
+    expect holds_work(first, "two") and holds_work(second, "three")
+
+    if is_full { main_host().edit_disk(disk => disk.free_bytes = 1 << 20) } else { plug_in("film") }
+    expect homeward("return").exit_code == 0
+    expect_next_versions()
+  })
+}
+
+test "a damaged copy stays where it is, and the others come home" with scenarios {
+  in_studio(() => {
+    (first, _) = strand_two_saves()
+    write_file("{first}/maps/oak.png", "map twO")
+    result = homeward("return")
+    expect result.exit_code == 1 and result.stderr.contains("can't be verified")
+    expect names_in("film/shot") == ["v001", "v002"] and holds_work("film/shot/v002", "three")
+    expect read_file("{first}/maps/oak.png") == "map twO"
+  })
+}
+
+test "a copy stays while it has a stray file, or the bytes at home are wrong" with scenarios {
+  in_studio(() => {
+    (first, _) = strand_two_saves()
+    write_file("{first}/shot.blend1", "somebody's backup")
+    expect homeward("return").stderr.contains(`shot.blend1": not part of the save`)
+    scenarios.remove_file("{first}/shot.blend1")
+
+    write_file("film/shot/v002/shot.blend", "scene twO")
+    result = homeward("return")
+    expect result.exit_code == 1 and result.stdout == "" and holds_work(first, "two")
+    expect read_file("film/shot/v002/shot.blend") == "scene twO"
+
+    write_file("film/shot/v002/shot.blend", "scene two")
+    expect homeward("return") == printed("shot is home as v002, from {first}")
+    expect_next_versions()
+  })
+}
+
+test "another project's saves are left, unless it's this one's former path" with scenarios {
+  in_studio(() => {
+    _ = strand_two_saves()
+    unplug("film")
+    result = run_command("-p film-away -f usb -f local return")
+    expect result.exit_code == 0 and result.stdout == ""
+    expect result.stderr.count("which is for the project") == 2
+    expect run_command("-p film-away -f usb -f local return --formerly film").exit_code == 0
+    plug_in("film")
+    expect_next_versions()
   })
 }

@@ -1,9 +1,11 @@
 // The project folder. It has a folder for each scene, which has a bundle for each version.
+import cli
 import io
 import json
 import uuid { Uuid }
 import ./bundles
 import ./history { Entry }
+import ./locations
 import ./records { Record }
 import ./versions { Version }
 
@@ -31,25 +33,44 @@ pub fn open(path: Path) -> io.Folder {
   project
 }
 
+// Returns the paths that a record may know this project by: as it's given, and with links resolved.
+pub fn known_paths(project: cli.File) -> List<Text> {
+  given = locations.absolute(project.text())
+
+  // A project that's away can't be resolved, and whatever opens it reports that.
+  resolved = io.real_path(project.path()) catch _ { return [given] }
+  [given, resolved]
+}
+
 // A scene's folder, locked against other runs until this is dropped.
-pub type Scene { folder: io.Folder, lock: io.File, pub readonly history: List<Entry> }
+pub type Scene {
+  folder: io.Folder,
+  lock: io.File,
+  pub readonly history: List<Entry>,
+  homes: Map<Uuid, Text>,  // the name of the version that each save became
+}
 
 pub fn lock_scene(project: io.Folder, name: Str) -> Scene {
   project.make_folders(name)
   folder = project.subfolder(name)
   lock = folder.open_to_write(lock_name, durable: false)
   lock.lock(lock_wait)
-  entries = history_of(read_versions(folder))
-  Scene { folder, lock, history: entries }
+  stored = read_versions(folder)
+  var homes = Map<Uuid, Text>()
+  for each in stored {
+    if each.record is some(record) and not homes.has(record.id) { homes[record.id] = each.name }
+  }
+
+  Scene { folder, lock, history: history_of(stored), homes }
 }
 
-data Stored { version: Version, record: Record? }
+data Stored { name: Text, version: Version, record: Record? }
 
 fn read_versions(scene: io.Folder) -> List<Stored> {
   var stored = List<Stored>()
   for name in scene.list_names() {
     version = versions.parse(name) else continue
-    stored.push(Stored { version, record: read_record(scene, name) })
+    stored.push(Stored { name, version, record: read_record(scene, name) })
   }
 
   stored
@@ -95,5 +116,18 @@ pub fn Scene.add(
   version = history.place(@history, record.origin)
   bundles.deposit(@folder, "{version}", record, open_source)
   @history.push(Entry { version, origin: record.origin })
+  @homes[record.id] = "{version}"
   version
+}
+
+// Returns the name of the version that a save has already become.
+pub fn Scene.home_of(self, record: Record) -> Text? { @homes.get(record.id) }
+
+// Fails unless the version `name` is durable, and holds this save byte for byte. The run that added
+// it may have been killed before its last sync.
+pub fn Scene.confirm(self, name: Str, record: Record) {
+  bundle = @folder.subfolder(name)
+  bundles.sync(bundle, record)
+  @folder.sync()
+  bundles.verify(bundle, record)
 }

@@ -3,6 +3,7 @@ import cli
 import uuid
 import ./fallbacks
 import ./history { Origin, Stamp }
+import ./messages { warn }
 import ./projects
 import ./records { Record, SceneName }
 import ./sources { Sources }
@@ -48,12 +49,12 @@ pub fn save(project: Path, spares: [cli.File], take record: Record, files: Sourc
   {
     return :at_home(save_at_home(project, edit record, files))
   } catch e {
-    Log.line("homeward: can't save in the project: {e}")
+    warn("can't save in the project: {e}")
   }
 
   for spare in spares {
     path = fallbacks.strand(spare.path(), record, name => files.open(name)) catch e {
-      Log.line("homeward: can't save in a fallback: {e}")
+      warn("can't save in a fallback: {e}")
       continue
     }
 

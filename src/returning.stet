@@ -1,0 +1,70 @@
+// Brings stranded saves home. It keeps no state of its own: a save is home if a version has its
+// record. So after a crash at any point, it's enough to run it again.
+import cli
+import io
+import ./fallbacks { Stranded }
+import ./locations
+import ./messages { say }
+import ./projects { Scene }
+
+pub type Report {
+  pub notes: List<LogLine> = [],     // what was passed over, and may be just as it should be
+  pub problems: List<LogLine> = [],  // why a save is still in a fallback
+}
+
+pub fn Report.lines(self) -> List<LogLine> { @notes + @problems }
+
+// Prints a line for each save as it comes home.
+pub fn bring_home(project: cli.File, spares: [cli.File], former_paths: [Text]) -> Report {
+  var known_paths = projects.known_paths(project)
+  for path in former_paths { known_paths.push(locations.absolute(path)) }
+
+  findings = fallbacks.discover(spares)
+  var report = Report { problems: findings.problems }
+  for path in findings.missing { report.notes.push("the fallback {path} is missing") }
+
+  var by_scene = Map<Text, List<Stranded>>()
+  for save in findings.saves {
+    if known_paths.has(save.record.project) {
+      by_scene.get_or_insert(save.record.scene, []).push(save)
+    } else {
+      report.notes.push("left {save.path()}, which is for the project {save.record.project}")
+    }
+  }
+
+  for name, saves in by_scene {
+    return_scene(project.path(), name, saves, edit report) catch e {
+      report.problems.push("can't bring {name} home yet: {e}")
+    }
+  }
+
+  report
+}
+
+// If the project can't take a save, the later ones wait too, to keep their order. But a fallback
+// copy that can't be read doesn't hold them up, since it may never mend.
+fn return_scene(project: Path, name: Str, saves: [Stranded], edit report: Report) {
+  var scene = projects.lock_scene(projects.open(project), name)
+  for save in saves {
+    opened = save.open() catch e {
+      report.problems.push("kept {save.path()}, which can't be verified: {e}")
+      continue
+    }
+
+    bundle = opened else continue
+    version = ensure_home(edit scene, save, bundle)
+    finish(scene, version, save) catch e { report.problems.push("kept {save.path()}: {e}") }
+  }
+}
+
+// Returns the name of the save's version, which it adds unless there's one already.
+fn ensure_home(edit scene: Scene, save: Stranded, bundle: io.Folder) -> Text {
+  if scene.home_of(save.record) is some(version) { return version }
+  "{scene.add(save.record, name => bundle.open(name))}"
+}
+
+fn finish(scene: Scene, version: Str, save: Stranded) {
+  scene.confirm(version, save.record)
+  say("{save.record.scene} is home as {version}, from {save.path()}")
+  save.remove()
+}
