@@ -99,4 +99,16 @@ pub fn discard(parent: io.Folder, name: Str) {
   parent.remove_tree(scratch)
 }
 
+// Frees the space that killed runs left taken. Hold a lock that keeps other writers out. Should one
+// get past it, its draft loses its name before any file, so it fails and can't publish a part.
+pub fn sweep(parent: io.Folder) {
+  names = parent.list_names() catch e { return warn_of_leftover(e) }
+  for name in names {
+    if not name.starts_with(scratch_prefix) { continue }
+    discard(parent, name) catch e {
+      if e.reason is not :denied { warn_of_leftover(e) }  // Another user's is theirs to clear.
+    }
+  }
+}
+
 fn warn_of_leftover(cause: io.Error) { warn("couldn't clean up: {cause}") }

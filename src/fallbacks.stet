@@ -7,11 +7,28 @@ import ./bundles
 import ./records { Record }
 
 const stranded_prefix = "stranded-"
+const sweep_wait = 5s
+
+// Clears out what killed runs have left, unless a run is writing there now. It's only housekeeping,
+// so a folder that can't be opened or locked is passed over.
+pub fn sweep(path: Path) {
+  folder = io.Folder.open_to_edit(path) catch _ { return }
+  _lock = folder.lock(0s) catch _ { return }
+  bundles.sweep(folder)
+}
+
+// Writers share the folder's lock, to keep a sweep off their drafts. Going ahead without it is safe
+// (see `bundles.sweep`), and better than refusing a save.
+fn hold_off_sweeps(folder: io.Folder) -> io.Lock? {
+  folder.lock(sweep_wait, shared: true) catch _ { none }
+}
 
 // Stores a save, durably, and returns its path. The folder is never created, since one that's
 // missing is usually on a drive that isn't mounted, and the mount would later hide the save.
 pub fn strand(path: Path, record: Record, open_source: fn(Str) -> io.File fails io.Error) -> Text {
+  sweep(path)
   folder = io.Folder.open_to_edit(path)
+  _lock = hold_off_sweeps(folder)
   io.sync_parent(path)  // The artist may have made the folder only a moment ago.
   name = "{stranded_prefix}{record.id}"
   bundles.deposit(folder, name, record, open_source)
@@ -50,6 +67,7 @@ pub fn Stranded.remove(self) {
     }
   }
 
+  _lock = hold_off_sweeps(folder)
   bundles.discard(folder, @name)
 }
 

@@ -381,3 +381,25 @@ test "another project's saves are left, unless it's this one's former path" with
     expect_next_versions()
   })
 }
+
+test "what a killed run left is cleared out, and nothing else is" with scenarios {
+  in_studio(() => {
+    for folder in ["film/shot", "usb"] {
+      write_file("{folder}/.homeward-tmp-1/shot.blend", "half")
+      write_file("{folder}/.notes", "mine")
+    }
+
+    expect save_as("ann") == printed("saved shot as v001")
+    expect homeward("return") == CommandResult {}
+    expect on_machine(() => io.list_names("film/shot")) == [".homeward-lock", ".notes", "v001"]
+    expect on_machine(() => io.list_names("usb")) == [".notes"]
+  })
+}
+
+test "a save falls back if a colleague's run never gives up the scene's lock" with scenarios {
+  in_studio(() => {
+    _ = save_as("bob")
+    _lock = on_machine(() => io.lock("film/shot/.homeward-lock"))
+    expect holds_work(stranded_path(save_as("ann", "--from v1")), "one")
+  })
+}

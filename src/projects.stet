@@ -55,6 +55,8 @@ pub fn lock_scene(project: io.Folder, name: Str) -> Scene {
   folder = project.subfolder(name)
   lock = folder.open_to_write(lock_name, durable: false)
   lock.lock(lock_wait)
+  bundles.sweep(folder)
+
   stored = read_versions(folder)
   var homes = Map<Uuid, Text>()
   for each in stored {

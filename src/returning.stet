@@ -19,6 +19,7 @@ pub fn bring_home(project: cli.File, spares: [cli.File], former_paths: [Text]) -
   var known_paths = projects.known_paths(project)
   for path in former_paths { known_paths.push(locations.absolute(path)) }
 
+  for spare in spares { fallbacks.sweep(spare.path()) }
   findings = fallbacks.discover(spares)
   var report = Report { problems: findings.problems }
   for path in findings.missing { report.notes.push("the fallback {path} is missing") }
