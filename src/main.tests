@@ -1,5 +1,7 @@
 // These tests run the real main on a simulated machine.
 import file_details
+import sim
+import tasks
 import server/scenarios { CommandResult, main_host, read_file, run_command, write_file }
 
 // Runs a test on a machine that has a project, two fallbacks, and a scene with one companion.
@@ -401,5 +403,155 @@ test "a save falls back if a colleague's run never gives up the scene's lock" wi
     _ = save_as("bob")
     _lock = on_machine(() => io.lock("film/shot/.homeward-lock"))
     expect holds_work(stranded_path(save_as("ann", "--from v1")), "one")
+  })
+}
+
+fn work_in(folder: Str) -> Text {
+  scene = read_file("{folder}/shot.blend") else panic("{folder} has no scene")
+  text = scene.trim_prefix("scene ")
+  expect holds_work(folder, text)
+  text
+}
+
+// Returns the work in each version, in the order of their names. Each has to be whole.
+fn work_at_home() -> List<Text> {
+  names_in("film/shot").map(name => work_in("film/shot/{name}"))
+}
+
+fn work_in_fallbacks() -> List<Text> {
+  names_in("usb").map(name => work_in("usb/{name}"))
+    + names_in("local").map(name => work_in("local/{name}"))
+}
+
+test "whatever fails in a save, it's whole or absent, and kept if it was reported" with scenarios {
+  in_studio(() => {
+    _ = save_as("ann")
+    write_work("two")
+    is_away = each(false, true)
+    if is_away { unplug("film") }
+
+    result = simulate(() => save_as("ann", "--from v1"))
+    scenarios.power_loss()
+    if is_away { plug_in("film") }
+    is_kept = (work_at_home() + work_in_fallbacks()).has("two")
+    if result.exit_code == 0 { expect is_kept }
+
+    expect homeward("return").exit_code == 0
+    expect work_at_home() == if is_kept { ["one", "two"] } else { ["one"] }
+    expect work_in_fallbacks().is_empty()
+  })
+}
+
+test "a return that's killed or loses power is finished by the next" with scenarios {
+  in_studio(() => {
+    _ = strand_two_saves()
+    _ = simulate(except: [:error], () => homeward("return"))
+    expect homeward("return").exit_code == 0
+    scenarios.power_loss()
+    expect_next_versions()
+  })
+}
+
+// If the older copy can't be read, the newer goes ahead of it. So this doesn't name their versions.
+test "whatever fails in a return, each save comes home once and the newest is on top"
+    with scenarios {
+  in_studio(() => {
+    _ = strand_two_saves()
+    _ = simulate(() => homeward("return"))
+    expect homeward("return").exit_code == 0
+    scenarios.power_loss()
+    expect work_at_home() == ["one", "two", "three"] and work_in_fallbacks().is_empty()
+  })
+}
+
+// The second failure can stop a disqualified attempt from being taken back.
+test "a save comes home once if two changes in a row fail" with scenarios {
+  in_studio(() => {
+    _ = save_as("ann")
+    write_work("two")
+    (first, gap) = (each(0..25), each(0..3))
+    main_host().edit_disk(disk => disk.failing_changes = [first, gap])
+    expect save_as("ann", "--from v1").exit_code == 0
+    if first == 24 {
+      expect main_host().edit_disk(disk => disk.failing_changes.size) == 2
+    }
+
+    main_host().edit_disk(disk => disk.failing_changes = [])
+
+    expect homeward("return").exit_code == 0
+    scenarios.power_loss()
+    expect work_at_home() == ["one", "two"] and work_in_fallbacks().is_empty()
+  })
+}
+
+test "two returns at once bring each save home once" with scenarios {
+  in_studio(() => {
+    _ = strand_two_saves()
+    results = simulate(only: [], () => tasks.map_index(2, _ => homeward("return")))
+    expect results.all(result => result.exit_code == 0 and result.stderr == "")
+    expect results.sum(result => result.stdout.count("is home")) == 2
+    expect_next_versions()
+  })
+}
+
+test "a colleague who saves during a return is never overwritten or buried" with scenarios {
+  in_studio(() => {
+    _ = strand_two_saves()
+    write_work("bob's")
+    results = simulate(only: [], () => tasks.map_index(2, i => {
+      if i == 0 { homeward("return") } else { save_as("bob", "--from v1") }
+    }))
+
+    expect results.all(result => result.exit_code == 0)
+    if results[1] == printed("saved shot as v002") {
+      expect holds_work("film/shot/v002", "bob's")
+      expect_home("v001-side1", "v001-side2")
+    } else {
+      expect holds_work("film/shot/v001-side1", "bob's")
+      expect_home("v002", "v003")
+    }
+  })
+}
+
+test "three artists who save at once all keep their work" (is_away: Bool) with scenarios {
+  in_studio(() => {
+    if is_away { unplug("film") }
+    results = simulate(only: [], () => tasks.map_index(3, i => save_as("artist{i}")))
+    expect results.all(result => result.exit_code == 0)
+    if is_away {
+      expect names_in("usb").size == 3
+      plug_in("film")
+    }
+
+    expect homeward("return").exit_code == 0
+    expect names_in("film/shot") == ["v000-side1", "v000-side2", "v001"]
+  })
+}
+
+test "a colleague who ignores the lock isn't overwritten either" with scenarios {
+  set_time_limit(120s)
+  in_studio(() => {
+    _ = save_as("ann")
+    write_work("two")
+    operation = each(1..=120)
+    (result, was_first) = sim.pause_at_file_operation(
+      operation,
+      1m,
+      () => save_as("ann", "--from v1"),
+      _ => {
+        is_free = read_file("film/shot/v002/shot.blend") is none
+        if is_free { write_file("film/shot/v002/shot.blend", "by hand") }
+        is_free
+      },
+    )
+    if operation == 120 { expect was_first is none }  // So no operation was left out.
+
+    expect result.exit_code == 0 and homeward("return").exit_code == 0
+    if was_first == true {
+      expect read_file("film/shot/v002/shot.blend") == "by hand"
+      expect holds_work("film/shot/v001-side1", "two")
+    } else {
+      expect work_at_home() == ["one", "two"]
+    }
   })
 }
