@@ -555,3 +555,85 @@ test "a colleague who ignores the lock isn't overwritten either" with scenarios 
     }
   })
 }
+
+type Artist = ann | bob
+type Step = open_latest(Artist) | save(Artist) | toggle_project | toggle_usb | bring_home
+type Steps = List<Step> where it.size <= 30
+
+// A save is known by its turn, which is also the text of its files.
+data ModelSave { turn: Int, artist: Artist, opened: Int, is_on_usb: Bool }
+
+// The studio as the spec tells it. `main_line[0]` is v001.
+data Model {
+  main_line: List<ModelSave> = [],
+  sides: List<ModelSave> = [],
+  stranded: List<ModelSave> = [],
+  opened: [Int; 2] = [0, 0],
+  has_project: Bool = true,
+  has_usb: Bool = true,
+}
+
+fn Model.arrive(edit self, made: ModelSave) {
+  since = @main_line[made.opened..]
+  if since.all(other => other.artist == made.artist and other.turn < made.turn) {
+    @main_line.push(made)
+  } else {
+    @sides.push(made)
+  }
+}
+
+fn Model.folders(self) -> Map<Text, Text> {
+  var folders = Map<Text, Text>()
+  for at, made in @main_line { folders["v{(at + 1).zero_pad(3)}"] = "{made.turn}" }
+  for at, made in @sides {
+    side = @sides[..at].count(other => other.opened == made.opened) + 1
+    folders["v{made.opened.zero_pad(3)}-side{side}"] = "{made.turn}"
+  }
+
+  folders
+}
+
+fn toggle(folder: Str, edit is_there: Bool) {
+  if is_there { unplug(folder) } else { plug_in(folder) }
+  is_there = not is_there
+}
+
+fn Model.play(edit self, turn: Int, step: Step) {
+  match step {
+    :open_latest(artist) => @opened[Int(artist)] = @main_line.size
+    :toggle_project => toggle("film", edit @has_project)
+    :toggle_usb => toggle("usb", edit @has_usb)
+    :save(artist) => {
+      made = ModelSave { turn, artist, opened: @opened[Int(artist)], is_on_usb: @has_usb }
+      write_work("{turn}")
+      expect save_as(artist.name, "--from v{made.opened}").exit_code == 0
+      if @has_project { @arrive(made) } else { @stranded.push(made) }
+    }
+    :bring_home => {
+      found = @stranded.filter(made => @has_usb or not made.is_on_usb)
+      expect homeward("return").exit_code == if @has_project or found.is_empty() { 0 } else { 1 }
+      if not @has_project { return }
+      for made in found { @arrive(made) }
+      @stranded.retain(made => not found.has(made))
+    }
+  }
+}
+
+test "any run of saves, outages and returns matches a simple model" (steps: Steps) with scenarios {
+  in_studio(() => {
+    on_machine(() => io.make_folders("film/shot"))
+    var model = Model {}
+    model.play(-1, :toggle_project)  // Beginning in an outage makes more of the saves stranded.
+    for turn, step in steps {
+      model.play(turn, step)
+      scenarios.wait(1s)
+    }
+
+    if not model.has_project { model.play(-1, :toggle_project) }
+    if not model.has_usb { model.play(-1, :toggle_usb) }
+    model.play(-1, :bring_home)
+    expect Map.of(names_in("film/shot"), name => (name, work_in("film/shot/{name}")))
+      == model.folders()
+    expect work_in_fallbacks().is_empty()
+  })
+}
