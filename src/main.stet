@@ -2,6 +2,7 @@
 import cli
 import error
 import io
+import tasks
 import unix { Process }
 import ./fallbacks
 import ./locations
@@ -34,7 +35,10 @@ data Save {
 
 data Return {
   formerly: List<Text>,  // a path that the project had when the saves were made
+  every: Interval?,      // keep running, and look again this often, as in 30s
 }
+
+type Interval = Duration where it > 0s, "must be more than 0s"
 
 Homeward is cli.Cli {
   project as "-p --project FOLDER"
@@ -46,7 +50,7 @@ Save is cli.Cli {
   came_from as "--from VERSION", name as "--name NAME", artist as "--artist NAME"
 }
 
-Return is cli.Cli { formerly as "--formerly FOLDER" }
+Return is cli.Cli { formerly as "--formerly FOLDER", every as "--every DURATION" }
 Command is cli.Cli { bring_home as "return" }
 
 fn default_scene_name(scene: cli.File) -> SceneName {
@@ -102,10 +106,21 @@ fn status(project: cli.File, spares: [cli.File]) -> u8 {
   if findings.problems.is_empty() { 0 } else { 1 }
 }
 
+// With --every, this polls, since inotify sees neither a mount nor space coming free on a server.
 fn bring_home(project: cli.File, spares: [cli.File], options: Return) -> u8 {
-  report = returning.bring_home(project, spares, options.formerly)
-  for line in report.lines() { warn(line) }
-  if report.problems.is_empty() { 0 } else { 1 }
+  var already_said = Set<Text>()
+  loop {
+    report = returning.bring_home(project, spares, options.formerly)
+    lines = report.lines()
+    for line in lines {
+      if not already_said.has("{line}") { warn(line) }
+    }
+
+    exit_code: u8 = if report.problems.is_empty() { 0 } else { 1 }
+    interval = options.every else return exit_code
+    if tasks.sleep(interval) is not :woke { return exit_code }
+    already_said = Set.of(lines.map(line => "{line}"))
+  }
 }
 
 fn main() -> u8 {

@@ -637,3 +637,21 @@ test "any run of saves, outages and returns matches a simple model" (steps: Step
     expect work_in_fallbacks().is_empty()
   })
 }
+
+test "with --every, saves come home by themselves, and an outage is told once" with scenarios {
+  in_studio(() => {
+    _ = strand_two_saves()
+    unplug("film")
+    watcher = scenarios.start_command("-p film -f usb -f local return --every 30s")
+    scenarios.wait(5m)
+    expect watcher.stderr().count("can't bring shot home yet") == 1
+
+    plug_in("film")
+    scenarios.wait(31s)
+    expect_next_versions()
+    expect watcher.stdout().count("is home") == 2 and watcher.exit_code() is none
+    watcher.signal(:term)
+    expect watcher.wait_for_exit(1s) is not none
+    expect homeward("return --every 0s").exit_code == 2
+  })
+}
