@@ -1,28 +1,76 @@
 #!/bin/sh
-# Tests the output and exit codes of the built program, $PROGRAM. It runs in an empty folder.
+# Runs the built program, $PROGRAM, with real links, locks, processes and file names.
 set -eu
+. "$(dirname "$0")/helpers.sh"
 
-# Runs a command, saves what it prints in the files out and err, and checks its exit code.
-expect_exit() {
-  expected_code=$1
-  shift
-  code=0
-  "$@" > out 2> err || code=$?
-  if [ "$code" != "$expected_code" ]; then
-    echo "$*: expected exit code $expected_code, but got $code: $(cat err)"
-    exit 1
-  fi
-}
-
-expect_text() {
-  grep -qF -- "$2" "$1" || { echo "expected '$2' in $1, but got: $(cat "$1")"; exit 1; }
-}
-
-echo scene > shot.blend
-expect_exit 0 "$PROGRAM" -p film init
-expect_exit 0 "$PROGRAM" -p film save shot.blend
-expect_text out 'saved shot as v001'
-cmp shot.blend film/shot/v001/shot.blend
+save() { homeward save work/shot.blend work/maps "$@"; }
 
 expect_exit 0 "$PROGRAM" --help
 expect_text out usage
+
+# The project, a fallback and the scene are each reached through a link.
+mkdir -p server/film stick local work/maps
+ln -s "$PWD/server/film" film
+ln -s stick usb
+echo one > scene
+ln -s ../scene work/shot.blend
+echo odd > "work/maps/$(printf 'not \377 utf-8\nor one line')"
+: > work/maps/empty
+expect_exit 0 homeward init
+expect_exit 0 save
+expect_text out 'saved shot as v001'
+expect_work film/shot/v001
+
+# A watcher that starts while the server is away brings the save home when it's back.
+mv server server-away
+echo two > scene
+expect_exit 0 save --from v1
+expect_text out 'saved shot in a fallback: usb/stranded-'
+timeout 60 "$PROGRAM" -p film -f usb -f local return --every 50ms > watched 2>&1 &
+watcher=$!
+trap 'kill $watcher' EXIT
+wait_for() {
+  for _ in $(seq 300); do if "$@"; then return; fi; sleep 0.1; done
+  die "gave up on $*: $(cat watched)"
+}
+is_empty() { [ -z "$(ls -A "$1")" ]; }
+wait_for grep -q "can't bring" watched
+mv server-away server
+wait_for is_empty stick
+expect_work film/shot/v002
+
+# It also finds a fallback that was unplugged when it started.
+mv server server-away
+echo three > scene
+mkdir late-away
+expect_exit 0 "$PROGRAM" -p film -f late-away save work/shot.blend work/maps --from v2
+kill $watcher
+timeout 60 "$PROGRAM" -p film -f late return --every 50ms > watched 2>&1 &
+watcher=$!
+wait_for grep -q 'late is missing' watched
+mv server-away server
+mv late-away late
+wait_for is_empty late
+expect_work film/shot/v003
+kill $watcher
+trap - EXIT
+
+# Eight colleagues save and return at once. One gets the next version, and the rest go to the side.
+mv server server-away
+for artist in a b c d; do expect_exit 0 save --from v3 --artist $artist; done
+mv server-away server
+jobs=
+for artist in e f g h; do
+  save --from v3 --artist $artist > /dev/null & jobs="$jobs $!"
+  homeward return > /dev/null & jobs="$jobs $!"
+done
+for job in $jobs; do wait "$job"; done
+expect_names film/shot "v001 v002 v003 $(seq -f 'v003-side%g' 7 | paste -sd ' ') v004"
+[ "$(grep -h '"artist"' film/shot/v003-*/.homeward.json film/shot/v004/.homeward.json | sort -u | wc -l)" = 8 ]
+is_empty stick
+
+# A limit on file sizes is a failure to report, and not a signal to die of.
+head -c 100000 /dev/zero > scene
+(ulimit -f 50; expect_exit 1 save --from v4)
+expect_text err 'NOT SAVED'
+is_empty stick

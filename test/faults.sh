@@ -1,0 +1,72 @@
+#!/bin/sh
+# Has the kernel fail the built program's system calls, or kill it, at each such call in turn.
+set -eu
+. "$(dirname "$0")/helpers.sh"
+
+if ! strace -o /dev/null true 2> /dev/null; then
+  echo "strace isn't available" > "$SKIP_FILE"
+  exit 0
+fi
+
+# Runs the program with a fault, such as error=EIO, at the nth use of a call. Fails if it made fewer.
+with_fault() {
+  call=$1 action=$2 nth=$3
+  shift 3
+  code=0
+  strace -f -o trace -e "trace=$call" -e "inject=$call:$action:when=$nth" \
+    "$PROGRAM" -p film -f usb -f local "$@" > out 2> err || code=$?
+  grep -q 'INJECTED\|killed by SIGKILL' trace
+}
+
+start_over() {
+  rm -rf film usb local
+  mkdir usb local
+  homeward init
+}
+
+expect_home_once() {
+  expect_exit 0 homeward return
+  expect_names film/shot v001
+  expect_work film/shot/v001
+  left=$(find usb local film/shot -mindepth 1 -maxdepth 1 ! -name v001 ! -name .homeward-lock)
+  [ -z "$left" ] || die "left behind: $left"
+}
+
+mkdir -p work/maps
+echo scene > work/shot.blend
+echo map > work/maps/oak.png
+
+# Any failure in the project sends the save to the first fallback.
+for fault in fsync:EIO fsync:ENOSPC pwrite64:ENOSPC pwrite64:EDQUOT mkdirat:EROFS renameat2:EROFS; do
+  n=1
+  while start_over && with_fault "${fault%:*}" "error=${fault#*:}" $n save work/shot.blend work/maps; do
+    [ $code = 0 ] || die "$fault at $n: exit code $code: $(cat err)"
+    expect_text out 'saved shot in a fallback: usb/'
+    expect_work usb/stranded-*
+    [ ! -e film/shot/v001 ] || die "$fault at $n left a version"
+    expect_home_once
+    n=$((n + 1))
+  done
+  [ $n -gt 1 ] || die "$fault was never injected"
+done
+
+# If no sync works, nothing is reported as saved.
+start_over
+with_fault fsync error=EIO 1+ save work/shot.blend work/maps
+[ $code = 1 ] && [ ! -s out ] || die "saved without a sync: $(cat out)"
+
+# However a return is cut short, the next one finishes it.
+for fault in fsync:error=EIO fsync:signal=KILL renameat2:signal=KILL unlinkat:signal=KILL; do
+  n=1
+  while :; do
+    start_over
+    mv film away
+    expect_exit 0 homeward save work/shot.blend work/maps
+    mv away film
+    with_fault "${fault%%:*}" "${fault#*:}" $n return || break
+    [ $code != 0 ] || die "$fault at $n went unreported"
+    expect_home_once
+    n=$((n + 1))
+  done
+  [ $n -gt 1 ] || die "$fault was never injected"
+done
