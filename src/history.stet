@@ -35,6 +35,12 @@ fn latest_main(history: [Entry]) -> Number {
 }
 
 fn latest_side(history: [Entry], number: Number) -> Number {
+  claim every entry in history {
+    if entry.version.number == number { entry.version.side <= result }
+  }
+
+  claim result == 0 or any entry in history { entry.version.side == result }
+
   var latest: Number = 0
   for entry in history {
     if entry.version.number == number and entry.version.side > latest {
@@ -47,10 +53,56 @@ fn latest_side(history: [Entry], number: Number) -> Number {
 
 fn successor(number: Number) -> Number { number.checked_add(1) else fail NoNumberLeft {} }
 
+spec fn has_main(history: [Entry], number: Int) -> Bool {
+  number == 0 or any entry in history { entry.version.side == 0 and entry.version.number == number }
+}
+
+spec fn continues_main_line(history: [Entry], save: Origin) -> Bool {
+  base = save.came_from
+  is_reached = base.number == 0 or any entry in history {
+    entry.version.side == 0 and entry.version.number >= base.number
+  }
+
+  base.side == 0 and is_reached and every entry in history {
+    if entry.version.side == 0 and entry.version.number > base.number {
+      entry.origin is some(other) and other.artist == save.artist and other.stamp <= save.stamp
+    }
+  }
+}
+
 // Returns the version that a save becomes: the next one if that buries nothing, and otherwise a
 // side version of the one that it came from. A save from a version beyond the latest, as after a
 // restore from a backup, goes to the side too, since nothing says what that version included.
 pub fn place(history: [Entry], save: Origin) -> Version {
+  // The name is free, and there always is one until the numbers run out.
+  claim if succeeds {
+    every entry in history { entry.version != result }
+  }
+
+  claim if fails {
+    any entry in history {
+      max(entry.version.number, entry.version.side) == Int.max_value()
+    }
+  }
+
+  // It joins the main line exactly when it came from there, and all that has been added since is
+  // the same artist's earlier work.
+  claim if succeeds { (result.side == 0) == continues_main_line(history, save) }
+  claim if succeeds and result.side == 0 {
+    has_main(history, result.number - 1) and every entry in history {
+      if entry.version.side == 0 { entry.version.number < result.number }
+    }
+  }
+
+  claim if succeeds and result.side != 0 { result.number == save.came_from.number }
+
+  // A colleague who saved after the artist opened the scene never finds this save on top of theirs.
+  claim every entry in history {
+    if succeeds and entry.version.side == 0 and entry.origin?.artist != save.artist {
+      entry.version.number <= save.came_from.number or result.side > 0
+    }
+  }
+
   latest = latest_main(history)
   base = save.came_from
   if base.is_main() and base.number <= latest and not history.any(e => would_bury(save, e)) {
@@ -63,6 +115,11 @@ pub fn place(history: [Entry], save: Origin) -> Version {
 // Returns a stamp for a new save: its time, unless the clock is behind one of the artist's earlier
 // saves. Only a forged record has the largest stamp, which nothing can follow.
 pub fn stamp_after(earlier: [Origin], artist: Str, time: Stamp) -> Stamp {
+  claim result >= time
+  claim every origin in earlier {
+    if origin.artist == artist and origin.stamp < Int.max_value() { origin.stamp < result }
+  }
+
   var stamp = time
   for origin in earlier {
     if origin.artist == artist and stamp <= origin.stamp < Int.max_value() {
