@@ -35,6 +35,26 @@ pub fn deposit(
   record: Record,
   open_source: fn(Str) -> io.File fails io.Error,
 ) {
+  claim if succeeds { io.File.sync never failed and io.Folder.sync never failed }
+
+  // It has a synced file for each one in the record and for the record itself, and they read back.
+  claim if succeeds { io.File.sync.calls.size == record.files.size + 1 }
+  claim if succeeds {
+    any verify(_, checked) returned _ { checked == record }
+  }
+
+  // It got its name, and a sync came after that.
+  claim if succeeds {
+    any io.Folder.rename_new(to: given) returned _ { given == name }
+  }
+
+  claim if succeeds {
+    after io.Folder.rename_new returned _ { io.Folder.sync returned _ }
+  }
+
+  // No folder is renamed before that check, so an unfinished draft never gets the name.
+  claim before io.Folder.rename_new { verify returned _ }
+
   scratch = new_scratch_name()
   {
     parent.make_folders(scratch, durable: false)

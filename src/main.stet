@@ -4,6 +4,7 @@ import error
 import io
 import tasks
 import unix { Process }
+import ./bundles
 import ./fallbacks
 import ./locations
 import ./messages { say, warn }
@@ -13,6 +14,37 @@ import ./returning
 import ./saving
 import ./sources
 import ./versions { Version }
+
+// A fallback copy is only removed once the project's copy of that same save has been confirmed.
+claim before fallbacks.Stranded.remove(stranded) {
+  any projects.Scene.confirm(_, _, record) returned _ { record == stranded.record }
+}
+
+// Nothing else removes a save. The other two only remove their own failed attempt, or a leftover.
+claim never uses io.Folder.remove_tree except [
+  fallbacks.Stranded.remove,
+  bundles.deposit,
+  bundles.sweep,
+]
+
+// These are the only ways that it changes files. None of the calls that replace a file is among
+// them.
+claim never uses files except [
+  files.read,
+  projects.init,
+  io.Folder.open_to_edit,
+  io.Folder.make_folders,
+  io.Folder.create_new,
+  io.Folder.open_to_write,
+  io.Folder.rename_new,
+  io.Folder.remove_tree,
+  io.Folder.sync,
+  io.Folder.lock,
+  io.File.add,
+  io.File.sync,
+  io.File.lock,
+  io.sync_parent,
+]
 
 // Saves scenes as versions in a project folder, or in a fallback folder when that fails.
 data Homeward {

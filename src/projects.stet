@@ -128,6 +128,11 @@ pub fn Scene.home_of(self, record: Record) -> Text? { @homes.get(record.id) }
 // Fails unless the version `name` is durable, and holds this save byte for byte. The run that added
 // it may have been killed before its last sync.
 pub fn Scene.confirm(self, name: Str, record: Record) {
+  claim if succeeds { io.Folder.sync returned _ and io.Folder.sync never failed }
+  claim if succeeds {
+    any bundles.verify(_, checked) returned _ { checked == record }
+  }
+
   bundle = @folder.subfolder(name)
   bundles.sync(bundle, record)
   @folder.sync()

@@ -1,6 +1,7 @@
 // Makes one save, in the first folder that can hold it.
 import cli
 import uuid
+import ./bundles
 import ./fallbacks
 import ./history { Origin, Stamp }
 import ./messages { warn }
@@ -43,6 +44,16 @@ pub NoFolderLeft is Shown {
 // Every attempt has the same record. So if a failed one can't be taken back, the two copies are
 // still one save, which comes home once.
 pub fn save(project: Path, spares: [cli.File], take record: Record, files: Sources) -> Saved {
+  // It reports success exactly when a folder has taken the save, and it tries no more after that.
+  claim succeeds == (bundles.deposit returned _)
+  claim before bundles.deposit { not bundles.deposit returned _ }
+
+  // It only gives up once it has tried the project and every fallback.
+  claim before fallbacks.strand { save_at_home failed }
+  claim if fails {
+    save_at_home called and fallbacks.strand.calls.size == spares.size
+  }
+
   // A fallback that can't be read mustn't stop the save. The clock then has to keep the order.
   stamp_after(edit record.origin, fallbacks.discover(spares).saves.map(each => each.record.origin))
 
