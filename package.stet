@@ -2,5 +2,6 @@ stet 55 sha384:26ddffcae810c9e652173bd82c143449b901fbec22662ef3d37be99e9c436ea6b
 
 // All that this program may access. If its code needs more, stet check says what to add.
 limits src/main.stet
-  may read args, .
-  may edit $--project, $-p, each $--fallback, each $-f
+  // Listing the folders would refuse a link to the project that's inside a fallback, as ~/film is
+  // inside ~. Every change is made below one of the given folders, by calls that follow no link.
+  may edit anything

@@ -69,6 +69,10 @@ expect_names film/shot "v001 v002 v003 $(seq -f 'v003-side%g' 7 | paste -sd ' ')
 [ "$(grep -h '"artist"' film/shot/v003-*/.homeward.json film/shot/v004/.homeward.json | sort -u | wc -l)" = 8 ]
 is_empty stick
 
+# The link to the project may be inside a fallback, as when that's the artist's home folder.
+expect_exit 0 "$PROGRAM" -p film -f . save work/shot.blend --name linked
+expect_text out 'saved linked as v001'
+
 # A limit on file sizes is a failure to report, and not a signal to die of.
 head -c 100000 /dev/zero > scene
 (ulimit -f 50; expect_exit 1 save --from v4)
