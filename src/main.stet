@@ -105,13 +105,12 @@ fn save(
   options: Save,
 ) {
   files = sources.gather(scene, companions)
-  record = saving.new_record(
-    locations.absolute(project.text()),
-    options.name else default_scene_name(scene),
-    options.artist else default_artist(),
-    options.came_from else versions.blank,
-    files,
-  )
+  name = options.name else default_scene_name(scene)
+  artist = options.artist else default_artist()
+  came_from = options.came_from else versions.blank
+  returning.catch_up(project, spares, name, artist)
+
+  record = saving.new_record(locations.absolute(project.text()), name, artist, came_from, files)
   match saving.save(project.path(), spares, record, files) {
     :at_home(version) => say("saved {record.scene} as {version}")
     :stranded(path) => say("saved {record.scene} in a fallback: {path}")

@@ -316,6 +316,25 @@ test "stranded saves come home as side versions if a colleague has saved since" 
   })
 }
 
+test "a new save brings the artist's stranded ones home ahead of it" with scenarios {
+  in_studio(() => {
+    _ = strand_two_saves()
+    write_work("four")
+    result = save_as("ann", "--from v1")
+    expect result.stdout.count("is home") == 2 and result.stdout.ends_with("saved shot as v004\n")
+    expect_home("v002", "v003")
+    expect holds_work("film/shot/v004", "four")
+  })
+}
+
+test "a stranded save that's damaged doesn't stop a new one" with scenarios {
+  in_studio(() => {
+    (first, _) = strand_two_saves()
+    write_file("{first}/{each("shot.blend", ".homeward.json")}", "damaged")
+    expect save_as("ann", "--from v1").stdout.ends_with("saved shot as v003\n")
+  })
+}
+
 test "a save that turns up late doesn't bury a newer one" with scenarios {
   in_studio(() => {
     _ = strand_two_saves()
@@ -582,6 +601,14 @@ fn Model.arrive(edit self, made: ModelSave) {
   }
 }
 
+fn Model.can_see(self, made: ModelSave) -> Bool { @has_usb or not made.is_on_usb }
+
+fn Model.return_saves(edit self, is_wanted: fn(ModelSave) -> Bool) {
+  found = @stranded.filter(made => @can_see(made) and is_wanted(made))
+  for made in found { @arrive(made) }
+  @stranded.retain(made => not found.has(made))
+}
+
 fn Model.folders(self) -> Map<Text, Text> {
   var folders = Map<Text, Text>()
   for at, made in @main_line { folders["v{(at + 1).zero_pad(3)}"] = "{made.turn}" }
@@ -607,14 +634,13 @@ fn Model.play(edit self, turn: Int, step: Step) {
       made = ModelSave { turn, artist, opened: @opened[Int(artist)], is_on_usb: @has_usb }
       write_work("{turn}")
       expect save_as(artist.name, "--from v{made.opened}").exit_code == 0
-      if @has_project { @arrive(made) } else { @stranded.push(made) }
+      @stranded.push(made)
+      if @has_project { @return_saves(other => other.artist == artist) }
     }
     :bring_home => {
-      found = @stranded.filter(made => @has_usb or not made.is_on_usb)
-      expect homeward("return").exit_code == if @has_project or found.is_empty() { 0 } else { 1 }
-      if not @has_project { return }
-      for made in found { @arrive(made) }
-      @stranded.retain(made => not found.has(made))
+      is_stuck = not @has_project and @stranded.any(made => @can_see(made))
+      expect homeward("return").exit_code == if is_stuck { 1 } else { 0 }
+      if @has_project { @return_saves(_ => true) }
     }
   }
 }

@@ -42,6 +42,22 @@ pub fn bring_home(project: cli.File, spares: [cli.File], former_paths: [Text]) -
   report
 }
 
+// Brings home one artist's saves of a scene, ahead of a new one. If that got there first, they
+// could only be side versions. Whatever goes wrong here mustn't stop the new save, and the next
+// `bring_home` reports it.
+pub fn catch_up(project: cli.File, spares: [cli.File], scene: Str, artist: Str) {
+  known_paths = projects.known_paths(project)
+  saves = fallbacks.discover(spares).saves.filter(save => {
+    record = save.record
+    known_paths.has(record.project) and record.scene == scene and record.origin.artist == artist
+  })
+
+  if saves.is_empty() { return }
+
+  var unreported = Report {}
+  return_scene(project.path(), scene, saves, edit unreported) catch _ {}
+}
+
 // If the project can't take a save, the later ones wait too, to keep their order. But a fallback
 // copy that can't be read doesn't hold them up, since it may never mend.
 fn return_scene(project: Path, name: Str, saves: [Stranded], edit report: Report) {
