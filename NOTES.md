@@ -5,7 +5,10 @@
   `user@host` unless it's given. So one person on two machines counts as two, which at worst makes a
   side version.
 - **What if the artist's own later save got home first?** The spec only sends a save to the side for
-  a colleague's. Here the older save goes to the side too, or it would bury newer work.
+  a colleague's. Here the older save goes to the side too, or it would bury newer work. That takes
+  an older save that was out of reach at the time, as on an unplugged drive.
+- **Should newer saves wait for an older one that's damaged or can't be read?** Here they don't,
+  since it may never mend. They do wait if it's the project that can't take the older one.
 - **What if a colleague has saved since, and the project folder works?** The spec only speaks of
   stranded saves. Here a direct save follows the same rule, and becomes a side version.
 
@@ -16,5 +19,26 @@
 3. Nobody ever sees half of a save.
 4. No version is ever overwritten, and my save never becomes the latest on top of a colleague's
    version that it didn't come from, or on top of my own newer work.
-5. My stranded saves come home in the order that I made them, each of them once.
+5. Each of my stranded saves comes home once, and those that can be read come in the order that I
+   made them.
 6. A fallback copy stays until the project's copy is synced and its bytes are verified.
+
+## Other rules
+- A folder without `init`'s marker counts as a missing project, since an unmounted share looks so.
+- A fallback that's missing is passed over and never created. `status` and `return` mention it, and
+  it doesn't change their exit codes. Nor does a save for another project, which is left alone.
+- A companion below the scene's folder keeps its relative path, and any other goes beside the scene.
+  Only names and bytes are kept: not modes, times or empty folders.
+- Nothing is saved if a companion is missing or changes during the save, if two would have one name,
+  or if a companion folder has a link or a pipe in it. A link on the command line is followed.
+- A version with no readable record, or with the same record as another, was made by hand, and
+  counts as a colleague's. Names that aren't like v003 or v003-side1 are ignored.
+- A save from a side version, or from a version beyond the latest, becomes a side version. A new
+  scene comes from v000, so its side versions are v000-side1 and so on.
+- A save is known to be home by its record. If that version or its record is lost while the fallback
+  copy is still there, the save comes home again.
+- A fallback copy that has been edited is kept and reported, and doesn't come home. One with an extra
+  file comes home, and is kept too. So is one whose version at home has the wrong bytes.
+- Runs take turns at a scene in the project. One that has waited 30 s takes the project as failed.
+  A save that has stranded ones to bring home first may wait twice.
+- A killed run's hidden draft is removed by the next run that writes to that folder.
