@@ -681,3 +681,39 @@ test "with --every, saves come home by themselves, and an outage is told once" w
     expect homeward("return --every 0s").exit_code == 2
   })
 }
+
+test "a save that's home doesn't come again because a read of its version failed" with scenarios {
+  set_time_limit(120s)
+  in_studio(() => {
+    unplug("film")
+    path = strand("one")
+    plug_in("film")
+    write_file("{path}/stray", "This keeps the copy after the save has come home.")
+    expect homeward("return").exit_code == 1
+
+    failing = each(0..=120)
+    main_host().edit_disk(disk => disk.failing_calls = [failing])
+    _ = homeward("return")
+    if failing == 120 {
+      expect main_host().edit_disk(disk => disk.failing_calls.size) == 1
+    }
+
+    main_host().edit_disk(disk => disk.failing_calls = [])
+    expect work_at_home() == ["one"]
+  })
+}
+
+test "a copy that's edited while its save comes home isn't removed" with scenarios {
+  in_studio(() => {
+    unplug("film")
+    path = strand("one")
+    name = path.trim_prefix("usb/")
+    record =
+      on_machine(() => records.read(io.Folder.open_to_read("usb/{name}")) catch e { panic("{e}") })
+    stranded = fallbacks.Stranded { fallback: "usb", name, record }
+
+    write_file("{path}/shot.blend", "new work")
+    main_host().run_function(() => { expect stranded.remove() fails bundles.Mismatch { .. } })
+    expect read_file("{path}/shot.blend") == "new work"
+  })
+}
