@@ -15,6 +15,17 @@ import ./saving
 import ./sources
 import ./versions { Version }
 
+// Another project's save is never brought home, and its fallback copy is never removed.
+claim before returning.ensure_home(_, stranded, _) { is_for_this_project(stranded.record) }
+claim before fallbacks.Stranded.remove(stranded) { is_for_this_project(stranded.record) }
+
+spec fn is_for_this_project(record: Record) -> Bool {
+  any projects.known_paths returned paths { paths.has(record.project) }
+}
+
+// A save only gets into the project as it's made, or by way of `ensure_home`.
+claim never uses projects.Scene.add except [saving.save_at_home, returning.ensure_home]
+
 // A fallback copy is only removed once the project's copy of that same save has been confirmed.
 claim before fallbacks.Stranded.remove(stranded) {
   any projects.Scene.confirm(_, _, record) returned _ { record == stranded.record }

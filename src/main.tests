@@ -327,6 +327,24 @@ test "a new save brings the artist's stranded ones home ahead of it" with scenar
   })
 }
 
+test "a new save leaves the stranded saves of another project, scene or artist" with scenarios {
+  in_studio(() => {
+    unplug("film")
+    options = each(
+      "-p advert save --name shot --artist ann",
+      "-p film save --name prop --artist ann",
+      "-p film save --name shot --artist bob",
+    )
+    expect run_command("-f usb {options} work/shot.blend work/maps").exit_code == 0
+    plug_in("film")
+
+    write_work("two")
+    expect save_as("ann") == printed("saved shot as v001")
+    expect names_in("film") == ["shot"] and work_at_home() == ["two"]
+    expect work_in_fallbacks() == ["one"]
+  })
+}
+
 test "a stranded save that's damaged doesn't stop a new one" with scenarios {
   in_studio(() => {
     (first, _) = strand_two_saves()

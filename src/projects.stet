@@ -33,17 +33,20 @@ pub fn open(path: Path) -> io.Folder {
   project
 }
 
-// Returns the paths that a record may know this project by: as it's given, and with links resolved.
-pub fn known_paths(project: cli.File) -> List<Text> {
-  given = locations.absolute(project.text())
+// Returns the paths that a record may know this project by: as it's given, as it was formerly, and
+// with links resolved.
+pub fn known_paths(project: cli.File, former_paths: [Text] = []) -> List<Text> {
+  var paths: List<Text> = [locations.absolute(project.text())]
+  for path in former_paths { paths.push(locations.absolute(path)) }
 
   // A project that's away can't be resolved, and whatever opens it reports that.
-  resolved = io.real_path(project.path()) catch _ { return [given] }
-  [given, resolved]
+  resolved = io.real_path(project.path()) catch _ { return paths }
+  paths + [resolved]
 }
 
 // A scene's folder, locked against other runs until this is dropped.
 pub type Scene {
+  pub readonly name: Text,
   folder: io.Folder,
   lock: io.File,
   pub readonly history: List<Entry>,
@@ -51,6 +54,8 @@ pub type Scene {
 }
 
 pub fn lock_scene(project: io.Folder, name: Str) -> Scene {
+  claim if succeeds { result.name == name }
+
   project.make_folders(name)
   folder = project.subfolder(name)
   lock = folder.open_to_write(lock_name, durable: false)
@@ -63,7 +68,7 @@ pub fn lock_scene(project: io.Folder, name: Str) -> Scene {
     if each.record is some(record) and not homes.has(record.id) { homes[record.id] = each.name }
   }
 
-  Scene { folder, lock, history: history_of(stored), homes }
+  Scene { name, folder, lock, history: history_of(stored), homes }
 }
 
 data Stored { name: Text, version: Version, record: Record? }
@@ -115,6 +120,8 @@ pub fn Scene.add(
   record: Record,
   open_source: fn(Str) -> io.File fails io.Error,
 ) -> Version {
+  proved require record.scene == @name
+
   version = history.place(@history, record.origin)
   bundles.deposit(@folder, "{version}", record, open_source)
   @history.push(Entry { version, origin: record.origin })
@@ -128,6 +135,8 @@ pub fn Scene.home_of(self, record: Record) -> Text? { @homes.get(record.id) }
 // Fails unless the version `name` is durable, and holds this save byte for byte. The run that added
 // it may have been killed before its last sync.
 pub fn Scene.confirm(self, name: Str, record: Record) {
+  proved require record.scene == @name
+
   claim if succeeds { io.Folder.sync returned _ and io.Folder.sync never failed }
   claim if succeeds {
     any bundles.verify(_, checked) returned _ { checked == record }

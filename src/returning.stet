@@ -3,7 +3,6 @@
 import cli
 import io
 import ./fallbacks { Stranded }
-import ./locations
 import ./messages { say }
 import ./projects { Scene }
 
@@ -16,9 +15,7 @@ pub fn Report.lines(self) -> List<LogLine> { @notes + @problems }
 
 // Prints a line for each save as it comes home.
 pub fn bring_home(project: cli.File, spares: [cli.File], former_paths: [Text]) -> Report {
-  var known_paths = projects.known_paths(project)
-  for path in former_paths { known_paths.push(locations.absolute(path)) }
-
+  known_paths = projects.known_paths(project, former_paths)
   for spare in spares { fallbacks.sweep(spare.path()) }
   findings = fallbacks.discover(spares)
   var report = Report { problems: findings.problems }
@@ -26,6 +23,12 @@ pub fn bring_home(project: cli.File, spares: [cli.File], former_paths: [Text]) -
 
   var by_scene = Map<Text, List<Stranded>>()
   for save in findings.saves {
+    invariant every name, saves in by_scene {
+      every each in saves {
+        each.record.scene == name and known_paths.has(each.record.project)
+      }
+    }
+
     if known_paths.has(save.record.project) {
       by_scene.get_or_insert(save.record.scene, []).push(save)
     } else {
@@ -46,6 +49,10 @@ pub fn bring_home(project: cli.File, spares: [cli.File], former_paths: [Text]) -
 // could only be side versions. Whatever goes wrong here mustn't stop the new save, and the next
 // `bring_home` reports it.
 pub fn catch_up(project: cli.File, spares: [cli.File], scene: Str, artist: Str) {
+  claim before ensure_home(_, save, _) {
+    save.record.scene == scene and save.record.origin.artist == artist
+  }
+
   known_paths = projects.known_paths(project)
   saves = fallbacks.discover(spares).saves.filter(save => {
     record = save.record
@@ -61,8 +68,12 @@ pub fn catch_up(project: cli.File, spares: [cli.File], scene: Str, artist: Str) 
 // If the project can't take a save, the later ones wait too, to keep their order. But a fallback
 // copy that can't be read doesn't hold them up, since it may never mend.
 fn return_scene(project: Path, name: Str, saves: [Stranded], edit report: Report) {
+  proved require every save in saves { save.record.scene == name }
+
   var scene = projects.lock_scene(projects.open(project), name)
   for save in saves {
+    invariant scene.name == name
+
     opened = save.open() catch e {
       report.problems.push("kept {save.path()}, which can't be verified: {e}")
       continue
@@ -76,11 +87,16 @@ fn return_scene(project: Path, name: Str, saves: [Stranded], edit report: Report
 
 // Returns the name of the save's version, which it adds unless there's one already.
 fn ensure_home(edit scene: Scene, save: Stranded, bundle: io.Folder) -> Text {
+  proved require save.record.scene == scene.name
+  claim scene.name == old scene.name
+
   if scene.home_of(save.record) is some(version) { return version }
   "{scene.add(save.record, name => bundle.open(name))}"
 }
 
 fn finish(scene: Scene, version: Str, save: Stranded) {
+  proved require save.record.scene == scene.name
+
   scene.confirm(version, save.record)
   say("{save.record.scene} is home as {version}, from {save.path()}")
   save.remove()
