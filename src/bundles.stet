@@ -91,8 +91,25 @@ fn write_synced(draft: io.Folder, record: Record, open_source: fn(Str) -> io.Fil
   draft.sync()
 }
 
+// An empty `path` is the folder itself.
+pub spec fn has_synced(folder: io.Folder, path: Str) -> Bool {
+  any io.Folder.sync(parent, synced) returned _ { identical(parent, folder) and synced == path }
+}
+
 // Syncs a bundle that this run may not have written.
 pub fn sync(bundle: io.Folder, record: Record) {
+  claim if succeeds {
+    has_synced(bundle, records.file_name) and has_synced(bundle, "")
+  }
+
+  claim if succeeds {
+    every name, _ in record.files { has_synced(bundle, name) }
+  }
+
+  claim if succeeds {
+    every folder in folders_of(record) { has_synced(bundle, folder) }
+  }
+
   for name, _ in record.files { bundle.sync(name) }
   bundle.sync(records.file_name)
   for folder in folders_of(record) { bundle.sync(folder) }
@@ -101,6 +118,12 @@ pub fn sync(bundle: io.Folder, record: Record) {
 
 // Returns every folder below the top that leads to one of the record's files.
 fn folders_of(record: Record) -> Set<Text> {
+  claim every name, _ in record.files {
+    every at in 0..name.size {
+      if name[at] == '/' { result.has(name[..at]) }
+    }
+  }
+
   var folders = Set<Text>()
   for name, _ in record.files {
     for at, byte in name.bytes {

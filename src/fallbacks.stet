@@ -26,6 +26,17 @@ fn hold_off_sweeps(folder: io.Folder) -> io.Lock? {
 // Stores a save, durably, and returns its path. The folder is never created, since one that's
 // missing is usually on a drive that isn't mounted, and the mount would later hide the save.
 pub fn strand(path: Path, record: Record, open_source: fn(Str) -> io.File fails io.Error) -> Text {
+  // The save went into this folder, and the folder's own name is synced too.
+  claim if succeeds {
+    any io.sync_parent(synced) returned _ { identical(synced, path) }
+  }
+
+  claim before bundles.deposit(parent, _, deposited, _) {
+    deposited == record and any io.Folder.open_to_edit(opened) returned folder {
+      identical(opened, path) and identical(folder, parent)
+    }
+  }
+
   sweep(path)
   folder = io.Folder.open_to_edit(path)
   _lock = hold_off_sweeps(folder)

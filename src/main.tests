@@ -21,6 +21,9 @@ fn on_machine<R>(f: fn() -> R fails io.Error) -> R {
 fn unplug(folder: Str) { on_machine(() => io.rename("./{folder}", "./{folder}-away")) }
 fn plug_in(folder: Str) { on_machine(() => io.rename("./{folder}-away", "./{folder}")) }
 
+// This is the worst power cut. `scenarios.power_loss` may spare some of it.
+fn lose_what_is_not_synced() { main_host().edit_disk(disk => disk.restart(0)) }
+
 fn homeward(arguments: Str) -> CommandResult { run_command("-p film -f usb -f local {arguments}") }
 
 fn write_work(text: Str) {
@@ -405,6 +408,39 @@ test "a copy stays while it has a stray file, or the bytes at home are wrong" wi
     write_file("film/shot/v002/shot.blend", "scene two")
     expect homeward("return") == printed("shot is home as v002, from {first}")
     expect_next_versions()
+  })
+}
+
+// The artist has copied the save into the project, and nothing has synced that copy.
+test "a save that was carried home by hand is synced before its fallback copy goes" with scenarios {
+  in_studio(() => {
+    unplug("film")
+    path = strand("one")
+    plug_in("film")
+    bundle_name = path.trim_prefix("usb/")
+    on_machine(() => {
+      bundle = io.Folder.open_to_read("usb/{bundle_name}")
+      project = io.Folder.open_to_edit("film")
+      project.make_folders("shot/v001/maps", durable: false)
+      for name in ["shot.blend", "maps/oak.png", ".homeward.json"] {
+        project.create_new("shot/v001/{name}", replacing: none).add(bundle.read(name))
+      }
+    })
+
+    expect homeward("return") == printed("shot is home as v001, from {path}")
+    lose_what_is_not_synced()
+    expect work_at_home() == ["one"] and work_in_fallbacks().is_empty()
+    expect read_file("film/shot/v001/.homeward.json") is some(record)
+      and record.contains(`"artist": "ann"`)
+  })
+}
+
+test "a save survives a power cut in a fallback that was only just made" with scenarios {
+  in_studio(() => {
+    on_machine(() => io.make_folders("new", durable: false))
+    path = stranded_path(run_command("-p away -f new save work/shot.blend work/maps"))
+    lose_what_is_not_synced()
+    expect holds_work(path, "one")
   })
 }
 

@@ -138,12 +138,31 @@ pub fn Scene.confirm(self, name: Str, record: Record) {
   proved require record.scene == @name
 
   claim if succeeds { io.Folder.sync returned _ and io.Folder.sync never failed }
+
+  // That version's contents are synced, and so is its name in the scene's folder.
   claim if succeeds {
-    any bundles.verify(_, checked) returned _ { checked == record }
+    any bundles.sync(bundle, synced) returned _ { @is_version(bundle, name) and synced == record }
   }
+
+  claim if succeeds { bundles.has_synced(@folder, "") }
+
+  // Its bytes are read back, and only once they're synced.
+  claim if succeeds {
+    any bundles.verify(bundle, checked) returned _ {
+      @is_version(bundle, name) and checked == record
+    }
+  }
+
+  claim before bundles.verify { bundles.sync returned _ }
 
   bundle = @folder.subfolder(name)
   bundles.sync(bundle, record)
   @folder.sync()
   bundles.verify(bundle, record)
+}
+
+spec fn Scene.is_version(self, bundle: io.Folder, name: Str) -> Bool {
+  any io.Folder.subfolder(parent, path) returned opened {
+    identical(parent, @folder) and path == name and identical(opened, bundle)
+  }
 }
