@@ -17,8 +17,24 @@ const scratch_prefix = ".homeward-tmp-"
 
 fn new_scratch_name() -> Text { "{scratch_prefix}{uuid.v4(Random.bytes(16))}" }
 
+spec fn has_read_digest(folder: io.Folder, name: Str, expected: Str) -> Bool {
+  any io.Folder.open(parent, path) returned file {
+    identical(parent, folder) and path == name and any records.digest(hashed) returned digest {
+      identical(hashed, file) and digest == expected
+    }
+  }
+}
+
 // Reads a bundle, and fails unless it has this record and all the bytes that it describes.
 pub fn verify(bundle: io.Folder, record: Record) {
+  claim if succeeds {
+    any records.read(folder) returned found { identical(folder, bundle) and found == record }
+  }
+
+  claim if succeeds {
+    every name, expected in record.files { has_read_digest(bundle, name, expected) }
+  }
+
   if records.read(bundle) != record { fail Mismatch { path: bundle.name_of(records.file_name) } }
   for name, expected in record.files {
     if records.digest(bundle.open(name)) != expected {
@@ -49,11 +65,16 @@ pub fn deposit(
   }
 
   claim if succeeds {
-    after io.Folder.rename_new returned _ { io.Folder.sync returned _ }
+    after io.Folder.rename_new returned _ { has_synced(parent, "") }
   }
 
   // No folder is renamed before that check, so an unfinished draft never gets the name.
   claim before io.Folder.rename_new { verify returned _ }
+
+  // What gets the name is the very draft that was written, synced and read back.
+  claim before io.Folder.rename_new(folder, from, _, _, _) {
+    identical(folder, parent) and (from == name or is_finished_draft(parent, from, record))
+  }
 
   scratch = new_scratch_name()
   {
@@ -74,7 +95,49 @@ pub fn deposit(
   }
 }
 
+spec fn is_finished_draft(parent: io.Folder, name: Str, record: Record) -> Bool {
+  any io.Folder.subfolder(folder, path) returned draft {
+    is_written = any write_synced(target, written, _) returned _ {
+      identical(target, draft) and written == record
+    }
+
+    is_verified = any verify(target, checked) returned _ {
+      identical(target, draft) and checked == record
+    }
+
+    identical(folder, parent) and path == name and is_written and is_verified
+  }
+}
+
+spec fn has_synced_file(file: io.File) -> Bool {
+  any io.File.sync(synced) returned _ { identical(synced, file) }
+}
+
+spec fn has_made_synced_file(folder: io.Folder, name: Str) -> Bool {
+  any io.Folder.create_new(parent, path, _, _, _) returned file {
+    identical(parent, folder) and path == name and has_synced_file(file)
+  }
+}
+
 fn write_synced(draft: io.Folder, record: Record, open_source: fn(Str) -> io.File fails io.Error) {
+  // Each file is synced, and nothing is written to it after that.
+  claim if succeeds { has_made_synced_file(draft, records.file_name) }
+  claim if succeeds {
+    every name, _ in record.files { has_made_synced_file(draft, name) }
+  }
+
+  claim if succeeds {
+    after io.File.add(file, _) returned _ { has_synced_file(file) }
+  }
+
+  // Each folder is synced, once all the files have their names.
+  claim if succeeds { has_synced(draft, "") }
+  claim if succeeds {
+    every folder in folders_of(record) { has_synced(draft, folder) }
+  }
+
+  claim before io.Folder.create_new { io.Folder.sync never called }
+
   folders = folders_of(record)
   for folder in folders { draft.make_folders(folder, durable: false) }
   for name, _ in record.files {
@@ -87,7 +150,12 @@ fn write_synced(draft: io.Folder, record: Record, open_source: fn(Str) -> io.Fil
   record_file.add(record.encode())
   record_file.sync()
 
-  for folder in folders { draft.sync(folder) }
+  for folder in folders {
+    invariant every each in folders { _rest.has(each) or has_synced(draft, each) }
+
+    draft.sync(folder)
+  }
+
   draft.sync()
 }
 
