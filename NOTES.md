@@ -41,4 +41,5 @@
   file comes home, and is kept too. So is one whose version at home has the wrong bytes.
 - Runs take turns at a scene in the project. One that has waited 30 s takes the project as failed.
   A save that has stranded ones to bring home first may wait twice.
-- A killed run's hidden draft is removed by the next run that writes to that folder.
+- A killed run's hidden draft is removed by the next run that writes to that folder. A sync that
+  fails there disqualifies the folder for that save, as any other does.

@@ -43,6 +43,14 @@ pub fn verify(bundle: io.Folder, record: Record) {
   }
 }
 
+// `make_folders` and `sync_parent` sync a folder's name.
+pub spec fn has_no_failed_sync() -> Bool {
+  io.File.sync never failed
+    and io.Folder.sync never failed
+    and io.sync_parent never failed
+    and io.Folder.make_folders never failed
+}
+
 // Makes the bundle `name` in `parent`, from the files that `open_source` opens. It replaces
 // nothing. If it succeeds, the bundle is durable. If it fails, it takes back what it can.
 pub fn deposit(
@@ -212,14 +220,28 @@ pub fn discard(parent: io.Folder, name: Str) {
 
 // Frees the space that killed runs left taken. Hold a lock that keeps other writers out. Should one
 // get past it, its draft loses its name before any file, so it fails and can't publish a part.
+// It only fails if a sync does, since the folder's next sync can't be trusted then.
 pub fn sweep(parent: io.Folder) {
+  claim fails == (io.Folder.sync failed)
+
   names = parent.list_names() catch e { return warn_of_leftover(e) }
   for name in names {
     if not name.starts_with(scratch_prefix) { continue }
-    discard(parent, name) catch e {
-      if e.reason is not :denied { warn_of_leftover(e) }  // Another user's is theirs to clear.
+    scratch = new_scratch_name()
+    parent.rename_new(name, scratch, durable: false) catch e {
+      warn_unless_denied(e)
+      continue
     }
+
+    // A run that was killed in `discard` may have left a bundle's old name on the disk.
+    parent.sync()
+    parent.remove_tree(scratch, durable: false) catch e { warn_unless_denied(e) }
   }
 }
 
-fn warn_of_leftover(cause: io.Error) { warn("couldn't clean up: {cause}") }
+// Another user's leftover is theirs to clear.
+fn warn_unless_denied(cause: io.Error) {
+  if cause.reason is not :denied { warn_of_leftover(cause) }
+}
+
+pub fn warn_of_leftover(cause: io.Error) { warn("couldn't clean up: {cause}") }

@@ -10,7 +10,7 @@ const stranded_prefix = "stranded-"
 const sweep_wait = 5s
 
 // Clears out what killed runs have left, unless a run is writing there now. It's only housekeeping,
-// so a folder that can't be opened or locked is passed over.
+// so a folder that can't be opened or locked is passed over. It fails if a sync does.
 pub fn sweep(path: Path) {
   folder = io.Folder.open_to_edit(path) catch _ { return }
   _lock = folder.lock(0s) catch _ { return }
@@ -26,6 +26,8 @@ fn hold_off_sweeps(folder: io.Folder) -> io.Lock? {
 // Stores a save, durably, and returns its path. The folder is never created, since one that's
 // missing is usually on a drive that isn't mounted, and the mount would later hide the save.
 pub fn strand(path: Path, record: Record, open_source: fn(Str) -> io.File fails io.Error) -> Text {
+  claim if succeeds { bundles.has_no_failed_sync() }
+
   // The save went into this folder, and the folder's own name is synced too.
   claim if succeeds {
     any io.sync_parent(synced) returned _ { identical(synced, path) }

@@ -471,6 +471,24 @@ test "what a killed run left is cleared out, and nothing else is" with scenarios
   })
 }
 
+test "a sync that fails while a leftover is cleared disqualifies that folder" with scenarios {
+  in_studio(() => {
+    unplug("film")
+    write_file("usb/.homeward-tmp-1/shot.blend", "half")
+    main_host().edit_disk(disk => disk.failing_syncs = 1)
+    expect stranded_path(save_as("ann")).starts_with("local/")
+    expect names_in("usb").is_empty()
+  })
+}
+
+test "a leftover that can't be removed doesn't stop a save" with scenarios {
+  in_studio(() => {
+    write_file("film/shot/.homeward-tmp-1/maps/oak.png", "half")
+    on_machine(() => file_details.chmod("film/shot/.homeward-tmp-1/maps", 0o555))
+    expect save_as("ann") == printed("saved shot as v001")
+  })
+}
+
 test "a save falls back if a colleague's run never gives up the scene's lock" with scenarios {
   in_studio(() => {
     _ = save_as("bob")

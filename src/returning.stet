@@ -2,6 +2,7 @@
 // record. So after a crash at any point, it's enough to run it again.
 import cli
 import io
+import ./bundles
 import ./fallbacks { Stranded }
 import ./messages { say }
 import ./projects { Scene }
@@ -16,7 +17,10 @@ pub fn Report.lines(self) -> List<LogLine> { @notes + @problems }
 // Prints a line for each save as it comes home.
 pub fn bring_home(project: cli.File, spares: [cli.File], former_paths: [Text]) -> Report {
   known_paths = projects.known_paths(project, former_paths)
-  for spare in spares { fallbacks.sweep(spare.path()) }
+  for spare in spares {
+    fallbacks.sweep(spare.path()) catch e { bundles.warn_of_leftover(e) }
+  }
+
   findings = fallbacks.discover(spares)
   var report = Report { problems: findings.problems }
   for path in findings.missing { report.notes.push("the fallback {path} is missing") }

@@ -76,6 +76,8 @@ pub fn save(project: Path, spares: [cli.File], take record: Record, files: Sourc
 }
 
 fn save_at_home(project: Path, edit record: Record, files: Sources) -> Version {
+  claim if succeeds { bundles.has_no_failed_sync() }
+
   var scene = projects.lock_scene(projects.open(project), record.scene)
   stamp_after(edit record.origin, scene.history.filter_map(entry => entry.origin))
   scene.add(record, name => files.open(name))

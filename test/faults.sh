@@ -50,6 +50,16 @@ for fault in fsync:EIO fsync:ENOSPC pwrite64:ENOSPC pwrite64:EDQUOT mkdirat:EROF
   [ $n -gt 1 ] || die "$fault was never injected"
 done
 
+# So does a sync that fails while a killed run's draft is being cleared out.
+with_leftover() { start_over && mkdir -p film/shot/.homeward-tmp-1/maps; }
+n=1
+while with_leftover && with_fault fsync error=EIO $n save work/shot.blend work/maps; do
+  expect_text out 'saved shot in a fallback: usb/'
+  expect_home_once
+  n=$((n + 1))
+done
+[ $n -gt 1 ] || die "no sync was failed beside a leftover"
+
 # If no sync works, nothing is reported as saved.
 start_over
 with_fault fsync error=EIO 1+ save work/shot.blend work/maps
