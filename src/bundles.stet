@@ -15,7 +15,13 @@ pub Mismatch is Shown {
 // A folder with this prefix is being written or removed, and never counts as a save.
 const scratch_prefix = ".homeward-tmp-"
 
-fn new_scratch_name() -> Text { "{scratch_prefix}{uuid.v4(Random.bytes(16))}" }
+fn new_scratch_name() -> Text {
+  claim is_scratch(result)
+
+  "{scratch_prefix}{uuid.v4(Random.bytes(16))}"
+}
+
+pub spec fn is_scratch(name: Str) -> Bool { name.starts_with(".homeward-tmp-") }
 
 spec fn has_read_digest(folder: io.Folder, name: Str, expected: Str) -> Bool {
   any io.Folder.open(parent, path) returned file {
@@ -72,9 +78,7 @@ pub fn deposit(
     any io.Folder.rename_new(to: given) returned _ { given == name }
   }
 
-  claim if succeeds {
-    after io.Folder.rename_new returned _ { has_synced(parent, "") }
-  }
+  claim if succeeds { are_renames_synced(parent) }
 
   // No folder is renamed before that check, so an unfinished draft never gets the name.
   claim before io.Folder.rename_new { verify returned _ }
@@ -82,6 +86,11 @@ pub fn deposit(
   // What gets the name is the very draft that was written, synced and read back.
   claim before io.Folder.rename_new(folder, from, _, _, _) {
     identical(folder, parent) and (from == name or is_finished_draft(parent, from, record))
+  }
+
+  // It only takes back a bundle that it has just named itself.
+  claim before discard(folder, taken_back) {
+    identical(folder, parent) and taken_back == name and io.Folder.rename_new(to: name) returned _
   }
 
   scratch = new_scratch_name()
@@ -210,8 +219,17 @@ fn folders_of(record: Record) -> Set<Text> {
   folders
 }
 
+spec fn are_renames_synced(parent: io.Folder) -> Bool {
+  after io.Folder.rename_new returned _ { has_synced(parent, "") }
+}
+
 // Removes a bundle. It loses its name first, durably, so that a crash can't leave half of it there.
 pub fn discard(parent: io.Folder, name: Str) {
+  claim before io.Folder.rename_new(_, from, to, _, _) { from == name and is_scratch(to) }
+  claim before io.Folder.remove_tree {
+    io.Folder.rename_new returned _ and are_renames_synced(parent)
+  }
+
   scratch = new_scratch_name()
   parent.rename_new(name, scratch, durable: false)
   parent.sync()
@@ -223,6 +241,8 @@ pub fn discard(parent: io.Folder, name: Str) {
 // It only fails if a sync does, since the folder's next sync can't be trusted then.
 pub fn sweep(parent: io.Folder) {
   claim fails == (io.Folder.sync failed)
+  claim before io.Folder.rename_new(_, from, to, _, _) { is_scratch(from) and is_scratch(to) }
+  claim before io.Folder.remove_tree { are_renames_synced(parent) }
 
   names = parent.list_names() catch e { return warn_of_leftover(e) }
   for name in names {

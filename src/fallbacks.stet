@@ -23,6 +23,12 @@ fn hold_off_sweeps(folder: io.Folder) -> io.Lock? {
   folder.lock(sweep_wait, shared: true) catch _ { none }
 }
 
+spec fn is_opened(folder: io.Folder, path: Path) -> Bool {
+  any io.Folder.open_to_edit(given) returned opened {
+    identical(given, path) and identical(opened, folder)
+  }
+}
+
 // Stores a save, durably, and returns its path. The folder is never created, since one that's
 // missing is usually on a drive that isn't mounted, and the mount would later hide the save.
 pub fn strand(path: Path, record: Record, open_source: fn(Str) -> io.File fails io.Error) -> Text {
@@ -34,9 +40,7 @@ pub fn strand(path: Path, record: Record, open_source: fn(Str) -> io.File fails 
   }
 
   claim before bundles.deposit(parent, _, deposited, _) {
-    deposited == record and any io.Folder.open_to_edit(opened) returned folder {
-      identical(opened, path) and identical(folder, parent)
-    }
+    deposited == record and is_opened(parent, path)
   }
 
   sweep(path)
@@ -70,6 +74,10 @@ pub UnsavedFile is Shown {
 
 // Removes the fallback copy, unless somebody has worked in it: it would be their only copy.
 pub fn Stranded.remove(self) {
+  claim before bundles.discard(folder, name) {
+    name == @name and is_opened(folder, @fallback) and bundles.verify(record: @record) returned _
+  }
+
   folder = io.Folder.open_to_edit(@fallback)
   bundle = folder.subfolder(@name)
   bundles.verify(bundle, @record)

@@ -38,6 +38,15 @@ claim never uses io.Folder.remove_tree except [
   bundles.sweep,
 ]
 
+// Files are only deleted under a scratch name, and only these can give a save such a name.
+claim before io.Folder.remove_tree(_, name, _) { bundles.is_scratch(name) }
+
+claim never uses io.Folder.rename_new except [
+  fallbacks.Stranded.remove,
+  bundles.deposit,
+  bundles.sweep,
+]
+
 // These are the only ways that it changes files. None of the calls that replace a file is among
 // them.
 claim never uses files except [
