@@ -124,6 +124,8 @@ fn save(
   companions: [cli.File],
   options: Save,
 ) {
+  claim succeeds == (saving.save returned _)
+
   files = sources.gather(scene, companions)
   name = options.name else default_scene_name(scene)
   artist = options.artist else default_artist()
@@ -175,6 +177,9 @@ fn bring_home(project: cli.File, spares: [cli.File], options: Return) -> u8 {
 }
 
 fn main() -> u8 {
+  claim if save failed { result == 1 }
+  claim if save returned _ { result == 0 }
+
   Homeward { project, spares, command } = cli.read<Homeward>("homeward") catch e {
     return cli.report(e)
   }

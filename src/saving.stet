@@ -41,6 +41,16 @@ pub NoFolderLeft is Shown {
   fn text(self) -> LogLine { "no folder could hold the save" }
 }
 
+spec fn is_restamped(later: Record, first: Record) -> Bool {
+  later.origin.stamp >= first.origin.stamp
+    and later == Record { ..first, origin: Origin { ..first.origin, stamp: later.origin.stamp } }
+}
+
+// Only a forged record has the largest stamp.
+spec fn is_after(save: Origin, other: Origin) -> Bool {
+  other.artist != save.artist or other.stamp < save.stamp or other.stamp == Int.max_value()
+}
+
 // Every attempt has the same record. So if a failed one can't be taken back, the two copies are
 // still one save, which comes home once.
 pub fn save(project: Path, spares: [cli.File], take record: Record, files: Sources) -> Saved {
@@ -52,6 +62,32 @@ pub fn save(project: Path, spares: [cli.File], take record: Record, files: Sourc
   claim before fallbacks.strand { save_at_home failed }
   claim if fails {
     save_at_home called and fallbacks.strand.calls.size == spares.size
+  }
+
+  // The fallbacks are tried in the order given, each once the one before it has failed.
+  claim before fallbacks.strand(path, _, _) {
+    turn = fallbacks.strand.calls.size
+    turn < spares.size
+      and identical(path, spares[turn].path())
+      and fallbacks.strand never returned _
+  }
+
+  // The result says where the save is.
+  claim if succeeds {
+    match result {
+      :at_home(version) => any save_at_home returned added { added == version }
+      :stranded(path) => any fallbacks.strand returned stored { stored == path }
+    }
+  }
+
+  // Each attempt is of this save, and only its stamp may differ.
+  claim before bundles.deposit(_, _, attempt, _) { is_restamped(attempt, old record) }
+
+  // It's stamped later than each of the artist's saves that it found in the fallbacks.
+  claim before bundles.deposit(_, _, attempt, _) {
+    any fallbacks.discover returned findings {
+      every stranded in findings.saves { is_after(attempt.origin, stranded.record.origin) }
+    }
   }
 
   // A fallback that can't be read mustn't stop the save. The clock then has to keep the order.
@@ -77,6 +113,13 @@ pub fn save(project: Path, spares: [cli.File], take record: Record, files: Sourc
 
 fn save_at_home(project: Path, edit record: Record, files: Sources) -> Version {
   claim if succeeds { bundles.has_no_failed_sync() }
+
+  // It's stamped later than each of the artist's versions of the scene, too.
+  claim before projects.Scene.add(scene, attempt, _) {
+    every entry in scene.history {
+      if entry.origin is some(other) { is_after(attempt.origin, other) }
+    }
+  }
 
   var scene = projects.lock_scene(projects.open(project), record.scene)
   stamp_after(edit record.origin, scene.history.filter_map(entry => entry.origin))
