@@ -176,6 +176,12 @@ fn write_synced(draft: io.Folder, record: Record, open_source: fn(Str) -> io.Fil
   draft.sync()
 }
 
+pub spec fn is_subfolder(folder: io.Folder, parent: io.Folder, name: Str) -> Bool {
+  any io.Folder.subfolder(above, path) returned opened {
+    identical(above, parent) and path == name and identical(opened, folder)
+  }
+}
+
 // An empty `path` is the folder itself.
 pub spec fn has_synced(folder: io.Folder, path: Str) -> Bool {
   any io.Folder.sync(parent, synced) returned _ { identical(parent, folder) and synced == path }

@@ -334,6 +334,22 @@ test "stranded saves come home as the next versions, once" with scenarios {
   })
 }
 
+test "a save that's in two fallbacks comes home once, in one return or in two" with scenarios {
+  in_studio(() => {
+    unplug("film")
+    path = strand("one")
+    for name in ["shot.blend", "maps/oak.png", ".homeward.json"] {
+      contents = read_file("{path}/{name}") else panic("the save has no {name}")
+      write_file("{path.replace("usb/", "local/")}/{name}", contents)
+    }
+
+    plug_in("film")
+    if each(false, true) { expect run_command("-p film -f local return").exit_code == 0 }
+    expect homeward("return").exit_code == 0
+    expect work_at_home() == ["one"] and work_in_fallbacks().is_empty()
+  })
+}
+
 test "stranded saves come home as side versions if a colleague has saved since" with scenarios {
   in_studio(() => {
     _ = strand_two_saves()

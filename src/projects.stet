@@ -53,8 +53,26 @@ pub type Scene {
   homes: Map<Uuid, Text>,  // the name of the version that each save became
 }
 
+pub spec fn Scene.has_save(self, id: Uuid) -> Bool { @homes.has(id) }
+
+pub spec fn knows_what_was_read(scene: Scene) -> Bool {
+  every read_record returned found {
+    if found is some(record) { scene.has_save(record.id) }
+  }
+}
+
 pub fn lock_scene(project: io.Folder, name: Str) -> Scene {
-  claim if succeeds { result.name == name }
+  claim if succeeds {
+    result.name == name and bundles.is_subfolder(result.folder, project, name)
+  }
+
+  // It lists the versions under the lock, and knows the save in each record that it reads.
+  claim before io.Folder.list_names { io.File.lock returned _ }
+  claim if succeeds {
+    any read_versions(listed) returned _ { identical(listed, result.folder) }
+  }
+
+  claim if succeeds { knows_what_was_read(result) }
 
   project.make_folders(name)
   folder = project.subfolder(name)
@@ -73,9 +91,38 @@ pub fn lock_scene(project: io.Folder, name: Str) -> Scene {
 
 data Stored { name: Text, version: Version, record: Record? }
 
+spec fn is_listed(stored: [Stored], name: Str) -> Bool {
+  version = versions.parse(name) else return true
+  any each in stored { each.name == name and each.version == version }
+}
+
 fn read_versions(scene: io.Folder) -> List<Stored> {
+  // No version is left out, and nor is its record.
+  claim if succeeds {
+    any io.Folder.list_names(folder, _) returned listed {
+      identical(folder, scene) and every name in listed { is_listed(result, name) }
+    }
+  }
+
+  claim if succeeds {
+    every each in result {
+      any read_record(_, name) returned record {
+        name == each.name and identical(record, each.record)
+      }
+    }
+  }
+
+  claim if succeeds {
+    every read_record returned record {
+      any each in result { identical(each.record, record) }
+    }
+  }
+
   var stored = List<Stored>()
-  for name in scene.list_names() {
+  names = scene.list_names()
+  for at, name in names {
+    invariant every done in names[..at] { is_listed(stored, done) }
+
     version = versions.parse(name) else continue
     stored.push(Stored { name, version, record: read_record(scene, name) })
   }
@@ -86,6 +133,10 @@ fn read_versions(scene: io.Folder) -> List<Stored> {
 // Returns none if the version has no record that we could ever read. A passing failure mustn't be
 // taken for that, or a save that's already home would come home again.
 fn read_record(scene: io.Folder, name: Str) -> Record? {
+  claim before records.read(bundle) { bundles.is_subfolder(bundle, scene, name) }
+  claim if succeeds { records.read called or io.Folder.subfolder failed }
+  claim every records.read returned record { succeeds and result == record }
+
   records.read(scene.subfolder(name)) catch e {
     match e {
       json.Error(_) => none
@@ -122,6 +173,11 @@ pub fn Scene.add(
 ) -> Version {
   proved require record.scene == @name
 
+  claim if succeeds { @has_save(record.id) }
+  claim every id: Uuid {
+    if (old self).has_save(id) { @has_save(id) }
+  }
+
   version = history.place(@history, record.origin)
   bundles.deposit(@folder, "{version}", record, open_source)
   @history.push(Entry { version, origin: record.origin })
@@ -141,7 +197,9 @@ pub fn Scene.confirm(self, name: Str, record: Record) {
 
   // That version's contents are synced, and so is its name in the scene's folder.
   claim if succeeds {
-    any bundles.sync(bundle, synced) returned _ { @is_version(bundle, name) and synced == record }
+    any bundles.sync(bundle, synced) returned _ {
+      bundles.is_subfolder(bundle, @folder, name) and synced == record
+    }
   }
 
   claim if succeeds { bundles.has_synced(@folder, "") }
@@ -149,7 +207,7 @@ pub fn Scene.confirm(self, name: Str, record: Record) {
   // Its bytes are read back, and only once they're synced.
   claim if succeeds {
     any bundles.verify(bundle, checked) returned _ {
-      @is_version(bundle, name) and checked == record
+      bundles.is_subfolder(bundle, @folder, name) and checked == record
     }
   }
 
@@ -159,10 +217,4 @@ pub fn Scene.confirm(self, name: Str, record: Record) {
   bundles.sync(bundle, record)
   @folder.sync()
   bundles.verify(bundle, record)
-}
-
-spec fn Scene.is_version(self, bundle: io.Folder, name: Str) -> Bool {
-  any io.Folder.subfolder(parent, path) returned opened {
-    identical(parent, @folder) and path == name and identical(opened, bundle)
-  }
 }

@@ -2,6 +2,7 @@
 // record. So after a crash at any point, it's enough to run it again.
 import cli
 import io
+import uuid { Uuid }
 import ./bundles
 import ./fallbacks { Stranded }
 import ./messages { say }
@@ -69,14 +70,26 @@ pub fn catch_up(project: cli.File, spares: [cli.File], scene: Str, artist: Str) 
   return_scene(project.path(), scene, saves, edit unreported) catch _ {}
 }
 
+spec fn is_home(id: Uuid) -> Bool {
+  was_there = any projects.read_record returned found { found?.id == id }
+  was_there or any bundles.deposit(_, _, added, _) returned _ { added.id == id }
+}
+
 // If the project can't take a save, the later ones wait too, to keep their order. But a fallback
 // copy that can't be read doesn't hold them up, since it may never mend.
 fn return_scene(project: Path, name: Str, saves: [Stranded], edit report: Report) {
   proved require every save in saves { save.record.scene == name }
 
+  // A save is only added if no version has its record: none that was there, and none from this run.
+  claim before bundles.deposit(_, _, record, _) {
+    projects.lock_scene returned _ and not is_home(record.id)
+  }
+
   var scene = projects.lock_scene(projects.open(project), name)
   for save in saves {
     invariant scene.name == name
+    invariant projects.knows_what_was_read(scene)
+    invariant every bundles.deposit(_, _, added, _) returned _ { scene.has_save(added.id) }
 
     opened = save.open() catch e {
       report.problems.push("kept {save.path()}, which can't be verified: {e}")
