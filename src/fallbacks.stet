@@ -92,6 +92,14 @@ pub fn Stranded.remove(self) {
   bundles.discard(folder, @name)
 }
 
+pub spec fn is_oldest_first(saves: [Stranded]) -> Bool {
+  every later in 0..saves.size {
+    every earlier in 0..later {
+      saves[earlier].record.origin.stamp <= saves[later].record.origin.stamp
+    }
+  }
+}
+
 pub type Findings {
   pub saves: List<Stranded> = [],    // oldest first
   pub missing: List<Path> = [],      // the fallbacks that aren't there
@@ -101,6 +109,8 @@ pub type Findings {
 // Finds the stranded saves of every project. One folder or save that can't be read doesn't hide the
 // others.
 pub fn discover(spares: [cli.File]) -> Findings {
+  claim is_oldest_first(result.saves)
+
   var findings = Findings {}
   for spare in spares {
     findings.search(spare.path()) catch e {

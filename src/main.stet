@@ -162,6 +162,10 @@ fn status(project: cli.File, spares: [cli.File]) -> u8 {
 
 // With --every, this polls, since inotify sees neither a mount nor space coming free on a server.
 fn bring_home(project: cli.File, spares: [cli.File], options: Return) -> u8 {
+  claim if succeeds {
+    last returning.bring_home returned outcome and (result == 0) == outcome.problems.is_empty()
+  }
+
   var already_said = Set<Text>()
   loop {
     report = returning.bring_home(project, spares, options.formerly)

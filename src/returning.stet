@@ -15,39 +15,89 @@ pub type Report {
 
 pub fn Report.lines(self) -> List<LogLine> { @notes + @problems }
 
+// The save is confirmed at home and its copy is removed, or another run had already taken it.
+spec fn is_settled(save: Stranded) -> Bool {
+  is_removed = any fallbacks.Stranded.remove(removed) returned _ { identical(removed, save) }
+  is_removed or any fallbacks.Stranded.open(opened) returned none { identical(opened, save) }
+}
+
 // Prints a line for each save as it comes home.
 pub fn bring_home(project: cli.File, spares: [cli.File], former_paths: [Text]) -> Report {
+  // Unless it reports a problem, it has dealt with every save that it found for this project.
+  claim if succeeds and result.problems.is_empty() {
+    any fallbacks.discover returned found {
+      found.problems.is_empty() and any projects.known_paths returned paths {
+        every save in found.saves {
+          if paths.has(save.record.project) { is_settled(save) }
+        }
+      }
+    }
+  }
+
   known_paths = projects.known_paths(project, former_paths)
   for spare in spares {
     fallbacks.sweep(spare.path()) catch e { bundles.warn_of_leftover(e) }
   }
 
   findings = fallbacks.discover(spares)
+  spec discovered = findings
   var report = Report { problems: findings.problems }
   for path in findings.missing { report.notes.push("the fallback {path} is missing") }
 
-  var by_scene = Map<Text, List<Stranded>>()
   for save in findings.saves {
-    invariant every name, saves in by_scene {
-      every each in saves {
-        each.record.scene == name and known_paths.has(each.record.project)
-      }
-    }
-
-    if known_paths.has(save.record.project) {
-      by_scene.get_or_insert(save.record.scene, []).push(save)
-    } else {
+    if not known_paths.has(save.record.project) {
       report.notes.push("left {save.path()}, which is for the project {save.record.project}")
     }
   }
 
+  ours = findings.saves.filter(save => known_paths.has(save.record.project))
+  by_scene = group_by_scene(ours)
   for name, saves in by_scene {
+    invariant report.problems.size >= discovered.problems.size
+    invariant if report.problems.is_empty() {
+      every done, group in by_scene {
+        _rest.has(done) or every save in group { is_settled(save) }
+      }
+    }
+
     return_scene(project.path(), name, saves, edit report) catch e {
       report.problems.push("can't bring {name} home yet: {e}")
     }
   }
 
+  prove if report.problems.is_empty() {
+    every save in ours { is_settled(save) }
+  }
+
+  prove every save in discovered.saves {
+    if known_paths.has(save.record.project) {
+      any each in ours { identical(each, save) }
+    }
+  }
+
+  prove if report.problems.is_empty() {
+    every save in discovered.saves {
+      if known_paths.has(save.record.project) { is_settled(save) }
+    }
+  }
+
   report
+}
+
+fn group_by_scene(saves: [Stranded]) -> Map<Text, List<Stranded>> {
+  proved require fallbacks.is_oldest_first(saves)
+
+  claim every name, group in result {
+    fallbacks.is_oldest_first(group) and every save in group {
+      save.record.scene == name and any given in saves { identical(given, save) }
+    }
+  }
+
+  claim every save in saves {
+    result.get(save.record.scene) is some(group) and any kept in group { identical(kept, save) }
+  }
+
+  saves.group_by(save => save.record.scene)
 }
 
 // Brings home one artist's saves of a scene, ahead of a new one. If that got there first, they
@@ -79,15 +129,34 @@ spec fn is_home(id: Uuid) -> Bool {
 // copy that can't be read doesn't hold them up, since it may never mend.
 fn return_scene(project: Path, name: Str, saves: [Stranded], edit report: Report) {
   proved require every save in saves { save.record.scene == name }
+  proved require fallbacks.is_oldest_first(saves)
 
   // A save is only added if no version has its record: none that was there, and none from this run.
   claim before bundles.deposit(_, _, record, _) {
     projects.lock_scene returned _ and not is_home(record.id)
   }
 
+  // It adds them oldest first, and none once the project has refused one.
+  claim before bundles.deposit(_, _, record, _) {
+    bundles.deposit never failed and every bundles.deposit(_, _, earlier, _) returned _ {
+      earlier.origin.stamp <= record.origin.stamp
+    }
+  }
+
+  // It leaves none behind without saying so.
+  claim report.problems.size >= old report.problems.size
+  claim if succeeds and report.problems.size == old report.problems.size {
+    every save in saves { is_settled(save) }
+  }
+
   var scene = projects.lock_scene(projects.open(project), name)
-  for save in saves {
+  for at, save in saves {
     invariant scene.name == name
+    invariant bundles.deposit never failed
+    invariant every bundles.deposit(_, _, added, _) returned _ {
+      every later in saves[at..] { added.origin.stamp <= later.record.origin.stamp }
+    }
+
     invariant projects.knows_what_was_read(scene)
     invariant every bundles.deposit(_, _, added, _) returned _ { scene.has_save(added.id) }
 
