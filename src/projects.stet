@@ -4,7 +4,7 @@ import io
 import json
 import uuid { Uuid }
 import ./bundles
-import ./history { Entry }
+import ./history { Entry, Origin }
 import ./locations
 import ./records { Record }
 import ./versions { Version }
@@ -69,7 +69,9 @@ pub fn lock_scene(project: io.Folder, name: Str) -> Scene {
   // It lists the versions under the lock, and knows the save in each record that it reads.
   claim before io.Folder.list_names { io.File.lock returned _ }
   claim if succeeds {
-    any read_versions(listed) returned _ { identical(listed, result.folder) }
+    any read_versions(listed) returned found {
+      identical(listed, result.folder) and result.history == history_of(found)
+    }
   }
 
   claim if succeeds { knows_what_was_read(result) }
@@ -148,11 +150,27 @@ fn read_record(scene: io.Folder, name: Str) -> Record? {
   }
 }
 
+spec fn count_copies(stored: [Stored], id: Uuid) -> Int {
+  stored.count(each => each.record?.id == id)
+}
+
+spec fn origin_of(version: Stored, stored: [Stored]) -> Origin? {
+  record = version.record else return none
+  if count_copies(stored, record.id) == 1 { record.origin } else { none }
+}
+
 // If two versions have one record, somebody has copied a folder by hand, and the record doesn't say
 // whose work is in it now.
 fn history_of(stored: [Stored]) -> List<Entry> {
+  claim result.size == stored.size
+  claim every at, each in stored {
+    result[at].version == each.version and result[at].origin == origin_of(each, stored)
+  }
+
   var copies = Map<Uuid, Int>()
-  for each in stored {
+  for at, each in stored {
+    invariant every id: Uuid { (copies.get(id) else 0) == count_copies(stored[..at], id) }
+
     if each.record is some(record) { copies.increment(record.id) }
   }
 
@@ -172,6 +190,18 @@ pub fn Scene.add(
   open_source: fn(Str) -> io.File fails io.Error,
 ) -> Version {
   proved require record.scene == @name
+
+  // The save goes where `place` says, and counts in the history for the next one.
+  claim if succeeds { result == history.place(old @history, record.origin) }
+  claim if succeeds {
+    @history == old @history + [Entry { version: result, origin: record.origin }]
+  }
+
+  claim if succeeds {
+    any bundles.deposit(parent, name, added, _) returned _ {
+      identical(parent, @folder) and name == result.text() and added == record
+    }
+  }
 
   claim if succeeds { @has_save(record.id) }
   claim every id: Uuid {
