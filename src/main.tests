@@ -691,48 +691,136 @@ test "a colleague who ignores the lock isn't overwritten either" with scenarios 
 }
 
 type Artist = ann | bob
-type Step = open_latest(Artist) | save(Artist) | toggle_project | toggle_usb | bring_home
+type Project = film | advert
+type Shot = shot | prop
+
+// Both projects have a scene of each name.
+data Place { project: Project, scene: Shot }
+
+fn Place.folder(self) -> Text { "{@project.name}/{@scene.name}" }
+
+// The version that a save says it came from.
+type Source = opened | side_version | beyond_latest
+
+type Step =
+  | open_latest(Artist, Place)
+  | save(Artist, Place)
+  | save_from(Artist, Place, Source)
+  | add_by_hand(Place, copies_record: Bool)
+  | toggle_project(Project)
+  | toggle_usb
+  | bring_home(Project)
+
 type Steps = List<Step> where it.size <= 30
 
 // A save is known by its turn, which is also the text of its files.
-data ModelSave { turn: Int, artist: Artist, opened: Int, is_on_usb: Bool }
+data ModelSave {
+  turn: Int,
+  artist: Artist?,  // none if there's no telling whose work it is
+  place: Place,
+  opened: Int = 0,
+  opened_side: Int = 0,
+  is_on_usb: Bool = false,
+}
 
-// The studio as the spec tells it. `main_line[0]` is v001.
+// `main_line[0]` is v001.
+data ModelScene { main_line: List<ModelSave> = [], sides: List<ModelSave> = [] }
+
+fn ModelScene.arrive(edit self, made: ModelSave) {
+  is_from_main_line = made.opened_side == 0 and made.opened <= @main_line.size
+  is_next = is_from_main_line and @main_line[made.opened..].all(other => {
+    other.artist == made.artist and other.turn < made.turn
+  })
+
+  if is_next { @main_line.push(made) } else { @sides.push(made) }
+}
+
+fn ModelScene.side_number(self, at: Int) -> Int {
+  @sides[..=at].count(other => other.opened == @sides[at].opened)
+}
+
+fn version_name(number: Int, side: Int = 0) -> Text {
+  if side == 0 { "v{number.zero_pad(3)}" } else { "v{number.zero_pad(3)}-side{side}" }
+}
+
+fn ModelScene.folders(self) -> Map<Text, Text> {
+  var folders = Map<Text, Text>()
+  for at, made in @main_line { folders[version_name(at + 1)] = "{made.turn}" }
+  for at, made in @sides {
+    folders[version_name(made.opened, @side_number(at))] = "{made.turn}"
+  }
+
+  folders
+}
+
+// The studio as the spec tells it.
 data Model {
-  main_line: List<ModelSave> = [],
-  sides: List<ModelSave> = [],
+  scenes: Map<Text, ModelScene> = Map(),  // by folder
   stranded: List<ModelSave> = [],
-  opened: [Int; 2] = [0, 0],
-  has_project: Bool = true,
+  opened: Map<(Text, Text), Int> = Map(),  // by artist and folder
+  has_project: [Bool; 2] = [true, true],
   has_usb: Bool = true,
 }
 
-fn Model.arrive(edit self, made: ModelSave) {
-  since = @main_line[made.opened..]
-  if since.all(other => other.artist == made.artist and other.turn < made.turn) {
-    @main_line.push(made)
-  } else {
-    @sides.push(made)
-  }
-}
+fn Model.scene(self, place: Place) -> ModelScene { @scenes.get(place.folder()) else ModelScene {} }
 
 fn Model.can_see(self, made: ModelSave) -> Bool { @has_usb or not made.is_on_usb }
 
 fn Model.return_saves(edit self, is_wanted: fn(ModelSave) -> Bool) {
   found = @stranded.filter(made => @can_see(made) and is_wanted(made))
-  for made in found { @arrive(made) }
+  for made in found {
+    @scenes.get_or_insert(made.place.folder(), ModelScene {}).arrive(made)
+  }
+
   @stranded.retain(made => not found.has(made))
 }
 
-fn Model.folders(self) -> Map<Text, Text> {
-  var folders = Map<Text, Text>()
-  for at, made in @main_line { folders["v{(at + 1).zero_pad(3)}"] = "{made.turn}" }
-  for at, made in @sides {
-    side = @sides[..at].count(other => other.opened == made.opened) + 1
-    folders["v{made.opened.zero_pad(3)}-side{side}"] = "{made.turn}"
+fn Model.save(edit self, turn: Int, artist: Artist, place: Place, source: Source) {
+  scene = @scene(place)
+  (opened, opened_side) = match source {
+    :side_version if scene.sides.last() is some(side) => {
+      (side.opened, scene.side_number(scene.sides.size - 1))
+    }
+    :beyond_latest => (scene.main_line.size + 1, 0)
+    else => (@opened.get((artist.name, place.folder())) else 0, 0)
   }
 
-  folders
+  write_work("{turn}")
+  options = "--artist {artist.name} --name {place.scene.name}"
+  from = version_name(opened, opened_side)
+  expect homeward_in(
+    place.project,
+    "save work/shot.blend work/maps {options} --from {from}",
+  ).exit_code == 0
+
+  @stranded.push(ModelSave { turn, artist, place, opened, opened_side, is_on_usb: @has_usb })
+  if @has_project[Int(place.project)] {
+    @return_saves(other => other.artist == artist and other.place == place)
+  }
+}
+
+// Somebody makes the next version's folder themselves, perhaps from a copy of the latest.
+fn Model.add_by_hand(edit self, turn: Int, place: Place, copies_record: Bool) {
+  top = "{@project_folder(place.project)}/{place.scene.name}"
+  edit line = @scenes.get_or_insert(place.folder(), ModelScene {}).main_line
+  folder = "{top}/{version_name(line.size + 1)}"
+  write_file("{folder}/shot.blend", "scene {turn}")
+  write_file("{folder}/maps/oak.png", "map {turn}")
+  if copies_record and read_file("{top}/{version_name(line.size)}/.homeward.json") is some(record) {
+    write_file("{folder}/.homeward.json", record)
+    line[line.size - 1].artist = none
+  }
+
+  line.push(ModelSave { turn, artist: none, place })
+}
+
+// Colleagues can still reach a project that's away from this machine.
+fn Model.project_folder(self, project: Project) -> Text {
+  if @has_project[Int(project)] { project.name } else { "{project.name}-away" }
+}
+
+fn homeward_in(project: Project, arguments: Str) -> CommandResult {
+  run_command("-p {project.name} -f usb -f local {arguments}")
 }
 
 fn toggle(folder: Str, edit is_there: Bool) {
@@ -742,41 +830,84 @@ fn toggle(folder: Str, edit is_there: Bool) {
 
 fn Model.play(edit self, turn: Int, step: Step) {
   match step {
-    :open_latest(artist) => @opened[Int(artist)] = @main_line.size
-    :toggle_project => toggle("film", edit @has_project)
+    :open_latest(artist, place) =>
+      @opened[(artist.name, place.folder())] = @scene(place).main_line.size
+    :toggle_project(project) => toggle(project.name, edit @has_project[Int(project)])
     :toggle_usb => toggle("usb", edit @has_usb)
-    :save(artist) => {
-      made = ModelSave { turn, artist, opened: @opened[Int(artist)], is_on_usb: @has_usb }
-      write_work("{turn}")
-      expect save_as(artist.name, "--from v{made.opened}").exit_code == 0
-      @stranded.push(made)
-      if @has_project { @return_saves(other => other.artist == artist) }
-    }
-    :bring_home => {
-      is_stuck = not @has_project and @stranded.any(made => @can_see(made))
-      expect homeward("return").exit_code == if is_stuck { 1 } else { 0 }
-      if @has_project { @return_saves(_ => true) }
+    :save(artist, place) => @save(turn, artist, place, :opened)
+    :save_from(artist, place, source) => @save(turn, artist, place, source)
+    :add_by_hand(place, copies_record) => @add_by_hand(turn, place, copies_record)
+    :bring_home(project) => {
+      is_there = @has_project[Int(project)]
+      is_waiting = @stranded.any(made => @can_see(made) and made.place.project == project)
+      expect homeward_in(project, "return").exit_code
+        == if is_waiting and not is_there { 1 } else { 0 }
+      if is_there { @return_saves(made => made.place.project == project) }
     }
   }
 }
 
-test "any run of saves, outages and returns matches a simple model" (steps: Steps) with scenarios {
+// Returns the work in each of a folder's saves, by the save's name.
+fn work_by_name(folder: Str) -> Map<Text, Text> {
+  path = Path.inside(".", folder) else panic("{folder} isn't below the working folder")
+  if not on_machine(() => io.exists(path)) { return Map() }
+  Map.of(names_in(path), name => (name, work_in("{folder}/{name}")))
+}
+
+fn Model.expect_same_folders(self) {
+  for project in Project.all {
+    for scene in Shot.all {
+      expect work_by_name("{@project_folder(project)}/{scene.name}")
+        == @scene(Place { project, scene }).folders()
+    }
+  }
+
+  for (folder, is_usb) in [(if @has_usb { "usb" } else { "usb-away" }, true), ("local", false)] {
+    waiting = @stranded.filter(made => made.is_on_usb == is_usb).map(made => "{made.turn}")
+    expect work_by_name(folder).values().sorted() == waiting.sorted()
+  }
+}
+
+fn compare_with_model(steps: [Step]) {
   in_studio(() => {
-    on_machine(() => io.make_folders("film/shot"))
+    expect homeward_in(:advert, "init") == CommandResult {}
     var model = Model {}
-    model.play(-1, :toggle_project)  // Beginning in an outage makes more of the saves stranded.
+
+    // Beginning in an outage makes more of the saves stranded.
+    for project in Project.all { model.play(-1, :toggle_project(project)) }
     for turn, step in steps {
       model.play(turn, step)
+      model.expect_same_folders()
       scenarios.wait(1s)
     }
 
-    if not model.has_project { model.play(-1, :toggle_project) }
     if not model.has_usb { model.play(-1, :toggle_usb) }
-    model.play(-1, :bring_home)
-    expect Map.of(names_in("film/shot"), name => (name, work_in("film/shot/{name}")))
-      == model.folders()
+    for project in Project.all {
+      if not model.has_project[Int(project)] { model.play(-1, :toggle_project(project)) }
+      model.play(-1, :bring_home(project))
+      model.expect_same_folders()
+    }
+
     expect work_in_fallbacks().is_empty()
   })
+}
+
+test "any run of saves, outages and returns matches a simple model" (steps: Steps) with scenarios {
+  compare_with_model(steps)
+}
+
+// Steps that are spread over four scenes seldom build a long history in any of them.
+test "so does any run that keeps to one scene" (steps: Steps) with scenarios {
+  only = Place { project: :film, scene: :shot }
+  compare_with_model(steps.map(step => match step {
+    :open_latest(artist, _) => Step.open_latest(artist, only)
+    :save(artist, _) => :save(artist, only)
+    :save_from(artist, _, source) => :save_from(artist, only, source)
+    :add_by_hand(_, copies_record) => :add_by_hand(only, copies_record)
+    :toggle_project(_) => :toggle_project(:film)
+    :toggle_usb => :toggle_usb
+    :bring_home(_) => :bring_home(:film)
+  }))
 }
 
 test "with --every, saves come home by themselves, and an outage is told once" with scenarios {
