@@ -105,6 +105,13 @@ test "a power cut while a bundle is discarded leaves all of it or none" {
   if io.exists("out/v001") { verify_deposit(record) }
 }
 
+// This is the long example in FIPS 180-2.
+test "a digest is the SHA-256 of the whole file" {
+  io.save("work/long", "a".repeat(1_000_000))
+  expect records.digest(io.open("work/long"))
+    == "cdc76e5c9914fb9281a1c7e284d73e67f1809a48a497200e046d39ccc7112cd0"
+}
+
 test "a changed byte or another record fails verification" {
   record = record_of_work()
   deposit_work(record)

@@ -454,6 +454,95 @@ test "a copy stays while it has a stray file, or the bytes at home are wrong" wi
   })
 }
 
+test "a copy stays while it has a stray file in a subfolder, or a link" with scenarios {
+  in_studio(() => {
+    (first, _) = strand_two_saves()
+    bundle_name = first.trim_prefix("usb/")
+    if each(true, false) {
+      write_file("{first}/maps/elm.png", "somebody's work")
+    } else {
+      on_machine(() => file_details.make_symlink("oak.png", "usb/{bundle_name}/maps/elm.png"))
+    }
+
+    result = homeward("return")
+    expect result.exit_code == 1 and result.stderr.contains(`elm.png": not part of the save`)
+    expect work_at_home() == ["one", "two", "three"] and work_in_fallbacks() == ["two"]
+  })
+}
+
+test "a version that's copied by hand doesn't keep its save's fallback copy there" with scenarios {
+  in_studio(() => {
+    unplug("film")
+    path = strand("one")
+    plug_in("film")
+    write_file("{path}/stray", "This keeps the copy after the save has come home.")
+    expect homeward("return").exit_code == 1
+    scenarios.remove_file("{path}/stray")
+
+    record = read_file("film/shot/v001/.homeward.json") else panic("no record")
+    write_file("film/shot/v002/.homeward.json", record)
+    write_file("film/shot/v002/shot.blend", "by hand")
+    expect homeward("return") == printed("shot is home as v001, from {path}")
+    expect work_in_fallbacks().is_empty() and read_file("film/shot/v002/shot.blend") == "by hand"
+  })
+}
+
+test "a fallback that can't be read is a problem, and hides no other's saves" with scenarios {
+  in_studio(() => {
+    _ = strand_two_saves()
+    if each(true, false) {
+      on_machine(() => file_details.chmod("usb", 0))
+    } else {
+      unplug("usb")
+      write_file("usb", "not a folder")
+    }
+
+    result = homeward("return")
+    expect result.exit_code == 1 and result.stderr.contains("usb")
+    expect work_at_home() == ["one", "three"] and names_in("local").is_empty()
+  })
+}
+
+test "a scene that the project can't take doesn't hold up another" with scenarios {
+  in_studio(() => {
+    unplug("film")
+    expect save_as("ann", "--name prop").exit_code == 0
+    _ = strand("two")
+    plug_in("film")
+    write_file("film/prop", "not a folder")
+    result = homeward("return")
+    expect result.exit_code == 1 and result.stderr.contains("can't bring prop home yet")
+    expect work_at_home() == ["two"] and work_in_fallbacks() == ["one"]
+  })
+}
+
+test "a return through a link takes the saves for the link and for its target" with scenarios {
+  in_studio(() => {
+    on_machine(() => file_details.make_symlink("film", "current"))
+    unplug("film")
+    _ = stranded_path(
+      run_command("-p {each("film", "current")} -f usb save work/shot.blend work/maps")
+    )
+    plug_in("film")
+    expect run_command("-p current -f usb return").exit_code == 0
+    expect work_at_home() == ["one"] and work_in_fallbacks().is_empty()
+  })
+}
+
+test "status marks another project's save, and no name can forge a line" with scenarios {
+  in_studio(() => {
+    unplug("film")
+    path = strand("one")
+    expect homeward("status").stdout.ends_with("Z: {path}\n")
+    expect run_command("-p advert -f usb status").stdout
+      .ends_with(", for the project /here/film: {path}\n")
+
+    record = read_file("{path}/.homeward.json") else panic("no record")
+    write_file("{path}/.homeward.json", record.replace(`"ann"`, `"ann\nshot from v009"`))
+    expect lists_in_order([path])
+  })
+}
+
 // The artist has copied the save into the project, and nothing has synced that copy.
 test "a save that was carried home by hand is synced before its fallback copy goes" with scenarios {
   in_studio(() => {
