@@ -86,6 +86,48 @@ test "a version that was made or copied by hand is a colleague's" with scenarios
   })
 }
 
+type Oddity = unreadable | plain_file | link
+
+test "a version that can't be opened is a colleague's, and doesn't stop a save" with scenarios {
+  in_studio(() => {
+    _ = save_as("ann")
+    match each(Oddity.all) {
+      :unreadable => {
+        _ = save_as("ann")
+        on_machine(() => file_details.chmod("film/shot/v002", 0))
+      }
+      :plain_file => write_file("film/shot/v002", "by hand")
+      :link => on_machine(() => file_details.make_symlink("v001", "film/shot/v002"))
+    }
+
+    expect save_as("ann", "--from v1") == printed("saved shot as v001-side1")
+  })
+}
+
+test "a clock that's before 1970 doesn't stop a save" with scenarios {
+  in_studio(() => {
+    _ = save_as("ann")
+    scenarios.move_clock(-24h * 365 * 60)
+    expect save_as("ann") == printed("saved shot as v002")
+    expect read_file("film/shot/v002/.homeward.json") is some(record) and record.contains(`"1967-`)
+  })
+}
+
+test "a project is still a project after a power cut" with scenarios {
+  in_studio(() => {
+    expect run_command("-p advert init") == CommandResult {}
+    lose_what_is_not_synced()
+    expect run_command("-p advert save work/shot.blend") == printed("saved shot as v001")
+  })
+}
+
+test "a scene is named after its file, less the last extension" with scenarios {
+  in_studio(() => {
+    write_file("work/shot.010.blend", "scene")
+    expect homeward("save work/shot.010.blend") == printed("saved shot.010 as v001")
+  })
+}
+
 test "a clock that goes back doesn't send a save to the side" with scenarios {
   in_studio(() => {
     _ = save_as("ann")
@@ -124,6 +166,45 @@ test "nothing is saved if a companion is missing" with scenarios {
     }
 
     expect names_in("film").is_empty()
+  })
+}
+
+test "a companion can't take the record's name" with scenarios {
+  in_studio(() => {
+    write_file("work/.homeward.json", "an old record")
+    expect save_as("ann", "work/.homeward.json") == CommandResult {
+      exit_code: 1,
+      stderr: "homeward: NOT SAVED: two of the files would both be saved as .homeward.json\n",
+    }
+  })
+}
+
+test "a companion that changes during a save is saved whole, or nothing is" with scenarios {
+  set_time_limit(120s)
+  in_studio(() => {
+    operation = each(1..=120)
+    (result, has_changed) = sim.pause_at_file_operation(
+      operation,
+      1m,
+      () => save_as("ann"),
+      _ => {
+        write_file("work/maps/oak.png", "a longer map")
+        true
+      },
+    )
+    if operation == 120 { expect has_changed is none }  // So no operation was left out.
+
+    expect names_in("usb").is_empty() and names_in("local").is_empty()
+    if result.exit_code == 0 {
+      expect read_file("film/shot/v001/maps/oak.png") is some("map one" | "a longer map")
+      main_host().run_function(() => {
+        bundle = io.Folder.open_to_read("film/shot/v001") catch e { panic("{e}") }
+        expect bundles.verify(bundle, records.read(bundle)) succeeds
+      })
+    } else {
+      expect has_changed == true and result.stdout == "" and result.stderr.contains("NOT SAVED")
+      expect work_by_name("film/shot").is_empty()
+    }
   })
 }
 
@@ -618,6 +699,23 @@ test "a leftover that can't be removed doesn't stop a save" with scenarios {
     write_file("film/shot/.homeward-tmp-1/maps/oak.png", "half")
     on_machine(() => file_details.chmod("film/shot/.homeward-tmp-1/maps", 0o555))
     expect save_as("ann") == printed("saved shot as v001")
+  })
+}
+
+test "a save clears out the fallback that it uses" with scenarios {
+  in_studio(() => {
+    unplug("film")
+    write_file("usb/.homeward-tmp-1/shot.blend", "half")
+    path = strand("one")
+    expect on_machine(() => io.list_names("usb")) == [path.trim_prefix("usb/")]
+  })
+}
+
+test "a fallback that another program keeps locked still takes a save" with scenarios {
+  in_studio(() => {
+    unplug("film")
+    _lock = on_machine(() => io.lock("usb/"))
+    expect strand("one").starts_with("usb/")
   })
 }
 

@@ -73,6 +73,15 @@ is_empty stick
 expect_exit 0 "$PROGRAM" -p film -f . save work/shot.blend --name linked
 expect_text out 'saved linked as v001'
 
+# A pipe is refused, in a companion folder or by name, and nothing waits on it.
+mkfifo work/maps/pipe
+for companion in work/maps work/maps/pipe; do
+  expect_exit 1 timeout 20 "$PROGRAM" -p film -f usb save work/shot.blend $companion --name piped
+  expect_text err 'NOT SAVED'
+done
+[ ! -e film/piped ] && is_empty stick || die "a save with a pipe left something"
+rm work/maps/pipe
+
 # A limit on file sizes is a failure to report, and not a signal to die of.
 head -c 100000 /dev/zero > scene
 (ulimit -f 50; expect_exit 1 save --from v4)
