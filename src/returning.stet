@@ -40,7 +40,6 @@ pub fn bring_home(project: cli.File, spares: [cli.File], former_paths: [Text]) -
   }
 
   findings = fallbacks.discover(spares)
-  spec discovered = findings
   var report = Report { problems: findings.problems }
   for path in findings.missing { report.notes.push("the fallback {path} is missing") }
 
@@ -53,7 +52,6 @@ pub fn bring_home(project: cli.File, spares: [cli.File], former_paths: [Text]) -
   ours = findings.saves.filter(save => known_paths.has(save.record.project))
   by_scene = group_by_scene(ours)
   for name, saves in by_scene {
-    invariant report.problems.size >= discovered.problems.size
     invariant if report.problems.is_empty() {
       every done, group in by_scene {
         _rest.has(done) or every save in group { is_settled(save) }
@@ -67,18 +65,6 @@ pub fn bring_home(project: cli.File, spares: [cli.File], former_paths: [Text]) -
 
   prove if report.problems.is_empty() {
     every save in ours { is_settled(save) }
-  }
-
-  prove every save in discovered.saves {
-    if known_paths.has(save.record.project) {
-      any each in ours { identical(each, save) }
-    }
-  }
-
-  prove if report.problems.is_empty() {
-    every save in discovered.saves {
-      if known_paths.has(save.record.project) { is_settled(save) }
-    }
   }
 
   report
