@@ -37,6 +37,11 @@ pub fn Record.encode(self) -> Text { "{json.pretty(json.encode(self))}\n" }
 pub fn read(save: io.Folder) -> Record { json.decode_saved<Record>(save.read(file_name)) }
 
 pub fn digest(file: io.File) -> Text {
+  // A file that's edited while it's read has no digest.
+  claim if succeeds {
+    any io.File.fail_if_changed(watched, _) returned _ { identical(watched, file) }
+  }
+
   var hash = sha256.Sha256.new()
   file.fail_if_changed(() => file.read_with(chunk => hash.add(chunk)))
   codec.hex(hash.digest())
