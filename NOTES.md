@@ -39,6 +39,9 @@
   copy is still there, the save comes home again.
 - A fallback copy that has been edited is kept and reported, and doesn't come home. One with an extra
   file comes home, and is kept too. So is one whose version at home has the wrong bytes.
+- If `return` finds a save's version already there, as when it was copied home by hand, and can't
+  sync it, it leaves a note named sync-failed-… in the fallback copy. That copy is then kept and
+  reported until somebody deletes the note, since a later sync could succeed with the bytes lost.
 - Runs take turns at a scene in the project. One that has waited 30 s takes the project as failed.
   A save that has stranded ones to bring home first may wait twice.
 - A killed run's hidden draft is removed by the next run that writes to that folder. A sync that

@@ -66,6 +66,34 @@ pub fn Stranded.open(self) -> io.Folder? {
   bundle
 }
 
+// It has the save's id, so none of the save's own files can have this name.
+fn Stranded.note_name(self) -> Text { "sync-failed-{@record.id}.txt" }
+
+const note_text = """
+  A sync of this save's version in the project failed, so that version may not be on the disk, even
+  if it reads back. Move it out of the project and delete this note, and the save comes home again.
+  """
+
+// Leaves a note in the fallback copy, since the system only tells of a failed sync once.
+pub fn Stranded.note_failed_sync(self) {
+  bundle = io.Folder.open_to_edit(@fallback).subfolder(@name)
+  note = bundle.create_new(@note_name(), replacing: none)
+  note.add("{note_text}\n")
+  note.sync()
+  bundle.sync()
+}
+
+pub data InDoubt { note: Text }
+
+pub InDoubt is Shown {
+  fn text(self) -> LogLine { "its version in the project failed a sync, so see {@note}" }
+}
+
+pub fn Stranded.fail_if_in_doubt(self) {
+  bundle = io.Folder.open_to_read(@fallback).subfolder(@name)
+  if bundle.exists(@note_name()) { fail InDoubt { note: bundle.name_of(@note_name()) } }
+}
+
 pub data UnsavedFile { path: Text }
 
 pub UnsavedFile is Shown {

@@ -624,22 +624,58 @@ test "status marks another project's save, and no name can forge a line" with sc
   })
 }
 
-// The artist has copied the save into the project, and nothing has synced that copy.
+// Strands a save, and copies it into the project as an artist might, with no sync. Returns the path
+// of its fallback copy.
+fn carry_home_by_hand() -> Text {
+  unplug("film")
+  path = strand("one")
+  plug_in("film")
+  bundle_name = path.trim_prefix("usb/")
+  on_machine(() => {
+    bundle = io.Folder.open_to_read("usb/{bundle_name}")
+    project = io.Folder.open_to_edit("film")
+    project.make_folders("shot/v001/maps", durable: false)
+    for name in ["shot.blend", "maps/oak.png", ".homeward.json"] {
+      project.create_new("shot/v001/{name}", replacing: none).add(bundle.read(name))
+    }
+  })
+
+  path
+}
+
+// The bytes that a failed sync dropped still read back, and the next sync succeeds without them.
+test "a second return doesn't trust a version whose sync failed in the first" with scenarios {
+  in_studio(() => {
+    path = carry_home_by_hand()
+    failing = each(0..=20)
+    main_host().edit_disk(disk => disk.failing_changes = [failing])
+    _ = homeward("return")
+    if failing == 20 {
+      expect main_host().edit_disk(disk => disk.failing_changes.size) == 1
+    }
+
+    main_host().edit_disk(disk => disk.failing_changes = [])
+
+    result = homeward("return")
+    lose_what_is_not_synced()
+    if result.exit_code != 0 {
+      expect result.stdout == "" and holds_work(path, "one")
+
+      // The artist does as the note says.
+      note = "sync-failed-{path.trim_prefix("usb/stranded-")}.txt"
+      expect result.stderr.contains(note)
+      scenarios.remove_file("{path}/{note}")
+      on_machine(() => io.remove_tree("film/shot/v001"))
+      expect homeward("return") == printed("shot is home as v001, from {path}")
+    }
+
+    expect work_at_home() == ["one"] and work_in_fallbacks().is_empty()
+  })
+}
+
 test "a save that was carried home by hand is synced before its fallback copy goes" with scenarios {
   in_studio(() => {
-    unplug("film")
-    path = strand("one")
-    plug_in("film")
-    bundle_name = path.trim_prefix("usb/")
-    on_machine(() => {
-      bundle = io.Folder.open_to_read("usb/{bundle_name}")
-      project = io.Folder.open_to_edit("film")
-      project.make_folders("shot/v001/maps", durable: false)
-      for name in ["shot.blend", "maps/oak.png", ".homeward.json"] {
-        project.create_new("shot/v001/{name}", replacing: none).add(bundle.read(name))
-      }
-    })
-
+    path = carry_home_by_hand()
     expect homeward("return") == printed("shot is home as v001, from {path}")
     lose_what_is_not_synced()
     expect work_at_home() == ["one"] and work_in_fallbacks().is_empty()

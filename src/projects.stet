@@ -218,6 +218,13 @@ pub fn Scene.add(
 // Returns the name of the version that a save has already become.
 pub fn Scene.home_of(self, record: Record) -> Text? { @homes.get(record.id) }
 
+// A version's contents couldn't be synced.
+pub data NotSynced { cause: io.Error }
+
+pub NotSynced is Shown {
+  fn text(self) -> LogLine { "{@cause}" }
+}
+
 // Fails unless the version `name` is durable, and holds this save byte for byte. The run that added
 // it may have been killed before its last sync.
 pub fn Scene.confirm(self, name: Str, record: Record) {
@@ -244,7 +251,7 @@ pub fn Scene.confirm(self, name: Str, record: Record) {
   claim before bundles.verify { bundles.sync returned _ }
 
   bundle = @folder.subfolder(name)
-  bundles.sync(bundle, record)
+  bundles.sync(bundle, record) catch cause { fail NotSynced { cause } }
   @folder.sync()
   bundles.verify(bundle, record)
 }

@@ -1,5 +1,6 @@
 // Brings stranded saves home. It keeps no state of its own: a save is home if a version has its
-// record. So after a crash at any point, it's enough to run it again.
+// record. So after a crash at any point, it's enough to run it again. The one thing that it has to
+// remember is a failed sync (see `finish`).
 import cli
 import io
 import uuid { Uuid }
@@ -152,8 +153,11 @@ fn return_scene(project: Path, name: Str, saves: [Stranded], edit report: Report
     }
 
     bundle = opened else continue
+    was_there = scene.home_of(save.record) is not none
     version = ensure_home(edit scene, save, bundle)
-    finish(scene, version, save) catch e { report.problems.push("kept {save.path()}: {e}") }
+    finish(scene, version, save, was_there) catch e {
+      report.problems.push("kept {save.path()}: {e}")
+    }
   }
 }
 
@@ -166,10 +170,24 @@ fn ensure_home(edit scene: Scene, save: Stranded, bundle: io.Folder) -> Text {
   "{scene.add(save.record, name => bundle.open(name))}"
 }
 
-fn finish(scene: Scene, version: Str, save: Stranded) {
+// A version that was already there may have been copied in by hand, and never synced. If its sync
+// fails, the bytes may be gone from the disk, though a later run could sync them and read them
+// back.
+fn finish(scene: Scene, version: Str, save: Stranded, was_there: Bool) {
   proved require save.record.scene == scene.name
 
-  scene.confirm(version, save.record)
+  claim before say { projects.Scene.confirm returned _ }
+  claim before projects.Scene.confirm { fallbacks.Stranded.fail_if_in_doubt returned _ }
+  claim if was_there and fails {
+    bundles.sync never failed or fallbacks.Stranded.note_failed_sync called
+  }
+
+  save.fail_if_in_doubt()
+  scene.confirm(version, save.record) catch projects.NotSynced(failure) {
+    if was_there { save.note_failed_sync() }
+    fail failure
+  }
+
   say("{save.record.scene} is home as {version}, from {save.path()}")
   save.remove()
 }
