@@ -85,10 +85,12 @@ pub fn deposit(
 
   // What gets the name is the very draft that was written, synced and read back.
   claim before io.Folder.rename_new(folder, from, _, _, _) {
-    identical(folder, parent) and (from == name or is_finished_draft(parent, from, record))
+    is_taking_back = from == name and io.Folder.rename_new(to: name) returned _
+    identical(folder, parent) and (is_taking_back or is_finished_draft(parent, from, record))
   }
 
-  // It only takes back a bundle that it has just named itself.
+  // It only takes back a bundle that it has just named itself, and then it fails.
+  claim if succeeds { io.Folder.rename_new.calls.size == 1 }
   claim before discard(folder, taken_back) {
     identical(folder, parent) and taken_back == name and io.Folder.rename_new(to: name) returned _
   }

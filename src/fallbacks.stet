@@ -103,7 +103,11 @@ pub UnsavedFile is Shown {
 // Removes the fallback copy, unless somebody has worked in it: it would be their only copy.
 pub fn Stranded.remove(self) {
   claim before bundles.discard(folder, name) {
-    name == @name and is_opened(folder, @fallback) and bundles.verify(record: @record) returned _
+    name == @name
+      and is_opened(folder, @fallback)
+      and any bundles.verify(bundle, record) returned _ {
+        bundles.is_subfolder(bundle, folder, name) and record == @record
+      }
   }
 
   folder = io.Folder.open_to_edit(@fallback)

@@ -24,6 +24,7 @@ spec fn is_for_this_project(record: Record) -> Bool {
 }
 
 // A save only gets into the project as it's made, or by way of `ensure_home`.
+claim never uses bundles.deposit except [projects.Scene.add, fallbacks.strand]
 claim never uses projects.Scene.add except [saving.save_at_home, returning.ensure_home]
 claim never uses returning.ensure_home except [returning.return_scene]
 
@@ -41,12 +42,8 @@ claim never uses io.Folder.remove_tree except [
 
 // Files are only deleted under a scratch name, and only these can give a save such a name.
 claim before io.Folder.remove_tree(_, name, _) { bundles.is_scratch(name) }
-
-claim never uses io.Folder.rename_new except [
-  fallbacks.Stranded.remove,
-  bundles.deposit,
-  bundles.sweep,
-]
+claim never uses io.Folder.rename_new except [bundles.deposit, bundles.discard, bundles.sweep]
+claim never uses bundles.discard except [bundles.deposit, fallbacks.Stranded.remove]
 
 // These are the only ways that it changes files. None of the calls that replace a file is among
 // them.
@@ -184,6 +181,8 @@ fn bring_home(project: cli.File, spares: [cli.File], options: Return) -> u8 {
 fn main() -> u8 {
   claim if save failed { result == 1 }
   claim if save returned _ { result == 0 }
+  claim if bring_home failed { result == 1 }
+  claim every bring_home returned exit_code { result == exit_code }
 
   Homeward { project, spares, command } = cli.read<Homeward>("homeward") catch e {
     return cli.report(e)
