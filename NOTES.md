@@ -11,6 +11,9 @@
   since it may never mend. They do wait if it's the project that can't take the older one.
 - **What if a colleague has saved since, and the project folder works?** The spec only speaks of
   stranded saves. Here a direct save follows the same rule, and becomes a side version.
+- **What orders two saves when the clock has gone back, and the first is out of reach?** Nothing
+  does, so the older can come home as the latest version, which breaks rules 4 and 5. Nothing is
+  overwritten. Mending it would take a counter on the artist's machine, outside the given folders.
 
 ## Rules that must always hold
 1. If any of my folders can take my save, it's saved, in the first one that can.
