@@ -1186,3 +1186,17 @@ test "a copy that's edited while its save comes home isn't removed" with scenari
     expect read_file("{path}/shot.blend") == "new work"
   })
 }
+
+test "a copy that's edited while a return waits to remove it is kept" with scenarios {
+  in_studio(() => {
+    unplug("film")
+    path = strand("one")
+    plug_in("film")
+    _lock = on_machine(() => io.lock("usb/"))
+    run = scenarios.start_command("-p film -f usb return")
+    scenarios.wait(1s)
+    write_file("{path}/shot.blend", "new work")
+    expect run.wait_for_exit(1m) == 1
+    expect read_file("{path}/shot.blend") == "new work" and work_at_home() == ["one"]
+  })
+}
