@@ -1200,3 +1200,31 @@ test "a copy that's edited while a return waits to remove it is kept" with scena
     expect read_file("{path}/shot.blend") == "new work" and work_at_home() == ["one"]
   })
 }
+
+test "work that's put in a copy at any point of a return is never deleted" with scenarios {
+  set_time_limit(120s)
+  in_studio(() => {
+    unplug("film")
+    path = strand("one")
+    plug_in("film")
+    file = "{path}/{each("shot.blend", "maps/elm.png")}"
+    operation = each(1..=300)
+    (result, has_written) = sim.pause_at_file_operation(
+      operation,
+      1m,
+      () => run_command("-p film -f usb return"),
+      _ => {
+        is_there = read_file("{path}/shot.blend") is not none
+        if is_there { write_file(file, "scene new") }
+        is_there
+      },
+    )
+    if operation == 300 { expect has_written is none }  // So no operation was left out.
+
+    if has_written == true {
+      expect read_file(file) == "scene new" and result.exit_code == 1
+    } else {
+      expect result.exit_code == 0 and work_at_home() == ["one"] and work_in_fallbacks().is_empty()
+    }
+  })
+}
