@@ -91,7 +91,7 @@ pub fn deposit(
 
   // It only takes back a bundle that it has just named itself, and then it fails.
   claim if succeeds { io.Folder.rename_new.calls.size == 1 }
-  claim before discard(folder, taken_back) {
+  claim before discard(folder, taken_back, _) {
     identical(folder, parent) and taken_back == name and io.Folder.rename_new(to: name) returned _
   }
 
@@ -109,7 +109,7 @@ pub fn deposit(
 
   // A sync is never tried again, since a second one can succeed though the data was dropped.
   parent.sync() catch e {
-    discard(parent, name) catch cause { warn_of_leftover(cause) }
+    discard(parent, name, () => {}) catch cause { warn_of_leftover(cause) }
     fail e
   }
 }
@@ -232,14 +232,24 @@ spec fn are_renames_synced(parent: io.Folder) -> Bool {
 }
 
 // Removes a bundle. It loses its name first, durably, so that a crash can't leave half of it there.
-pub fn discard(parent: io.Folder, name: Str) {
-  claim before io.Folder.rename_new(_, from, to, _, _) { from == name and is_scratch(to) }
+// `last_check` runs once nobody can reach the bundle by that name, which it gets back on a failure.
+pub fn discard<E>(parent: io.Folder, name: Str, last_check: fn() fails E) {
+  claim before io.Folder.rename_new(_, from, to, _, _) {
+    is_giving_back = to == name and io.Folder.rename_new(to: from) returned _
+    is_giving_back or (from == name and is_scratch(to))
+  }
+
   claim before io.Folder.remove_tree {
     io.Folder.rename_new returned _ and are_renames_synced(parent)
   }
 
   scratch = new_scratch_name()
   parent.rename_new(name, scratch, durable: false)
+  last_check() catch e {
+    parent.rename_new(scratch, name)
+    fail e
+  }
+
   parent.sync()
   parent.remove_tree(scratch)
 }

@@ -92,7 +92,7 @@ test "a power cut while a bundle is discarded leaves all of it or none" {
   changes = each(0..=15)
   Disk.power_loss_after = changes
   is_gone = {
-    discard(io.Folder.open_to_edit("out"), "v001")
+    discard(io.Folder.open_to_edit("out"), "v001", () => {})
     true
   } catch _ {
     false

@@ -102,7 +102,7 @@ pub UnsavedFile is Shown {
 
 // Removes the fallback copy, unless somebody has worked in it: it would be their only copy.
 pub fn Stranded.remove(self) {
-  claim before bundles.discard(folder, name) {
+  claim before bundles.discard(folder, name, _) {
     name == @name
       and is_opened(folder, @fallback)
       and any bundles.verify(bundle, record) returned _ {
@@ -110,8 +110,22 @@ pub fn Stranded.remove(self) {
       }
   }
 
+  // It's read back once more after it has lost its name.
+  claim before io.Folder.remove_tree {
+    after io.Folder.rename_new returned _ { bundles.verify returned _ }
+  }
+
   folder = io.Folder.open_to_edit(@fallback)
   bundle = folder.subfolder(@name)
+  @fail_if_worked_in(bundle)
+
+  // That check takes time, so it's made again once the copy is out of the artist's reach. The first
+  // one keeps old edits from ever getting a scratch name, where a crash would leave them.
+  _lock = hold_off_sweeps(folder)
+  bundles.discard(folder, @name, () => @fail_if_worked_in(bundle))
+}
+
+fn Stranded.fail_if_worked_in(self, bundle: io.Folder) {
   bundles.verify(bundle, @record)
   for entry in bundle.walk(enter: _ => true) {
     is_recorded = entry.name == records.file_name or @record.files.has(entry.name)
@@ -119,9 +133,6 @@ pub fn Stranded.remove(self) {
       fail UnsavedFile { path: bundle.name_of(entry.name) }
     }
   }
-
-  _lock = hold_off_sweeps(folder)
-  bundles.discard(folder, @name)
 }
 
 pub spec fn is_oldest_first(saves: [Stranded]) -> Bool {
