@@ -369,6 +369,38 @@ test "the clock keeps the order while an earlier save's fallback is unplugged" w
   })
 }
 
+test "a clock that was once ahead doesn't send later sessions' saves to the side" with scenarios {
+  in_studio(() => {
+    scenarios.move_clock(24h * 365)
+    _ = save_as("ann")
+    scenarios.move_clock(-24h * 365)
+    expect save_as("ann", "--from v1") == printed("saved shot as v002")
+    expect save_as("ann", "--from v2") == printed("saved shot as v003")
+
+    unplug("film")
+    path = strand("latest", "--from v2")
+    plug_in("film")
+    expect homeward("return") == printed("shot is home as v004, from {path}")
+  })
+}
+
+test "another scene's save from a clock that was ahead doesn't bury newer work" with scenarios {
+  in_studio(() => {
+    unplug("film")
+    scenarios.move_clock(24h * 365)
+    expect save_as("ann", "--name prop").exit_code == 0
+    scenarios.move_clock(-24h * 365)
+
+    _ = strand("older")
+    unplug("usb")
+    scenarios.wait(1s)
+    _ = strand("newer")
+    plug_in("usb")
+    plug_in("film")
+    expect homeward("return").exit_code == 0 and work_at_home() == ["older", "newer"]
+  })
+}
+
 test "a damaged record is reported, and hides no other save" with scenarios {
   in_studio(() => {
     unplug("film")
