@@ -1123,14 +1123,17 @@ fn Model.expect_same_folders(self) {
   }
 }
 
-fn compare_with_model(steps: [Step]) {
+// The clock is a year ahead for the first `early_steps` of them.
+fn compare_with_model(steps: [Step], early_steps: Int = 0) {
   in_studio(() => {
     expect homeward_in(:advert, "init") == CommandResult {}
     var model = Model {}
 
     // Beginning in an outage makes more of the saves stranded.
     for project in Project.all { model.play(-1, :toggle_project(project)) }
+    scenarios.move_clock(24h * 365)
     for turn, step in steps {
+      if turn == early_steps { scenarios.move_clock(-24h * 365) }
       model.play(turn, step)
       model.expect_same_folders()
       scenarios.wait(1s)
@@ -1151,18 +1154,35 @@ test "any run of saves, outages and returns matches a simple model" (steps: Step
   compare_with_model(steps)
 }
 
-// Steps that are spread over four scenes seldom build a long history in any of them.
-test "so does any run that keeps to one scene" (steps: Steps) with scenarios {
-  only = Place { project: :film, scene: :shot }
-  compare_with_model(steps.map(step => match step {
+fn keep_to(only: Place, steps: [Step]) -> List<Step> {
+  steps.map(step => match step {
     :open_latest(artist, _) => Step.open_latest(artist, only)
     :save(artist, _) => :save(artist, only)
     :save_from(artist, _, source) => :save_from(artist, only, source)
     :add_by_hand(_, copies_record) => :add_by_hand(only, copies_record)
-    :toggle_project(_) => :toggle_project(:film)
+    :toggle_project(_) => :toggle_project(only.project)
     :toggle_usb => :toggle_usb
-    :bring_home(_) => :bring_home(:film)
-  }))
+    :bring_home(_) => :bring_home(only.project)
+  })
+}
+
+// Steps that are spread over four scenes seldom build a long history in any of them.
+test "so does any run that keeps to one scene" (steps: Steps) with scenarios {
+  compare_with_model(keep_to(Place { project: :film, scene: :shot }, steps))
+}
+
+// The wrong clock leaves a version of the scene, and a stranded save of another one.
+test "so does any run that begins after a wrong clock was put right" (steps: Steps) with scenarios {
+  shot = Place { project: :film, scene: :shot }
+  early: List<Step> = [
+    :toggle_project(:film),
+    :save(:ann, shot),
+    :save(:ann, Place { project: :advert, scene: :prop }),
+    :open_latest(:ann, shot),
+    :open_latest(:bob, shot),
+  ]
+
+  compare_with_model(early + keep_to(shot, steps), early.size)
 }
 
 test "with --every, saves come home by themselves, and an outage is told once" with scenarios {
