@@ -22,8 +22,8 @@
 3. Nobody ever sees half of a save.
 4. No version is ever overwritten, and my save never becomes the latest on top of a colleague's
    version that it didn't come from, or on top of my own newer work.
-5. Each of my stranded saves comes home once, and those that can be read come in the order that I
-   made them.
+5. Each of my stranded saves comes home once, and those of a scene that can be read come in the
+   order that I made them.
 6. A fallback copy stays until the project's copy is synced and its bytes are verified.
 
 ## Other rules

@@ -17,9 +17,18 @@ NoNumberLeft is Shown {
   fn text(self) -> LogLine { "the scene has run out of version numbers" }
 }
 
+fn is_main_since(entry: Entry, base: Version) -> Bool {
+  entry.version.is_main() and entry.version.number > base.number
+}
+
+// Returns the known origins of the versions that the main line has gained since `base`.
+pub fn origins_since(history: [Entry], base: Version) -> List<Origin> {
+  history.filter_map(entry => if is_main_since(entry, base) { entry.origin } else { none })
+}
+
 // Returns true if the entry is work that the save would bury by becoming the latest version.
 fn would_bury(save: Origin, entry: Entry) -> Bool {
-  if not entry.version.is_main() or entry.version.number <= save.came_from.number { return false }
+  if not is_main_since(entry, save.came_from) { return false }
   theirs = entry.origin else return true
   theirs.artist != save.artist or theirs.stamp > save.stamp
 }

@@ -29,6 +29,8 @@ pub fn new_record(
   }
 }
 
+// Pass only the saves that this one has to follow. A stamp from a clock that was ahead is handed on
+// to the save, which then looks newer than any later one that can't see it.
 fn stamp_after(edit origin: Origin, earlier: [Origin]) {
   origin.stamp = history.stamp_after(earlier, origin.artist, origin.stamp)
 }
@@ -83,15 +85,18 @@ pub fn save(project: Path, spares: [cli.File], take record: Record, files: Sourc
   // Each attempt is of this save, and only its stamp may differ.
   claim before bundles.deposit(_, _, attempt, _) { is_restamped(attempt, old record) }
 
-  // It's stamped later than each of the artist's saves that it found in the fallbacks.
+  // It's stamped later than each of the artist's saves of the scene that it found in the fallbacks.
   claim before bundles.deposit(_, _, attempt, _) {
     any fallbacks.discover returned findings {
-      every stranded in findings.saves { is_after(attempt.origin, stranded.record.origin) }
+      every stranded in findings.saves {
+        stranded.record.scene != attempt.scene or is_after(attempt.origin, stranded.record.origin)
+      }
     }
   }
 
   // A fallback that can't be read mustn't stop the save. The clock then has to keep the order.
-  stamp_after(edit record.origin, fallbacks.discover(spares).saves.map(each => each.record.origin))
+  waiting = fallbacks.discover(spares).saves.filter(each => each.record.scene == record.scene)
+  stamp_after(edit record.origin, waiting.map(each => each.record.origin))
 
   {
     return :at_home(save_at_home(project, edit record, files))
@@ -114,14 +119,15 @@ pub fn save(project: Path, spares: [cli.File], take record: Record, files: Sourc
 fn save_at_home(project: Path, edit record: Record, files: Sources) -> Version {
   claim if succeeds { bundles.has_no_failed_sync() }
 
-  // It's stamped later than each of the artist's versions of the scene, too.
+  // It's stamped later than each of the artist's main versions since the one that was opened, too.
   claim before projects.Scene.add(scene, attempt, _) {
     every entry in scene.history {
-      if entry.origin is some(other) { is_after(attempt.origin, other) }
+      is_since = entry.version.side == 0 and entry.version.number > attempt.origin.came_from.number
+      if is_since and entry.origin is some(other) { is_after(attempt.origin, other) }
     }
   }
 
   var scene = projects.lock_scene(projects.open(project), record.scene)
-  stamp_after(edit record.origin, scene.history.filter_map(entry => entry.origin))
+  stamp_after(edit record.origin, history.origins_since(scene.history, record.origin.came_from))
   scene.add(record, name => files.open(name))
 }
