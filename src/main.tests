@@ -486,6 +486,21 @@ test "a new save brings the artist's stranded ones home ahead of it" with scenar
   })
 }
 
+test "a save and a return are finished though nobody reads their output" with scenarios {
+  in_studio(() => {
+    _ = strand_two_saves()
+    write_work("four")
+    (command, expected) = each(
+      ("save work/shot.blend work/maps --artist ann --from v1", "one two three four"),
+      ("return", "one two three"),
+    )
+    run = scenarios.start_command("-p film -f usb -f local {command}", has_piped_output: true)
+    run.close_output()
+    expect run.wait_for_exit(1m) == 0
+    expect work_at_home().join(" ") == expected and work_in_fallbacks().is_empty()
+  })
+}
+
 test "a new save leaves the stranded saves of another project, scene or artist" with scenarios {
   in_studio(() => {
     unplug("film")

@@ -82,6 +82,13 @@ done
 [ ! -e film/piped ] && is_empty stick || die "a save with a pipe left something"
 rm work/maps/pipe
 
+# The log may be on the disk that's full. That fails a listing, and not a save.
+logged() { "$@" > /dev/full; }
+expect_exit 0 logged "$PROGRAM" -p away -f local save work/shot.blend
+expect_text err 'saved shot in a fallback: local/stranded-'
+expect_exit 101 logged homeward status
+rm -r local/stranded-*
+
 # A limit on file sizes is a failure to report, and not a signal to die of.
 head -c 100000 /dev/zero > scene
 (ulimit -f 50; expect_exit 1 save --from v4)
