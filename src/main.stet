@@ -64,6 +64,9 @@ claim never uses files except [
   io.sync_parent,
 ]
 
+// A lost print ends the run or changes its exit code. That only suits a listing or the help.
+claim never uses Console.print except [status, cli.read, cli.report, io.write_stdout]
+
 // Saves scenes as versions in a project folder, or in a fallback folder when that fails.
 data Homeward {
   project: cli.File,       // the studio's project folder
