@@ -7,7 +7,7 @@ import unix { Process }
 import ./bundles
 import ./fallbacks
 import ./locations
-import ./messages { say, warn }
+import ./messages { list, say, warn }
 import ./projects
 import ./records { Record, SceneName }
 import ./returning
@@ -149,9 +149,9 @@ fn status(project: cli.File, spares: [cli.File]) -> u8 {
     Record { scene, origin, saved_at, .. } = stranded.record
     summary = "{scene} from {origin.came_from} by {origin.artist} at {saved_at}"
     if known_paths.has(stranded.record.project) {
-      say("{summary}: {stranded.path()}")
+      list("{summary}: {stranded.path()}")
     } else {
-      say("{summary}, for the project {stranded.record.project}: {stranded.path()}")
+      list("{summary}, for the project {stranded.record.project}: {stranded.path()}")
     }
   }
 
