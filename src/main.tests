@@ -330,6 +330,19 @@ test "a link in a companion folder isn't silently left out" with scenarios {
   })
 }
 
+test "a fallback inside a companion folder doesn't put earlier saves in a new one" with scenarios {
+  in_studio(() => {
+    on_machine(() => io.make_folders("work/spare"))
+    command = "-p film -f work/spare save work/shot.blend work"
+    unplug("film")
+    _ = stranded_path(run_command(command))
+    _ = stranded_path(run_command(command))
+    plug_in("film")
+    expect run_command(command).stdout.ends_with("saved shot as v003\n")
+    expect names_in(each("film/shot/v002", "film/shot/v003")) == ["maps", "shot.blend"]
+  })
+}
+
 // Saves new work while the project is away, and returns where it went.
 fn strand(text: Str, options: Str = "") -> Text {
   write_work(text)
