@@ -343,6 +343,59 @@ test "a fallback inside a companion folder doesn't put earlier saves in a new on
   })
 }
 
+// Returns the version or the path that a save ends by telling.
+fn saved_as(result: CommandResult) -> Text {
+  expect result.exit_code == 0
+  result.stdout.trim().cut_last(' ').1 else panic("{result.stdout}")
+}
+
+// Returns the files below a folder, but not the program's hidden ones.
+fn files_below(folder: Str) -> List<Text> {
+  path = Path.inside(".", folder) else panic("{folder} isn't below the working folder")
+  on_machine(() => io.walk(path, _ => true))
+    .filter(entry => entry.stat.kind == :file and not entry.name.contains(".homeward"))
+    .map(entry => entry.name)
+}
+
+test "wherever saves are kept, each holds all of the artist's files and no other" with scenarios {
+  set_time_limit(120s)
+  in_studio(() => {
+    project = each("film", "work/film", "work", "link")
+    spare = each("usb", "work/maps", "work", "link/maps")
+    on_machine(() => file_details.make_symlink("work", "link"))
+
+    // These are the artist's, though they look like saves.
+    stranded = "stranded-00000000-0000-4000-8000-000000000000"
+    for folder in ["props/v001", "maps/old/{stranded}", "maps/old/v002"] {
+      write_file("work/{folder}/prop.blend", "prop")
+    }
+
+    write_file("work/maps/old/v002/.homeward.json", "an old record")
+    expected = files_below("work")
+
+    expect run_command("-p {project} init") == CommandResult {}
+    for scene in ["shot", "prop", "shot"] {
+      command = "-f {spare} save work/shot.blend work --name {scene}"
+      expect files_below(saved_as(run_command("-p away {command}"))) == expected
+      version = saved_as(run_command("-p {project} {command}"))
+      expect files_below("{project}/{scene}/{version}") == expected
+    }
+  })
+}
+
+test "a scene's own folder is saved without its versions, and another's with them" with scenarios {
+  in_studio(() => {
+    expect save_as("ann", "--name prop").exit_code == 0
+    write_file("film/shot/shot.blend", "scene")
+    for _ in 0..2 {
+      expect homeward("save film/shot/shot.blend film/shot film/prop").exit_code == 0
+    }
+
+    expect files_below("film/shot/v002")
+      == ["prop/v001/maps/oak.png", "prop/v001/shot.blend", "shot.blend"]
+  })
+}
+
 // Saves new work while the project is away, and returns where it went.
 fn strand(text: Str, options: Str = "") -> Text {
   write_work(text)
