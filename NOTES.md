@@ -32,6 +32,8 @@
   it doesn't change their exit codes. Nor does a save for another project, which is left alone.
 - A companion below the scene's folder keeps its relative path, and any other goes beside the scene.
   Only names and bytes are kept: not modes, times or empty folders.
+- If a companion folder holds one of the given fallbacks, the project, or this scene's folder in it,
+  the saves that are kept there are left out, with a warning.
 - Nothing is saved if a companion is missing or changes during the save, if two would have one name,
   or if a companion folder has a link or a pipe in it. A link on the command line is followed.
 - A version with no readable record, or with the same record as another, was made by hand, and

@@ -13,7 +13,7 @@ pub Mismatch is Shown {
 }
 
 // A folder with this prefix is being written or removed, and never counts as a save.
-const scratch_prefix = ".homeward-tmp-"
+pub const scratch_prefix = ".homeward-tmp-"
 
 fn new_scratch_name() -> Text {
   claim is_scratch(result)

@@ -186,6 +186,6 @@ fn Findings.search(edit self, fallback: Path) {
   }
 }
 
-fn is_stranded_name(name: Str) -> Bool {
+pub fn is_stranded_name(name: Str) -> Bool {
   name.strip_prefix(stranded_prefix) is some(id) and uuid.parse(id) is not none
 }

@@ -13,6 +13,7 @@ import ./records { Record, SceneName }
 import ./returning
 import ./saving
 import ./sources
+import ./stores
 import ./versions { Version }
 
 // Another project's save is never brought home, and its fallback copy is never removed.
@@ -127,8 +128,8 @@ fn save(
 ) {
   claim succeeds == (saving.save returned _)
 
-  files = sources.gather(scene, companions)
   name = options.name else default_scene_name(scene)
+  files = sources.gather(scene, companions, stores.find(project, name, spares))
   artist = options.artist else default_artist()
   came_from = options.came_from else versions.blank
   returning.catch_up(project, spares, name, artist)

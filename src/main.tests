@@ -18,6 +18,10 @@ fn on_machine<R>(f: fn() -> R fails io.Error) -> R {
   main_host().run_function(() => f() catch e { panic("{e}") })
 }
 
+fn below_here(path: Str) -> Path {
+  Path.inside(".", path) else panic("{path} isn't below the working folder")
+}
+
 fn unplug(folder: Str) { on_machine(() => io.rename("./{folder}", "./{folder}-away")) }
 fn plug_in(folder: Str) { on_machine(() => io.rename("./{folder}-away", "./{folder}")) }
 
@@ -351,8 +355,7 @@ fn saved_as(result: CommandResult) -> Text {
 
 // Returns the files below a folder, but not the program's hidden ones.
 fn files_below(folder: Str) -> List<Text> {
-  path = Path.inside(".", folder) else panic("{folder} isn't below the working folder")
-  on_machine(() => io.walk(path, _ => true))
+  on_machine(() => io.walk(below_here(folder), _ => true))
     .filter(entry => entry.stat.kind == :file and not entry.name.contains(".homeward"))
     .map(entry => entry.name)
 }
@@ -375,10 +378,12 @@ test "wherever saves are kept, each holds all of the artist's files and no other
 
     expect run_command("-p {project} init") == CommandResult {}
     for scene in ["shot", "prop", "shot"] {
-      command = "-f {spare} save work/shot.blend work --name {scene}"
-      expect files_below(saved_as(run_command("-p away {command}"))) == expected
-      version = saved_as(run_command("-p {project} {command}"))
-      expect files_below("{project}/{scene}/{version}") == expected
+      command = "-p {project} -f {spare} save work/shot.blend work --name {scene}"
+      expect files_below("{project}/{scene}/{saved_as(run_command(command))}") == expected
+
+      // This one is stranded, since it can't get the scene's lock.
+      _lock = on_machine(() => io.lock(below_here("{project}/{scene}/.homeward-lock")))
+      expect files_below(saved_as(run_command(command))) == expected
     }
   })
 }
@@ -1185,7 +1190,7 @@ fn Model.play(edit self, turn: Int, step: Step) {
 
 // Returns the work in each of a folder's saves, by the save's name.
 fn work_by_name(folder: Str) -> Map<Text, Text> {
-  path = Path.inside(".", folder) else panic("{folder} isn't below the working folder")
+  path = below_here(folder)
   if not on_machine(() => io.exists(path)) { return Map() }
   Map.of(names_in(path), name => (name, work_in("{folder}/{name}")))
 }

@@ -3,7 +3,9 @@ import cli
 import file_details
 import io
 import ./locations
+import ./messages { warn }
 import ./records
+import ./stores { Stores }
 
 // Each file, by its path in the save.
 pub type Sources { paths: Map<Text, Path> }
@@ -16,7 +18,7 @@ pub NameClash is Shown {
 
 // A companion below the scene's folder keeps its path from there, so that the scene's relative
 // references still work. Any other goes beside the scene. A companion may be a folder.
-pub fn gather(scene: cli.File, companions: [cli.File]) -> Sources {
+pub fn gather(scene: cli.File, companions: [cli.File], stores: Stores) -> Sources {
   scene_path = locations.absolute(scene.text())
   (scene_folder, scene_name) = locations.split(scene_path)
   var sources = Sources { paths: Map() }
@@ -27,7 +29,8 @@ pub fn gather(scene: cli.File, companions: [cli.File]) -> Sources {
     if io.stat(companion.path())?.kind != :folder {
       sources.add(name, companion.path())
     } else {
-      sources.add_folder(if "{path}/" == scene_folder { "" } else { "{name}/" }, companion.path())
+      prefix = if "{path}/" == scene_folder { "" } else { "{name}/" }
+      sources.add_folder(prefix, companion.path(), stores)
     }
   }
 
@@ -35,8 +38,16 @@ pub fn gather(scene: cli.File, companions: [cli.File]) -> Sources {
 }
 
 // A link or a pipe in the folder fails the save, which would otherwise be silently incomplete.
-fn Sources.add_folder(edit self, prefix: Str, folder: Path) {
-  for entry in io.walk(folder, _ => true) {
+fn Sources.add_folder(edit self, prefix: Str, folder: Path, stores: Stores) {
+  var has_saves = false
+  entries = io.walk(folder, below => {
+    is_save = stores.has_save_at(folder, below)
+    if is_save { has_saves = true }
+    not is_save
+  })
+
+  if has_saves { warn("leaving out the earlier saves that are in {folder}") }
+  for entry in entries {
     name = "{prefix}{entry.name}"
     match entry.stat.kind {
       :folder => {}

@@ -1,0 +1,39 @@
+// The folders that keep saves. One may be inside a companion folder, and if each new save took in
+// the earlier ones, it would be twice the size of the last.
+import cli
+import io
+import ./bundles
+import ./fallbacks
+import ./locations
+import ./records
+
+// The paths have their links resolved. A folder that's away isn't inside any companion.
+pub type Stores { project: Text?, scene: Text, spares: List<Text> }
+
+pub fn find(project: cli.File, scene: Str, spares: [cli.File]) -> Stores {
+  Stores { project: resolve(project), scene, spares: spares.filter_map(spare => resolve(spare)) }
+}
+
+fn resolve(folder: cli.File) -> Text? {
+  io.real_path(folder.path()) catch _ { none }
+}
+
+// Returns true if the folder `below` a companion is an earlier save, or a draft of one.
+pub fn Stores.has_save_at(self, companion: Path, below: Str) -> Bool {
+  top = io.real_path(companion)
+  (parent, name) = locations.split("{top}/{below}")
+  is_draft = name.starts_with(bundles.scratch_prefix)
+  is_in_fallback = @spares.any(spare => parent == "{spare}/")
+  if is_in_fallback and (is_draft or fallbacks.is_stranded_name(name)) { return true }
+
+  @is_scene_folder(parent, top)
+    and (is_draft or io.Folder.open_to_read(companion).exists("{below}/{records.file_name}"))
+}
+
+// Another scene's versions are only left out of a companion that holds the whole project. An artist
+// who names that scene's folder wants them.
+fn Stores.is_scene_folder(self, folder: Str, companion: Str) -> Bool {
+  project = @project else return false
+  (parent, name) = locations.split(folder.trim_suffix("/"))
+  parent == "{project}/" and (name == @scene or parent.starts_with("{companion}/"))
+}
