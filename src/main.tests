@@ -557,6 +557,16 @@ test "a new save brings the artist's stranded ones home ahead of it" with scenar
   })
 }
 
+test "a new save may take its companions from a stranded one" with scenarios {
+  in_studio(() => {
+    unplug("film")
+    path = strand("one")
+    plug_in("film")
+    result = homeward("save work/shot.blend {path}/maps --artist ann")
+    expect result.exit_code == 0 and work_at_home() == ["one", "one"]
+  })
+}
+
 test "a save and a return are finished though nobody reads their output" with scenarios {
   in_studio(() => {
     _ = strand_two_saves()
