@@ -567,6 +567,24 @@ test "a new save may take its companions from a stranded one" with scenarios {
   })
 }
 
+test "a save never removes a file that it was given, however that's named" with scenarios {
+  in_studio(() => {
+    (first, second) = strand_two_saves()
+    (path, text) = each((first, "two"), (second, "three"))
+    on_machine(() => file_details.make_symlink_below(io.Folder.open_to_edit("."), "link", path))
+    folders = [path, "link", "work"]
+    (scene, maps) = (folders[each(0..3)], folders[each(0..3)])
+    companion = each("maps", "maps/oak.png")
+
+    result = homeward("save {scene}/shot.blend {maps}/{companion} --artist ann --from v1")
+    expect saved_as(result) == "v004" and files_below("film/shot/v004").size == 2
+    expect work_in_fallbacks() == if scene == "work" and maps == "work" { [] } else { [text] }
+
+    expect homeward("return").exit_code == 0 and work_in_fallbacks().is_empty()
+    expect names_in("film/shot") == ["v001", "v002", "v003", "v004"]
+  })
+}
+
 test "a save and a return are finished though nobody reads their output" with scenarios {
   in_studio(() => {
     _ = strand_two_saves()
