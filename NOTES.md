@@ -44,6 +44,8 @@
   copy is still there, the save comes home again.
 - A fallback copy that has been edited is kept and reported, and doesn't come home. One with an extra
   file comes home, and is kept too. So is one whose version at home has the wrong bytes.
+- A save that takes a file from a stranded one brings that home, and leaves its fallback copy for
+  the next run to remove.
 - If `return` finds a save's version already there, as when it was copied home by hand, and can't
   sync it, it leaves a note named sync-failed-… in the fallback copy. That copy is then kept and
   reported until somebody deletes the note, since a later sync could succeed with the bytes lost.

@@ -132,7 +132,7 @@ fn save(
   files = sources.gather(scene, companions, stores.find(project, name, spares))
   artist = options.artist else default_artist()
   came_from = options.came_from else versions.blank
-  returning.catch_up(project, spares, name, artist)
+  returning.catch_up(project, spares, name, artist, [scene] + companions)
 
   record = saving.new_record(locations.absolute(project.text()), name, artist, came_from, files)
   match saving.save(project.path(), spares, record, files) {

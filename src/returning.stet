@@ -59,7 +59,7 @@ pub fn bring_home(project: cli.File, spares: [cli.File], former_paths: [Text]) -
       }
     }
 
-    return_scene(project.path(), name, saves, edit report) catch e {
+    return_scene(project.path(), name, saves, [], edit report) catch e {
       report.problems.push("can't bring {name} home yet: {e}")
     }
   }
@@ -89,8 +89,14 @@ fn group_by_scene(saves: [Stranded]) -> Map<Text, List<Stranded>> {
 
 // Brings home one artist's saves of a scene, ahead of a new one. If that got there first, they
 // could only be side versions. Whatever goes wrong here mustn't stop the new save, and the next
-// `bring_home` reports it.
-pub fn catch_up(project: cli.File, spares: [cli.File], scene: Str, artist: Str) {
+// `bring_home` reports it. A copy that holds one of the new save's `inputs` is left for later.
+pub fn catch_up(
+  project: cli.File,
+  spares: [cli.File],
+  scene: Str,
+  artist: Str,
+  inputs: [cli.File],
+) {
   claim before ensure_home(_, save, _) {
     save.record.scene == scene and save.record.origin.artist == artist
   }
@@ -104,7 +110,7 @@ pub fn catch_up(project: cli.File, spares: [cli.File], scene: Str, artist: Str) 
   if saves.is_empty() { return }
 
   var unreported = Report {}
-  return_scene(project.path(), scene, saves, edit unreported) catch _ {}
+  return_scene(project.path(), scene, saves, inputs, edit unreported) catch _ {}
 }
 
 spec fn is_home(id: Uuid) -> Bool {
@@ -114,7 +120,13 @@ spec fn is_home(id: Uuid) -> Bool {
 
 // If the project can't take a save, the later ones wait too, to keep their order. But a fallback
 // copy that can't be read doesn't hold them up, since it may never mend.
-fn return_scene(project: Path, name: Str, saves: [Stranded], edit report: Report) {
+fn return_scene(
+  project: Path,
+  name: Str,
+  saves: [Stranded],
+  inputs: [cli.File],
+  edit report: Report,
+) {
   proved require every save in saves { save.record.scene == name }
   proved require fallbacks.is_oldest_first(saves)
 
@@ -155,7 +167,7 @@ fn return_scene(project: Path, name: Str, saves: [Stranded], edit report: Report
     bundle = opened else continue
     was_there = scene.home_of(save.record) is not none
     version = ensure_home(edit scene, save, bundle)
-    finish(scene, version, save, was_there) catch e {
+    finish(scene, version, save, was_there, inputs) catch e {
       report.problems.push("kept {save.path()}: {e}")
     }
   }
@@ -170,10 +182,16 @@ fn ensure_home(edit scene: Scene, save: Stranded, bundle: io.Folder) -> Text {
   "{scene.add(save.record, name => bundle.open(name))}"
 }
 
+data InUse {}
+
+InUse is Shown {
+  fn text(self) -> LogLine { "a new save is about to read its files" }
+}
+
 // A version that was already there may have been copied in by hand, and never synced. If its sync
 // fails, the bytes may be gone from the disk, though a later run could sync them and read them
 // back.
-fn finish(scene: Scene, version: Str, save: Stranded, was_there: Bool) {
+fn finish(scene: Scene, version: Str, save: Stranded, was_there: Bool, inputs: [cli.File]) {
   proved require save.record.scene == scene.name
 
   claim before say { projects.Scene.confirm returned _ }
@@ -189,5 +207,6 @@ fn finish(scene: Scene, version: Str, save: Stranded, was_there: Bool) {
   }
 
   say("{save.record.scene} is home as {version}, from {save.path()}")
+  if inputs.any(input => io.is_within(input.path(), save.path())) { fail InUse {} }
   save.remove()
 }
