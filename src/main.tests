@@ -162,6 +162,14 @@ test "a companion from elsewhere goes beside the scene, unless its name is taken
   })
 }
 
+test "a companion keeps its path if only the scene is named through a link" with scenarios {
+  in_studio(() => {
+    on_machine(() => file_details.make_symlink("work", "link"))
+    expect homeward("save link/shot.blend work/maps/oak.png") == printed("saved shot as v001")
+    expect holds_work("film/shot/v001", "one")
+  })
+}
+
 test "nothing is saved if a companion is missing" with scenarios {
   in_studio(() => {
     expect save_as("ann", "work/gone.png") == CommandResult {
@@ -753,6 +761,17 @@ test "a return through a link takes the saves for the link and for its target" w
     plug_in("film")
     expect run_command("-p current -f usb return").exit_code == 0
     expect work_at_home() == ["one"] and work_in_fallbacks().is_empty()
+  })
+}
+
+test "a .. after a link doesn't make one project pass for another" with scenarios {
+  in_studio(() => {
+    expect run_command("-p work/film init") == CommandResult {}
+    on_machine(() => file_details.make_symlink("work/maps", "link"))
+    unplug("film")
+    _ = strand("one")
+    expect run_command("-p link/../film -f usb return").stdout == ""
+    expect names_in("work/film").is_empty() and work_in_fallbacks() == ["one"]
   })
 }
 
