@@ -170,6 +170,40 @@ test "a companion keeps its path if only the scene is named through a link" with
   })
 }
 
+// Makes some links, and returns each of several ways to name the folder `work`.
+fn each_spelling_of_work() -> Text {
+  if not on_machine(() => io.exists("link")) {
+    on_machine(() => {
+      file_details.make_symlink("work", "link")
+      file_details.make_symlink("/here/work/maps", "maps-link")
+      file_details.make_symlink("maps-link", "chain")
+    })
+  }
+
+  each("work", "/here/usb/../work/.", "link", "link/maps/..", "maps-link/..", "chain/../../link")
+}
+
+test "a save is laid out the same, however its files are named" with scenarios {
+  set_time_limit(120s)
+  in_studio(() => {
+    (scene_folder, work) = (each_spelling_of_work(), each_spelling_of_work())
+    companion = each("{work}/maps/oak.png", "{work}/maps", work, "chain/oak.png", "maps-link")
+    expect homeward("save {scene_folder}/shot.blend {companion}") == printed("saved shot as v001")
+    expect files_below("film/shot/v001") == ["maps/oak.png", "shot.blend"]
+  })
+}
+
+test "a companion keeps its path through a link that leads out of the scene's folder"
+    with scenarios {
+  in_studio(() => {
+    write_file("library/sky.hdr", "sky")
+    on_machine(() => file_details.make_symlink("/here/library", "work/skies"))
+    files = "{each_spelling_of_work()}/shot.blend {each_spelling_of_work()}/skies/sky.hdr"
+    expect homeward("save {files}") == printed("saved shot as v001")
+    expect files_below("film/shot/v001") == ["shot.blend", "skies/sky.hdr"]
+  })
+}
+
 test "nothing is saved if a companion is missing" with scenarios {
   in_studio(() => {
     expect save_as("ann", "work/gone.png") == CommandResult {
@@ -772,6 +806,21 @@ test "a .. after a link doesn't make one project pass for another" with scenario
     _ = strand("one")
     expect run_command("-p link/../film -f usb return").stdout == ""
     expect names_in("work/film").is_empty() and work_in_fallbacks() == ["one"]
+  })
+}
+
+// There's a project at `film` too. The links lead nowhere while the save is made.
+test "a save comes home to its own project and no other, however that's named" with scenarios {
+  in_studio(() => {
+    expect run_command("-p work/film init") == CommandResult {}
+    project = "{each_spelling_of_work()}/film"
+    unplug("work")
+    _ = stranded_path(run_command("-p {project} -f usb save work-away/shot.blend work-away/maps"))
+    plug_in("work")
+
+    expect homeward("return").stdout == "" and names_in("film").is_empty()
+    expect run_command("-p {project} -f usb return").exit_code == 0
+    expect holds_work("work/film/shot/v001", "one") and work_in_fallbacks().is_empty()
   })
 }
 
