@@ -25,11 +25,11 @@ pub fn gather(scene: cli.File, companions: [cli.File], stores: Stores) -> Source
   sources.add(scene_name, scene.path())
   for companion in companions {
     path = locations.absolute(companion.text())
-    name = path.strip_prefix(scene_folder) else locations.split(path).1
+    (folder, name) = locations.split(path)
     if io.stat(companion.path())?.kind != :folder {
-      sources.add(name, companion.path())
+      sources.add("{locations.way_down(scene_folder, folder) else ""}{name}", companion.path())
     } else {
-      prefix = if "{path}/" == scene_folder { "" } else { "{name}/" }
+      prefix = locations.way_down(scene_folder, "{path}/") else "{name}/"
       sources.add_folder(prefix, companion.path(), stores)
     }
   }
