@@ -89,6 +89,17 @@ expect_text err 'saved shot in a fallback: local/stranded-'
 expect_exit 101 logged homeward status
 rm -r local/stranded-*
 
+# The project goes missing while it's the working folder.
+top=$PWD
+"$PROGRAM" -p advert init
+save_from_lost() (
+  cd "$1" && rm -r "$top/advert"
+  "$PROGRAM" -p "$2" -f "$top/local" save "$top/work/shot.blend"
+)
+expect_exit 0 save_from_lost advert .
+expect_text out 'saved shot in a fallback'
+rm -r local/stranded-*
+
 # A limit on file sizes is a failure to report, and not a signal to die of.
 head -c 100000 /dev/zero > scene
 (ulimit -f 50; expect_exit 1 save --from v4)
