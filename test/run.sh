@@ -89,16 +89,26 @@ expect_text err 'saved shot in a fallback: local/stranded-'
 expect_exit 101 logged homeward status
 rm -r local/stranded-*
 
-# The project goes missing while it's the working folder.
+# The working folder goes missing, with the project or without it. However the project is named, the
+# save is made, and ends up there.
 top=$PWD
-"$PROGRAM" -p advert init
 save_from_lost() (
-  cd "$1" && rm -r "$top/advert"
-  "$PROGRAM" -p "$2" -f "$top/local" save "$top/work/shot.blend"
+  "$PROGRAM" -p advert init
+  mkdir -p "$1" && cd "$1" && rm -r "$top/${1%%/*}"
+  "$PROGRAM" -p "$2" -f "$top/local" save "$top/work/shot.blend" "$3/work/maps"
 )
-expect_exit 0 save_from_lost advert .
-expect_text out 'saved shot in a fallback'
-rm -r local/stranded-*
+expect_saved_from_lost() {
+  expect_exit 0 save_from_lost "$@"
+  "$PROGRAM" -p advert init
+  expect_exit 0 "$PROGRAM" -p advert -f local return
+  expect_work advert/shot/v001
+  rm -r advert
+}
+expect_saved_from_lost advert . "$top"
+expect_saved_from_lost advert/shot .. "$top"
+expect_saved_from_lost advert "$top/advert" ..
+expect_saved_from_lost desk ../advert ..
+expect_saved_from_lost 'desk (deleted)' ../advert "$top"
 
 # A limit on file sizes is a failure to report, and not a signal to die of.
 head -c 100000 /dev/zero > scene
