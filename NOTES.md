@@ -28,6 +28,8 @@
 
 ## Other rules
 - A folder without `init`'s marker counts as a missing project, since an unmounted share looks so.
+- If the working folder is gone, a relative path to the project is taken to start from $PWD. With no
+  $PWD either, nothing is saved, since the save couldn't say where its home is.
 - A fallback that's missing is passed over and never created. `status` and `return` mention it, and
   it doesn't change their exit codes. Nor does a save for another project, which is left alone.
 - A companion below the scene's folder keeps its relative path, and any other goes beside the scene.
