@@ -90,6 +90,17 @@ test "a version that was made or copied by hand is a colleague's" with scenarios
   })
 }
 
+test "a version that was copied from another scene is a colleague's" with scenarios {
+  in_studio(() => {
+    _ = save_as("ann")
+    _ = save_as("ann", "--name prop")
+    record = read_file("film/prop/v001/.homeward.json") else panic("no record")
+    write_file("film/shot/v002/.homeward.json", record)
+    write_file("film/shot/v002/shot.blend", "bob's work")
+    expect save_as("ann", "--from v1") == printed("saved shot as v001-side1")
+  })
+}
+
 type Oddity = unreadable | plain_file | link
 
 test "a version that can't be opened is a colleague's, and doesn't stop a save" with scenarios {
