@@ -76,6 +76,15 @@ pub fn lock_scene(project: io.Folder, name: Str) -> Scene {
 
   claim if succeeds { knows_what_was_read(result) }
 
+  // A version only counts as an artist's own if it has the record of their save of this scene.
+  claim if succeeds {
+    every entry in result.history {
+      entry.origin is none or any read_record returned some(record) {
+        record.scene == name and entry.origin == record.origin
+      }
+    }
+  }
+
   project.make_folders(name)
   folder = project.subfolder(name)
   lock = folder.open_to_write(lock_name, durable: false)
