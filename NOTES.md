@@ -38,8 +38,8 @@
   the saves that are kept there are left out, with a warning.
 - Nothing is saved if a companion is missing or changes during the save, if two would have one name,
   or if a companion folder has a link or a pipe in it. A link on the command line is followed.
-- A version with no readable record, or with the same record as another, was made by hand, and
-  counts as a colleague's. Names that aren't like v003 or v003-side1 are ignored.
+- A version with no readable record, with another scene's, or with the same record as another, was
+  made by hand, and counts as a colleague's. Names that aren't like v003 or v003-side1 are ignored.
 - A save from a side version, or from a version beyond the latest, becomes a side version. A new
   scene comes from v000, so its side versions are v000-side1 and so on.
 - A save is known to be home by its record. If that version or its record is lost while the fallback

@@ -70,7 +70,7 @@ pub fn lock_scene(project: io.Folder, name: Str) -> Scene {
   claim before io.Folder.list_names { io.File.lock returned _ }
   claim if succeeds {
     any read_versions(listed) returned found {
-      identical(listed, result.folder) and result.history == history_of(found)
+      identical(listed, result.folder) and result.history == history_of(found, name)
     }
   }
 
@@ -97,7 +97,7 @@ pub fn lock_scene(project: io.Folder, name: Str) -> Scene {
     if each.record is some(record) and not homes.has(record.id) { homes[record.id] = each.name }
   }
 
-  Scene { name, folder, lock, history: history_of(stored), homes }
+  Scene { name, folder, lock, history: history_of(stored, name), homes }
 }
 
 data Stored { name: Text, version: Version, record: Record? }
@@ -163,17 +163,17 @@ spec fn count_copies(stored: [Stored], id: Uuid) -> Int {
   stored.count(each => each.record?.id == id)
 }
 
-spec fn origin_of(version: Stored, stored: [Stored]) -> Origin? {
+spec fn origin_of(version: Stored, stored: [Stored], scene: Str) -> Origin? {
   record = version.record else return none
-  if count_copies(stored, record.id) == 1 { record.origin } else { none }
+  if record.scene == scene and count_copies(stored, record.id) == 1 { record.origin } else { none }
 }
 
-// If two versions have one record, somebody has copied a folder by hand, and the record doesn't say
-// whose work is in it now.
-fn history_of(stored: [Stored]) -> List<Entry> {
+// If two versions have one record, or one has another scene's, somebody has copied a folder by
+// hand, and the record doesn't say whose work is in it now.
+fn history_of(stored: [Stored], scene: Str) -> List<Entry> {
   claim result.size == stored.size
   claim every at, each in stored {
-    result[at].version == each.version and result[at].origin == origin_of(each, stored)
+    result[at].version == each.version and result[at].origin == origin_of(each, stored, scene)
   }
 
   var copies = Map<Uuid, Int>()
@@ -184,7 +184,7 @@ fn history_of(stored: [Stored]) -> List<Entry> {
   }
 
   stored.map(each => match each.record {
-    some(record) if copies.get(record.id) == 1 => Entry {
+    some(record) if record.scene == scene and copies.get(record.id) == 1 => Entry {
       version: each.version,
       origin: record.origin,
     }
