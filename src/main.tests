@@ -898,6 +898,20 @@ test "a second return doesn't trust a version whose sync failed in the first" wi
   })
 }
 
+// Each of the version's three files is synced in turn.
+test "a failed sync is told, even if its note can't be left" with scenarios {
+  in_studio(() => {
+    path = carry_home_by_hand()
+    on_machine(() => file_details.chmod(below_here(path), each(0o555, 0o755)))
+    failing = each(2..5)
+    main_host().edit_disk(disk => disk.failing_changes = [failing])
+    result = homeward(each("return", "save work/shot.blend --artist ann"))
+
+    expect main_host().edit_disk(disk => disk.has_lost_writes())
+    expect result.stderr.contains("v001 of shot failed a sync") and holds_work(path, "one")
+  })
+}
+
 test "a save that was carried home by hand is synced before its fallback copy goes" with scenarios {
   in_studio(() => {
     path = carry_home_by_hand()
