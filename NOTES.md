@@ -49,8 +49,9 @@
 - A save that takes a file from a stranded one brings that home, and leaves its fallback copy for
   the next run to remove.
 - If `return` finds a save's version already there, as when it was copied home by hand, and can't
-  sync it, it leaves a note named sync-failed-… in the fallback copy. That copy is then kept and
-  reported until somebody deletes the note, since a later sync could succeed with the bytes lost.
+  sync it, it says so, and leaves a note named sync-failed-… in the fallback copy. That copy is then
+  kept and reported until somebody deletes the note, since a later sync could succeed with the bytes
+  lost.
 - If standard output is closed or full, `save` and `return` go on, with the same exit code, and tell
   standard error what they couldn't print.
 - Runs take turns at a scene in the project. One that has waited 30 s takes the project as failed.

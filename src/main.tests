@@ -908,7 +908,7 @@ test "a failed sync is told, even if its note can't be left" with scenarios {
     result = homeward(each("return", "save work/shot.blend --artist ann"))
 
     expect main_host().edit_disk(disk => disk.has_lost_writes())
-    expect result.stderr.contains("v001 of shot failed a sync") and holds_work(path, "one")
+    expect result.stderr.contains(`"v001" of shot failed a sync`) and holds_work(path, "one")
   })
 }
 

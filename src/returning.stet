@@ -6,7 +6,7 @@ import io
 import uuid { Uuid }
 import ./bundles
 import ./fallbacks { Stranded }
-import ./messages { say }
+import ./messages { say, warn }
 import ./projects { Scene }
 
 pub type Report {
@@ -202,7 +202,11 @@ fn finish(scene: Scene, version: Str, save: Stranded, was_there: Bool, inputs: [
 
   save.fail_if_in_doubt()
   scene.confirm(version, save.record) catch projects.NotSynced(failure) {
-    if was_there { save.note_failed_sync() }
+    if was_there {
+      warn("{version} of {scene.name} failed a sync, so it may not be on the disk: {failure}")
+      save.note_failed_sync()
+    }
+
     fail failure
   }
 
