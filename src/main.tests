@@ -422,11 +422,14 @@ test "wherever saves are kept, each holds all of the artist's files and no other
 
     // These are the artist's, though they look like saves.
     stranded = "stranded-00000000-0000-4000-8000-000000000000"
-    for folder in ["props/v001", "maps/old/{stranded}", "maps/old/v002"] {
+    for folder in ["props/v001", "props/copy", "maps/old/{stranded}", "maps/old/v002"] {
       write_file("work/{folder}/prop.blend", "prop")
     }
 
-    write_file("work/maps/old/v002/.homeward.json", "an old record")
+    for folder in ["props/copy", "maps/old/v002"] {
+      write_file("work/{folder}/.homeward.json", "an old record")
+    }
+
     expected = files_below("work")
 
     expect run_command("-p {project} init") == CommandResult {}

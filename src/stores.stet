@@ -6,6 +6,7 @@ import ./bundles
 import ./fallbacks
 import ./locations
 import ./records
+import ./versions
 
 // The paths have their links resolved. A folder that's away isn't inside any companion.
 pub type Stores { project: Text?, scene: Text, spares: List<Text> }
@@ -22,12 +23,14 @@ fn resolve(folder: cli.File) -> Text? {
 pub fn Stores.has_save_at(self, companion: Path, below: Str) -> Bool {
   top = io.real_path(companion)
   (parent, name) = locations.split("{top}/{below}")
-  is_draft = name.starts_with(bundles.scratch_prefix)
   is_in_fallback = @spares.any(spare => parent == "{spare}/")
-  if is_in_fallback and (is_draft or fallbacks.is_stranded_name(name)) { return true }
+  is_in_scene = @is_scene_folder(parent, top)
+  if name.starts_with(bundles.scratch_prefix) { return is_in_fallback or is_in_scene }
+  if fallbacks.is_stranded_name(name) { return is_in_fallback }
 
-  @is_scene_folder(parent, top)
-    and (is_draft or io.Folder.open_to_read(companion).exists("{below}/{records.file_name}"))
+  is_in_scene
+    and versions.parse(name) is not none
+    and io.Folder.open_to_read(companion).exists("{below}/{records.file_name}")
 }
 
 // Another scene's versions are only left out of a companion that holds the whole project. An artist
