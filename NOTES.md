@@ -14,6 +14,23 @@
 - **What orders two saves when the clock has gone back, and the first is out of reach?** Nothing
   does, so the older can come home as the latest version, which breaks rules 4 and 5. Nothing is
   overwritten. Mending it would take a counter on the artist's machine, outside the given folders.
+- **Should a return write its sync-failed note before it syncs?** Here it writes it after a failure.
+  If it's killed in between, or the fallback copy is read-only, the next return removes that copy,
+  and a version that was copied home by hand can be lost. That breaks rule 6. Writing it first would
+  stop that, but then a kill at the wrong moment would need a person to clear the note.
+- **Is a version still its artist's once somebody has edited it in place?** Here it is, so that
+  artist's next save can become the latest on top of the edit, against rule 4. The same goes for one
+  that was copied from a scene of the same name in another project. To tell, each save would have to
+  read back the versions that it follows.
+- **Should a project be known by an id, and not by its path?** Here a save through a link belongs to
+  the link. If that's pointed at another project, the save comes home there. An id would have to be
+  kept on the artist's machine, since it can't be read while the project is away.
+- **Should a fallback need a marker, as the project does?** Here it doesn't, so the empty mount
+  point of an unplugged drive takes a save, which the drive then hides.
+- **Should a project that hangs count as failed?** Here the save waits for as long as the mount does.
+  A time limit would take a second process, and could give up on a disk that's only slow.
+- **May a scene's folder in the project be a link?** Here it can't, so its saves stay stranded, and
+  `return` says why. Following it would let anyone in the project send saves elsewhere.
 
 ## Rules that must always hold
 1. If any of my folders can take my save, it's saved, in the first one that can.
@@ -32,8 +49,9 @@
   $PWD either, nothing is saved, since the save couldn't say where its home is.
 - A fallback that's missing is passed over and never created. `status` and `return` mention it, and
   it doesn't change their exit codes. Nor does a save for another project, which is left alone.
-- A companion below the scene's folder keeps its relative path, and any other goes beside the scene.
-  Only names and bytes are kept: not modes, times or empty folders.
+- A companion below the scene's folder keeps its relative path, whichever links the two are named
+  by. Any other goes beside the scene. Only names and bytes are kept: not modes, times or empty
+  folders.
 - If a companion folder holds one of the given fallbacks, the project, or this scene's folder in it,
   the saves that are kept there are left out, with a warning.
 - Nothing is saved if a companion is missing or changes during the save, if two would have one name,
@@ -45,7 +63,8 @@
 - A save is known to be home by its record. If that version or its record is lost while the fallback
   copy is still there, the save comes home again.
 - A fallback copy that has been edited is kept and reported, and doesn't come home. One with an extra
-  file comes home, and is kept too. So is one whose version at home has the wrong bytes.
+  file comes home, and is kept too. So is one whose version at home has the wrong bytes. Each return
+  reads a kept copy again, and says again that one with an extra file is home.
 - A save that takes a file from a stranded one brings that home, and leaves its fallback copy for
   the next run to remove.
 - If `return` finds a save's version already there, as when it was copied home by hand, and can't
