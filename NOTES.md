@@ -27,8 +27,8 @@
   kept on the artist's machine, since it can't be read while the project is away.
 - **Should a fallback need a marker, as the project does?** Here it doesn't, so the empty mount
   point of an unplugged drive takes a save, which the drive then hides.
-- **Should a project that hangs count as failed?** Here the save waits for as long as the mount does.
-  A time limit would take a second process, and could give up on a disk that's only slow.
+- **Should a project that hangs count as failed?** Here the save waits as long as the mount does. A
+  time limit would take a second process, and could give up on a disk that's only slow.
 - **May a scene's folder in the project be a link?** Here it can't, so its saves stay stranded, and
   `return` says why. Following it would let anyone in the project send saves elsewhere.
 
