@@ -915,6 +915,20 @@ test "a failed sync is told, even if its note can't be left" with scenarios {
   })
 }
 
+test "a version isn't synced while its note can't be written" with scenarios {
+  in_studio(() => {
+    path = carry_home_by_hand()
+    on_machine(() => file_details.chmod(below_here(path), 0o555))
+    (command, exit_code) = each(("return", 1), ("save work/shot.blend --artist ann --from v1", 0))
+    result = homeward(command)
+    expect result.exit_code == exit_code and not result.stdout.contains("is home")
+    expect result.stderr.contains("kept") and result.stderr.contains(path)
+
+    lose_what_is_not_synced()
+    expect holds_work(path, "one") and not holds_work("film/shot/v001", "one")
+  })
+}
+
 test "a save that was carried home by hand is synced before its fallback copy goes" with scenarios {
   in_studio(() => {
     path = carry_home_by_hand()

@@ -13,7 +13,7 @@ with_fault() {
   call=$1 action=$2 nth=$3
   shift 3
   code=0
-  strace -f -o trace -e "trace=$call" -e "inject=$call:$action:when=$nth" \
+  strace -f -y -o trace -e "trace=$call" -e "inject=$call:$action:when=$nth" \
     "$PROGRAM" -p film -f usb -f local "$@" > out 2> err || code=$?
   grep -q 'INJECTED\|killed by SIGKILL' trace
 }
@@ -22,6 +22,13 @@ start_over() {
   rm -rf film usb local
   mkdir usb local
   homeward init
+}
+
+with_stranded_save() {
+  start_over
+  mv film away
+  expect_exit 0 homeward save work/shot.blend work/maps
+  mv away film
 }
 
 expect_home_once() {
@@ -69,14 +76,34 @@ with_fault fsync error=EIO 1+ save work/shot.blend work/maps
 for fault in fsync:error=EIO fsync:signal=KILL renameat2:signal=KILL unlinkat:signal=KILL; do
   n=1
   while :; do
-    start_over
-    mv film away
-    expect_exit 0 homeward save work/shot.blend work/maps
-    mv away film
+    with_stranded_save
     with_fault "${fault%%:*}" "${fault#*:}" $n return || break
     [ $code != 0 ] || die "$fault at $n went unreported"
     expect_home_once
     n=$((n + 1))
   done
   [ $n -gt 1 ] || die "$fault was never injected"
+done
+
+# If a save was copied home by hand, and a sync of that version fails or is cut short, the copy
+# stays until its note is deleted.
+for action in signal=KILL error=EIO; do
+  n=1 hits=0
+  while :; do
+    with_stranded_save
+    mkdir film/shot
+    cp -r usb/stranded-* film/shot/v001
+    with_fault fsync $action $n return || break
+    if grep 'fsync(' trace | sed -n ${n}p | grep -q /film/shot; then
+      hits=$((hits + 1))
+      expect_exit 1 homeward return
+      expect_text err sync-failed-
+      rm usb/stranded-*/sync-failed-*
+      expect_work usb/stranded-*
+      expect_home_once
+    fi
+    n=$((n + 1))
+  done
+  # Those are the version's three files and two folders, and the scene's folder.
+  [ $hits = 6 ] || die "$action met $hits of the version's syncs"
 done
