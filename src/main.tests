@@ -574,15 +574,18 @@ test "stranded saves come home as the next versions, once" with scenarios {
   })
 }
 
+fn copy_to_local(path: Str) {
+  for name in ["shot.blend", "maps/oak.png", ".homeward.json"] {
+    contents = read_file("{path}/{name}") else panic("the save has no {name}")
+    write_file("{path.replace("usb/", "local/")}/{name}", contents)
+  }
+}
+
 test "a save that's in two fallbacks comes home once, in one return or in two" with scenarios {
   in_studio(() => {
     unplug("film")
     path = strand("one")
-    for name in ["shot.blend", "maps/oak.png", ".homeward.json"] {
-      contents = read_file("{path}/{name}") else panic("the save has no {name}")
-      write_file("{path.replace("usb/", "local/")}/{name}", contents)
-    }
-
+    copy_to_local(path)
     plug_in("film")
     if each(false, true) { expect run_command("-p film -f local return").exit_code == 0 }
     expect homeward("return").exit_code == 0
@@ -898,6 +901,29 @@ test "a second return doesn't trust a version whose sync failed in the first" wi
     }
 
     expect work_at_home() == ["one"] and work_in_fallbacks().is_empty()
+  })
+}
+
+// A run that can change nothing after a failure leaves what it would if it were killed there.
+test "wherever a run fails, and whatever it can do after that, work carried home isn't lost"
+    with scenarios {
+  set_time_limit(120s)
+  in_studio(() => {
+    path = carry_home_by_hand()
+    if each(false, true) { copy_to_local(path) }
+    (failing, later_failures) = (each(0..=40), each(0, 1, 99))
+    main_host().edit_disk(disk => disk.failing_changes = [failing] + List.filled(later_failures, 0))
+    _ = homeward("return")
+    left = main_host().edit_disk(disk => replace(edit disk.failing_changes, []))
+    if failing == 40 { expect left.size == 1 + later_failures }  // So no change was left out.
+
+    copies = work_in_fallbacks()
+    result = homeward(each("return", "save work/shot.blend --artist ann --from v1"))
+    lose_what_is_not_synced()
+    if not holds_work("film/shot/v001", "one") {
+      expect not copies.is_empty() and work_in_fallbacks() == copies
+      expect not result.stdout.contains("is home")
+    }
   })
 }
 

@@ -142,6 +142,12 @@ fn return_scene(
     }
   }
 
+  // A version that this run didn't add is only synced once a copy of its save has a note.
+  claim before bundles.sync(_, record) {
+    is_added = any bundles.deposit(_, _, added, _) returned _ { added.id == record.id }
+    is_added or any fallbacks.Stranded.note_failed_sync(noted) returned _ { noted.record == record }
+  }
+
   // It leaves none behind without saying so.
   claim report.problems.size >= old report.problems.size
   claim if succeeds and report.problems.size == old report.problems.size {
