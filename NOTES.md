@@ -1,6 +1,9 @@
 # Notes
 
 ## Open questions
+- **May one kill leave a note, with nothing copied by hand?** Here it can, if an earlier run added
+  the version and left the copy, as it does for a stray file, and the return that then syncs it is
+  killed. Nothing tells that version from one that was copied by hand, so rule 7 wins.
 - **Who is a colleague?** The spec doesn't say. Here it's anyone with another artist name, which is
   `user@host` unless it's given. So one person on two machines counts as two, which at worst makes a
   side version.
@@ -14,10 +17,6 @@
 - **What orders two saves when the clock has gone back, and the first is out of reach?** Nothing
   does, so the older can come home as the latest version, which breaks rules 4 and 5. Nothing is
   overwritten. Mending it would take a counter on the artist's machine, outside the given folders.
-- **Should a return write its sync-failed note before it syncs?** Here it writes it after a failure.
-  If it's killed in between, or the fallback copy is read-only, the next return removes that copy,
-  and a version that was copied home by hand can be lost. That breaks rule 6. Writing it first would
-  stop that, but then a kill at the wrong moment would need a person to clear the note.
 - **Is a version still its artist's once somebody has edited it in place?** Here it is, so that
   artist's next save can become the latest on top of the edit, against rule 4. The same goes for one
   that was copied from a scene of the same name in another project. To tell, each save would have to
@@ -42,6 +41,8 @@
 5. Each of my stranded saves comes home once, and those of a scene that can be read come in the
    order that I made them.
 6. A fallback copy stays until the project's copy is synced and its bytes are verified.
+7. If I copy a save home by hand, and that version's sync fails or is cut short, my fallback copy
+   stays.
 
 ## Other rules
 - A folder without `init`'s marker counts as a missing project, since an unmounted share looks so.
@@ -67,10 +68,13 @@
   reads a kept copy again, and says again that one with an extra file is home.
 - A save that takes a file from a stranded one brings that home, and leaves its fallback copy for
   the next run to remove.
-- If `return` finds a save's version already there, as when it was copied home by hand, and can't
-  sync it, it says so, and leaves a note named sync-failed-… in the fallback copy. That copy is then
-  kept and reported until somebody deletes the note, since a later sync could succeed with the bytes
-  lost.
+- A run that finds a save's version already there writes a note named sync-failed-… in the fallback
+  copy, syncs the version and its name, and deletes the note. If a sync fails, it says so. If the
+  note is left, every copy of that save that's found with it is kept until somebody deletes the note,
+  since a later sync could succeed with the bytes lost.
+- If that note can't be written, the version isn't synced and the copy is kept. `return` and `save`
+  both say so, and `return` exits with 1.
+- A run that adds a version writes no note for it, so if it's killed, the next finishes unaided.
 - If standard output is closed or full, `save` and `return` go on, with the same exit code, and tell
   standard error what they couldn't print.
 - Runs take turns at a scene in the project. One that has waited 30 s takes the project as failed.

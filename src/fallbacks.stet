@@ -70,28 +70,47 @@ pub fn Stranded.open(self) -> io.Folder? {
 fn Stranded.note_name(self) -> Text { "sync-failed-{@record.id}.txt" }
 
 const note_text = """
-  A sync of this save's version in the project failed, so that version may not be on the disk, even
-  if it reads back. Move it out of the project and delete this note, and the save comes home again.
+  A sync of this save's version in the project failed or was cut short, so that version may not be
+  on the disk, even if it reads back. Move it out of the project and delete this note, and the save
+  comes home again.
   """
 
-// Leaves a note in the fallback copy, since the system only tells of a failed sync once.
-pub fn Stranded.note_failed_sync(self) {
+// Leaves a note in the fallback copy ahead of a sync of its version, since the system only tells of
+// a failed sync once. If the note can't be finished, it's taken back.
+pub fn Stranded.leave_note(self) {
+  claim if succeeds { io.File.sync returned _ and io.Folder.sync returned _ }
+  claim if succeeds { io.Folder.remove never called }
+
   bundle = io.Folder.open_to_edit(@fallback).subfolder(@name)
   note = bundle.create_new(@note_name(), replacing: none)
-  note.add("{note_text}\n")
-  note.sync()
-  bundle.sync()
+  {
+    note.add("{note_text}\n")
+    note.sync()
+    bundle.sync()
+  } catch e {
+    @remove_note() catch cause { bundles.warn_of_leftover(cause) }
+    fail e
+  }
+}
+
+pub fn Stranded.remove_note(self) {
+  claim before io.Folder.remove(_, name, _) { name == @note_name() }
+
+  io.Folder.open_to_edit(@fallback).subfolder(@name).remove(@note_name())
 }
 
 pub data InDoubt { note: Text }
 
 pub InDoubt is Shown {
-  fn text(self) -> LogLine { "its version in the project failed a sync, so see {@note}" }
+  fn text(self) -> LogLine {
+    "a sync of its version failed or was cut short, so see {@note}"
+  }
 }
 
 pub fn Stranded.fail_if_in_doubt(self) {
-  bundle = io.Folder.open_to_read(@fallback).subfolder(@name)
-  if bundle.exists(@note_name()) { fail InDoubt { note: bundle.name_of(@note_name()) } }
+  folder = io.Folder.open_to_read(@fallback)
+  note = "{@name}/{@note_name()}"
+  if folder.exists(note) { fail InDoubt { note: folder.name_of(note) } }
 }
 
 pub data UnsavedFile { path: Text }

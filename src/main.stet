@@ -31,7 +31,7 @@ claim never uses returning.ensure_home except [returning.return_scene]
 
 // A fallback copy is only removed once the project's copy of that same save has been confirmed.
 claim before fallbacks.Stranded.remove(stranded) {
-  any projects.Scene.confirm(_, _, record) returned _ { record == stranded.record }
+  any projects.Scene.confirm(_, _, record, _) returned _ { record == stranded.record }
 }
 
 // Nothing else removes a save. The other two only remove their own failed attempt, or a leftover.
@@ -41,10 +41,14 @@ claim never uses io.Folder.remove_tree except [
   bundles.sweep,
 ]
 
-// Files are only deleted under a scratch name, and only these can give a save such a name.
+// A save's files are only deleted under a scratch name, and only these can give it such a name.
 claim before io.Folder.remove_tree(_, name, _) { bundles.is_scratch(name) }
 claim never uses io.Folder.rename_new except [bundles.deposit, bundles.discard, bundles.sweep]
 claim never uses bundles.discard except [bundles.deposit, fallbacks.Stranded.remove]
+
+// The only other thing that's deleted is a note, by the call that left it.
+claim never uses io.Folder.remove except [fallbacks.Stranded.remove_note]
+claim never uses fallbacks.Stranded.remove_note except [returning.confirm_under_note]
 
 // These are the only ways that it changes files. None of the calls that replace a file is among
 // them.
@@ -56,6 +60,7 @@ claim never uses files except [
   io.Folder.create_new,
   io.Folder.open_to_write,
   io.Folder.rename_new,
+  io.Folder.remove,
   io.Folder.remove_tree,
   io.Folder.sync,
   io.Folder.lock,

@@ -878,10 +878,10 @@ fn carry_home_by_hand() -> Text {
 test "a second return doesn't trust a version whose sync failed in the first" with scenarios {
   in_studio(() => {
     path = carry_home_by_hand()
-    failing = each(0..=20)
+    failing = each(0..=30)
     main_host().edit_disk(disk => disk.failing_changes = [failing])
     _ = homeward("return")
-    if failing == 20 {
+    if failing == 30 {
       expect main_host().edit_disk(disk => disk.failing_changes.size) == 1
     }
 
@@ -911,11 +911,11 @@ test "wherever a run fails, and whatever it can do after that, work carried home
   in_studio(() => {
     path = carry_home_by_hand()
     if each(false, true) { copy_to_local(path) }
-    (failing, later_failures) = (each(0..=40), each(0, 1, 99))
+    (failing, later_failures) = (each(0..=50), each(0, 1, 99))
     main_host().edit_disk(disk => disk.failing_changes = [failing] + List.filled(later_failures, 0))
     _ = homeward("return")
     left = main_host().edit_disk(disk => replace(edit disk.failing_changes, []))
-    if failing == 40 { expect left.size == 1 + later_failures }  // So no change was left out.
+    if failing == 50 { expect left.size == 1 + later_failures }  // So no change was left out.
 
     copies = work_in_fallbacks()
     result = homeward(each("return", "save work/shot.blend --artist ann --from v1"))
@@ -927,17 +927,28 @@ test "wherever a run fails, and whatever it can do after that, work carried home
   })
 }
 
-// Each of the version's three files is synced in turn.
-test "a failed sync is told, even if its note can't be left" with scenarios {
+// The note takes four changes. Then the version's three files are synced in turn.
+test "a failed sync is told" with scenarios {
   in_studio(() => {
     path = carry_home_by_hand()
-    on_machine(() => file_details.chmod(below_here(path), each(0o555, 0o755)))
-    failing = each(2..5)
+    failing = each(6..9)
     main_host().edit_disk(disk => disk.failing_changes = [failing])
     result = homeward(each("return", "save work/shot.blend --artist ann"))
 
     expect main_host().edit_disk(disk => disk.has_lost_writes())
     expect result.stderr.contains(`"v001" of shot failed a sync`) and holds_work(path, "one")
+  })
+}
+
+test "a fallback that's too full for the note needs nothing but room" with scenarios {
+  in_studio(() => {
+    path = carry_home_by_hand()
+    main_host().edit_disk(disk => disk.free_bytes = each(0, 10))
+    result = homeward("return")
+    expect result.exit_code == 1 and result.stderr.contains("until a note can be left")
+
+    main_host().edit_disk(disk => disk.free_bytes = 1 << 20)
+    expect homeward("return") == printed("shot is home as v001, from {path}")
   })
 }
 
@@ -1083,7 +1094,8 @@ test "whatever fails in a save, it's whole or absent, and kept if it was reporte
 
 test "a return that's killed or loses power is finished by the next" with scenarios {
   in_studio(() => {
-    _ = strand_two_saves()
+    (first, _) = strand_two_saves()
+    if each(false, true) { copy_to_local(first) }
     _ = simulate(except: [:error], () => homeward("return"))
     expect homeward("return").exit_code == 0
     scenarios.power_loss()
@@ -1462,10 +1474,10 @@ test "a save that's home doesn't come again because a read of its version failed
     write_file("{path}/stray", "This keeps the copy after the save has come home.")
     expect homeward("return").exit_code == 1
 
-    failing = each(0..=120)
+    failing = each(0..=160)
     main_host().edit_disk(disk => disk.failing_calls = [failing])
     _ = homeward("return")
-    if failing == 120 {
+    if failing == 160 {
       expect main_host().edit_disk(disk => disk.failing_calls.size) == 1
     }
 

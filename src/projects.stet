@@ -50,10 +50,13 @@ pub type Scene {
   folder: io.Folder,
   lock: io.File,
   pub readonly history: List<Entry>,
-  homes: Map<Uuid, Text>,  // the name of the version that each save became
+  homes: Map<Uuid, Text>,                 // the name of the version that each save became
+  pub readonly added: Set<Uuid> = Set(),  // the saves that were added under this lock
 }
 
 pub spec fn Scene.has_save(self, id: Uuid) -> Bool { @homes.has(id) }
+
+pub spec fn Scene.has_synced_names(self) -> Bool { bundles.has_synced(@folder, "") }
 
 pub spec fn knows_what_was_read(scene: Scene) -> Bool {
   every read_record returned found {
@@ -221,13 +224,14 @@ pub fn Scene.add(
   bundles.deposit(@folder, "{version}", record, open_source)
   @history.push(Entry { version, origin: record.origin })
   @homes[record.id] = "{version}"
+  @added.add(record.id)
   version
 }
 
 // Returns the name of the version that a save has already become.
 pub fn Scene.home_of(self, record: Record) -> Text? { @homes.get(record.id) }
 
-// A version's contents couldn't be synced.
+// A version's contents or its name couldn't be synced.
 pub data NotSynced { cause: io.Error }
 
 pub NotSynced is Shown {
@@ -235,8 +239,8 @@ pub NotSynced is Shown {
 }
 
 // Fails unless the version `name` is durable, and holds this save byte for byte. The run that added
-// it may have been killed before its last sync.
-pub fn Scene.confirm(self, name: Str, record: Record) {
+// it may have been killed before its last sync. `once_synced` runs ahead of the slow reading back.
+pub fn Scene.confirm(self, name: Str, record: Record, once_synced: fn() fails io.Error) {
   proved require record.scene == @name
 
   claim if succeeds { io.Folder.sync returned _ and io.Folder.sync never failed }
@@ -259,8 +263,9 @@ pub fn Scene.confirm(self, name: Str, record: Record) {
 
   claim before bundles.verify { bundles.sync returned _ }
 
-  bundle = @folder.subfolder(name)
+  bundle = @folder.subfolder(name) catch cause { fail NotSynced { cause } }
   bundles.sync(bundle, record) catch cause { fail NotSynced { cause } }
-  @folder.sync()
+  @folder.sync() catch cause { fail NotSynced { cause } }
+  once_synced()
   bundles.verify(bundle, record)
 }

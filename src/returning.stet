@@ -1,6 +1,6 @@
 // Brings stranded saves home. It keeps no state of its own: a save is home if a version has its
 // record. So after a crash at any point, it's enough to run it again. The one thing that it has to
-// remember is a failed sync (see `finish`).
+// remember is a sync that may have failed (see `confirm_under_note`).
 import cli
 import io
 import uuid { Uuid }
@@ -12,6 +12,7 @@ import ./projects { Scene }
 pub type Report {
   pub notes: List<LogLine> = [],     // what was passed over, and may be just as it should be
   pub problems: List<LogLine> = [],  // why a save is still in a fallback
+  unsynced: List<LogLine> = [],      // the problems that leave a version unsynced, and with no note
 }
 
 pub fn Report.lines(self) -> List<LogLine> { @notes + @problems }
@@ -88,8 +89,9 @@ fn group_by_scene(saves: [Stranded]) -> Map<Text, List<Stranded>> {
 }
 
 // Brings home one artist's saves of a scene, ahead of a new one. If that got there first, they
-// could only be side versions. Whatever goes wrong here mustn't stop the new save, and the next
-// `bring_home` reports it. A copy that holds one of the new save's `inputs` is left for later.
+// could only be side versions. Whatever goes wrong here mustn't stop the new save. It only tells of
+// a version that may not be on the disk, and the next `bring_home` reports the rest. A copy that
+// holds one of the new save's `inputs` is left for later.
 pub fn catch_up(
   project: cli.File,
   spares: [cli.File],
@@ -109,8 +111,9 @@ pub fn catch_up(
 
   if saves.is_empty() { return }
 
-  var unreported = Report {}
-  return_scene(project.path(), scene, saves, inputs, edit unreported) catch _ {}
+  var report = Report {}
+  return_scene(project.path(), scene, saves, inputs, edit report) catch _ {}
+  for problem in report.unsynced { warn(problem) }
 }
 
 spec fn is_home(id: Uuid) -> Bool {
@@ -145,7 +148,7 @@ fn return_scene(
   // A version that this run didn't add is only synced once a copy of its save has a note.
   claim before bundles.sync(_, record) {
     is_added = any bundles.deposit(_, _, added, _) returned _ { added.id == record.id }
-    is_added or any fallbacks.Stranded.note_failed_sync(noted) returned _ { noted.record == record }
+    is_added or any fallbacks.Stranded.leave_note(noted) returned _ { noted.record == record }
   }
 
   // It leaves none behind without saying so.
@@ -164,6 +167,9 @@ fn return_scene(
 
     invariant projects.knows_what_was_read(scene)
     invariant every bundles.deposit(_, _, added, _) returned _ { scene.has_save(added.id) }
+    invariant every id in scene.added {
+      any bundles.deposit(_, _, added, _) returned _ { added.id == id }
+    }
 
     opened = save.open() catch e {
       report.problems.push("kept {save.path()}, which can't be verified: {e}")
@@ -171,10 +177,11 @@ fn return_scene(
     }
 
     bundle = opened else continue
-    was_there = scene.home_of(save.record) is not none
     version = ensure_home(edit scene, save, bundle)
-    finish(scene, version, save, was_there, inputs) catch e {
-      report.problems.push("kept {save.path()}: {e}")
+    finish(scene, version, save, saves, inputs) catch e {
+      problem: LogLine = "kept {save.path()}: {e}"
+      if e is NoNote(_) { report.unsynced.push(problem) }
+      report.problems.push(problem)
     }
   }
 }
@@ -194,29 +201,52 @@ InUse is Shown {
   fn text(self) -> LogLine { "a new save is about to read its files" }
 }
 
-// A version that was already there may have been copied in by hand, and never synced. If its sync
-// fails, the bytes may be gone from the disk, though a later run could sync them and read them
-// back.
-fn finish(scene: Scene, version: Str, save: Stranded, was_there: Bool, inputs: [cli.File]) {
+fn finish(scene: Scene, version: Str, save: Stranded, saves: [Stranded], inputs: [cli.File]) {
   proved require save.record.scene == scene.name
 
   claim before say { projects.Scene.confirm returned _ }
   claim before projects.Scene.confirm { fallbacks.Stranded.fail_if_in_doubt returned _ }
-  claim if was_there and fails {
-    bundles.sync never failed or fallbacks.Stranded.note_failed_sync called
+
+  // A note is about the version, so it keeps every copy of that save.
+  save.fail_if_in_doubt()
+  for other in saves {
+    if other.record.id == save.record.id { other.fail_if_in_doubt() }
   }
 
-  save.fail_if_in_doubt()
-  scene.confirm(version, save.record) catch projects.NotSynced(failure) {
-    if was_there {
-      warn("{version} of {scene.name} failed a sync, so it may not be on the disk: {failure}")
-      save.note_failed_sync()
-    }
-
-    fail failure
+  if scene.added.has(save.record.id) {
+    scene.confirm(version, save.record, () => {})
+  } else {
+    confirm_under_note(scene, version, save)
   }
 
   say("{save.record.scene} is home as {version}, from {save.path()}")
   if inputs.any(input => io.is_within(input.path(), save.path())) { fail InUse {} }
   save.remove()
+}
+
+data NoNote { cause: io.Error }
+
+NoNote is Shown {
+  fn text(self) -> LogLine {
+    "its version can't be synced until a note can be left: {@cause}"
+  }
+}
+
+// A version that was already there may have been copied in by hand, and never synced. If its sync
+// fails, the bytes may be gone from the disk, though a later run could sync them and read them
+// back. So the copy has a note for as long as that can't be ruled out.
+fn confirm_under_note(scene: Scene, version: Str, save: Stranded) {
+  proved require save.record.scene == scene.name
+
+  // Once the syncs have begun, the note only goes if they all succeed.
+  claim before io.Folder.remove {
+    bundles.sync never called
+      or (bundles.sync returned _ and scene.has_synced_names() and io.Folder.sync never failed)
+  }
+
+  save.leave_note() catch cause { fail NoNote { cause } }
+  scene.confirm(version, save.record, () => save.remove_note()) catch projects.NotSynced(failure) {
+    warn("{version} of {scene.name} failed a sync, so it may not be on the disk: {failure}")
+    fail failure
+  }
 }
