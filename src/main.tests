@@ -756,6 +756,25 @@ test "a copy stays while it has a stray file in a subfolder, or a link" with sce
   })
 }
 
+test "a save with a stray file is only announced when it's added and when its copy goes"
+    with scenarios {
+  in_studio(() => {
+    unplug("film")
+    path = strand("one")
+    plug_in("film")
+    write_file("{path}/.DS_Store", "x")
+    is_home = "shot is home as v001, from {path}"
+    (first, second) = (homeward("return"), homeward("return"))
+    expect first.exit_code == 1 and first.stdout == "{is_home}\n"
+    expect second == CommandResult { ..first, stdout: "" }
+    expect second.stderr.contains("v001") and second.stderr.contains("{path}/.DS_Store")
+    expect save_as("ann") == printed("saved shot as v002")
+
+    scenarios.remove_file("{path}/.DS_Store")
+    expect homeward("return") == printed(is_home) and work_in_fallbacks().is_empty()
+  })
+}
+
 test "a version that's copied by hand doesn't keep its save's fallback copy there" with scenarios {
   in_studio(() => {
     unplug("film")
