@@ -912,9 +912,8 @@ test "a second return doesn't trust a version whose sync failed in the first" wi
       expect result.stdout == "" and holds_work(path, "one")
 
       // The artist does as the note says.
-      note = "sync-failed-{path.trim_prefix("usb/stranded-")}.txt"
-      expect result.stderr.contains(note)
-      scenarios.remove_file("{path}/{note}")
+      expect result.stderr.contains(note_in(path))
+      scenarios.remove_file(note_in(path))
       on_machine(() => io.remove_tree("film/shot/v001"))
       expect homeward("return") == printed("shot is home as v001, from {path}")
     }
@@ -1481,6 +1480,82 @@ test "with --every, saves come home by themselves, and an outage is told once" w
     watcher.signal(:term)
     expect watcher.wait_for_exit(1s) is not none
     expect homeward("return --every 0s").exit_code == 2
+  })
+}
+
+// What can keep a fallback copy there once its save is home.
+type Hold = stray_file | stray_file_below | note | read_only_fallback
+
+fn note_in(path: Str) -> Text { "{path}/sync-failed-{path.trim_prefix("usb/stranded-")}.txt" }
+
+// Returns the file that holds the copy, if it's a file that does.
+fn Hold.put_on(self, path: Str) -> Text? {
+  file = match self {
+    :stray_file => "{path}/.DS_Store"
+    :stray_file_below => "{path}/maps/.DS_Store"
+    :note => note_in(path)
+    :read_only_fallback => {
+      on_machine(() => file_details.chmod("usb", 0o555))
+      return none
+    }
+  }
+
+  write_file(file, "x")
+  file
+}
+
+test "whatever keeps a copy, only the runs that add it and remove it say that it's home"
+    with scenarios {
+  in_studio(() => {
+    path = carry_home_by_hand()
+    is_by_hand = each(false, true)
+    if not is_by_hand { on_machine(() => io.remove_tree("film/shot")) }
+    hold = each(Hold.all)
+    file = hold.put_on(path)
+
+    watcher = scenarios.start_command("-p film -f usb return --every 30s")
+    scenarios.wait(100s)
+    expect watcher.stdout().count("is home") == if is_by_hand or hold is :note { 0 } else { 1 }
+    [line] = watcher.stderr().lines().map(each => copy each) else panic("{watcher.stderr()}")
+    expect line.contains(path) and line.contains("v001") and line.contains(file else "denied")
+    watcher.signal(:term)
+    expect watcher.wait_for_exit(1s) is not none
+
+    expect homeward("return") == CommandResult { exit_code: 1, stderr: "{line}\n" }
+    expect homeward("save work/shot.blend {each("work", path)}/maps/oak.png --artist ann")
+      == printed("saved shot as v002")
+
+    if file is some(held_by) { scenarios.remove_file(held_by) }
+    on_machine(() => file_details.chmod("usb", 0o755))
+    expect homeward("return") == printed("shot is home as v001, from {path}")
+    expect work_in_fallbacks().is_empty()
+  })
+}
+
+// A run that tried to read one of these files would report that it couldn't.
+test "a copy that has a stray file or a note isn't read again, and nor is its version"
+    with scenarios {
+  in_studio(() => {
+    path = carry_home_by_hand()
+    file = each(Hold.stray_file, :stray_file_below, :note).put_on(path) else panic("no file")
+    folder = each(path, "film/shot/v001")
+    on_machine(() => file_details.chmod(below_here("{folder}/shot.blend"), 0))
+    result = homeward("return")
+    expect result.exit_code == 1 and result.stderr.contains(file)
+    expect not result.stderr.contains("denied")
+  })
+}
+
+test "a note that a watcher leaves is told once too" with scenarios {
+  in_studio(() => {
+    path = carry_home_by_hand()
+    main_host().edit_disk(disk => disk.failing_changes = [6])  // This is the version's first sync.
+    watcher = scenarios.start_command("-p film -f usb return --every 30s")
+    scenarios.wait(100s)
+    expect watcher.stderr().count("kept {path}") == 1 and watcher.stderr().count(note_in(path)) == 1
+    expect watcher.stdout() == ""
+    watcher.signal(:term)
+    expect watcher.wait_for_exit(1s) is not none
   })
 }
 
