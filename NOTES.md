@@ -64,14 +64,17 @@
 - A save is known to be home by its record. If that version or its record is lost while the fallback
   copy is still there, the save comes home again.
 - A fallback copy that has been edited is kept and reported, and doesn't come home. One with an extra
-  file comes home, and is kept too. So is one whose version at home has the wrong bytes. Each return
-  reads a kept copy again, and says again that one with an extra file is home.
+  file comes home, and is kept too. So is one whose version at home has the wrong bytes.
+- Only a run that adds a save's version or removes its copy prints "is home".
+- While a copy whose version is already there has an extra file or a note, no run reads either one to
+  confirm it. `return` exits with 1, and names the copy, the version and that file, once under
+  `--every`. A `save` says nothing of it. Once the file is gone, the next run removes the copy.
 - A save that takes a file from a stranded one brings that home, and leaves its fallback copy for
   the next run to remove.
 - A run that finds a save's version already there writes a note named sync-failed-… in the fallback
   copy, syncs the version and its name, and deletes the note. If a sync fails, it says so. If the
-  note is left, every copy of that save that's found with it is kept until somebody deletes the note,
-  since a later sync could succeed with the bytes lost.
+  note is left, that copy is kept until somebody deletes it, since a later sync could succeed with
+  the bytes lost. While the version is there, so is any other copy of the save that's found with it.
 - If that note can't be written, the version isn't synced and the copy is kept. `return` and `save`
   both say so, and `return` exits with 1.
 - A run that adds a version writes no note for it, so if it's killed, the next finishes unaided.

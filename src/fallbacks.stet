@@ -107,10 +107,10 @@ pub InDoubt is Shown {
   }
 }
 
+pub fn Stranded.in_doubt(self) -> InDoubt { InDoubt { note: "{@path()}/{@note_name()}" } }
+
 pub fn Stranded.fail_if_in_doubt(self) {
-  folder = io.Folder.open_to_read(@fallback)
-  note = "{@name}/{@note_name()}"
-  if folder.exists(note) { fail InDoubt { note: folder.name_of(note) } }
+  if io.Folder.open_to_read(@fallback).exists("{@name}/{@note_name()}") { fail @in_doubt() }
 }
 
 pub data UnsavedFile { path: Text }
@@ -146,6 +146,16 @@ pub fn Stranded.remove(self) {
 
 fn Stranded.fail_if_worked_in(self, bundle: io.Folder) {
   bundles.verify(bundle, @record)
+  @fail_if_stray_file_in(bundle)
+}
+
+// This only looks at names. It passes if another run has taken the copy home.
+pub fn Stranded.fail_if_has_stray_file(self) {
+  folder = io.Folder.open_to_read(@fallback)
+  if folder.exists(@name) { @fail_if_stray_file_in(folder.subfolder(@name)) }
+}
+
+fn Stranded.fail_if_stray_file_in(self, bundle: io.Folder) {
   for entry in bundle.walk(enter: _ => true) {
     is_recorded = entry.name == records.file_name or @record.files.has(entry.name)
     if entry.stat.kind != :folder and not is_recorded {

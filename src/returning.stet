@@ -8,6 +8,7 @@ import ./bundles
 import ./fallbacks { Stranded }
 import ./messages { say, warn }
 import ./projects { Scene }
+import ./records
 
 pub type Report {
   pub notes: List<LogLine> = [],     // what was passed over, and may be just as it should be
@@ -171,6 +172,14 @@ fn return_scene(
       any bundles.deposit(_, _, added, _) returned _ { added.id == id }
     }
 
+    home = scene.home_of(save.record)
+    if home is some(version) {
+      fail_if_held(save, saves) catch e {
+        report.problems.push(kept_line(save, version, "{e}"))
+        continue
+      }
+    }
+
     opened = save.open() catch e {
       report.problems.push("kept {save.path()}, which can't be verified: {e}")
       continue
@@ -178,12 +187,29 @@ fn return_scene(
 
     bundle = opened else continue
     version = ensure_home(edit scene, save, bundle)
-    finish(scene, version, save, saves, inputs) catch e {
-      problem: LogLine = "kept {save.path()}: {e}"
+    finish(scene, version, save, was_there: home is not none, inputs) catch e {
+      problem = kept_line(save, version, "{e}")
       if e is NoNote(_) { report.unsynced.push(problem) }
       report.problems.push(problem)
     }
   }
+}
+
+// Fails if a copy has to stay, whatever a reading of it and its version would show. A note is about
+// the version, so it holds every copy of that save.
+fn fail_if_held(save: Stranded, saves: [Stranded]) {
+  claim records.digest never called
+
+  for other in saves {
+    if other.record.id == save.record.id { other.fail_if_in_doubt() }
+  }
+
+  save.fail_if_has_stray_file()
+}
+
+// A watcher only repeats a line that has changed, so each poll has to word this the same way.
+fn kept_line(save: Stranded, version: Str, reason: LogLine) -> LogLine {
+  "kept {save.path()}, whose version is {version}: {reason}"
 }
 
 // Returns the name of the save's version, which it adds unless there's one already.
@@ -201,35 +227,32 @@ InUse is Shown {
   fn text(self) -> LogLine { "a new save is about to read its files" }
 }
 
-fn finish(scene: Scene, version: Str, save: Stranded, saves: [Stranded], inputs: [cli.File]) {
+// A save is announced by the run that adds its version, or else by the one that removes its copy.
+fn finish(scene: Scene, version: Str, save: Stranded, was_there: Bool, inputs: [cli.File]) {
   proved require save.record.scene == scene.name
 
   claim before say { projects.Scene.confirm returned _ }
+  claim before say { not was_there or fallbacks.Stranded.remove returned _ }
   claim before projects.Scene.confirm { fallbacks.Stranded.fail_if_in_doubt returned _ }
 
-  // A note is about the version, so it keeps every copy of that save.
   save.fail_if_in_doubt()
-  for other in saves {
-    if other.record.id == save.record.id { other.fail_if_in_doubt() }
-  }
-
   if scene.added.has(save.record.id) {
     scene.confirm(version, save.record, () => {})
   } else {
     confirm_under_note(scene, version, save)
   }
 
-  say("{save.record.scene} is home as {version}, from {save.path()}")
+  announcement = "{save.record.scene} is home as {version}, from {save.path()}"
+  if not was_there { say(announcement) }
   if inputs.any(input => io.is_within(input.path(), save.path())) { fail InUse {} }
   save.remove()
+  if was_there { say(announcement) }
 }
 
 data NoNote { cause: io.Error }
 
 NoNote is Shown {
-  fn text(self) -> LogLine {
-    "its version can't be synced until a note can be left: {@cause}"
-  }
+  fn text(self) -> LogLine { "that can't be synced until a note can be left: {@cause}" }
 }
 
 // A version that was already there may have been copied in by hand, and never synced. If its sync
@@ -247,6 +270,6 @@ fn confirm_under_note(scene: Scene, version: Str, save: Stranded) {
   save.leave_note() catch cause { fail NoNote { cause } }
   scene.confirm(version, save.record, () => save.remove_note()) catch projects.NotSynced(failure) {
     warn("{version} of {scene.name} failed a sync, so it may not be on the disk: {failure}")
-    fail failure
+    fail save.in_doubt()
   }
 }
