@@ -101,6 +101,50 @@ test "a version that was copied from another scene is a colleague's" with scenar
   })
 }
 
+// Ann saves v001, and then v002 from it.
+fn save_twice() {
+  expect save_as("ann") == printed("saved shot as v001")
+  expect save_as("ann", "--from v1") == printed("saved shot as v002")
+}
+
+fn tells_of_edit(result: CommandResult, version: Str) -> Bool {
+  result.stderr.lines().any(line => line.contains(version) and line.contains("edited"))
+}
+
+test "a save goes to the side of a version that was edited, unless it came from it" with scenarios {
+  in_studio(() => {
+    save_twice()
+    write_file("film/shot/v002/shot.blend", "bob's work")
+    result = save_as("ann", "--from v1")
+    expect saved_as(result) == "v001-side1" and tells_of_edit(result, "v002")
+    expect save_as("ann", "--from v2") == printed("saved shot as v003")
+  })
+}
+
+test "stranded saves come home to the side of a version that has lost a file" with scenarios {
+  in_studio(() => {
+    save_twice()
+    unplug("film")
+    (first, second) = (strand("three", "--from v1"), strand("four", "--from v1"))
+    plug_in("film")
+    scenarios.remove_file("film/shot/v002/maps/oak.png")
+    result = homeward("return")
+    expect result.exit_code == 0 and tells_of_edit(result, "v002")
+    expect result.stdout
+      == "shot is home as v001-side1, from {first}\nshot is home as v001-side2, from {second}\n"
+  })
+}
+
+test "an edit to an earlier version doesn't count, and nor does an extra file" with scenarios {
+  in_studio(() => {
+    save_twice()
+    expect save_as("ann", "--from v1") == printed("saved shot as v003")
+    write_file("film/shot/v002/shot.blend", "bob's work")
+    write_file("film/shot/v003/shot.blend1", "a backup")
+    expect save_as("ann", "--from v1") == printed("saved shot as v004")
+  })
+}
+
 type Oddity = unreadable | plain_file | link
 
 test "a version that can't be opened is a colleague's, and doesn't stop a save" with scenarios {
