@@ -145,6 +145,74 @@ test "an edit to an earlier version doesn't count, and nor does an extra file" w
   })
 }
 
+type Damage = changed | emptied | missing | unreadable | folder | link | misnamed_in_record
+
+fn Damage.do_to(self, version: Str, name: Str) {
+  path = "{version}/{name}"
+  text = read_file(path) else panic("no {path}")
+  if self is :missing | :folder | :link { scenarios.remove_file(path) }
+  match self {
+    :changed => write_file(path, text.upper_ascii())
+    :emptied => write_file(path, "")
+    :missing => {}
+    :unreadable => on_machine(() => file_details.chmod(below_here(path), 0))
+    :folder => write_file("{path}/inner", text)
+    :link => on_machine(() => file_details.make_symlink("/here/work/shot.blend", below_here(path)))
+    :misnamed_in_record => {
+      record = read_file("{version}/.homeward.json") else panic("no record")
+      write_file("{version}/.homeward.json", record.replace(name, "../{name}"))
+    }
+  }
+}
+
+test "however the latest version differs from its record, no save buries it" with scenarios {
+  set_time_limit(120s)
+  in_studio(() => {
+    save_twice()
+    latest = each("v002", "V2")
+    if latest != "v002" {
+      on_machine(() => io.rename("film/shot/v002", "film/shot/{latest}"))
+    }
+
+    each(Damage.all).do_to("film/shot/{latest}", each("shot.blend", "maps/oak.png"))
+
+    is_away = each(false, true)
+    if is_away { unplug("film") }
+    var result = save_as("ann", "--from v1")
+    if is_away {
+      plug_in("film")
+      result = homeward("return")
+    }
+
+    expect result.exit_code == 0 and tells_of_edit(result, latest)
+    expect names_in("film/shot") == (["v001", "v001-side1", latest].map(name => copy name)).sorted()
+  })
+}
+
+test "a passing failure neither hides an edit nor passes for one" with scenarios {
+  set_time_limit(120s)
+  in_studio(() => {
+    save_twice()
+    is_edited = each(false, true)
+    if is_edited { write_file("film/shot/v002/maps/oak.png", "bob's work") }
+    failing = each(0..=160)
+    main_host().edit_disk(disk => disk.failing_calls = [failing])
+    result = save_as("ann", "--from v1")
+    left = main_host().edit_disk(disk => replace(edit disk.failing_calls, []))
+    if failing == 160 { expect left.size == 1 }  // So no call was left out.
+
+    // Only a failure to read the artist's own files stops the save.
+    if result.exit_code != 0 {
+      expect not result.stderr.contains("film/") and names_in("film/shot") == ["v001", "v002"]
+      return
+    }
+
+    expect homeward("return").exit_code == 0
+    expect names_in("film/shot")
+      == if is_edited { ["v001", "v001-side1", "v002"] } else { ["v001", "v002", "v003"] }
+  })
+}
+
 type Oddity = unreadable | plain_file | link
 
 test "a version that can't be opened is a colleague's, and doesn't stop a save" with scenarios {
@@ -1286,6 +1354,7 @@ type Step =
   | save(Artist, Place)
   | save_from(Artist, Place, Source)
   | add_by_hand(Place, copies_record: Bool)
+  | save_over(Place, is_latest: Bool)
   | toggle_project(Project)
   | toggle_usb
   | bring_home(Project)
@@ -1300,6 +1369,7 @@ data ModelSave {
   opened: Int = 0,
   opened_side: Int = 0,
   is_on_usb: Bool = false,
+  edited_in: Int? = none,  // the last turn in which somebody saved over its version
 }
 
 // `main_line[0]` is v001.
@@ -1311,7 +1381,8 @@ fn ModelScene.arrive(edit self, made: ModelSave) {
     other.artist == made.artist and other.turn < made.turn
   })
 
-  if is_next { @main_line.push(made) } else { @sides.push(made) }
+  buries_edit = made.opened < @main_line.size and @main_line.last()?.edited_in is not none
+  if is_next and not buries_edit { @main_line.push(made) } else { @sides.push(made) }
 }
 
 fn ModelScene.side_number(self, at: Int) -> Int {
@@ -1324,7 +1395,10 @@ fn version_name(number: Int, side: Int = 0) -> Text {
 
 fn ModelScene.folders(self) -> Map<Text, Text> {
   var folders = Map<Text, Text>()
-  for at, made in @main_line { folders[version_name(at + 1)] = "{made.turn}" }
+  for at, made in @main_line {
+    folders[version_name(at + 1)] = "{made.edited_in else made.turn}"
+  }
+
   for at, made in @sides {
     folders[version_name(made.opened, @side_number(at))] = "{made.turn}"
   }
@@ -1393,6 +1467,17 @@ fn Model.add_by_hand(edit self, turn: Int, place: Place, copies_record: Bool) {
   line.push(ModelSave { turn, artist: none, place })
 }
 
+// Somebody opens the latest version or the one before it, and saves in place.
+fn Model.save_over(edit self, turn: Int, place: Place, is_latest: Bool) {
+  top = "{@project_folder(place.project)}/{place.scene.name}"
+  edit line = @scenes.get_or_insert(place.folder(), ModelScene {}).main_line
+  number = if is_latest { line.size } else { line.size - 1 }
+  if number < 1 { return }
+  write_file("{top}/{version_name(number)}/shot.blend", "scene {turn}")
+  write_file("{top}/{version_name(number)}/maps/oak.png", "map {turn}")
+  line[number - 1].edited_in = turn
+}
+
 // Colleagues can still reach a project that's away from this machine.
 fn Model.project_folder(self, project: Project) -> Text {
   if @has_project[Int(project)] { project.name } else { "{project.name}-away" }
@@ -1416,6 +1501,7 @@ fn Model.play(edit self, turn: Int, step: Step) {
     :save(artist, place) => @save(turn, artist, place, :opened)
     :save_from(artist, place, source) => @save(turn, artist, place, source)
     :add_by_hand(place, copies_record) => @add_by_hand(turn, place, copies_record)
+    :save_over(place, is_latest) => @save_over(turn, place, is_latest)
     :bring_home(project) => {
       is_there = @has_project[Int(project)]
       is_waiting = @stranded.any(made => @can_see(made) and made.place.project == project)
@@ -1484,6 +1570,7 @@ fn keep_to(only: Place, steps: [Step]) -> List<Step> {
     :save(artist, _) => :save(artist, only)
     :save_from(artist, _, source) => :save_from(artist, only, source)
     :add_by_hand(_, copies_record) => :add_by_hand(only, copies_record)
+    :save_over(_, is_latest) => :save_over(only, is_latest)
     :toggle_project(_) => :toggle_project(only.project)
     :toggle_usb => :toggle_usb
     :bring_home(_) => :bring_home(only.project)
@@ -1493,6 +1580,13 @@ fn keep_to(only: Place, steps: [Step]) -> List<Step> {
 // Steps that are spread over four scenes seldom build a long history in any of them.
 test "so does any run that keeps to one scene" (steps: Steps) with scenarios {
   compare_with_model(keep_to(Place { project: :film, scene: :shot }, steps))
+}
+
+// Nor do they often edit a version that its artist would have saved on top of.
+test "so does any run that begins with an edited version" (steps: Steps) with scenarios {
+  shot = Place { project: :film, scene: :shot }
+  early: List<Step> = [:toggle_project(:film), :save(:ann, shot), :save_over(shot, is_latest: true)]
+  compare_with_model(early + keep_to(shot, steps))
 }
 
 // The wrong clock leaves a version of the scene, and a stranded save of another one.
