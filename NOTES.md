@@ -17,10 +17,6 @@
 - **What orders two saves when the clock has gone back, and the first is out of reach?** Nothing
   does, so the older can come home as the latest version, which breaks rules 4 and 5. Nothing is
   overwritten. Mending it would take a counter on the artist's machine, outside the given folders.
-- **Is a version still its artist's once somebody has edited it in place?** Here it is, so that
-  artist's next save can become the latest on top of the edit, against rule 4. The same goes for one
-  that was copied from a scene of the same name in another project. To tell, each save would have to
-  read back the versions that it follows.
 - **Should a project be known by an id, and not by its path?** Here a save through a link belongs to
   the link. If that's pointed at another project, the save comes home there. An id would have to be
   kept on the artist's machine, since it can't be read while the project is away.
@@ -43,6 +39,7 @@
 6. A fallback copy stays until the project's copy is synced and its bytes are verified.
 7. If I copy a save home by hand, and that version's sync fails or is cut short, my fallback copy
    stays.
+8. My save never goes on top of an edited latest version that it didn't come from.
 
 ## Other rules
 - A folder without `init`'s marker counts as a missing project, since an unmounted share looks so.
@@ -59,6 +56,13 @@
   or if a companion folder has a link or a pipe in it. A link on the command line is followed.
 - A version with no readable record, with another scene's, or with the same record as another, was
   made by hand, and counts as a colleague's. Names that aren't like v003 or v003-side1 are ignored.
+- Before a save, direct or coming home, goes on top of a latest main version that's later than its
+  `--from`, that version is compared with its record. If a recorded file is changed or missing, it
+  counts as a colleague's, and standard error names it and says "edited". Extra files don't count.
+  Each save checks afresh, and only the latest.
+- A version's record or file that can't be read for a lasting reason, such as its permissions or a
+  link in its place, makes the version a colleague's. Any other failure counts as the project's, so
+  the save is stranded, or stays so.
 - A save from a side version, or from a version beyond the latest, becomes a side version. A new
   scene comes from v000, so its side versions are v000-side1 and so on.
 - A save is known to be home by its record. If that version or its record is lost while the fallback

@@ -6,6 +6,7 @@ import uuid { Uuid }
 import ./bundles
 import ./history { Entry, Origin }
 import ./locations
+import ./messages { warn }
 import ./records { Record }
 import ./versions { Version }
 
@@ -49,6 +50,7 @@ pub type Scene {
   pub readonly name: Text,
   folder: io.Folder,
   lock: io.File,
+  stored: List<Stored>,
   pub readonly history: List<Entry>,
   homes: Map<Uuid, Text>,                 // the name of the version that each save became
   pub readonly added: Set<Uuid> = Set(),  // the saves that were added under this lock
@@ -73,7 +75,9 @@ pub fn lock_scene(project: io.Folder, name: Str) -> Scene {
   claim before io.Folder.list_names { io.File.lock returned _ }
   claim if succeeds {
     any read_versions(listed) returned found {
-      identical(listed, result.folder) and result.history == history_of(found, name)
+      identical(listed, result.folder)
+        and identical(result.stored, found)
+        and result.history == history_of(found, name)
     }
   }
 
@@ -100,7 +104,7 @@ pub fn lock_scene(project: io.Folder, name: Str) -> Scene {
     if each.record is some(record) and not homes.has(record.id) { homes[record.id] = each.name }
   }
 
-  Scene { name, folder, lock, history: history_of(stored, name), homes }
+  Scene { name, folder, lock, history: history_of(stored, name), stored, homes }
 }
 
 data Stored { name: Text, version: Version, record: Record? }
@@ -154,12 +158,13 @@ fn read_record(scene: io.Folder, name: Str) -> Record? {
   records.read(scene.subfolder(name)) catch e {
     match e {
       json.Error(_) => none
-      io.Error(cause) => match cause.reason {
-        :missing | :denied | :not_folder | :is_folder | :not_file | :link => none
-        else => fail cause
-      }
+      io.Error(cause) => if is_lasting(cause) { none } else { fail cause }
     }
   }
+}
+
+fn is_lasting(failure: io.Error) -> Bool {
+  failure.reason is :missing | :denied | :not_folder | :is_folder | :not_file | :link
 }
 
 spec fn count_copies(stored: [Stored], id: Uuid) -> Int {
@@ -203,8 +208,31 @@ pub fn Scene.add(
 ) -> Version {
   proved require record.scene == @name
 
-  // The save goes where `place` says, and counts in the history for the next one.
-  claim if succeeds { result == history.place(old @history, record.origin) }
+  // The save goes where `place` says, or to the side if the latest version couldn't be verified.
+  claim if succeeds {
+    if bundles.verify failed or io.Folder.subfolder failed {
+      result.side > 0
+        and result.number == record.origin.came_from.number
+        and every entry in old @history { entry.version != result }
+    } else {
+      result == history.place(old @history, record.origin)
+    }
+  }
+
+  // It only goes on top of a version that it didn't come from once that has matched its record.
+  claim if succeeds and result.side == 0 and result.number - 1 > record.origin.came_from.number {
+    every each in old @stored {
+      if each.version.side == 0 and each.version.number == result.number - 1 {
+        each.record is none or has_matched(@folder, each)
+      }
+    }
+  }
+
+  // It counts in the history for the next one.
+  claim if succeeds {
+    @stored == old @stored + [Stored { name: result.text(), version: result, record }]
+  }
+
   claim if succeeds {
     @history == old @history + [Entry { version: result, origin: record.origin }]
   }
@@ -220,12 +248,47 @@ pub fn Scene.add(
     if (old self).has_save(id) { @has_save(id) }
   }
 
-  version = history.place(@history, record.origin)
+  var version = history.place(@history, record.origin), warning: LogLine? = none
+  if version.is_main() and version.number - 1 > record.origin.came_from.number {
+    latest = Version { number: version.number - 1 }
+    warning = @find_edit(latest)
+    if warning is not none {
+      version = history.place(@history + [Entry { version: latest, origin: none }], record.origin)
+    }
+  }
+
   bundles.deposit(@folder, "{version}", record, open_source)
+  if warning is some(line) { warn(line) }
+  @stored.push(Stored { name: "{version}", version, record })
   @history.push(Entry { version, origin: record.origin })
   @homes[record.id] = "{version}"
   @added.add(record.id)
   version
+}
+
+spec fn has_matched(scene: io.Folder, stored: Stored) -> Bool {
+  any bundles.verify(bundle, record) returned _ {
+    bundles.is_subfolder(bundle, scene, stored.name) and stored.record == record
+  }
+}
+
+// Compares a version with its record, and returns a warning if they differ. As with a record, a
+// passing failure to read it says nothing about whose work it is.
+fn Scene.find_edit(self, version: Version) -> LogLine? {
+  for each in @stored {
+    if each.version != version { continue }
+    record = each.record else continue
+    bundles.verify(@folder.subfolder(each.name), record) catch e {
+      // A file may be changing right now, or the record may name one that can't exist.
+      if e is io.Error(cause) and not (is_lasting(cause) or cause.reason is :changed | :invalid) {
+        fail cause
+      }
+
+      return "{each.name} of {@name} was edited or can't be read, so counts as a colleague's: {e}"
+    }
+  }
+
+  none
 }
 
 // Returns the name of the version that a save has already become.
