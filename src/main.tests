@@ -285,6 +285,22 @@ test "a companion from elsewhere goes beside the scene, unless its name is taken
   })
 }
 
+fn refused_as_clash(name: Str) -> CommandResult {
+  CommandResult {
+    exit_code: 1,
+    stderr: "homeward: NOT SAVED: two of the files would both be saved as {name}\n",
+  }
+}
+
+test "a file and a folder of one name are refused before any folder is tried" with scenarios {
+  in_studio(() => {
+    write_file("a/maps", "x")
+    write_file("b/maps/oak.png", "oak")
+    expect homeward("save work/shot.blend a/maps b/maps") == refused_as_clash("maps")
+    expect names_in("film").is_empty()
+  })
+}
+
 test "a companion keeps its path if only the scene is named through a link" with scenarios {
   in_studio(() => {
     on_machine(() => file_details.make_symlink("work", "link"))
