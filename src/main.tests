@@ -301,6 +301,33 @@ test "a file and a folder of one name are refused before any folder is tried" wi
   })
 }
 
+// Writes a file, and returns the companion that has it saved as `name`.
+fn companion_for(folder: Str, name: Str) -> Text {
+  write_file("{folder}/{name}", folder)
+  "{folder}/{name.cut('/').0}"
+}
+
+test "any two companions are both saved, unless a file's name is needed twice" with scenarios {
+  set_time_limit(120s)
+  in_studio(() => {
+    names: List<Text> = ["maps", "maps/oak", "maps/oak/1/2", "maps/oak.png", "maps-old/oak"]
+    first = names[each(0..5)]
+    second = (names + ["shot.blend/oak", ".homeward.json/oak"])[each(0..7)]
+    result =
+      homeward("save work/shot.blend {companion_for("a", first)} {companion_for("b", second)}")
+
+    files: List<Text> = [".homeward.json", "shot.blend", first, second]
+    clash = files.first_where(file => files.count(other => "{other}/".starts_with("{file}/")) > 1)
+    if clash is some(name) {
+      expect result == refused_as_clash(name) and names_in("film").is_empty()
+    } else {
+      expect result == printed("saved shot as v001")
+      expect read_file("film/shot/v001/{first}") == "a"
+        and read_file("film/shot/v001/{second}") == "b"
+    }
+  })
+}
+
 test "a companion keeps its path if only the scene is named through a link" with scenarios {
   in_studio(() => {
     on_machine(() => file_details.make_symlink("work", "link"))
