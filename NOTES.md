@@ -52,8 +52,10 @@
   folders.
 - If a companion folder holds one of the given fallbacks, the project, or this scene's folder in it,
   the saves that are kept there are left out, with a warning.
-- Nothing is saved if a companion is missing or changes during the save, if two would have one name,
-  or if a companion folder has a link or a pipe in it. A link on the command line is followed.
+- Nothing is saved if a companion is missing or changes during the save, or if a companion folder
+  has a link or a pipe in it. A link on the command line is followed.
+- If two files would have one name, or a file and a folder with files in it would, the save is
+  refused before any folder is tried.
 - A version with no readable record, with another scene's, or with the same record as another, was
   made by hand, and counts as a colleague's. Names that aren't like v003 or v003-side1 are ignored.
 - Before a save, direct or coming home, goes on top of a latest main version that's later than its

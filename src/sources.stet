@@ -34,7 +34,19 @@ pub fn gather(scene: cli.File, companions: [cli.File], stores: Stores) -> Source
     }
   }
 
+  sources.fail_if_file_is_folder()
   sources
+}
+
+// No name can be both a file and a folder that leads to another.
+fn Sources.fail_if_file_is_folder(self) {
+  for name, _ in @paths {
+    for at, byte in name.bytes {
+      if byte != '/' { continue }
+      folder = name[..at]
+      if folder == records.file_name or @paths.has(folder) { fail NameClash { name: folder } }
+    }
+  }
 }
 
 // A link or a pipe in the folder fails the save, which would otherwise be silently incomplete.
