@@ -71,6 +71,7 @@
   copy is still there, the save comes home again.
 - A fallback copy that has been edited is kept and reported, and doesn't come home. One with an extra
   file comes home, and is kept too. So is one whose version at home has the wrong bytes.
+- A copy that's edited as it's being removed gets its name back, and keeps it through a power cut.
 - Only a run that adds a save's version or removes its copy prints "is home".
 - While a copy whose version is already there has an extra file or a note, no run reads either one to
   confirm it. `return` exits with 1, and names the copy, the version and that file, once under

@@ -239,6 +239,9 @@ pub fn discard<E>(parent: io.Folder, name: Str, last_check: fn() fails E) {
     is_giving_back or (from == name and is_scratch(to))
   }
 
+  // A name that's given back is synced, or after a power cut a sweep could delete the bundle.
+  claim before io.Folder.rename_new(_, _, to, durable, _) { durable or is_scratch(to) }
+
   claim before io.Folder.remove_tree {
     io.Folder.rename_new returned _ and are_renames_synced(parent)
   }

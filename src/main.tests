@@ -1790,6 +1790,29 @@ test "a copy that's edited while a return waits to remove it is kept" with scena
   })
 }
 
+// The edit comes after the first check, so the copy loses its name and is given it back. If a power
+// cut kept just the first of those renames, the next return would clear the copy out.
+test "a copy that was given its name back keeps it through a power cut" with scenarios {
+  in_studio(() => {
+    unplug("film")
+    path = strand("one")
+    plug_in("film")
+    file = "{path}/{each("shot.blend", "maps/elm.png")}"
+    {
+      _lock = on_machine(() => io.lock("usb/"))
+      run = scenarios.start_command("-p film -f usb return")
+      scenarios.wait(1s)
+      on_machine(() => io.save(below_here(file), "new work"))
+      expect run.wait_for_exit(1m) == 1
+    }
+
+    seed = each(0..20)
+    main_host().edit_disk(disk => disk.restart(seed))
+    expect homeward("return").exit_code == 1
+    expect read_file(file) == "new work" and work_at_home() == ["one"]
+  })
+}
+
 test "work that's put in a copy at any point of a return is never deleted" with scenarios {
   set_time_limit(120s)
   in_studio(() => {
