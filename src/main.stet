@@ -34,6 +34,9 @@ claim before fallbacks.Stranded.remove(stranded) {
   any projects.Scene.confirm(_, _, record, _) returned _ { record == stranded.record }
 }
 
+// A version that was already there is only synced where the claims about its note apply.
+claim never uses bundles.sync except [returning.return_scene]
+
 // Nothing else removes a save. The other two only remove their own failed attempt, or a leftover.
 claim never uses io.Folder.remove_tree except [
   fallbacks.Stranded.remove,

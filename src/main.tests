@@ -189,6 +189,28 @@ test "however the latest version differs from its record, no save buries it" wit
   })
 }
 
+// An edit that comes after the check is no different from one that comes after the save.
+test "a version that's edited during a save keeps the edit, and doesn't strand the save"
+    with scenarios {
+  set_time_limit(120s)
+  in_studio(() => {
+    save_twice()
+    operation = each(1..=160)
+    (result, edit_made) = sim.pause_at_file_operation(
+      operation,
+      1m,
+      () => save_as("ann", "--from v1"),
+      _ => write_file("film/shot/v002/maps/oak.png", "bob's work"),
+    )
+    if operation == 160 { expect edit_made is none }  // So no operation was left out.
+
+    expect saved_as(result) == if tells_of_edit(result, "v002") { "v001-side1" } else { "v003" }
+    if edit_made is not none {
+      expect read_file("film/shot/v002/maps/oak.png") == "bob's work"
+    }
+  })
+}
+
 test "a passing failure neither hides an edit nor passes for one" with scenarios {
   set_time_limit(120s)
   in_studio(() => {
@@ -1101,7 +1123,7 @@ test "wherever a run fails, and whatever it can do after that, work carried home
 }
 
 // The note takes four changes. Then the version's three files are synced in turn.
-test "a failed sync is told" with scenarios {
+test "a failed sync is told, and its note survives a power cut" with scenarios {
   in_studio(() => {
     path = carry_home_by_hand()
     failing = each(6..9)
@@ -1110,6 +1132,8 @@ test "a failed sync is told" with scenarios {
 
     expect main_host().edit_disk(disk => disk.has_lost_writes())
     expect result.stderr.contains(`"v001" of shot failed a sync`) and holds_work(path, "one")
+    lose_what_is_not_synced()
+    expect read_file(note_in(path)) is some(note) and note.contains("delete this note")
   })
 }
 
