@@ -4,28 +4,6 @@
 - **May one kill leave a note, with nothing copied by hand?** Here it can, if an earlier run added
   the version and left the copy, as it does for a stray file, and the return that then syncs it is
   killed. Nothing tells that version from one that was copied by hand, so rule 7 wins.
-- **Who is a colleague?** The spec doesn't say. Here it's anyone with another artist name, which is
-  `user@host` unless it's given. So one person on two machines counts as two, which at worst makes a
-  side version.
-- **What if the artist's own later save got home first?** The spec only sends a save to the side for
-  a colleague's. Here the older save goes to the side too, or it would bury newer work. That takes
-  an older save that was out of reach at the time, as on an unplugged drive.
-- **Should newer saves wait for an older one that's damaged or can't be read?** Here they don't,
-  since it may never mend. They do wait if it's the project that can't take the older one.
-- **What if a colleague has saved since, and the project folder works?** The spec only speaks of
-  stranded saves. Here a direct save follows the same rule, and becomes a side version.
-- **What orders two saves when the clock has gone back, and the first is out of reach?** Nothing
-  does, so the older can come home as the latest version, which breaks rules 4 and 5. Nothing is
-  overwritten. Mending it would take a counter on the artist's machine, outside the given folders.
-- **Should a project be known by an id, and not by its path?** Here a save through a link belongs to
-  the link. If that's pointed at another project, the save comes home there. An id would have to be
-  kept on the artist's machine, since it can't be read while the project is away.
-- **Should a fallback need a marker, as the project does?** Here it doesn't, so the empty mount
-  point of an unplugged drive takes a save, which the drive then hides.
-- **Should a project that hangs count as failed?** Here the save waits as long as the mount does. A
-  time limit would take a second process, and could give up on a disk that's only slow.
-- **May a scene's folder in the project be a link?** Here it can't, so its saves stay stranded, and
-  `return` says why. Following it would let anyone in the project send saves elsewhere.
 
 ## Rules that must always hold
 1. If any of my folders can take my save, it's saved, in the first one that can.
@@ -33,15 +11,28 @@
    which any sync failed doesn't count.
 3. Nobody ever sees half of a save.
 4. No version is ever overwritten, and my save never becomes the latest on top of a colleague's
-   version that it didn't come from, or on top of my own newer work.
+   version that it didn't come from, or on top of my own newer work. But if the clock goes back
+   while an earlier save is out of reach, that save counts as the newer, and can become the latest.
 5. Each of my stranded saves comes home once, and those of a scene that can be read come in the
-   order that I made them.
+   order that I made them. But if the clock goes back while an earlier save is out of reach, the two
+   can come in the wrong order.
 6. A fallback copy stays until the project's copy is synced and its bytes are verified.
 7. If I copy a save home by hand, and that version's sync fails or is cut short, my fallback copy
    stays.
 8. My save never goes on top of an edited latest version that it didn't come from.
 
 ## Other rules
+- A colleague is anyone with another artist name, which is `user@host` unless it's given. So one
+  person on two machines counts as two.
+- A direct save that has missed a colleague's version goes to the side, as a stranded one does.
+- A save that comes home after the artist's own later one goes to the side too.
+- Newer saves don't wait for an older one that's damaged or can't be read. They do wait if it's the
+  project that can't take the older one.
+- A project is known by its path, so a save through a link belongs to the link. If that's pointed at
+  another project, the save comes home there.
+- A fallback needs no marker, so the empty mount point of an unplugged drive takes a save.
+- A project that hangs doesn't count as failed. The save waits as long as the mount does.
+- A scene's folder in the project can't be a link. Its saves stay stranded, and `return` says why.
 - A folder without `init`'s marker counts as a missing project, since an unmounted share looks so.
 - If the working folder is gone, a relative path to the project is taken to start from $PWD. With no
   $PWD either, nothing is saved, since the save couldn't say where its home is.
@@ -69,12 +60,12 @@
   scene comes from v000, so its side versions are v000-side1 and so on.
 - A save is known to be home by its record. If that version or its record is lost while the fallback
   copy is still there, the save comes home again.
-- A fallback copy that has been edited is kept and reported, and doesn't come home. One with an extra
-  file comes home, and is kept too. So is one whose version at home has the wrong bytes.
+- A fallback copy that has been edited is kept and reported, and doesn't come home. One with an
+  extra file comes home, and is kept too. So is one whose version at home has the wrong bytes.
 - A copy that's edited as it's being removed gets its name back, and keeps it through a power cut.
 - Only a run that adds a save's version or removes its copy prints "is home".
-- While a copy whose version is already there has an extra file or a note, no run reads either one to
-  confirm it. `return` exits with 1, and names the copy, the version and that file, once under
+- While a copy whose version is already there has an extra file or a note, no run reads either one
+  to confirm it. `return` exits with 1, and names the copy, the version and that file, once under
   `--every`. A `save` says nothing of it. Once the file is gone, the next run removes the copy.
 - A save that takes a file from a stranded one brings that home, and leaves its fallback copy for
   the next run to remove.
