@@ -78,7 +78,18 @@ const note_text = """
 // Leaves a note in the fallback copy ahead of a sync of its version, since the system only tells of
 // a failed sync once. If the note can't be finished, it's taken back.
 pub fn Stranded.leave_note(self) {
-  claim if succeeds { io.File.sync returned _ and io.Folder.sync returned _ }
+  // The note is in this copy, and both it and its name are synced.
+  claim if succeeds {
+    any io.Folder.create_new(bundle, name, _, _, _) returned note {
+      is_in_copy = any io.Folder.subfolder(folder, _) returned _ {
+        is_opened(folder, @fallback) and bundles.is_subfolder(bundle, folder, @name)
+      }
+
+      is_synced = any io.File.sync(synced) returned _ { identical(synced, note) }
+      name == @note_name() and is_in_copy and is_synced and bundles.has_synced(bundle, "")
+    }
+  }
+
   claim if succeeds { io.Folder.remove never called }
 
   bundle = io.Folder.open_to_edit(@fallback).subfolder(@name)

@@ -152,6 +152,11 @@ fn return_scene(
     is_added or any fallbacks.Stranded.leave_note(noted) returned _ { noted.record == record }
   }
 
+  // A save only counts as new here if this run has added it.
+  claim before finish(_, _, save, was_there, _) {
+    was_there or any bundles.deposit(_, _, added, _) returned _ { added.id == save.record.id }
+  }
+
   // It leaves none behind without saying so.
   claim report.problems.size >= old report.problems.size
   claim if succeeds and report.problems.size == old report.problems.size {
