@@ -1,9 +1,9 @@
 # Notes
 
 ## Open questions
-- **May one kill leave a note, with nothing copied by hand?** Here it can, if an earlier run added
-  the version and left the copy, as it does for a stray file, and the return that then syncs it is
-  killed. Nothing tells that version from one that was copied by hand, so rule 7 wins.
+- **May a working folder be inside the project or a fallback?** `open` is to only read those, but a
+  fallback may be the artist's home folder. Here it may, and is all that `open` adds there. It's
+  refused if it would be inside a version or a stranded save, or would pass for one.
 
 ## Rules that must always hold
 1. If any of my folders can take my save, it's saved, in the first one that can.
@@ -20,6 +20,12 @@
 7. If I copy a save home by hand, and that version's sync fails or is cut short, my fallback copy
    stays.
 8. My save never goes on top of an edited latest version that it didn't come from.
+9. My working folder appears whole or not at all, and opening never changes or removes anything of
+   mine.
+10. If I'm told "opened", without "edited" or "by hand", the folder has exactly that save's files
+    and bytes.
+11. Unless I give `--from`, a save from my working folder never goes straight on top of a version
+    that has changed since I opened it.
 
 ## Other rules
 - A colleague is anyone with another artist name, which is `user@host` unless it's given. So one
@@ -76,9 +82,37 @@
 - If that note can't be written, the version isn't synced and the copy is kept. `return` and `save`
   both say so, and `return` exits with 1.
 - A run that adds a version writes no note for it, so if it's killed, the next finishes unaided.
-- If standard output is closed or full, `save` and `return` go on, with the same exit code, and tell
-  standard error what they couldn't print.
+- If an earlier run added the version and left the copy, as it does for a stray file, and the run
+  that then syncs it is killed, the note stays. Nothing tells that version from one copied by hand.
+- If standard output is closed or full, `save`, `open` and `return` go on, with the same exit code,
+  and tell standard error what they couldn't print.
 - Runs take turns at a scene in the project. One that has waited 30 s takes the project as failed.
   A save that has stranded ones to bring home first may wait twice.
-- A killed run's hidden draft is removed by the next run that writes to that folder. A sync that
-  fails there disqualifies the folder for that save, as any other does.
+- A killed run's hidden draft is removed by the next save or return that writes to that folder. A
+  sync that fails there disqualifies the folder for that save, as any other does. `open` clears out
+  nothing, so a killed one's draft stays beside the working folder.
+- `history` and `open` take no lock in the project, and call a version by its folder's name. If two
+  folders have one number, as V2 and v002 do, `history` lists both, `open` prefers v002, and a save
+  compares both with what was opened.
+- `history` lists versions by number, each main one before its sides, and reads only their records.
+  It exits with 1 where `status` would, if the project can't be read, or if there's nothing to list.
+- My newest save is the one that was stamped last, by the records, except that a main version is
+  older than any save that came from it or from a later one. `open` warns of a fallback or a project
+  that it can't read, and goes by the rest.
+- `open` gives only the recorded files of a save that matches its record. Of any other, it gives all
+  but the record and a working folder's hidden file, and fails if one is a link or can't be read.
+- `open` exits with 1 and leaves no folder if there's no file to open, if anything has the folder's
+  name, if the folder above it is missing, or if the save changes or goes home as it's copied.
+- A working folder's hidden file is `.homeward-opened.json`. No save changes it, and a file of that
+  name is left out of every save, at any depth, even if it's named. It's refused as the scene's
+  file, and a version whose record lists it at the top can't be opened.
+- A working folder knows its project by the path that `open` was given, and by where that led. If
+  the project or the scene's name differs, or the hidden file can't be read, a save warns, and goes
+  on as from any other folder.
+- With no companions, a working folder is saved as a companion folder is, with or without `--from`.
+- Before a save that took its `--from` from a working folder, direct or coming home, goes straight
+  on top of that version, the files that were opened are compared. If one is changed, missing or
+  can't be read for a lasting reason, the save goes to the side, and standard error names the
+  version and says "edited". Extra files don't count, and nor does the version's record.
+- A folder that's opened from a stranded save takes that save's `--from` and its comparison. A save
+  that was given `--from` has no comparison to hand on.
