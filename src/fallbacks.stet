@@ -4,6 +4,7 @@ import cli
 import io
 import uuid
 import ./bundles
+import ./messages { warn }
 import ./records { Record }
 
 const stranded_prefix = "stranded-"
@@ -187,6 +188,11 @@ pub type Findings {
   pub saves: List<Stranded> = [],    // oldest first
   pub missing: List<Path> = [],      // the fallbacks that aren't there
   pub problems: List<LogLine> = [],  // what's there and couldn't be read
+}
+
+pub fn Findings.warn_of_gaps(self) {
+  for path in @missing { warn("the fallback {path} is missing") }
+  for problem in @problems { warn(problem) }
 }
 
 // Finds the stranded saves of every project. One folder or save that can't be read doesn't hide the

@@ -14,6 +14,7 @@ import ./returning
 import ./saving
 import ./sources
 import ./stores
+import ./surveys
 import ./versions { Version }
 
 // Another project's save is never brought home, and its fallback copy is never removed.
@@ -74,7 +75,7 @@ claim never uses files except [
 ]
 
 // A lost print ends the run or changes its exit code. That only suits a listing or the help.
-claim never uses Console.print except [status, cli.read, cli.report, io.write_stdout]
+claim never uses Console.print except [status, list_history, cli.read, cli.report, io.write_stdout]
 
 // Saves scenes as versions in a project folder, or in a fallback folder when that fails.
 data Homeward {
@@ -88,6 +89,7 @@ type Command =
   | save(scene: cli.File, companions: List<cli.File>, Save)  // save a scene and its companions
   | status  // list the stranded saves, oldest first
   | bring_home(Return)  // bring the stranded saves home
+  | history(scene: SceneName)  // list a scene's versions, and then its stranded saves
 
 data Save {
   came_from: Version?,  // the version that you opened, unless the scene is new
@@ -149,14 +151,17 @@ fn save(
   }
 }
 
+fn describe(record: Record) -> Text {
+  "from {record.origin.came_from} by {record.origin.artist} at {record.saved_at}"
+}
+
 fn status(project: cli.File, spares: [cli.File]) -> u8 {
   claim never uses files except [files.read]
 
   known_paths = projects.known_paths(project)
   findings = fallbacks.discover(spares)
   for stranded in findings.saves {
-    Record { scene, origin, saved_at, .. } = stranded.record
-    summary = "{scene} from {origin.came_from} by {origin.artist} at {saved_at}"
+    summary = "{stranded.record.scene} {describe(stranded.record)}"
     if known_paths.has(stranded.record.project) {
       list("{summary}: {stranded.path()}")
     } else {
@@ -164,9 +169,33 @@ fn status(project: cli.File, spares: [cli.File]) -> u8 {
     }
   }
 
-  for path in findings.missing { warn("the fallback {path} is missing") }
-  for problem in findings.problems { warn(problem) }
+  findings.warn_of_gaps()
   if findings.problems.is_empty() { 0 } else { 1 }
+}
+
+fn list_history(project: cli.File, spares: [cli.File], scene: SceneName) -> u8 {
+  claim never uses files except [files.read]
+
+  survey = surveys.survey(project, spares, scene)
+  stored = survey.listing.stored
+  entries = projects.history_of(stored, scene)
+  for at, each in stored {
+    if entries[at].origin is not none and each.record is some(record) {
+      list("{each.name} {describe(record)}")
+    } else {
+      list("{each.name} made by hand")
+    }
+  }
+
+  for stranded in survey.waiting {
+    list("{scene} {describe(stranded.record)}: {stranded.path()}")
+  }
+
+  if stored.is_empty() and survey.waiting.is_empty() {
+    fail error.other("found no save of {scene}")
+  }
+
+  if survey.is_complete { 0 } else { 1 }
 }
 
 // With --every, this polls, since inotify sees neither a mount nor space coming free on a server.
@@ -203,6 +232,9 @@ fn main() -> u8 {
   match command {
     :init => projects.init(project.path()) catch e { return io.report(1, "homeward: {e}") }
     :status => return status(project, spares) catch e { io.report(1, "homeward: {e}") }
+    :history(scene) => return list_history(project, spares, scene) catch e {
+      io.report(1, "homeward: {e}")
+    }
     :bring_home(options) => return bring_home(project, spares, options) catch e {
       io.report(1, "homeward: {e}")
     }

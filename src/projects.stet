@@ -30,8 +30,12 @@ pub fn init(path: Path) {
 
 pub fn open(path: Path) -> io.Folder {
   project = io.Folder.open_to_edit(path)
-  if not project.exists(marker_name) { fail NotAProject { path: project.name } }
+  fail_if_unmarked(project)
   project
+}
+
+fn fail_if_unmarked(project: io.Folder) {
+  if not project.exists(marker_name) { fail NotAProject { path: project.name } }
 }
 
 // Returns the paths that a record may know this project by: as it's given, as it was formerly, and
@@ -107,7 +111,7 @@ pub fn lock_scene(project: io.Folder, name: Str) -> Scene {
   Scene { name, folder, lock, history: history_of(stored, name), stored, homes }
 }
 
-data Stored { name: Text, version: Version, record: Record? }
+pub data Stored { name: Text, version: Version, record: Record? }
 
 spec fn is_listed(stored: [Stored], name: Str) -> Bool {
   version = versions.parse(name) else return true
@@ -148,6 +152,37 @@ fn read_versions(scene: io.Folder) -> List<Stored> {
   stored
 }
 
+// A scene's versions, as they're seen without its lock.
+pub data Listing {
+  stored: List<Stored> = [],     // by number, each main one before its sides
+  problems: List<LogLine> = [],  // why some or all of them are left out
+}
+
+// One version that can't be read doesn't hide the others.
+pub fn list_versions(path: Path, scene: Str) -> Listing {
+  var listing = Listing {}
+  {
+    project = io.Folder.open_to_read(path)
+    fail_if_unmarked(project)
+    if not project.exists(scene) { return listing }
+    folder = project.subfolder(scene)
+    for name in folder.list_names() {
+      version = versions.parse(name) else continue
+      record = read_record(folder, name) catch e {
+        listing.problems.push("can't read {name} of {scene}: {e}")
+        continue
+      }
+
+      listing.stored.push(Stored { name, version, record })
+    }
+  } catch e {
+    listing.problems.push("can't read the project: {e}")
+  }
+
+  listing.stored.sort_by(each => (each.version.number, each.version.side))
+  listing
+}
+
 // Returns none if the version has no record that we could ever read. A passing failure mustn't be
 // taken for that, or a save that's already home would come home again.
 fn read_record(scene: io.Folder, name: Str) -> Record? {
@@ -178,7 +213,7 @@ spec fn origin_of(version: Stored, stored: [Stored], scene: Str) -> Origin? {
 
 // If two versions have one record, or one has another scene's, somebody has copied a folder by
 // hand, and the record doesn't say whose work is in it now.
-fn history_of(stored: [Stored], scene: Str) -> List<Entry> {
+pub fn history_of(stored: [Stored], scene: Str) -> List<Entry> {
   claim result.size == stored.size
   claim every at, each in stored {
     result[at].version == each.version and result[at].origin == origin_of(each, stored, scene)

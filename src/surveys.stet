@@ -1,0 +1,34 @@
+// What can be seen of one scene, in the project and the fallbacks. It only reads, and takes no
+// lock.
+import cli
+import ./fallbacks { Stranded }
+import ./messages { warn }
+import ./projects { Listing }
+
+pub data Survey {
+  listing: Listing,
+  waiting: List<Stranded>,  // the stranded saves that aren't known to be home, oldest first
+  is_complete: Bool,  // false if the project, or a fallback that's there, couldn't all be read
+}
+
+// Warns of whatever it can't read, and goes on.
+pub fn survey(project: cli.File, spares: [cli.File], scene: Str) -> Survey {
+  // A save that comes home meanwhile is seen in one place or the other, if they're read in this
+  // order.
+  claim before projects.list_versions { fallbacks.discover returned _ }
+
+  known_paths = projects.known_paths(project)
+  findings = fallbacks.discover(spares)
+  listing = projects.list_versions(project.path(), scene)
+  findings.warn_of_gaps()
+  for problem in listing.problems { warn(problem) }
+
+  homes = Set.of(listing.stored.filter_map(each => each.record?.id))
+  waiting = findings.saves.filter(save => {
+    record = save.record
+    known_paths.has(record.project) and record.scene == scene and not homes.has(record.id)
+  })
+
+  is_complete = findings.problems.is_empty() and listing.problems.is_empty()
+  Survey { listing, waiting, is_complete }
+}
