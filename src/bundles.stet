@@ -3,7 +3,7 @@
 import io
 import uuid
 import ./messages { warn }
-import ./records { Record }
+import ./records { Digests, Record }
 
 // A file whose bytes aren't those that the record describes.
 pub data Mismatch { path: Text }
@@ -42,9 +42,18 @@ pub fn verify(bundle: io.Folder, record: Record) {
   }
 
   if records.read(bundle) != record { fail Mismatch { path: bundle.name_of(records.file_name) } }
-  for name, expected in record.files {
-    if records.digest(bundle.open(name)) != expected {
-      fail Mismatch { path: bundle.name_of(name) }
+  verify_files(bundle, record.files)
+}
+
+// Fails unless the folder has each of these files. It may have others.
+pub fn verify_files(folder: io.Folder, files: Digests) {
+  claim if succeeds {
+    every name, expected in files { has_read_digest(folder, name, expected) }
+  }
+
+  for name, expected in files {
+    if records.digest(folder.open(name)) != expected {
+      fail Mismatch { path: folder.name_of(name) }
     }
   }
 }
@@ -95,12 +104,18 @@ pub fn deposit(
     identical(folder, parent) and taken_back == name and io.Folder.rename_new(to: name) returned _
   }
 
+  publish(parent, name, draft => {
+    write_synced(draft, record.files, records.file_name, record.encode(), open_source)
+    verify(draft, record)
+  })
+}
+
+// Has `fill` write and sync a hidden draft in `parent`, and then gives that the name, durably.
+pub fn publish<E>(parent: io.Folder, name: Str, fill: fn(io.Folder) fails E | io.Error) {
   scratch = new_scratch_name()
   {
     parent.make_folders(scratch, durable: false)
-    draft = parent.subfolder(scratch)
-    write_synced(draft, record, open_source)
-    verify(draft, record)
+    fill(parent.subfolder(scratch))
     parent.rename_new(scratch, name, durable: false)
   } catch e {
     parent.remove_tree(scratch, durable: false) catch cause { warn_of_leftover(cause) }
@@ -116,8 +131,8 @@ pub fn deposit(
 
 spec fn is_finished_draft(parent: io.Folder, name: Str, record: Record) -> Bool {
   any io.Folder.subfolder(folder, path) returned draft {
-    is_written = any write_synced(target, written, _) returned _ {
-      identical(target, draft) and written == record
+    is_written = any write_synced(target, written, label_name, _, _) returned _ {
+      identical(target, draft) and written == record.files and label_name == records.file_name
     }
 
     is_verified = any verify(target, checked) returned _ {
@@ -138,11 +153,18 @@ spec fn has_made_synced_file(folder: io.Folder, name: Str) -> Bool {
   }
 }
 
-fn write_synced(draft: io.Folder, record: Record, open_source: fn(Str) -> io.File fails io.Error) {
+// Writes the files, and beside them a label that says what they are, such as a record.
+pub fn write_synced(
+  draft: io.Folder,
+  files: Digests,
+  label_name: Str,
+  label: Str,
+  open_source: fn(Str) -> io.File fails io.Error,
+) {
   // Each file is synced, and nothing is written to it after that.
-  claim if succeeds { has_made_synced_file(draft, records.file_name) }
+  claim if succeeds { has_made_synced_file(draft, label_name) }
   claim if succeeds {
-    every name, _ in record.files { has_made_synced_file(draft, name) }
+    every name, _ in files { has_made_synced_file(draft, name) }
   }
 
   claim if succeeds {
@@ -152,22 +174,22 @@ fn write_synced(draft: io.Folder, record: Record, open_source: fn(Str) -> io.Fil
   // Each folder is synced, once all the files have their names.
   claim if succeeds { has_synced(draft, "") }
   claim if succeeds {
-    every folder in folders_of(record) { has_synced(draft, folder) }
+    every folder in folders_of(files) { has_synced(draft, folder) }
   }
 
   claim before io.Folder.create_new { io.Folder.sync never called }
 
-  folders = folders_of(record)
+  folders = folders_of(files)
   for folder in folders { draft.make_folders(folder, durable: false) }
-  for name, _ in record.files {
+  for name, _ in files {
     target = draft.create_new(name, replacing: none)
     open_source(name).read_with(chunk => target.add(chunk))
     target.sync()
   }
 
-  record_file = draft.create_new(records.file_name, replacing: none)
-  record_file.add(record.encode())
-  record_file.sync()
+  label_file = draft.create_new(label_name, replacing: none)
+  label_file.add(label)
+  label_file.sync()
 
   for folder in folders {
     invariant every each in folders { _rest.has(each) or has_synced(draft, each) }
@@ -200,25 +222,25 @@ pub fn sync(bundle: io.Folder, record: Record) {
   }
 
   claim if succeeds {
-    every folder in folders_of(record) { has_synced(bundle, folder) }
+    every folder in folders_of(record.files) { has_synced(bundle, folder) }
   }
 
   for name, _ in record.files { bundle.sync(name) }
   bundle.sync(records.file_name)
-  for folder in folders_of(record) { bundle.sync(folder) }
+  for folder in folders_of(record.files) { bundle.sync(folder) }
   bundle.sync()
 }
 
-// Returns every folder below the top that leads to one of the record's files.
-fn folders_of(record: Record) -> Set<Text> {
-  claim every name, _ in record.files {
+// Returns every folder below the top that leads to one of the files.
+fn folders_of(files: Digests) -> Set<Text> {
+  claim every name, _ in files {
     every at in 0..name.size {
       if name[at] == '/' { result.has(name[..at]) }
     }
   }
 
   var folders = Set<Text>()
-  for name, _ in record.files {
+  for name, _ in files {
     for at, byte in name.bytes {
       if byte == '/' { folders.add(name[..at]) }
     }

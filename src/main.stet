@@ -26,6 +26,7 @@ spec fn is_for_this_project(record: Record) -> Bool {
 }
 
 // A save only gets into the project as it's made, or by way of `ensure_home`.
+claim never uses bundles.publish except [bundles.deposit]
 claim never uses bundles.deposit except [projects.Scene.add, fallbacks.strand]
 claim never uses projects.Scene.add except [saving.save_at_home, returning.ensure_home]
 claim never uses returning.ensure_home except [returning.return_scene]
@@ -41,14 +42,14 @@ claim never uses bundles.sync except [returning.return_scene]
 // Nothing else removes a save. The other two only remove their own failed attempt, or a leftover.
 claim never uses io.Folder.remove_tree except [
   fallbacks.Stranded.remove,
-  bundles.deposit,
+  bundles.publish,
   bundles.sweep,
 ]
 
 // A save's files are only deleted under a scratch name, and only these can give it such a name.
 claim before io.Folder.remove_tree(_, name, _) { bundles.is_scratch(name) }
-claim never uses io.Folder.rename_new except [bundles.deposit, bundles.discard, bundles.sweep]
-claim never uses bundles.discard except [bundles.deposit, fallbacks.Stranded.remove]
+claim never uses io.Folder.rename_new except [bundles.publish, bundles.discard, bundles.sweep]
+claim never uses bundles.discard except [bundles.publish, fallbacks.Stranded.remove]
 
 // The only other thing that's deleted is a note, by the call that left it.
 claim never uses io.Folder.remove except [fallbacks.Stranded.remove_note]
