@@ -58,6 +58,16 @@ pub fn verify_files(folder: io.Folder, files: Digests) {
   }
 }
 
+pub fn is_lasting(failure: io.Error) -> Bool {
+  failure.reason is :missing | :denied | :not_folder | :is_folder | :not_file | :link
+}
+
+// Returns true if a failure to verify a file says that it isn't as it was saved. It may be changing
+// right now, or the record may name one that can't exist.
+pub fn counts_as_edit(failure: io.Error) -> Bool {
+  is_lasting(failure) or failure.reason is :changed | :invalid
+}
+
 // `make_folders` and `sync_parent` sync a folder's name.
 pub spec fn has_no_failed_sync() -> Bool {
   io.File.sync never failed

@@ -20,7 +20,7 @@ pub fn sweep(path: Path) {
 
 // Writers share the folder's lock, to keep a sweep off their drafts. Going ahead without it is safe
 // (see `bundles.sweep`), and better than refusing a save.
-fn hold_off_sweeps(folder: io.Folder) -> io.Lock? {
+pub fn hold_off_sweeps(folder: io.Folder) -> io.Lock? {
   folder.lock(sweep_wait, shared: true) catch _ { none }
 }
 

@@ -8,6 +8,7 @@ import ./bundles
 import ./fallbacks
 import ./locations
 import ./messages { list, say, warn }
+import ./opening
 import ./projects
 import ./records { Record, SceneName }
 import ./returning
@@ -16,6 +17,7 @@ import ./sources
 import ./stores
 import ./surveys
 import ./versions { Version }
+import ./working
 
 // Another project's save is never brought home, and its fallback copy is never removed.
 claim before returning.ensure_home(_, stranded, _) { is_for_this_project(stranded.record) }
@@ -26,7 +28,7 @@ spec fn is_for_this_project(record: Record) -> Bool {
 }
 
 // A save only gets into the project as it's made, or by way of `ensure_home`.
-claim never uses bundles.publish except [bundles.deposit]
+claim never uses bundles.publish except [bundles.deposit, working.create]
 claim never uses bundles.deposit except [projects.Scene.add, fallbacks.strand]
 claim never uses projects.Scene.add except [saving.save_at_home, returning.ensure_home]
 claim never uses returning.ensure_home except [returning.return_scene]
@@ -91,6 +93,7 @@ type Command =
   | status  // list the stranded saves, oldest first
   | bring_home(Return)  // bring the stranded saves home
   | history(scene: SceneName)  // list a scene's versions, and then its stranded saves
+  | open(scene: SceneName, folder: cli.File, Open)  // copy a save into a new working folder
 
 data Save {
   came_from: Version?,  // the version that you opened, unless the scene is new
@@ -101,6 +104,10 @@ data Save {
 data Return {
   formerly: List<Text>,  // a path that the project had when the saves were made
   every: Interval?,      // keep running, and look again this often, as in 30s
+}
+
+data Open {
+  wanted: Version?,  // the version to open (default: the latest)
 }
 
 type Interval = Duration where it > 0s, "must be more than 0s"
@@ -116,6 +123,7 @@ Save is cli.Cli {
 }
 
 Return is cli.Cli { formerly as "--formerly FOLDER", every as "--every DURATION" }
+Open is cli.Cli { wanted as "--version VERSION" }
 Command is cli.Cli { bring_home as "return" }
 
 fn default_scene_name(scene: cli.File) -> SceneName {
@@ -235,6 +243,11 @@ fn main() -> u8 {
     :status => return status(project, spares) catch e { io.report(1, "homeward: {e}") }
     :history(scene) => return list_history(project, spares, scene) catch e {
       io.report(1, "homeward: {e}")
+    }
+    :open(scene, folder, options) => opening.open(
+      project, spares, scene, folder, options.wanted,
+    ) catch e {
+      return io.report(1, "homeward: NOT OPENED: {e}")
     }
     :bring_home(options) => return bring_home(project, spares, options) catch e {
       io.report(1, "homeward: {e}")

@@ -19,6 +19,7 @@ fn on_machine<R>(f: fn() -> R fails io.Error) -> R {
 }
 
 fn below_here(path: Str) -> Path {
+  if path == "." { return "." }
   Path.inside(".", path) else panic("{path} isn't below the working folder")
 }
 
@@ -2006,5 +2007,156 @@ test "a failed read doesn't make a version pass for one made by hand, or hide th
     expect result == whole or (result.exit_code == 1 and result.stderr != "")
     expect result.stdout.lines().all(line => whole.stdout.contains(line))
     if result.stderr.contains("of shot: ") { expect result.stdout.lines().size == 1 }
+  })
+}
+
+// Returns the text of every file below a folder, hidden ones too.
+fn contents_of(folder: Str) -> Map<Text, Text> {
+  files = on_machine(() => io.walk(below_here(folder), _ => true))
+    .filter(entry => entry.stat.kind == :file)
+
+  Map.of(
+    files,
+    entry => (entry.name, read_file("{folder}/{entry.name}") else panic("{entry.name}")),
+  )
+}
+
+// Returns all that's in a working folder but its memo.
+fn opened_in(folder: Str) -> Map<Text, Text> {
+  var contents = contents_of(folder)
+  expect contents.swap_remove(".homeward-opened.json") is not none
+  contents
+}
+
+fn work_of(text: Str) -> Map<Text, Text> {
+  Map.of_pairs([("shot.blend", "scene {text}"), ("maps/oak.png", "map {text}")])
+}
+
+fn names_here() -> List<Text> { on_machine(() => io.list_names(".")) }
+
+// Checks that `open` says why it fails, and leaves nothing, not even a draft.
+fn expect_not_opened(arguments: Str, reason: Str) {
+  (names, contents) = (names_here(), contents_of("."))
+  result = homeward("open {arguments}")
+  expect result.exit_code == 1 and result.stdout == "" and result.stderr.contains(reason)
+  expect names_here() == names and contents_of(".") == contents
+}
+
+fn write_two_versions() {
+  write_save("film/shot/v001", 1, "ann", "v000")
+  write_save("film/shot/v002", 2, "bob", "v001")
+}
+
+test "open copies just the recorded files of the latest main version" with scenarios {
+  in_studio(() => {
+    write_two_versions()
+    write_save("film/shot/v007-side1", 3, "bob", "v007")
+    write_file("film/shot/v002/shot.blend1", "a backup")
+    write_file(
+      each(".homeward-tmp-1/mine", "film/shot/.homeward-tmp-1/half"),
+      "not open's to clear",
+    )
+    earlier = contents_of(".")
+
+    folder = each("desk", "desk/", "/here/work/../desk")
+    expect homeward("open shot {folder}") == printed("opened shot v002 in {folder}")
+    expect opened_in("desk") == work_of("2")
+    on_machine(() => io.remove_tree("desk"))
+    expect contents_of(".") == earlier
+  })
+}
+
+test "open takes the version that's asked for, however its folder is named" with scenarios {
+  in_studio(() => {
+    write_two_versions()
+    write_save("film/shot/v001-side1", 3, "ann", "v001")
+    write_save("film/shot/V2", 4, "ann", "v001")
+    write_save("film/shot/V3", 5, "ann", "v002")
+    (wanted, name, text) = each(
+      ("v1", "v001", "1"),
+      ("v1-side1", "v001-side1", "3"),
+      ("V2", "v002", "2"),
+      ("v003", "V3", "5"),
+    )
+    expect homeward("open shot desk --version {wanted}") == printed("opened shot {name} in desk")
+    expect opened_in("desk") == work_of(text)
+  })
+}
+
+test "a version that doesn't match its record is opened as it is, if it all can be" with scenarios {
+  in_studio(() => {
+    write_two_versions()
+    write_file("film/shot/v002/shot.blend1", "a backup")
+    damage = each(Damage.all)
+    damage.do_to("film/shot/v002", "maps/oak.png")
+    if damage is :unreadable | :link { return expect_not_opened("shot desk", "oak.png") }
+
+    result = homeward("open shot desk")
+    expect result.exit_code == 0 and result.stdout == "opened shot v002 in desk\n"
+    expect tells_of_edit(result, "v002")
+    var expected = contents_of("film/shot/v002")
+    _ = expected.swap_remove(".homeward.json")
+    expect opened_in("desk") == expected
+  })
+}
+
+test "a version that was made by hand is opened as it is" with scenarios {
+  in_studio(() => {
+    write_two_versions()
+    write_save("film/shot/v003", 3, "ann", "v002")
+    match each(0..4) {
+      0 => scenarios.remove_file("film/shot/v003/.homeward.json")
+      1 => change_record("film/shot/v003", "origin", "damaged")
+      2 => change_record("film/shot/v003", `"shot"`, `"prop"`)
+      else => change_record("film/shot/v003", save_id(3), save_id(1))
+    }
+
+    write_file("film/shot/v003/.homeward-opened.json", "from somebody's working folder")
+    write_file("film/shot/v003/.notes", "extra")
+    expect homeward("open shot desk") == CommandResult {
+      stdout: "opened shot v003 in desk\n",
+      stderr: "homeward: \"v003\" was made by hand, so it's opened as is\n",
+    }
+
+    var expected = work_of("3")
+    expected[".notes"] = "extra"
+    expect opened_in("desk") == expected
+  })
+}
+
+test "open says why if there's nothing to open" with scenarios {
+  in_studio(() => {
+    expect_not_opened("shot desk", "no main version")
+    write_save("film/shot/v001-side1", 1, "bob", "v001")
+    expect_not_opened("shot desk", "no main version")
+    expect_not_opened("shot desk --version v1", "v001")
+    on_machine(() => io.make_folders("film/shot/v002/maps"))
+    expect_not_opened("shot desk", "has no files")
+    unplug("film")
+    expect_not_opened("shot desk", "film")
+  })
+}
+
+test "open only makes a folder whose name is free, and that's no part of a save" with scenarios {
+  in_studio(() => {
+    write_two_versions()
+    stranded = write_stranded("usb", 3, "bob", "v002")
+    on_machine(() => {
+      io.make_folders("empty")
+      file_details.make_symlink("nowhere", "dangling")
+      file_details.make_symlink("film/shot/v001", "link")
+    })
+
+    for folder in ["work", "work/shot.blend", "empty", "dangling", "dangling/", ".", "work/.."] {
+      expect_not_opened("shot {folder}", "exists")
+    }
+
+    expect_not_opened("shot nowhere/desk", "nowhere")
+    for folder in ["film/shot/v003", "film/shot/v001/maps/desk", "link/desk"] {
+      expect_not_opened("shot {folder}", "part of")
+    }
+
+    expect_not_opened("shot {stranded}/desk", "part of")
+    expect homeward("open shot {each("film", "film/shot", "usb")}/desk").exit_code == 0
   })
 }

@@ -193,13 +193,9 @@ fn read_record(scene: io.Folder, name: Str) -> Record? {
   records.read(scene.subfolder(name)) catch e {
     match e {
       json.Error(_) => none
-      io.Error(cause) => if is_lasting(cause) { none } else { fail cause }
+      io.Error(cause) => if bundles.is_lasting(cause) { none } else { fail cause }
     }
   }
-}
-
-fn is_lasting(failure: io.Error) -> Bool {
-  failure.reason is :missing | :denied | :not_folder | :is_folder | :not_file | :link
 }
 
 spec fn count_copies(stored: [Stored], id: Uuid) -> Int {
@@ -314,11 +310,7 @@ fn Scene.find_edit(self, version: Version) -> LogLine? {
     if each.version != version { continue }
     record = each.record else continue
     bundles.verify(@folder.subfolder(each.name), record) catch e {
-      // A file may be changing right now, or the record may name one that can't exist.
-      if e is io.Error(cause) and not (is_lasting(cause) or cause.reason is :changed | :invalid) {
-        fail cause
-      }
-
+      if e is io.Error(cause) and not bundles.counts_as_edit(cause) { fail cause }
       return "{each.name} of {@name} was edited or can't be read, so counts as a colleague's: {e}"
     }
   }

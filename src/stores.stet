@@ -33,6 +33,19 @@ pub fn Stores.has_save_at(self, companion: Path, below: Str) -> Bool {
     and io.Folder.open_to_read(companion).exists("{below}/{records.file_name}")
 }
 
+// Returns true if a new folder would be inside a save, or pass for one. `path` has no links.
+pub fn Stores.would_be_in_save(self, path: Str) -> Bool {
+  is_in_fallback = @spares.any(spare => {
+    path.strip_prefix("{spare}/") is some(below) and fallbacks.is_stranded_name(below.cut('/').0)
+  })
+
+  project = @project else return is_in_fallback
+  is_in_fallback
+    or (path.strip_prefix("{project}/") is some(below)
+      and below.split('/').get(1) is some(name)
+      and versions.parse(name) is not none)
+}
+
 // Another scene's versions are only left out of a companion that holds the whole project. An artist
 // who names that scene's folder wants them.
 fn Stores.is_scene_folder(self, folder: Str, companion: Str) -> Bool {
