@@ -1,4 +1,5 @@
-// Decides which version a save becomes. It knows nothing of folders, so its rules can be proved.
+// Decides which version a save becomes, and which of an artist's saves is the newest. It knows
+// nothing of folders, so its rules can be proved.
 import ./versions { Number, Version }
 
 // Puts one artist's saves of a scene in order. A later save has a larger stamp.
@@ -137,4 +138,38 @@ pub fn stamp_after(earlier: [Origin], artist: Str, time: Stamp) -> Stamp {
   }
 
   stamp
+}
+
+// One of an artist's saves of a scene. It has no version if it's stranded.
+pub data OwnSave { origin: Origin, version: Version? }
+
+// A main version is older than a save that came from it or from a later one, whatever the clock
+// said. One from beyond the `latest` main version shows nothing.
+fn is_surpassed(save: OwnSave, saves: [OwnSave], latest: Number) -> Bool {
+  version = save.version else return false
+  version.is_main()
+    and saves.any(other => version.number <= other.origin.came_from.number <= latest)
+}
+
+// Returns the position of the newest save. At a tie, a stranded save is newer, as it is to `place`.
+pub fn find_newest(saves: [OwnSave], latest: Number) -> Int? {
+  claim (result is none) == saves.is_empty()
+  claim if result is some(at) {
+    0 <= at < saves.size and every other in saves {
+      if not is_surpassed(other, saves, latest) {
+        not is_surpassed(saves[at], saves, latest) and other.origin.stamp <= saves[at].origin.stamp
+      }
+    }
+  }
+
+  // Work that's stranded is never passed over for a version that was stamped no later.
+  claim if result is some(at) and saves[at].version is not none {
+    every other in saves {
+      if other.version is none { other.origin.stamp < saves[at].origin.stamp }
+    }
+  }
+
+  saves.find_max_by(save => {
+    (not is_surpassed(save, saves, latest), save.origin.stamp, save.version is none)
+  })
 }

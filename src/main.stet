@@ -107,7 +107,8 @@ data Return {
 }
 
 data Open {
-  wanted: Version?,  // the version to open (default: the latest)
+  version: Version?,  // the version to open (default: the latest, or your stranded save)
+  artist: Text?,      // who is opening it (default: user@host)
 }
 
 type Interval = Duration where it > 0s, "must be more than 0s"
@@ -123,7 +124,7 @@ Save is cli.Cli {
 }
 
 Return is cli.Cli { formerly as "--formerly FOLDER", every as "--every DURATION" }
-Open is cli.Cli { wanted as "--version VERSION" }
+Open is cli.Cli { version as "--version VERSION", artist as "--artist NAME" }
 Command is cli.Cli { bring_home as "return" }
 
 fn default_scene_name(scene: cli.File) -> SceneName {
@@ -207,6 +208,15 @@ fn list_history(project: cli.File, spares: [cli.File], scene: SceneName) -> u8 {
   if survey.is_complete { 0 } else { 1 }
 }
 
+fn open(project: cli.File, spares: [cli.File], scene: SceneName, folder: cli.File, options: Open) {
+  wanted: opening.Wanted = match options.version {
+    some(version) => :version(version)
+    none => :latest(options.artist else default_artist())
+  }
+
+  opening.open(project, spares, scene, folder, wanted)
+}
+
 // With --every, this polls, since inotify sees neither a mount nor space coming free on a server.
 fn bring_home(project: cli.File, spares: [cli.File], options: Return) -> u8 {
   claim if succeeds {
@@ -244,9 +254,7 @@ fn main() -> u8 {
     :history(scene) => return list_history(project, spares, scene) catch e {
       io.report(1, "homeward: {e}")
     }
-    :open(scene, folder, options) => opening.open(
-      project, spares, scene, folder, options.wanted,
-    ) catch e {
+    :open(scene, folder, options) => open(project, spares, scene, folder, options) catch e {
       return io.report(1, "homeward: NOT OPENED: {e}")
     }
     :bring_home(options) => return bring_home(project, spares, options) catch e {

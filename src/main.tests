@@ -2160,3 +2160,95 @@ test "open only makes a folder whose name is free, and that's no part of a save"
     expect homeward("open shot {each("film", "film/shot", "usb")}/desk").exit_code == 0
   })
 }
+
+fn open_as(artist: Str, options: Str = "") -> CommandResult {
+  homeward("open shot desk --artist {artist} {options}")
+}
+
+test "open takes the artist's newest save if it's stranded, even with the project away"
+    with scenarios {
+  in_studio(() => {
+    write_save("film/shot/v001", 1, "ann", "v000")
+    write_save("film/shot/v002", 9, "bob", "v001")
+    _ = write_stranded("usb", 2, "ann", "v001")
+    newest = write_stranded("local", 3, "ann", "v001")
+    _ = write_stranded("usb", 4, "bob", "v001")
+    change_record(write_stranded("usb", 5, "ann", "v000"), `"shot"`, `"prop"`)
+    change_record(write_stranded("usb", 6, "ann", "v000"), "/here/film", "/here/advert")
+    write_file("{newest}/.DS_Store", "x")
+
+    is_away = each(false, true)
+    if is_away { unplug("film") }
+    result = open_as("ann")
+    expect result.exit_code == 0 and result.stdout == "opened shot in desk, from {newest}\n"
+    expect result.stderr.lines().size == if is_away { 1 } else { 0 }
+    expect opened_in("desk") == work_of("3")
+  })
+}
+
+type PassedOver = older | home | asked_for_version | a_colleagues
+
+test "open takes a version in place of any other stranded save" with scenarios {
+  in_studio(() => {
+    write_save("film/shot/v001", 2, "ann", "v000")
+    write_save("film/shot/v002", 3, "bob", "v001")
+    why = each(PassedOver.all)
+    _ = match why {
+      :older => write_stranded("usb", 1, "ann", "v000")
+      :home => write_stranded("usb", 2, "ann", "v000")
+      :asked_for_version => write_stranded("usb", 4, "ann", "v002")
+      :a_colleagues => write_stranded("usb", 4, "bob", "v002")
+    }
+
+    expect open_as("ann", if why is :asked_for_version { "--version v2" } else { "" })
+      == printed("opened shot v002 in desk")
+    expect opened_in("desk") == work_of("3")
+  })
+}
+
+test "open names the artist's side version, if that's their newest save" with scenarios {
+  in_studio(() => {
+    write_two_versions()
+    _ = write_stranded("usb", 3, "ann", "v001")
+    write_save("film/shot/v001-side1", 4, "ann", "v001")
+    result = open_as("ann")
+    expect result.stdout == "opened shot v002 in desk\n" and result.stderr.contains("v001-side1")
+    expect homeward("open shot bobs --artist bob") == printed("opened shot v002 in bobs")
+
+    write_save("film/shot/v003", 5, "ann", "v002")
+    expect homeward("open shot later --artist ann") == printed("opened shot v003 in later")
+  })
+}
+
+test "a version from a clock that was ahead doesn't hide later work that's stranded"
+    with scenarios {
+  in_studio(() => {
+    scenarios.move_clock(24h * 365)
+    _ = save_as("ann")
+    scenarios.move_clock(-24h * 365)
+    unplug("film")
+    path = strand("two", "--from v1")
+    plug_in("film")
+    expect open_as("ann") == printed("opened shot in desk, from {path}")
+  })
+}
+
+test "a stranded save that was edited is opened as it is" with scenarios {
+  in_studio(() => {
+    path = write_stranded("usb", 1, "ann", "v000")
+    write_file("{path}/shot.blend", "scene new")
+    write_file("{path}/maps/oak.png", "map new")
+    result = open_as("ann")
+    expect result.stdout == "opened shot in desk, from {path}\n" and tells_of_edit(result, path)
+    expect opened_in("desk") == work_of("new")
+  })
+}
+
+test "open tells of a fallback that it can't look in, and goes on" with scenarios {
+  in_studio(() => {
+    write_two_versions()
+    if each(true, false) { unplug("usb") } else { on_machine(() => file_details.chmod("usb", 0)) }
+    expect open_as("ann")
+      == CommandResult { stdout: "opened shot v002 in desk\n", stderr: homeward("status").stderr }
+  })
+}

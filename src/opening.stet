@@ -5,27 +5,32 @@ import io
 import ./bundles
 import ./locations
 import ./messages { say, warn }
-import ./projects { Listing }
+import ./projects
 import ./records { Digests, Record, SceneName }
 import ./stores
-import ./surveys
+import ./surveys { Survey }
 import ./versions { Version }
 import ./working { Memo }
 
-// With no `wanted` version, it opens the latest on the main line.
+pub type Wanted = version(Version) | latest(artist: Text)
+
 pub fn open(
   project: cli.File,
   spares: [cli.File],
   scene: SceneName,
   folder: cli.File,
-  wanted: Version?,
+  wanted: Wanted,
 ) {
   if io.stat_no_follow(folder.path()) is not none { fail io.error(folder.path(), :exists) }
   if stores.find(project, scene, spares).would_be_in_save(real_path_of_new(folder)) {
     fail error.other("{folder} would be part of a version or a stranded save")
   }
 
-  source = find_version(project, surveys.survey(project, [], scene).listing, scene, wanted)
+  source = match wanted {
+    :version(version) => find_version(project, surveys.survey(project, [], scene), version)
+    :latest(artist) => find_latest(project, surveys.survey(project, spares, scene), artist)
+  }
+
   memo = Memo { project_paths: projects.known_paths(project), scene, came_from: source.came_from }
   (files, warning) = choose_files(source)
 
@@ -33,7 +38,11 @@ pub fn open(
   bundle = source.open()
   working.create(folder, memo, files, name => bundle.open(name))
   if warning is some(line) { warn(line) }
-  say("opened {scene} {source.name} in {folder.text()}")
+  if source.is_stranded {
+    say("opened {scene} in {folder.text()}, from {source.name}")
+  } else {
+    say("opened {scene} {source.name} in {folder.text()}")
+  }
 }
 
 fn real_path_of_new(folder: cli.File) -> Text {
@@ -48,16 +57,38 @@ data Source {
   name: Text,          // what messages call it
   record: Record?,     // none if it counts as made by hand
   came_from: Version,  // what saves from the working folder come from
+  is_stranded: Bool = false,
 }
 
 fn Source.open(self) -> io.Folder { io.Folder.open_to_read(@store).subfolder(@below) }
 
-fn find_version(project: cli.File, listing: Listing, scene: Str, wanted: Version?) -> Source {
-  if not listing.problems.is_empty() { fail error.other("the versions of {scene} can't be read") }
-  stored = listing.stored
-  version = wanted
-    else stored.last_where(each => each.version.is_main())?.version
-    else fail error.other("{scene} has no main version")
+// Returns the artist's newest save if that's stranded, and otherwise the latest main version.
+fn find_latest(project: cli.File, survey: Survey, artist: Str) -> Source {
+  newest = survey.newest_save(artist)
+  if newest is some(:stranded(save)) {
+    return Source {
+      store: save.fallback,
+      below: save.name,
+      name: "{save.path()}",
+      record: save.record,
+      came_from: save.record.origin.came_from,
+      is_stranded: true,
+    }
+  }
+
+  if newest is some(:stored(own)) and not own.version.is_main() {
+    warn("your newest save of {survey.scene} is the side version {own.name}")
+  }
+
+  latest = survey.latest_main() else fail error.other("found no main version of {survey.scene}")
+  find_version(project, survey, latest)
+}
+
+fn find_version(project: cli.File, survey: Survey, version: Version) -> Source {
+  (scene, stored) = (survey.scene, survey.listing.stored)
+  if not survey.listing.problems.is_empty() {
+    fail error.other("the versions of {scene} can't be read")
+  }
 
   at = stored.find_where(each => each.name == "{version}")
     else stored.find_where(each => each.version == version)

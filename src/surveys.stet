@@ -2,10 +2,13 @@
 // lock.
 import cli
 import ./fallbacks { Stranded }
+import ./history { OwnSave }
 import ./messages { warn }
-import ./projects { Listing }
+import ./projects { Listing, Stored }
+import ./versions { Version }
 
 pub data Survey {
+  scene: Text,
   listing: Listing,
   waiting: List<Stranded>,  // the stranded saves that aren't known to be home, oldest first
   is_complete: Bool,  // false if the project, or a fallback that's there, couldn't all be read
@@ -30,5 +33,30 @@ pub fn survey(project: cli.File, spares: [cli.File], scene: Str) -> Survey {
   })
 
   is_complete = findings.problems.is_empty() and listing.problems.is_empty()
-  Survey { listing, waiting, is_complete }
+  Survey { scene, listing, waiting, is_complete }
+}
+
+pub type Found = stored(Stored) | stranded(Stranded)
+
+// It goes by the records. One that was copied by hand still shows that the artist made that save.
+pub fn Survey.newest_save(self, artist: Str) -> Found? {
+  var found = List<Found>(), saves = List<OwnSave>()
+  for each in @listing.stored {
+    record = each.record else continue
+    if record.scene != @scene or record.origin.artist != artist { continue }
+    found.push(:stored(each))
+    saves.push(OwnSave { origin: record.origin, version: each.version })
+  }
+
+  for each in @waiting {
+    if each.record.origin.artist != artist { continue }
+    found.push(:stranded(each))
+    saves.push(OwnSave { origin: each.record.origin, version: none })
+  }
+
+  found[try history.find_newest(saves, @latest_main()?.number else 0)]
+}
+
+pub fn Survey.latest_main(self) -> Version? {
+  @listing.stored.last_where(each => each.version.is_main())?.version
 }
