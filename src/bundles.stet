@@ -58,6 +58,21 @@ pub fn verify_files(folder: io.Folder, files: Digests) {
   }
 }
 
+pub data UnsavedFile { path: Text }
+
+pub UnsavedFile is Shown {
+  fn text(self) -> LogLine { "{@path}: not part of the save" }
+}
+
+pub fn fail_if_stray_file_in(folder: io.Folder, files: Digests, label_name: Str) {
+  for entry in folder.walk(enter: _ => true) {
+    is_recorded = entry.name == label_name or files.has(entry.name)
+    if entry.stat.kind != :folder and not is_recorded {
+      fail UnsavedFile { path: folder.name_of(entry.name) }
+    }
+  }
+}
+
 pub fn is_lasting(failure: io.Error) -> Bool {
   failure.reason is :missing | :denied | :not_folder | :is_folder | :not_file | :link
 }
@@ -118,9 +133,16 @@ pub fn deposit(
     write_synced(draft, record.files, records.file_name, record.encode(), open_source)
     verify(draft, record)
   })
+
+  // A sync is never tried again, since a second one can succeed though the data was dropped.
+  parent.sync() catch e {
+    discard(parent, name, () => {}) catch cause { warn_of_leftover(cause) }
+    fail e
+  }
 }
 
-// Has `fill` write and sync a hidden draft in `parent`, and then gives that the name, durably.
+// Has `fill` write and sync a hidden draft in `parent`, and then gives that the name. It's left
+// to the caller to sync `parent`.
 pub fn publish<E>(parent: io.Folder, name: Str, fill: fn(io.Folder) fails E | io.Error) {
   scratch = new_scratch_name()
   {
@@ -129,12 +151,6 @@ pub fn publish<E>(parent: io.Folder, name: Str, fill: fn(io.Folder) fails E | io
     parent.rename_new(scratch, name, durable: false)
   } catch e {
     parent.remove_tree(scratch, durable: false) catch cause { warn_of_leftover(cause) }
-    fail e
-  }
-
-  // A sync is never tried again, since a second one can succeed though the data was dropped.
-  parent.sync() catch e {
-    discard(parent, name, () => {}) catch cause { warn_of_leftover(cause) }
     fail e
   }
 }

@@ -125,12 +125,6 @@ pub fn Stranded.fail_if_in_doubt(self) {
   if io.Folder.open_to_read(@fallback).exists("{@name}/{@note_name()}") { fail @in_doubt() }
 }
 
-pub data UnsavedFile { path: Text }
-
-pub UnsavedFile is Shown {
-  fn text(self) -> LogLine { "{@path}: not part of the save" }
-}
-
 // Removes the fallback copy, unless somebody has worked in it: it would be their only copy.
 pub fn Stranded.remove(self) {
   claim before bundles.discard(folder, name, _) {
@@ -168,12 +162,7 @@ pub fn Stranded.fail_if_has_stray_file(self) {
 }
 
 fn Stranded.fail_if_stray_file_in(self, bundle: io.Folder) {
-  for entry in bundle.walk(enter: _ => true) {
-    is_recorded = entry.name == records.file_name or @record.files.has(entry.name)
-    if entry.stat.kind != :folder and not is_recorded {
-      fail UnsavedFile { path: bundle.name_of(entry.name) }
-    }
-  }
+  bundles.fail_if_stray_file_in(bundle, @record.files, records.file_name)
 }
 
 pub spec fn is_oldest_first(saves: [Stranded]) -> Bool {

@@ -41,17 +41,18 @@ claim before fallbacks.Stranded.remove(stranded) {
 // A version that was already there is only synced where the claims about its note apply.
 claim never uses bundles.sync except [returning.return_scene]
 
-// Nothing else removes a save. The other two only remove their own failed attempt, or a leftover.
+// Nothing else removes a save. The others only remove their own failed attempt, or a leftover.
 claim never uses io.Folder.remove_tree except [
   fallbacks.Stranded.remove,
-  bundles.publish,
+  bundles.deposit,
+  working.create,
   bundles.sweep,
 ]
 
 // A save's files are only deleted under a scratch name, and only these can give it such a name.
 claim before io.Folder.remove_tree(_, name, _) { bundles.is_scratch(name) }
 claim never uses io.Folder.rename_new except [bundles.publish, bundles.discard, bundles.sweep]
-claim never uses bundles.discard except [bundles.publish, fallbacks.Stranded.remove]
+claim never uses bundles.discard except [bundles.deposit, working.create, fallbacks.Stranded.remove]
 
 // The only other thing that's deleted is a note, by the call that left it.
 claim never uses io.Folder.remove except [fallbacks.Stranded.remove_note]

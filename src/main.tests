@@ -2252,3 +2252,159 @@ test "open tells of a fallback that it can't look in, and goes on" with scenario
       == CommandResult { stdout: "opened shot v002 in desk\n", stderr: homeward("status").stderr }
   })
 }
+
+fn has_desk() -> Bool { names_here().has("desk") }
+
+test "whatever fails as a save is opened, the folder is whole or absent, and kept if it was reported"
+    with scenarios {
+  in_studio(() => {
+    _ = save_as("ann")
+    if each(false, true) { scenarios.remove_file("film/shot/v001/.homeward.json") }
+    result = simulate(() => open_as("ann"))
+    lose_what_is_not_synced()
+    if result.exit_code == 0 or has_desk() { expect opened_in("desk") == work_of("one") }
+  })
+}
+
+test "a call that fails leaves no folder, and doesn't pass for an edit" with scenarios {
+  set_time_limit(120s)
+  in_studio(() => {
+    _ = save_as("ann")
+    write_file("film/shot/v001/shot.blend1", "a backup")
+    names = names_here()
+    failing = each(0..=150)
+    main_host().edit_disk(disk => disk.failing_calls = [failing])
+    result = open_as("ann")
+    left = main_host().edit_disk(disk => replace(edit disk.failing_calls, []))
+    if failing == 150 { expect left.size == 1 }  // So no call was left out.
+
+    expect not result.stderr.contains("edited") and not result.stderr.contains("by hand")
+    if result.exit_code == 0 {
+      expect opened_in("desk") == work_of("one")
+    } else {
+      expect result.exit_code == 1 and result.stdout == "" and names_here() == names
+    }
+  })
+}
+
+// There are three files, two folders and the working folder's own name.
+test "each of the six syncs keeps a folder from being opened if it fails" with scenarios {
+  in_studio(() => {
+    _ = save_as("ann")
+    good_syncs = each(0..=6)
+    main_host().edit_disk(disk => disk.syncs_before_failure = good_syncs)
+    expect open_as("ann").exit_code == if good_syncs == 6 { 0 } else { 1 }
+    expect has_desk() == (good_syncs == 6)
+  })
+}
+
+// Opens a save, and does something else just before each of its file operations in turn. The second
+// result is none if the run was over by then.
+fn open_while(meanwhile: concurrent fn() -> Bool) -> (CommandResult, Bool?) {
+  operation = each(1..=170)
+  (result, done) =
+    sim.pause_at_file_operation(operation, 1m, () => open_as("ann"), _ => meanwhile())
+  if operation == 170 { expect done is none }  // So no operation was left out.
+  (result, done)
+}
+
+test "a folder that's made while a save is opened isn't touched" with scenarios {
+  set_time_limit(120s)
+  in_studio(() => {
+    _ = save_as("ann")
+    (result, was_first) = open_while(() => {
+      is_free = read_file("desk/shot.blend") is none
+      if is_free { write_file("desk/shot.blend", "mine") }
+      is_free
+    })
+
+    expect result.exit_code == if was_first == true { 1 } else { 0 }
+    if was_first == true {
+      expect contents_of("desk") == Map.of_pairs([("shot.blend", "mine")])
+    }
+  })
+}
+
+test "an edit that's made while a version is opened never gets in unannounced" with scenarios {
+  set_time_limit(120s)
+  in_studio(() => {
+    _ = save_as("ann")
+    (result, _) = open_while(() => {
+      write_file("film/shot/v001/maps/oak.png", "bob's work")
+      true
+    })
+
+    if result.exit_code != 0 {
+      expect not has_desk()
+    } else if tells_of_edit(result, "v001") {
+      expect read_file("desk/maps/oak.png") == "bob's work"
+    } else {
+      expect opened_in("desk") == work_of("one")
+    }
+  })
+}
+
+// Its copy goes as in a return: first the name, and then the files.
+test "half of a save isn't opened because its copy is being removed" with scenarios {
+  set_time_limit(120s)
+  in_studio(() => {
+    path = write_stranded("usb", 1, "ann", "v000")
+    (result, _) = open_while(() => {
+      on_machine(() => io.rename(below_here(path), "usb/.homeward-tmp-1"))
+      scenarios.remove_file("usb/.homeward-tmp-1/maps/oak.png")
+      true
+    })
+
+    if result.exit_code == 0 {
+      expect opened_in("desk") == work_of("1")
+    } else {
+      expect not has_desk()
+    }
+  })
+}
+
+test "two opens and a return at once make one folder, of the newest save" with scenarios {
+  in_studio(() => {
+    _ = strand_two_saves()
+    results = simulate(only: [], () => tasks.map_index(3, i => {
+      if i == 0 { homeward("return") } else { open_as("ann") }
+    }))
+
+    expect_next_versions()
+    expect results[1..].count(result => result.exit_code == 0) == if has_desk() { 1 } else { 0 }
+    if has_desk() { expect opened_in("desk") == work_of("three") }
+  })
+}
+
+test "a return doesn't clear out a folder that's being opened in a fallback" with scenarios {
+  in_studio(() => {
+    _ = save_as("ann")
+    results = simulate(only: [], () => tasks.map_index(2, i => {
+      homeward(if i == 0 { "return" } else { "open shot usb/desk" })
+    }))
+
+    expect results.all(result => result.exit_code == 0) and opened_in("usb/desk") == work_of("one")
+  })
+}
+
+test "work that's put in a folder whose name then fails its sync isn't removed with it"
+    with scenarios {
+  set_time_limit(120s)
+  in_studio(() => {
+    _ = save_as("ann")
+    changes = main_host().edit_disk(disk => disk.changes_tried)
+    expect homeward("open shot trial").exit_code == 0
+    last_change = main_host().edit_disk(disk => disk.changes_tried) - changes - 1
+    main_host().edit_disk(disk => disk.failing_changes = [last_change])
+
+    file = each("desk/shot.blend", "desk/maps/elm.png")
+    (result, has_written) = open_while(() => {
+      is_there = read_file("desk/shot.blend") is not none
+      if is_there { write_file(file, "new work") }
+      is_there
+    })
+
+    expect result.exit_code == 1 and has_desk() == (has_written == true)
+    if has_desk() { expect read_file(file) == "new work" }
+  })
+}
