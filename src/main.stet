@@ -97,7 +97,7 @@ type Command =
   | open(scene: SceneName, folder: cli.File, Open)  // copy a save into a new working folder
 
 data Save {
-  came_from: Version?,  // the version that you opened, unless the scene is new
+  came_from: Version?,  // the version that you opened (default: the working folder's, or none)
   name: SceneName?,     // the scene's name (default: its file's, without the extension)
   artist: Text?,        // who is saving (default: user@host)
 }
@@ -150,9 +150,10 @@ fn save(
   claim succeeds == (saving.save returned _)
 
   name = options.name else default_scene_name(scene)
-  files = sources.gather(scene, companions, stores.find(project, name, spares))
+  memo = working.recall(scene, project, name)
+  files = sources.gather(scene, companions, stores.find(project, name, spares), memo is not none)
   artist = options.artist else default_artist()
-  came_from = options.came_from else versions.blank
+  came_from = options.came_from else memo?.came_from else versions.blank
   returning.catch_up(project, spares, name, artist, [scene] + companions)
 
   record = saving.new_record(locations.absolute(project.text()), name, artist, came_from, files)

@@ -2408,3 +2408,140 @@ test "work that's put in a folder whose name then fails its sync isn't removed w
     if has_desk() { expect read_file(file) == "new work" }
   })
 }
+
+fn save_desk(artist: Str, options: Str = "") -> CommandResult {
+  homeward("save desk/shot.blend --artist {artist} {options}")
+}
+
+// Returns all that's in a save but its record.
+fn saved_in(folder: Str) -> Map<Text, Text> {
+  var contents = contents_of(folder)
+  expect contents.swap_remove(".homeward.json") is not none
+  contents
+}
+
+fn came_from(folder: Str) -> Text {
+  record = on_machine(() => records.read(io.Folder.open_to_read(below_here(folder))) catch e {
+    panic("{e}")
+  })
+
+  "{record.origin.came_from}"
+}
+
+test "every save from a working folder comes from what was opened, and has the whole folder"
+    with scenarios {
+  in_studio(() => {
+    write_two_versions()
+    expect open_as("ann") == printed("opened shot v002 in desk")
+    on_machine(() => file_details.make_symlink("desk", "link"))
+    for version in ["v003", "v004"] {
+      write_file("desk/shot.blend", "work for {version}")
+      write_file("desk/.new/{version}", "another companion")
+      earlier = contents_of("desk")
+      folder = if version == "v003" { "desk" } else { each("link", "/here/desk/maps/..") }
+      expect homeward("save {folder}/shot.blend --artist ann") == printed("saved shot as {version}")
+      expect saved_in("film/shot/{version}") == opened_in("desk") and contents_of("desk") == earlier
+      expect came_from("film/shot/{version}") == "v002"
+    }
+  })
+}
+
+test "a save from a working folder goes to the side of a colleague's" with scenarios {
+  in_studio(() => {
+    write_two_versions()
+    _ = open_as("ann")
+    _ = save_as("bob", "--from v2")
+    expect save_desk("ann") == printed("saved shot as v002-side1")
+
+    // A --from only counts for the save that it's given to.
+    expect save_desk("ann", "--from v3") == printed("saved shot as v004")
+    expect saved_in("film/shot/v004") == work_of("2")
+    expect save_desk("ann") == printed("saved shot as v002-side2")
+  })
+}
+
+test "companions that are named are the only ones, and the memo is never among them"
+    with scenarios {
+  in_studio(() => {
+    write_two_versions()
+    _ = open_as("ann")
+    write_file("desk/notes.txt", "not named")
+    expect homeward("open shot desk/maps/old --version v1").exit_code == 0
+    expect save_desk("ann", "desk/maps {each("", "desk/.homeward-opened.json")}")
+      == printed("saved shot as v003")
+    expect saved_in("film/shot/v003").keys().sorted()
+      == ["maps/oak.png", "maps/old/maps/oak.png", "maps/old/shot.blend", "shot.blend"]
+
+    expect homeward("save work/shot.blend desk --name prop") == printed("saved prop as v001")
+    expect not saved_in("film/prop/v001").any((name, _) => name.contains(".homeward"))
+    expect homeward("save desk/.homeward-opened.json --name shot").exit_code == 1
+  })
+}
+
+type Stranger = project | name | damaged_memo | unreadable_memo | dangling_memo | file_below
+
+test "a folder that isn't known to be this scene's is saved as any other" with scenarios {
+  in_studio(() => {
+    write_two_versions()
+    _ = open_as("ann")
+    var project = "film", name = "shot", file = "desk/shot.blend"
+    memo: Path = "desk/.homeward-opened.json"
+    stranger = each(Stranger.all)
+    match stranger {
+      :project => project = "advert"
+      :name => name = "prop"
+      :damaged_memo => write_file("desk/.homeward-opened.json", each("", "\{}", "[1"))
+      :unreadable_memo => on_machine(() => file_details.chmod(memo, 0))
+      :dangling_memo => on_machine(() => {
+        io.remove(memo)
+        file_details.make_symlink("nowhere", memo)
+      })
+      :file_below => file = "desk/maps/oak.png"
+    }
+
+    expect run_command("-p {project} init") == CommandResult {}
+    result = run_command("-p {project} save {file} --name {name} --artist ann")
+    version = "{project}/{name}/{saved_as(result)}"
+    expect came_from(version) == "v000" and saved_in(version).size == 1
+    expect result.stderr.contains(".homeward-opened.json") == (stranger is not :file_below)
+  })
+}
+
+test "a working folder knows its project by a link, and by where that led" with scenarios {
+  in_studio(() => {
+    write_two_versions()
+    on_machine(() => file_details.make_symlink("film", "current"))
+    (opened_as, saved_by) = each(("current", "film"), ("film", "current"), ("film", "/here/film/"))
+    expect run_command("-p {opened_as} open shot desk").exit_code == 0
+    expect run_command("-p {saved_by} save desk/shot.blend") == printed("saved shot as v003")
+  })
+}
+
+test "work goes on from a stranded save in an outage, and comes home after it" with scenarios {
+  in_studio(() => {
+    write_two_versions()
+    _ = write_stranded("usb", 3, "ann", "v002")
+    unplug("film")
+    expect open_as("ann").exit_code == 0
+    write_file("desk/shot.blend", "scene later")
+    write_file("desk/maps/oak.png", "map later")
+    expect came_from(stranded_path(save_desk("ann"))) == "v002"
+
+    plug_in("film")
+    expect homeward("return").exit_code == 0 and work_at_home() == ["1", "2", "3", "later"]
+    expect save_desk("ann") == printed("saved shot as v005")
+  })
+}
+
+test "a fallback inside a working folder doesn't put earlier saves in a new one" with scenarios {
+  in_studio(() => {
+    write_two_versions()
+    _ = open_as("ann")
+    on_machine(() => io.make_folders("desk/spare"))
+    unplug("film")
+    for _ in 0..2 {
+      path = stranded_path(run_command("-p film -f desk/spare save desk/shot.blend"))
+      expect saved_in(path) == work_of("2")
+    }
+  })
+}

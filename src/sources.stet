@@ -1,11 +1,13 @@
 // The artist's files that go into one save.
 import cli
+import error
 import file_details
 import io
 import ./locations
 import ./messages { warn }
 import ./records
 import ./stores { Stores }
+import ./working
 
 // Each file, by its path in the save.
 pub type Sources { paths: Map<Text, Path> }
@@ -17,16 +19,29 @@ pub NameClash is Shown {
 }
 
 // A companion below the scene's folder keeps its path from there, so that the scene's relative
-// references still work. Any other goes beside the scene. A companion may be a folder.
-pub fn gather(scene: cli.File, companions: [cli.File], stores: Stores) -> Sources {
+// references still work. Any other goes beside the scene. A companion may be a folder. With
+// none, a working folder is saved whole.
+pub fn gather(
+  scene: cli.File,
+  companions: [cli.File],
+  stores: Stores,
+  is_in_working_folder: Bool,
+) -> Sources {
   scene_path = locations.absolute(scene.text())
   (scene_folder, scene_name) = locations.split(scene_path)
+  if is_memo(scene_name) { fail error.other("{scene} never goes into a save") }
+
   var sources = Sources { paths: Map() }
   sources.add(scene_name, scene.path())
+  if is_in_working_folder and companions.is_empty() {
+    sources.add_folder("", "{scene.setting().parent_folder()}", stores)
+  }
+
   for companion in companions {
     path = locations.absolute(companion.text())
     (folder, name) = locations.split(path)
     if io.stat(companion.path())?.kind != :folder {
+      if is_memo(name) { continue }
       sources.add("{locations.way_down(scene_folder, folder) else ""}{name}", companion.path())
     } else {
       prefix = locations.way_down(scene_folder, "{path}/") else "{name}/"
@@ -37,6 +52,8 @@ pub fn gather(scene: cli.File, companions: [cli.File], stores: Stores) -> Source
   sources.fail_if_file_is_folder()
   sources
 }
+
+fn is_memo(path: Str) -> Bool { path.split('/').last() == working.memo_name }
 
 // No name can be both a file and a folder that leads to another.
 fn Sources.fail_if_file_is_folder(self) {
@@ -61,6 +78,7 @@ fn Sources.add_folder(edit self, prefix: Str, folder: Path, stores: Stores) {
   if has_saves { warn("leaving out the earlier saves that are in {folder}") }
   for entry in entries {
     name = "{prefix}{entry.name}"
+    if is_memo(name) { continue }
     match entry.stat.kind {
       :folder => {}
       // A working folder that began as a copy of a version still has that version's record.

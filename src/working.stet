@@ -1,11 +1,13 @@
 // A working folder: a copy of a save, with a hidden memo of what was opened.
 import cli
+import file_details
 import io
 import json { Json }
 import ./bundles
 import ./fallbacks
 import ./locations
 import ./messages { warn }
+import ./projects
 import ./records { Digests, SceneName }
 import ./versions { Version }
 
@@ -55,4 +57,27 @@ fn take_back(folder: cli.File, name: Str, files: Digests) {
     bundles.verify_files(made, files)
     bundles.fail_if_stray_file_in(made, files, memo_name)
   })
+}
+
+// Returns the memo of the folder that a scene's file is in, if that was opened for this project and
+// scene. A memo that can't be used only gets a warning, since it mustn't stop a save.
+pub fn recall(scene_file: cli.File, project: cli.File, scene: Str) -> Memo? {
+  path: Path = "{scene_file.setting().parent_folder()}/{memo_name}"
+  found = read_memo(path) catch e {
+    warn("can't read {path}, so this isn't saved as a working folder: {e}")
+    return none
+  }
+
+  memo = try found
+  is_same_project = projects.known_paths(project).any(known => memo.project_paths.has(known))
+  if is_same_project and memo.scene == scene { return memo }
+
+  what: LogLine = if is_same_project { "the scene {memo.scene}" } else { "another project" }
+  warn("{path} is for {what}, so this isn't saved as a working folder")
+  none
+}
+
+fn read_memo(path: Path) -> Memo? {
+  if io.stat_no_follow(path) is none { return none }
+  json.decode_saved<Memo>(file_details.open_regular_file(path).read_all())
 }
