@@ -119,6 +119,11 @@ pub fn place(history: [Entry], save: Origin) -> Version {
     return Version { number: successor(latest) }
   }
 
+  next_side(history, base)
+}
+
+// Returns the next side version for a save that came from `base`.
+pub fn next_side(history: [Entry], base: Version) -> Version {
   Version { number: base.number, side: successor(latest_side(history, base.number)) }
 }
 

@@ -154,9 +154,11 @@ fn save(
   files = sources.gather(scene, companions, stores.find(project, name, spares), memo is not none)
   artist = options.artist else default_artist()
   came_from = options.came_from else memo?.came_from else versions.blank
+  opened_files = if options.came_from is none { memo?.opened_files } else { none }
   returning.catch_up(project, spares, name, artist, [scene] + companions)
 
-  record = saving.new_record(locations.absolute(project.text()), name, artist, came_from, files)
+  home = locations.absolute(project.text())
+  record = saving.new_record(home, name, artist, came_from, opened_files, files)
   match saving.save(project.path(), spares, record, files) {
     :at_home(version) => say("saved {record.scene} as {version}")
     :stranded(path) => say("saved {record.scene} in a fallback: {path}")

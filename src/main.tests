@@ -2545,3 +2545,135 @@ test "a fallback inside a working folder doesn't put earlier saves in a new one"
     }
   })
 }
+
+test "a day's work in working folders goes as the ticket tells it" with scenarios {
+  in_studio(() => {
+    write_two_versions()
+    write_file("film/shot/v002/shot.blend1", "a backup")
+    expect open_as("ann") == printed("opened shot v002 in desk")
+    write_file("desk/shot.blend", "three")
+    expect save_desk("ann") == printed("saved shot as v003")
+    expect files_below("film/shot/v003") == ["maps/oak.png", "shot.blend"]
+
+    expect homeward("open shot second --artist cy") == printed("opened shot v003 in second")
+    write_file("film/shot/v003/maps/oak.png", "repainted")
+    write_file("second/shot.blend", "four")
+    result = homeward("save second/shot.blend --artist cy")
+    expect result.stdout == "saved shot as v003-side1\n" and tells_of_edit(result, "v003")
+    expect_not_opened("shot desk --version v001 --artist ann", "desk")
+  })
+}
+
+// How a save from the working folder gets to the project.
+type Route = direct | returned | ahead_of_a_save | opened_again
+
+// Saves the working folder, and returns the result of the run that adds its version.
+fn Route.travel(self, options: Str = "") -> CommandResult {
+  if self is :direct { return save_desk("ann", options) }
+
+  unplug("film")
+  path = stranded_path(save_desk("ann", options))
+  if self is :opened_again {
+    on_machine(() => io.remove_tree("desk"))
+    expect open_as("ann").stdout == "opened shot in desk, from {path}\n"
+    on_machine(() => io.remove_tree(below_here(path)))
+  }
+
+  plug_in("film")
+  match self {
+    :returned => homeward("return")
+    :ahead_of_a_save => save_as("ann", "--from v9")
+    else => save_desk("ann")
+  }
+}
+
+fn has_version(name: Str) -> Bool { names_in("film/shot").has(name) }
+
+test "however the opened version has changed, no save from the folder goes on top of it"
+    with scenarios {
+  set_time_limit(120s)
+  in_studio(() => {
+    write_two_versions()
+    _ = open_as("ann")
+    damage = each(Damage.changed, :emptied, :missing, :unreadable, :folder, :link)
+    damage.do_to("film/shot/v002", each("shot.blend", "maps/oak.png"))
+    result = each(Route.all).travel()
+    expect result.exit_code == 0 and tells_of_edit(result, "v002")
+    expect saved_in("film/shot/v002-side1") == work_of("2") and not has_version("v003")
+  })
+}
+
+type Opened = as_recorded | edited | by_hand
+
+test "a version is compared with what was opened, whatever its record says" with scenarios {
+  set_time_limit(120s)
+  in_studio(() => {
+    write_two_versions()
+    match each(Opened.all) {
+      :as_recorded => {}
+      :edited => write_file("film/shot/v002/shot.blend", "bob's work")
+      :by_hand => scenarios.remove_file("film/shot/v002/.homeward.json")
+    }
+
+    expect open_as("ann").exit_code == 0
+    write_file("desk/shot.blend", "ann's work")
+    write_file("film/shot/v002/shot.blend1", "An extra file doesn't count.")
+    is_replaced = each(false, true)
+    if is_replaced { write_save("film/shot/v002", 3, "bob", "v001") }
+
+    result = each(Route.all).travel()
+    expect tells_of_edit(result, "v002") == is_replaced and has_version("v003") == not is_replaced
+  })
+}
+
+test "a save that's given --from isn't compared, and nor is a folder that's opened from it"
+    with scenarios {
+  in_studio(() => {
+    write_two_versions()
+    _ = open_as("ann")
+    write_file("film/shot/v002/shot.blend", "bob's work")
+    expect each(Route.all).travel("--from v2").stderr == ""
+    expect read_file("film/shot/v003/.homeward.json") is some(record)
+      and not record.contains("opened_files")
+  })
+}
+
+test "a later save from a working folder only checks the latest version" with scenarios {
+  in_studio(() => {
+    write_two_versions()
+    _ = open_as("ann")
+    expect save_desk("ann") == printed("saved shot as v003")
+    write_file("film/shot/v002/shot.blend", "bob's work")
+    expect save_desk("ann") == printed("saved shot as v004")
+
+    write_file("film/shot/v004/shot.blend", "bob's work")
+    result = save_desk("ann")
+    expect saved_as(result) == "v002-side1" and tells_of_edit(result, "v004")
+  })
+}
+
+test "a passing failure neither hides an edit to the opened version nor passes for one"
+    with scenarios {
+  set_time_limit(120s)
+  in_studio(() => {
+    write_two_versions()
+    _ = open_as("ann")
+    is_edited = each(false, true)
+    if is_edited { write_file("film/shot/v002/maps/oak.png", "bob's work") }
+    failing = each(0..=190)
+    main_host().edit_disk(disk => disk.failing_calls = [failing])
+    result = save_desk("ann")
+    left = main_host().edit_disk(disk => replace(edit disk.failing_calls, []))
+    if failing == 190 { expect left.size == 1 }  // So no call was left out.
+
+    expect homeward("return").exit_code == 0
+    added = names_in("film/shot").filter(name => name != "v001" and name != "v002")
+    if result.exit_code != 0 {
+      expect not result.stderr.contains("film/") and added.is_empty()
+    } else if result.stderr.contains("isn't saved as a working folder") {
+      expect added == ["v000-side1"]
+    } else {
+      expect added == [if is_edited { "v002-side1" } else { "v003" }]
+    }
+  })
+}

@@ -31,8 +31,13 @@ pub fn open(
     :latest(artist) => find_latest(project, surveys.survey(project, spares, scene), artist)
   }
 
-  memo = Memo { project_paths: projects.known_paths(project), scene, came_from: source.came_from }
   (files, warning) = choose_files(source)
+  memo = Memo {
+    project_paths: projects.known_paths(project),
+    scene,
+    came_from: source.came_from,
+    opened_files: if source.is_stranded { source.record?.opened_files } else { files },
+  }
 
   // A save loses its name before any of its files. So if it still has it, none was missed above.
   bundle = source.open()

@@ -7,7 +7,7 @@ import ./bundles
 import ./history { Entry, Origin }
 import ./locations
 import ./messages { warn }
-import ./records { Record }
+import ./records { Digests, Record }
 import ./versions { Version }
 
 // An unmounted share usually leaves an empty folder, and a save there would vanish under the mount
@@ -241,7 +241,7 @@ pub fn Scene.add(
 
   // The save goes where `place` says, or to the side if the latest version couldn't be verified.
   claim if succeeds {
-    if bundles.verify failed or io.Folder.subfolder failed {
+    if bundles.verify failed or bundles.verify_files failed or io.Folder.subfolder failed {
       result.side > 0
         and result.number == record.origin.came_from.number
         and every entry in old @history { entry.version != result }
@@ -256,6 +256,15 @@ pub fn Scene.add(
       if each.version.side == 0 and each.version.number == result.number - 1 {
         each.record is none or has_matched(@folder, each)
       }
+    }
+  }
+
+  // It only goes straight on top of a version that was opened once that has matched what was
+  // opened.
+  claim if succeeds and result.side == 0 and record.opened_files is some(opened) {
+    every each in old @stored {
+      is_below = each.version.side == 0 and each.version.number == result.number - 1
+      if is_below and each.version == record.origin.came_from { has_files(@folder, each, opened) }
     }
   }
 
@@ -280,12 +289,15 @@ pub fn Scene.add(
   }
 
   var version = history.place(@history, record.origin), warning: LogLine? = none
-  if version.is_main() and version.number - 1 > record.origin.came_from.number {
-    latest = Version { number: version.number - 1 }
-    warning = @find_edit(latest)
-    if warning is not none {
-      version = history.place(@history + [Entry { version: latest, origin: none }], record.origin)
+  if version.is_main() {
+    (latest, base) = (Version { number: version.number - 1 }, record.origin.came_from)
+    if latest != base {
+      warning = @find_edit(latest)
+    } else if record.opened_files is some(opened) {
+      warning = @find_edit_since_opening(latest, opened)
     }
+
+    if warning is not none { version = history.next_side(@history, base) }
   }
 
   bundles.deposit(@folder, "{version}", record, open_source)
@@ -312,6 +324,25 @@ fn Scene.find_edit(self, version: Version) -> LogLine? {
     bundles.verify(@folder.subfolder(each.name), record) catch e {
       if e is io.Error(cause) and not bundles.counts_as_edit(cause) { fail cause }
       return "{each.name} of {@name} was edited or can't be read, so counts as a colleague's: {e}"
+    }
+  }
+
+  none
+}
+
+spec fn has_files(scene: io.Folder, stored: Stored, files: Digests) -> Bool {
+  any bundles.verify_files(bundle, checked) returned _ {
+    bundles.is_subfolder(bundle, scene, stored.name) and checked == files
+  }
+}
+
+// Compares a version with the files that were opened from it. It needn't have a record.
+fn Scene.find_edit_since_opening(self, version: Version, opened: Digests) -> LogLine? {
+  for each in @stored {
+    if each.version != version { continue }
+    bundles.verify_files(@folder.subfolder(each.name), opened) catch e {
+      if e is io.Error(cause) and not bundles.counts_as_edit(cause) { fail cause }
+      return "{each.name} of {@name} was edited since it was opened, or can't be read: {e}"
     }
   }
 

@@ -27,6 +27,9 @@ pub data Record {
   origin: Origin,
   saved_at: Moment,  // This is only for people. The origin's stamp decides the order.
   files: Digests,
+
+  // The files that were opened from the version that it came from, if a working folder named that.
+  opened_files: Digests? = none,
 }
 
 pub Record is Json { is_saved = true }

@@ -6,7 +6,7 @@ import ./fallbacks
 import ./history { Origin, Stamp }
 import ./messages { warn }
 import ./projects
-import ./records { Record, SceneName }
+import ./records { Digests, Record, SceneName }
 import ./sources { Sources }
 import ./versions { Version }
 
@@ -15,6 +15,7 @@ pub fn new_record(
   scene: SceneName,
   artist: Str,
   came_from: Version,
+  opened_files: Digests?,
   files: Sources,
 ) -> Record {
   now = Clock.now()
@@ -26,6 +27,7 @@ pub fn new_record(
     origin: Origin { artist, stamp, came_from },
     saved_at: now,
     files: files.digests(),
+    opened_files,
   }
 }
 
