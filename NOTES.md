@@ -96,9 +96,9 @@
   compares both with what was opened.
 - `history` lists versions by number, each main one before its sides, and reads only their records.
   It exits with 1 where `status` would, if the project can't be read, or if there's nothing to list.
-- My newest save is the one that was stamped last, by the records, except that a main version is
-  older than any save that came from it or from a later one. `open` warns of a fallback or a project
-  that it can't read, and goes by the rest.
+- My newest save is the one that was stamped last, by the records, except that a main version that's
+  stamped in the future is older than any save that came from it or from a later one. `open` warns
+  of a fallback or a project that it can't read, and goes by the rest.
 - `open` gives only the recorded files of a save that matches its record. Of any other, it gives all
   but the record and a working folder's hidden file, and fails if one is a link or can't be read.
 - `open` exits with 1 and leaves no folder if there's no file to open, if anything has the folder's

@@ -148,21 +148,22 @@ pub fn stamp_after(earlier: [Origin], artist: Str, time: Stamp) -> Stamp {
 // One of an artist's saves of a scene. It has no version if it's stranded.
 pub data OwnSave { origin: Origin, version: Version? }
 
-// A main version is older than a save that came from it or from a later one, whatever the clock
-// said. One from beyond the `latest` main version shows nothing.
-fn is_surpassed(save: OwnSave, saves: [OwnSave], latest: Number) -> Bool {
+// A version that's stamped later than `now` had a clock that was ahead. It's older than a save that
+// came from it, or from a later one.
+fn is_surpassed(save: OwnSave, saves: [OwnSave], now: Int) -> Bool {
   version = save.version else return false
-  version.is_main()
-    and saves.any(other => version.number <= other.origin.came_from.number <= latest)
+  save.origin.stamp > now
+    and version.is_main()
+    and saves.any(other => other.origin.came_from.number >= version.number)
 }
 
 // Returns the position of the newest save. At a tie, a stranded save is newer, as it is to `place`.
-pub fn find_newest(saves: [OwnSave], latest: Number) -> Int? {
+pub fn find_newest(saves: [OwnSave], now: Int) -> Int? {
   claim (result is none) == saves.is_empty()
   claim if result is some(at) {
     0 <= at < saves.size and every other in saves {
-      if not is_surpassed(other, saves, latest) {
-        not is_surpassed(saves[at], saves, latest) and other.origin.stamp <= saves[at].origin.stamp
+      if not is_surpassed(other, saves, now) {
+        not is_surpassed(saves[at], saves, now) and other.origin.stamp <= saves[at].origin.stamp
       }
     }
   }
@@ -175,6 +176,6 @@ pub fn find_newest(saves: [OwnSave], latest: Number) -> Int? {
   }
 
   saves.find_max_by(save => {
-    (not is_surpassed(save, saves, latest), save.origin.stamp, save.version is none)
+    (not is_surpassed(save, saves, now), save.origin.stamp, save.version is none)
   })
 }

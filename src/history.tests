@@ -66,17 +66,18 @@ fn own(name: Str, stamp: Stamp, came_from: Str) -> OwnSave {
 }
 
 test "the newest save is the one stamped last, and at a tie the stranded one" {
-  expect find_newest([], 0) is none
-  expect find_newest([own("v2", 5, "v1"), own("stranded", each(5, 6), "v1")], 2) == 1
-  expect find_newest([own("v2", 5, "v1"), own("stranded", 4, "v1")], 2) == 0
-  expect find_newest([own("v1-side1", 7, "v1"), own("v2", 5, "v1")], 2) == 0
+  now = each(0, 5, 9)
+  expect find_newest([], now) is none
+  expect find_newest([own("v2", 5, "v1"), own("stranded", each(5, 6), "v1")], now) == 1
+  expect find_newest([own("v2", 5, "v1"), own("stranded", 4, "v1")], now) == 0
+  expect find_newest([own("v1-side1", 7, "v1"), own("v2", 5, "v1")], now) == 0
 }
 
 test "a version is older than work that came after it, though its clock was ahead" {
   saves = [own("v1", Int.max_value(), "v0"), own("stranded", 4, each("v1", "v2"))]
-  expect find_newest(saves, 2) == 1
+  expect find_newest(saves, 9) == 1
 }
 
-test "a save from a version that the project never reached doesn't count as later" {
-  expect find_newest([own("v2", 5, "v1"), own("stranded", 4, "v7")], 2) == 0
+test "a save from a version that the project hadn't reached doesn't count as later" {
+  expect find_newest([own("v2", 5, "v1"), own("stranded", 4, each("v2", "v7"))], 9) == 0
 }

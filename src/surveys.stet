@@ -54,7 +54,7 @@ pub fn Survey.newest_save(self, artist: Str) -> Found? {
     saves.push(OwnSave { origin: each.record.origin, version: none })
   }
 
-  found[try history.find_newest(saves, @latest_main()?.number else 0)]
+  found[try history.find_newest(saves, Clock.now().micros())]
 }
 
 pub fn Survey.latest_main(self) -> Version? {
