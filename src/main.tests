@@ -1426,6 +1426,8 @@ type Step =
   | toggle_project(Project)
   | toggle_usb
   | bring_home(Project)
+  | open_folder(Artist, Place)
+  | save_folder(Artist, Place)
 
 type Steps = List<Step> where it.size <= 30
 
@@ -1438,7 +1440,13 @@ data ModelSave {
   opened_side: Int = 0,
   is_on_usb: Bool = false,
   edited_in: Int? = none,  // the last turn in which somebody saved over its version
+  maker: Artist? = none,   // who made the save, whatever has been copied by hand since
+  saw: Int? = none,        // the work that was opened, if a working folder gave the --from
 }
+
+fn ModelSave.work(self) -> Int { @edited_in else @turn }
+
+data ModelFolder { name: Text, opened: Int, opened_side: Int = 0, saw: Int? }
 
 // `main_line[0]` is v001.
 data ModelScene { main_line: List<ModelSave> = [], sides: List<ModelSave> = [] }
@@ -1450,7 +1458,14 @@ fn ModelScene.arrive(edit self, made: ModelSave) {
   })
 
   buries_edit = made.opened < @main_line.size and @main_line.last()?.edited_in is not none
-  if is_next and not buries_edit { @main_line.push(made) } else { @sides.push(made) }
+  buries_change =
+    made.opened == @main_line.size and made.saw is some(saw) and @main_line.last()?.work() != saw
+
+  if is_next and not buries_edit and not buries_change {
+    @main_line.push(made)
+  } else {
+    @sides.push(made)
+  }
 }
 
 fn ModelScene.side_number(self, at: Int) -> Int {
@@ -1463,9 +1478,7 @@ fn version_name(number: Int, side: Int = 0) -> Text {
 
 fn ModelScene.folders(self) -> Map<Text, Text> {
   var folders = Map<Text, Text>()
-  for at, made in @main_line {
-    folders[version_name(at + 1)] = "{made.edited_in else made.turn}"
-  }
+  for at, made in @main_line { folders[version_name(at + 1)] = "{made.work()}" }
 
   for at, made in @sides {
     folders[version_name(made.opened, @side_number(at))] = "{made.turn}"
@@ -1478,7 +1491,8 @@ fn ModelScene.folders(self) -> Map<Text, Text> {
 data Model {
   scenes: Map<Text, ModelScene> = Map(),  // by folder
   stranded: List<ModelSave> = [],
-  opened: Map<(Text, Text), Int> = Map(),  // by artist and folder
+  opened: Map<(Text, Text), Int> = Map(),           // by artist and folder
+  working: Map<(Text, Text), ModelFolder> = Map(),  // likewise
   has_project: [Bool; 2] = [true, true],
   has_usb: Bool = true,
 }
@@ -1514,10 +1528,56 @@ fn Model.save(edit self, turn: Int, artist: Artist, place: Place, source: Source
     "save work/shot.blend work/maps {options} --from {from}",
   ).exit_code == 0
 
-  @stranded.push(ModelSave { turn, artist, place, opened, opened_side, is_on_usb: @has_usb })
-  if @has_project[Int(place.project)] {
-    @return_saves(other => other.artist == artist and other.place == place)
+  @add(ModelSave { turn, artist, place, opened, opened_side })
+}
+
+fn Model.add(edit self, made: ModelSave) {
+  @stranded.push(ModelSave { ..made, maker: made.artist, is_on_usb: @has_usb })
+  if @has_project[Int(made.place.project)] {
+    @return_saves(other => other.artist == made.artist and other.place == made.place)
   }
+}
+
+fn Model.open_folder(edit self, turn: Int, artist: Artist, place: Place) {
+  name = "desk{turn}"
+  result = homeward_in(place.project, "open {place.scene.name} {name} --artist {artist.name}")
+
+  scene = if @has_project[Int(place.project)] { @scene(place) } else { ModelScene {} }
+  waiting = @stranded.filter(made => @can_see(made) and made.place == place)
+  own = (scene.main_line + scene.sides + waiting).filter(made => made.maker == artist)
+  newest = own.max_by(made => made.turn)
+  side = scene.sides.find_where(made => made == newest)
+  expect result.stderr.contains("side version") == (side is not none)
+  if side is some(at) {
+    expect result.stderr.contains(version_name(scene.sides[at].opened, scene.side_number(at)))
+  }
+
+  if newest is some(made) and waiting.has(made) {
+    expect result.stdout.starts_with("opened {place.scene.name} in {name}, from ")
+    expect opened_in(name) == work_of("{made.turn}")
+    ModelSave { opened, opened_side, saw, .. } = made
+    @working[(artist.name, place.folder())] = ModelFolder { name, opened, opened_side, saw }
+  } else if scene.main_line.last() is some(latest) {
+    opened = scene.main_line.size
+    expect result.stdout == "opened {place.scene.name} {version_name(opened)} in {name}\n"
+    expect opened_in(name) == work_of("{latest.work()}")
+    expect result.stderr.contains("by hand") == (latest.artist is none)
+    expect result.stderr.contains("edited")
+      == (latest.artist is not none and latest.edited_in is not none)
+    @working[(artist.name, place.folder())] = ModelFolder { name, opened, saw: latest.work() }
+  } else {
+    expect result.exit_code == 1 and not names_here().has(name)
+  }
+}
+
+fn Model.save_folder(edit self, turn: Int, artist: Artist, place: Place) {
+  ModelFolder { name, opened, opened_side, saw } =
+    @working.get((artist.name, place.folder())) else return
+  write_file("{name}/shot.blend", "scene {turn}")
+  write_file("{name}/maps/oak.png", "map {turn}")
+  options = "--artist {artist.name} --name {place.scene.name}"
+  expect homeward_in(place.project, "save {name}/shot.blend {options}").exit_code == 0
+  @add(ModelSave { turn, artist, place, opened, opened_side, saw })
 }
 
 // Somebody makes the next version's folder themselves, perhaps from a copy of the latest.
@@ -1570,6 +1630,8 @@ fn Model.play(edit self, turn: Int, step: Step) {
     :save_from(artist, place, source) => @save(turn, artist, place, source)
     :add_by_hand(place, copies_record) => @add_by_hand(turn, place, copies_record)
     :save_over(place, is_latest) => @save_over(turn, place, is_latest)
+    :open_folder(artist, place) => @open_folder(turn, artist, place)
+    :save_folder(artist, place) => @save_folder(turn, artist, place)
     :bring_home(project) => {
       is_there = @has_project[Int(project)]
       is_waiting = @stranded.any(made => @can_see(made) and made.place.project == project)
@@ -1642,6 +1704,8 @@ fn keep_to(only: Place, steps: [Step]) -> List<Step> {
     :toggle_project(_) => :toggle_project(only.project)
     :toggle_usb => :toggle_usb
     :bring_home(_) => :bring_home(only.project)
+    :open_folder(artist, _) => :open_folder(artist, only)
+    :save_folder(artist, _) => :save_folder(artist, only)
   })
 }
 
@@ -1654,6 +1718,19 @@ test "so does any run that keeps to one scene" (steps: Steps) with scenarios {
 test "so does any run that begins with an edited version" (steps: Steps) with scenarios {
   shot = Place { project: :film, scene: :shot }
   early: List<Step> = [:toggle_project(:film), :save(:ann, shot), :save_over(shot, is_latest: true)]
+  compare_with_model(early + keep_to(shot, steps))
+}
+
+// Nor do they often have a working folder to save from.
+test "so does any run that begins with two working folders" (steps: Steps) with scenarios {
+  shot = Place { project: :film, scene: :shot }
+  early: List<Step> = [
+    :toggle_project(:film),
+    :save(:ann, shot),
+    :open_folder(:ann, shot),
+    :open_folder(:bob, shot),
+  ]
+
   compare_with_model(early + keep_to(shot, steps))
 }
 
