@@ -124,6 +124,12 @@ pub fn place(history: [Entry], save: Origin) -> Version {
 
 // Returns the next side version for a save that came from `base`.
 pub fn next_side(history: [Entry], base: Version) -> Version {
+  claim if succeeds {
+    result.side > 0
+      and result.number == base.number
+      and every entry in history { entry.version != result }
+  }
+
   Version { number: base.number, side: successor(latest_side(history, base.number)) }
 }
 

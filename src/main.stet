@@ -149,6 +149,19 @@ fn save(
 ) {
   claim succeeds == (saving.save returned _)
 
+  // A --from wins. Without one, a save takes both its working folder's version and its comparison.
+  claim before saving.save(_, _, record, _) {
+    any working.recall returned memo {
+      if options.came_from is some(given) {
+        record.origin.came_from == given and record.opened_files is none
+      } else if memo is some(opened) {
+        record.origin.came_from == opened.came_from and record.opened_files == opened.opened_files
+      } else {
+        record.origin.came_from == versions.blank and record.opened_files is none
+      }
+    }
+  }
+
   name = options.name else default_scene_name(scene)
   memo = working.recall(scene, project, name)
   files = sources.gather(scene, companions, stores.find(project, name, spares), memo is not none)

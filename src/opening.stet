@@ -21,6 +21,31 @@ pub fn open(
   folder: cli.File,
   wanted: Wanted,
 ) {
+  claim never uses files except [files.read, working.create]
+  claim succeeds == (working.create returned _)
+
+  // The folder gets the files that were chosen, and any warning about them comes before "opened".
+  claim before say {
+    any choose_files returned (chosen, warning) {
+      is_copied = any working.create(_, _, files, _) returned _ { files == chosen }
+      is_copied
+        and (warning is none or any warn(line) returned _ { identical(warning, some(line)) })
+    }
+  }
+
+  // Saves from it are compared with the files that it got, or as the stranded save would have been.
+  claim before working.create(_, memo, files, _) {
+    any choose_files(source) returned _ {
+      if source.is_stranded {
+        source.record is some(record)
+          and memo.came_from == record.origin.came_from
+          and memo.opened_files == record.opened_files
+      } else {
+        memo.came_from == source.came_from and memo.opened_files == files
+      }
+    }
+  }
+
   if io.stat_no_follow(folder.path()) is not none { fail io.error(folder.path(), :exists) }
   if stores.find(project, scene, spares).would_be_in_save(real_path_of_new(folder)) {
     fail error.other("{folder} would be part of a version or a stranded save")
@@ -107,6 +132,8 @@ fn find_version(project: cli.File, survey: Survey, version: Version) -> Source {
 
 // Returns the files to copy, with a warning unless they're the ones that were saved.
 fn choose_files(source: Source) -> (Digests, LogLine?) {
+  claim if succeeds and result.1 is none { source.record?.files == result.0 }
+
   bundle = source.open()
   record = source.record
     else return (files_as_they_are(bundle), "{source.name} was made by hand, so it's opened as is")

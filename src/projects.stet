@@ -241,7 +241,7 @@ pub fn Scene.add(
 
   // The save goes where `place` says, or to the side if the latest version couldn't be verified.
   claim if succeeds {
-    if bundles.verify failed or bundles.verify_files failed or io.Folder.subfolder failed {
+    if has_failed_check() {
       result.side > 0
         and result.number == record.origin.came_from.number
         and every entry in old @history { entry.version != result }
@@ -267,6 +267,8 @@ pub fn Scene.add(
       if is_below and each.version == record.origin.came_from { has_files(@folder, each, opened) }
     }
   }
+
+  claim if succeeds { bundles.has_no_failed_sync() }
 
   // It counts in the history for the next one.
   claim if succeeds {
@@ -309,6 +311,10 @@ pub fn Scene.add(
   version
 }
 
+spec fn has_failed_check() -> Bool {
+  bundles.verify failed or bundles.verify_files failed or io.Folder.subfolder failed
+}
+
 spec fn has_matched(scene: io.Folder, stored: Stored) -> Bool {
   any bundles.verify(bundle, record) returned _ {
     bundles.is_subfolder(bundle, scene, stored.name) and stored.record == record
@@ -318,6 +324,13 @@ spec fn has_matched(scene: io.Folder, stored: Stored) -> Bool {
 // Compares a version with its record, and returns a warning if they differ. As with a record, a
 // passing failure to read it says nothing about whose work it is.
 fn Scene.find_edit(self, version: Version) -> LogLine? {
+  claim if succeeds { (result is not none) == has_failed_check() }
+  claim if succeeds and result is none {
+    every each in @stored {
+      if each.version == version { each.record is none or has_matched(@folder, each) }
+    }
+  }
+
   for each in @stored {
     if each.version != version { continue }
     record = each.record else continue
@@ -338,6 +351,13 @@ spec fn has_files(scene: io.Folder, stored: Stored, files: Digests) -> Bool {
 
 // Compares a version with the files that were opened from it. It needn't have a record.
 fn Scene.find_edit_since_opening(self, version: Version, opened: Digests) -> LogLine? {
+  claim if succeeds { (result is not none) == has_failed_check() }
+  claim if succeeds and result is none {
+    every each in @stored {
+      if each.version == version { has_files(@folder, each, opened) }
+    }
+  }
+
   for each in @stored {
     if each.version != version { continue }
     bundles.verify_files(@folder.subfolder(each.name), opened) catch e {

@@ -30,6 +30,25 @@ pub fn create(
   files: Digests,
   open_source: fn(Str) -> io.File fails io.Error,
 ) {
+  claim if succeeds { io.File.sync never failed and io.Folder.sync never failed }
+
+  // It writes no other files than these and the memo.
+  claim before io.Folder.create_new(_, name, _, _, _) { name == memo_name or files.has(name) }
+
+  // What gets the name is the very draft that was written, synced and read back.
+  claim before io.Folder.rename_new(parent, from, _, _, _) {
+    io.Folder.rename_new returned _ or is_finished_draft(parent, from, files)
+  }
+
+  // It got its name, and a sync came after that.
+  claim if succeeds { io.Folder.rename_new.calls.size == 1 }
+  claim if succeeds {
+    after io.Folder.rename_new(parent, _, _, _, _) returned _ { bundles.has_synced(parent, "") }
+  }
+
+  // It only takes back the name that it has just given.
+  claim before bundles.discard(_, name, _) { io.Folder.rename_new(to: name) returned _ }
+
   path = locations.absolute(folder.text())
   (_, name) = locations.split(path)
   parent = open_parent(folder)
@@ -42,6 +61,20 @@ pub fn create(
   parent.sync() catch e {
     take_back(folder, name, files) catch cause { warn("couldn't take back {folder}: {cause}") }
     fail e
+  }
+}
+
+spec fn is_finished_draft(parent: io.Folder, name: Str, files: Digests) -> Bool {
+  any io.Folder.subfolder(folder, path) returned draft {
+    is_written = any bundles.write_synced(target, written, label_name, _, _) returned _ {
+      identical(target, draft) and written == files and label_name == memo_name
+    }
+
+    is_verified = any bundles.verify_files(target, checked) returned _ {
+      identical(target, draft) and checked == files
+    }
+
+    identical(folder, parent) and path == name and is_written and is_verified
   }
 }
 
