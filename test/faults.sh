@@ -107,3 +107,20 @@ for action in signal=KILL error=EIO; do
   # Those are the version's three files and two folders, and the scene's folder.
   [ $hits = 6 ] || die "$action met $hits of the version's syncs"
 done
+
+# An open that fails leaves nothing, and one that's killed leaves all of the folder or none.
+start_over
+expect_exit 0 homeward save work/shot.blend work/maps
+for fault in fsync:error=EIO pwrite64:error=ENOSPC mkdirat:error=EROFS renameat2:error=EROFS \
+  fsync:signal=KILL pwrite64:signal=KILL; do
+  n=1
+  while rm -rf home && mkdir home && with_fault "${fault%%:*}" "${fault#*:}" $n open shot home/desk; do
+    case $fault in
+      *KILL) [ ! -e home/desk ] || expect_opened home/desk ;;
+      *) [ $code = 1 ] && [ ! -s out ] && [ -z "$(ls -A home)" ] || die "$fault at $n: $(ls -A home)" ;;
+    esac
+    n=$((n + 1))
+  done
+  [ $n -gt 1 ] || die "$fault was never injected"
+  expect_opened home/desk
+done

@@ -22,4 +22,7 @@ expect_names() {
 # Checks that a saved folder has exactly the files in work/.
 expect_work() { diff -r -x .homeward.json work "$1"; }
 
+# Checks the same of a working folder.
+expect_opened() { diff -r -x .homeward-opened.json work "$1"; }
+
 homeward() { "$PROGRAM" -p film -f usb -f local "$@"; }

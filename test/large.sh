@@ -1,5 +1,6 @@
 #!/bin/sh
-# Strands and returns a large scene with many companions, and then a long run of saves.
+# Strands and returns a large scene with many companions, and then a long run of saves. Then it
+# opens the large one, and saves that again.
 set -eu
 . "$(dirname "$0")/helpers.sh"
 
@@ -19,3 +20,10 @@ expect_exit 0 homeward return
 expect_work film/shot/v001
 [ "$(cat film/prop/v*/prop.blend)" = "$(seq 200)" ] || die "the saves are out of order"
 expect_names usb ''
+
+expect_exit 0 homeward history prop
+[ "$(wc -l < out)" = 200 ] || die "the history is incomplete"
+expect_exit 0 homeward open shot desk
+expect_opened desk
+expect_exit 0 homeward save desk/shot.blend
+expect_work film/shot/v002

@@ -21,6 +21,23 @@ expect_exit 0 save
 expect_text out 'saved shot as v001'
 expect_work film/shot/v001
 
+# Odd names are opened, remembered and compared, and a save can be made from inside the folder.
+expect_exit 0 save --name odd
+expect_exit 0 homeward open odd desk
+expect_opened desk
+(cd desk && "$PROGRAM" -p ../film save shot.blend --name odd > ../out)
+expect_text out 'saved odd as v002'
+expect_work film/odd/v002
+
+# A pipe in a version stops an open, one in place of the memo doesn't stop a save, and neither waits.
+mkdir film/odd/v003
+mkfifo film/odd/v003/pipe
+expect_exit 1 timeout 20 "$PROGRAM" -p film open odd piped
+mv film/odd/v003/pipe desk/.homeward-opened.json
+expect_exit 0 timeout 20 "$PROGRAM" -p film save desk/shot.blend --name odd
+expect_text err "isn't saved as a working folder"
+rm -r desk
+
 # A watcher that starts while the server is away brings the save home when it's back.
 mv server server-away
 echo two > scene
@@ -87,6 +104,8 @@ logged() { "$@" > /dev/full; }
 expect_exit 0 logged "$PROGRAM" -p away -f local save work/shot.blend
 expect_text err 'saved shot in a fallback: local/stranded-'
 expect_exit 101 logged homeward status
+expect_exit 0 logged homeward open shot logged
+expect_text err 'opened shot'
 rm -r local/stranded-*
 
 # The working folder goes missing, with the project or without it. However the project is named, the
