@@ -103,6 +103,8 @@
   but the record and a working folder's hidden file, and fails if one is a link or can't be read.
 - `open` exits with 1 and leaves no folder if there's no file to open, if anything has the folder's
   name, if the folder above it is missing, or if the save changes or goes home as it's copied.
+- If a new working folder's name can't be synced, `open` removes it again, unless I've already
+  worked in it. If that can't be synced either, it stays as a hidden draft.
 - A working folder's hidden file is `.homeward-opened.json`. No save changes it, and a file of that
   name is left out of every save, at any depth, even if it's named. It's refused as the scene's
   file, and a version whose record lists it at the top can't be opened.

@@ -28,10 +28,12 @@ spec fn is_for_this_project(record: Record) -> Bool {
 }
 
 // A save only gets into the project as it's made, or by way of `ensure_home`.
-claim never uses bundles.publish except [bundles.deposit, working.create]
 claim never uses bundles.deposit except [projects.Scene.add, fallbacks.strand]
 claim never uses projects.Scene.add except [saving.save_at_home, returning.ensure_home]
 claim never uses returning.ensure_home except [returning.return_scene]
+
+// The only other draft that gets a name is a working folder's.
+claim never uses bundles.publish except [bundles.deposit, working.create]
 
 // A fallback copy is only removed once the project's copy of that same save has been confirmed.
 claim before fallbacks.Stranded.remove(stranded) {

@@ -17,7 +17,7 @@ pub data Memo {
   project_paths: List<Text>,  // the paths that the project was known by
   scene: SceneName,
   came_from: Version,
-  opened_files: Digests?,  // what that version held, unless a stranded save had no word of it
+  opened_files: Digests?,  // that version's files, unless a stranded save didn't record them
 }
 
 pub Memo is Json { is_saved = true }
