@@ -2303,6 +2303,11 @@ test "a version from a clock that was ahead doesn't hide later work that's stran
     scenarios.move_clock(24h * 365)
     _ = save_as("ann")
     scenarios.move_clock(-24h * 365)
+    if each(false, true) {
+      record = read_file("film/shot/v001/.homeward.json") else panic("no record")
+      write_file("film/shot/v002/.homeward.json", record)
+    }
+
     unplug("film")
     path = strand("two", "--from v1")
     plug_in("film")

@@ -1,6 +1,7 @@
 // What can be seen of one scene, in the project and the fallbacks. It only reads, and takes no
 // lock.
 import cli
+import uuid { Uuid }
 import ./fallbacks { Stranded }
 import ./history { OwnSave }
 import ./messages { warn }
@@ -38,12 +39,14 @@ pub fn survey(project: cli.File, spares: [cli.File], scene: Str) -> Survey {
 
 pub type Found = stored(Stored) | stranded(Stranded)
 
-// It goes by the records. One that was copied by hand still shows that the artist made that save.
+// It goes by the records. One that was copied by hand still shows that the artist made that save,
+// which counts once, as the first version that has it.
 pub fn Survey.newest_save(self, artist: Str) -> Found? {
-  var found = List<Found>(), saves = List<OwnSave>()
+  var found = List<Found>(), saves = List<OwnSave>(), seen = Set<Uuid>()
   for each in @listing.stored {
     record = each.record else continue
-    if record.scene != @scene or record.origin.artist != artist { continue }
+    if record.scene != @scene or record.origin.artist != artist or seen.has(record.id) { continue }
+    seen.add(record.id)
     found.push(:stored(each))
     saves.push(OwnSave { origin: record.origin, version: each.version })
   }
