@@ -1,14 +1,16 @@
 # Notes
 
 ## Open questions
-- **May a working folder be inside the project or a fallback?** `open` is to only read those, but a
-  fallback may be the artist's home folder. Here it may, and is all that `open` adds there. It's
-  refused if it would be inside a version or a stranded save, or would pass for one.
+- **Should `--if-changed` always save while a fallback is missing?** Here it doesn't, or an unplugged
+  stick would turn it off. It goes by the folders in reach, as the ticket has it do with the project
+  away. The price is that it can't see a newer save on that stick, so going back to the contents
+  before that one is only saved by a run after the stick is back. Nor can it leave a note there, if
+  it syncs a version that was copied from the stick by hand (rule 7).
 
 ## Rules that must always hold
 1. If any of my folders can take my save, it's saved, in the first one that can.
-2. If I'm told "saved", one folder holds my scene and all its companions, synced. An attempt in
-   which any sync failed doesn't count.
+2. If I'm told "saved" or "already saved", one folder holds my scene and all its companions, synced.
+   An attempt in which any sync failed doesn't count.
 3. Nobody ever sees half of a save.
 4. No version is ever overwritten, and my save never becomes the latest on top of a colleague's
    version that it didn't come from, or on top of my own newer work. But if the clock goes back
@@ -26,6 +28,8 @@
     and bytes.
 11. Unless I give `--from`, a save from my working folder never goes straight on top of a version
     that has changed since I opened it.
+12. `--if-changed` never skips work that has changed, even if the sizes and dates are the same.
+13. Without `--if-changed`, no save is skipped or compared with my last one.
 
 ## Other rules
 - A colleague is anyone with another artist name, which is `user@host` unless it's given. So one
@@ -73,6 +77,7 @@
 - While a copy whose version is already there has an extra file or a note, no run reads either one
   to confirm it. `return` exits with 1, and names the copy, the version and that file, once under
   `--every`. A `save` says nothing of it. Once the file is gone, the next run removes the copy.
+  Only `--if-changed` reads them meanwhile, if there's no note, to compare them.
 - A save that takes a file from a stranded one brings that home, and leaves its fallback copy for
   the next run to remove.
 - A run that finds a save's version already there writes a note named sync-failed-… in the fallback
@@ -101,6 +106,8 @@
   of a fallback or a project that it can't read, and goes by the rest.
 - `open` gives only the recorded files of a save that matches its record. Of any other, it gives all
   but the record and a working folder's hidden file, and fails if one is a link or can't be read.
+- A working folder may be inside the project or a fallback, and is all that `open` adds there. It's
+  refused if it would be inside a version or a stranded save, or would pass for one.
 - `open` exits with 1 and leaves no folder if there's no file to open, if anything has the folder's
   name, if the folder above it is missing, or if the save changes or goes home as it's copied.
 - If a new working folder's name can't be synced, `open` removes it again, unless I've already
@@ -118,3 +125,16 @@
   version and says "edited". Extra files don't count, and nor does the version's record.
 - A folder that's opened from a stranded save takes that save's `--from` and its comparison. A save
   that was given `--from` has no comparison to hand on.
+- For `--if-changed`, my last save from a version is the one that was stamped last. But a version
+  that's stamped in the future is older than a stranded save, and a side one than a later side one.
+- It only says "already saved" if that save's record lists just my files, and they read back from
+  it. Extra files in the save don't count. So if the save was edited, it saves, as it does if the
+  save's record was copied into another version.
+- It can't tell, and saves with no word of why, if a fallback that's there can't all be read, if
+  only some of the versions can, or if a copy of the last save has a note.
+- If none of the versions can be read, it goes by my stranded saves. It can't tell if the last of
+  them has an extra file, since that one may have come home long ago.
+- It syncs the last save and its name before it says "already saved". If that fails, it says so, and
+  saves. If a version's fallback copy is still there, it reads both, and syncs only the copy.
+- It waits up to 30 s more for a run that's at the scene in the project, and then compares anyway.
+  Two runs that find a change at the same time both save it.
