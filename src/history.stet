@@ -185,3 +185,21 @@ pub fn find_newest(saves: [OwnSave], now: Int) -> Int? {
     (not is_surpassed(save, saves, now), save.origin.stamp, save.version is none)
   })
 }
+
+// A save isn't stamped to follow the side versions, or a project that can't be locked. So where one
+// of those is stamped later than `now`, its stamp doesn't show that it's the newer.
+fn is_overtaken(save: OwnSave, saves: [OwnSave], now: Int) -> Bool {
+  version = save.version else return false
+  save.origin.stamp > now and saves.any(other => match other.version {
+    some(later) => 0 < version.side < later.side
+    none => true
+  })
+}
+
+// Returns the position of the last of some saves that all came from one version.
+pub fn find_last(saves: [OwnSave], now: Int) -> Int? {
+  saves.find_max_by(save => {
+    side = save.version?.side else 0
+    (not is_overtaken(save, saves, now), save.origin.stamp, save.version is none, side)
+  })
+}
