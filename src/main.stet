@@ -16,6 +16,7 @@ import ./saving
 import ./sources
 import ./stores
 import ./surveys
+import ./unchanged
 import ./versions { Version }
 import ./working
 
@@ -102,6 +103,7 @@ data Save {
   came_from: Version?,  // the version that you opened (default: the working folder's, or none)
   name: SceneName?,     // the scene's name (default: its file's, without the extension)
   artist: Text?,        // who is saving (default: user@host)
+  if_changed: Bool,     // add no save if the files are those of your last one
 }
 
 data Return {
@@ -149,7 +151,8 @@ fn save(
   companions: [cli.File],
   options: Save,
 ) {
-  claim succeeds == (saving.save returned _)
+  claim succeeds == (saving.save returned _ or unchanged.find_same returned some(_))
+  claim if not options.if_changed { unchanged.find_same never called }
 
   // A --from wins. Without one, a save takes both its working folder's version and its comparison.
   claim before saving.save(_, _, record, _) {
@@ -174,6 +177,13 @@ fn save(
 
   home = locations.absolute(project.text())
   record = saving.new_record(home, name, artist, came_from, opened_files, files)
+  if options.if_changed and unchanged.find_same(project, spares, record) is some(same) {
+    return match same {
+      :stored(version) => say("{record.scene} is already saved as {version.name}")
+      :stranded(stranded) => say("{record.scene} is already saved in a fallback: {stranded.path()}")
+    }
+  }
+
   match saving.save(project.path(), spares, record, files) {
     :at_home(version) => say("saved {record.scene} as {version}")
     :stranded(path) => say("saved {record.scene} in a fallback: {path}")

@@ -115,18 +115,13 @@ fn find_latest(project: cli.File, survey: Survey, artist: Str) -> Source {
 }
 
 fn find_version(project: cli.File, survey: Survey, version: Version) -> Source {
-  (scene, stored) = (survey.scene, survey.listing.stored)
+  scene = survey.scene
   if not survey.listing.problems.is_empty() {
     fail error.other("the versions of {scene} can't be read")
   }
 
-  at = stored.find_where(each => each.name == "{version}")
-    else stored.find_where(each => each.version == version)
-    else fail error.other("{scene} has no version {version}")
-
-  name = stored[at].name
-  is_by_hand = projects.history_of(stored, scene)[at].origin is none
-  record = if is_by_hand { none } else { stored[at].record }
+  stored = survey.find(version) else fail error.other("{scene} has no version {version}")
+  (name, record) = (stored.name, survey.record_of(stored))
   Source { store: project.path(), below: "{scene}/{name}", name, record, came_from: version }
 }
 

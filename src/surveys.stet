@@ -2,21 +2,30 @@
 // lock.
 import cli
 import uuid { Uuid }
-import ./fallbacks { Stranded }
+import ./fallbacks { Findings, Stranded }
 import ./history { OwnSave }
 import ./messages { warn }
 import ./projects { Listing, Stored }
+import ./records { Record }
 import ./versions { Version }
 
 pub data Survey {
   scene: Text,
   listing: Listing,
+  findings: Findings,
   waiting: List<Stranded>,  // the stranded saves that aren't known to be home, oldest first
   is_complete: Bool,  // false if the project, or a fallback that's there, couldn't all be read
 }
 
 // Warns of whatever it can't read, and goes on.
 pub fn survey(project: cli.File, spares: [cli.File], scene: Str) -> Survey {
+  seen = survey_quietly(project, spares, scene)
+  seen.findings.warn_of_gaps()
+  for problem in seen.listing.problems { warn(problem) }
+  seen
+}
+
+pub fn survey_quietly(project: cli.File, spares: [cli.File], scene: Str) -> Survey {
   // A save that comes home meanwhile is seen in one place or the other, if they're read in this
   // order.
   claim before projects.list_versions { fallbacks.discover returned _ }
@@ -24,8 +33,6 @@ pub fn survey(project: cli.File, spares: [cli.File], scene: Str) -> Survey {
   known_paths = projects.known_paths(project)
   findings = fallbacks.discover(spares)
   listing = projects.list_versions(project.path(), scene)
-  findings.warn_of_gaps()
-  for problem in listing.problems { warn(problem) }
 
   homes = Set.of(listing.stored.filter_map(each => each.record?.id))
   waiting = findings.saves.filter(save => {
@@ -34,30 +41,63 @@ pub fn survey(project: cli.File, spares: [cli.File], scene: Str) -> Survey {
   })
 
   is_complete = findings.problems.is_empty() and listing.problems.is_empty()
-  Survey { scene, listing, waiting, is_complete }
+  Survey { scene, listing, findings, waiting, is_complete }
 }
 
 pub type Found = stored(Stored) | stranded(Stranded)
 
 // It goes by the records. One that was copied by hand still shows that the artist made that save,
 // which counts once, as the first version that has it.
-pub fn Survey.newest_save(self, artist: Str) -> Found? {
+fn Survey.saves_by(self, artist: Str, came_from: Version? = none) -> (List<Found>, List<OwnSave>) {
   var found = List<Found>(), saves = List<OwnSave>(), seen = Set<Uuid>()
   for each in @listing.stored {
     record = each.record else continue
-    if record.scene != @scene or record.origin.artist != artist or seen.has(record.id) { continue }
+    if record.scene != @scene or not is_by(record, artist, came_from) { continue }
+    if seen.has(record.id) { continue }
     seen.add(record.id)
     found.push(:stored(each))
     saves.push(OwnSave { origin: record.origin, version: each.version })
   }
 
   for each in @waiting {
-    if each.record.origin.artist != artist { continue }
+    if not is_by(each.record, artist, came_from) { continue }
     found.push(:stranded(each))
     saves.push(OwnSave { origin: each.record.origin, version: none })
   }
 
+  (found, saves)
+}
+
+fn is_by(record: Record, artist: Str, came_from: Version?) -> Bool {
+  record.origin.artist == artist and (came_from is none or came_from == record.origin.came_from)
+}
+
+pub fn Survey.newest_save(self, artist: Str) -> Found? {
+  (found, saves) = @saves_by(artist)
   found[try history.find_newest(saves, Clock.now().micros())]
+}
+
+// Returns the artist's last save from a version, or else that version.
+pub fn Survey.last_save(self, artist: Str, came_from: Version) -> Found? {
+  (found, saves) = @saves_by(artist, came_from)
+  if history.find_last(saves, Clock.now().micros()) is some(at) { return found[at] }
+  :stored(try @find(came_from))
+}
+
+// If two folders have the version's number, it prefers the one that's named as we would name it.
+pub fn Survey.find(self, version: Version) -> Stored? {
+  @listing.stored.first_where(each => each.name == "{version}")
+    else @listing.stored.first_where(each => each.version == version)
+}
+
+// Returns none if the version counts as made by hand.
+pub fn Survey.record_of(self, version: Stored) -> Record? {
+  at = try @listing.stored.find_where(each => each.name == version.name)
+  if projects.history_of(@listing.stored, @scene)[at].origin is none {
+    none
+  } else {
+    version.record
+  }
 }
 
 pub fn Survey.latest_main(self) -> Version? {
