@@ -41,8 +41,9 @@ claim before fallbacks.Stranded.remove(stranded) {
   any projects.Scene.confirm(_, _, record, _) returned _ { record == stranded.record }
 }
 
-// A version that was already there is only synced where the claims about its note apply.
-claim never uses bundles.sync except [returning.return_scene]
+// A version that was already there is only synced where the claims about its note apply, or where
+// it's claimed that no fallback copy of it was found.
+claim never uses bundles.sync except [returning.return_scene, unchanged.confirm]
 
 // Nothing else removes a save. The others only remove their own failed attempt, or a leftover.
 claim never uses io.Folder.remove_tree except [

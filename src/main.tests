@@ -3041,3 +3041,110 @@ test "a passing failure never has an older save taken for my last" with scenario
     if result.exit_code == 0 { expect holds_work(stranded_path(result), "2") }
   })
 }
+
+type Unsynced = version_name | stranded_name | moved_home
+
+// Leaves a save of "one" that isn't all on the disk yet, as a killed run or an artist might.
+// Returns its folder.
+fn Unsynced.leave(self) -> Text {
+  if self is :moved_home {
+    path = carry_home_by_hand()
+    on_machine(() => io.remove_tree(below_here(path)))
+    return "film/shot/v001"
+  }
+
+  if self is :stranded_name { unplug("film") }
+  place = saved_as(save_as("ann"))
+  folder = if self is :stranded_name { place } else { "film/shot/{place}" }
+  draft = below_here("{folder.cut_last('/').0}/.homeward-tmp-1")
+  on_machine(() => {
+    io.rename(below_here(folder), draft)
+    io.rename(draft, below_here(folder), durable: false)
+  })
+
+  folder
+}
+
+test "a save that's said to be there already survives a power cut" with scenarios {
+  in_studio(() => {
+    folder = each(Unsynced.all).leave()
+    is_asked = each(true, false)
+    if is_asked {
+      expect save_if_changed("ann").stdout.starts_with("shot is already saved ")
+    }
+
+    lose_what_is_not_synced()
+    expect holds_work(folder, "one") == is_asked
+  })
+}
+
+test "if any sync of my last save fails, that's told and the work is saved again" with scenarios {
+  in_studio(() => {
+    folder = each(Unsynced.all).leave()
+    failing = each(0..=7)  // It has three files and two folders, and two more lead to it.
+    main_host().edit_disk(disk => disk.failing_changes = [failing])
+    result = save_if_changed("ann")
+    left = main_host().edit_disk(disk => replace(edit disk.failing_changes, []))
+    expect result.stdout.contains("already") == (left.size == 1)
+    if failing == 7 { expect left.size == 1 }  // So no sync was left out.
+
+    lose_what_is_not_synced()
+    place = saved_as(result)
+    expect holds_work(if place.contains("/") { place } else { "film/shot/{place}" }, "one")
+    if left.is_empty() {
+      expect result.stderr.lines().any(line => line.contains(folder) and line.contains("a sync"))
+    }
+  })
+}
+
+test "a version whose sync is in doubt doesn't count as my last save" with scenarios {
+  in_studio(() => {
+    path = carry_home_by_hand()
+    if each(false, true) {
+      copy_to_local(path)
+      write_file(note_in(path).replace("usb/", "local/"), "x")
+    } else {
+      write_file(note_in(path), "x")
+    }
+
+    expect save_if_changed("ann") == printed("saved shot as v002")
+    expect_already("as v002", "")
+  })
+}
+
+test "comparing a version that was carried home by hand never costs it its fallback copy"
+    with scenarios {
+  set_time_limit(120s)
+  in_studio(() => {
+    path = carry_home_by_hand()
+    stray = Hold.stray_file.put_on(path) else panic("no file")
+    failing = each(0..=30)
+    main_host().edit_disk(disk => disk.failing_changes = [failing])
+    result = save_if_changed("ann")
+    left = main_host().edit_disk(disk => replace(edit disk.failing_changes, []))
+    if failing == 30 {
+      expect left.size == 1 and result == printed("shot is already saved as v001")
+    }
+
+    scenarios.remove_file(stray)
+    _ = homeward("return")
+    lose_what_is_not_synced()
+    expect holds_work("film/shot/v001", "one") or holds_work(path, "one")
+  })
+}
+
+test "whatever fails in a save, the next one that succeeds leaves the work on the disk"
+    with scenarios {
+  in_studio(() => {
+    _ = save_as("ann")
+    write_work("two")
+    is_away = each(false, true)
+    if is_away { unplug("film") }
+
+    _ = simulate(() => save_if_changed("ann", "--from v1"))
+    expect save_if_changed("ann", "--from v1").exit_code == 0
+    lose_what_is_not_synced()
+    if is_away { plug_in("film") }
+    expect homeward("return").exit_code == 0 and work_at_home() == ["one", "two"]
+  })
+}

@@ -2,6 +2,7 @@
 import cli
 import io
 import ./bundles
+import ./messages { warn }
 import ./records { Record }
 import ./surveys { Found, Survey }
 
@@ -19,15 +20,7 @@ pub fn find_same(project: cli.File, spares: [cli.File], new: Record) -> Found? {
     }
 
     if record.files != new.files { return none }
-    match last {
-      :stored(version) => verify("{project.path()}/{new.scene}", version.name, record)
-      :stranded(save) => {
-        // Such a copy stays once it's home, where later saves may have followed it.
-        if not survey.is_complete { save.fail_if_has_stray_file() }
-        verify(save.fallback, save.name, record)
-      }
-    }
-
+    confirm(project.path(), survey, last, record)
     last
   } catch _ {
     none
@@ -41,6 +34,42 @@ fn has_gaps(survey: Survey) -> Bool {
   not survey.findings.problems.is_empty() or not (survey.is_complete or is_project_away)
 }
 
-fn verify(store: Path, name: Str, record: Record) {
-  bundles.verify(io.Folder.open_to_read(store).subfolder(name), record)
+// Fails unless the save has its record's bytes, and would survive a power cut.
+fn confirm(project: Path, survey: Survey, last: Found, record: Record) {
+  copies = survey.findings.saves.filter(save => save.record.id == record.id)
+  for save in copies { save.fail_if_in_doubt() }
+
+  match last {
+    :stranded(save) => {
+      // Such a copy stays once it's home, where later saves may have followed it.
+      if not survey.is_complete { save.fail_if_has_stray_file() }
+      verify_and_sync(save.fallback, save.name, record)
+    }
+    :stored(version) => {
+      scene: Path = "{project}/{record.scene}"
+      save = copies.first() else return verify_and_sync(scene, version.name, record)
+
+      // It may have been copied home by hand, and then it's only to be synced under a note. Until
+      // that's done, it's the fallback copy that keeps the work safe.
+      bundles.verify(io.Folder.open_to_read(scene).subfolder(version.name), record)
+      verify_and_sync(save.fallback, save.name, record)
+    }
+  }
+}
+
+// The run that made the save may have been killed before its last sync, or it may have been moved
+// here by hand.
+fn verify_and_sync(store: Path, name: Str, record: Record) {
+  folder = io.Folder.open_to_edit(store)
+  bundle = folder.subfolder(name)
+  bundles.verify(bundle, record)
+  {
+    bundles.sync(bundle, record)
+    folder.sync()
+    io.sync_parent(store)
+  } catch e {
+    // The system only tells of a failed sync once.
+    warn("{bundle.name} failed a sync, so it may not be on the disk: {e}")
+    fail e
+  }
 }
