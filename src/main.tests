@@ -3148,3 +3148,69 @@ test "whatever fails in a save, the next one that succeeds leaves the work on th
     expect homeward("return").exit_code == 0 and work_at_home() == ["one", "two"]
   })
 }
+
+test "a timer that fires again while its last save is being copied in waits for that"
+    with scenarios {
+  set_time_limit(120s)
+  in_studio(() => {
+    _ = save_as("ann")
+    write_work("two")
+    command = "-p film save work/shot.blend work/maps --artist ann --from v1 --if-changed"
+    operation = each(1..=220)
+    (first, second) = sim.pause_at_file_operation(
+      operation,
+      1m,
+      () => run_command(command),
+      _ => {
+        is_copying = on_machine(() => io.list_names("film/shot")).size > 2
+        run = scenarios.start_command(command)
+        scenarios.wait(5s)
+        (is_copying, run)
+      },
+    )
+    if operation == 220 { expect second is none }  // So no operation was left out.
+
+    expect first.exit_code == 0
+    (is_copying, run) = second else return
+    expect run.wait_for_exit(1m) == 0
+    if is_copying {
+      expect run.stdout() == "shot is already saved as v002\n" and work_at_home() == ["one", "two"]
+    }
+  })
+}
+
+test "a run that never gives up the scene's lock doesn't get unchanged work stranded"
+    with scenarios {
+  in_studio(() => {
+    save_twice()
+    _lock = on_machine(() => io.lock("film/shot/.homeward-lock"))
+    expect_already("as v002")
+  })
+}
+
+test "a timer, a return and a colleague at once lose no work, and bury none" with scenarios {
+  in_studio(() => {
+    _ = strand_two_saves()
+    write_file("bobs/shot.blend", "scene bob")
+    write_file("bobs/maps/oak.png", "map bob")
+    work = each("three", "two")
+    write_work(work)
+    results = simulate(
+      only: [],
+      () => tasks.map(
+        [
+          "save work/shot.blend work/maps --artist ann --from v1 --if-changed",
+          "save bobs/shot.blend bobs/maps --artist bob --from v1 --if-changed",
+          "return",
+        ],
+        command => homeward(command),
+      ),
+    )
+
+    expect results.all(result => result.exit_code == 0) and work_in_fallbacks().is_empty()
+    expect results[0].stdout.contains("already") == (work == "three")
+    expect holds_work("film/shot/{saved_as(results[0])}", work)
+    expect work_at_home().count(each => each == "bob") == 1
+    expect work_at_home().size == if work == "three" { 4 } else { 5 }
+  })
+}

@@ -111,6 +111,18 @@ pub fn lock_scene(project: io.Folder, name: Str) -> Scene {
   Scene { name, folder, lock, history: history_of(stored, name), stored, homes }
 }
 
+// Waits for the run that has the scene's lock, and keeps others out until the result is dropped. It
+// changes nothing, so it works in a project that's read-only. It returns none if it can't.
+pub fn hold_off_saves(path: Path, scene: Str) -> io.File? {
+  {
+    lock = io.Folder.open_to_read(path).open("{scene}/{lock_name}")
+    lock.lock(lock_wait, shared: true)
+    lock
+  } catch _ {
+    none
+  }
+}
+
 pub data Stored { name: Text, version: Version, record: Record? }
 
 spec fn is_listed(stored: [Stored], name: Str) -> Bool {

@@ -3,6 +3,7 @@ import cli
 import io
 import ./bundles
 import ./messages { warn }
+import ./projects
 import ./records { Record }
 import ./surveys { Found, Survey }
 
@@ -10,7 +11,7 @@ import ./surveys { Found, Survey }
 // it returns none, and leaves it to the new save to report what's wrong.
 pub fn find_same(project: cli.File, spares: [cli.File], new: Record) -> Found? {
   {
-    survey = surveys.survey_quietly(project, spares, new.scene)
+    survey = survey_between_saves(project, spares, new.scene)
     if has_gaps(survey) { return none }
 
     last = try survey.last_save(new.origin.artist, new.origin.came_from)
@@ -25,6 +26,13 @@ pub fn find_same(project: cli.File, spares: [cli.File], new: Record) -> Found? {
   } catch _ {
     none
   }
+}
+
+// A save that's under way may be of these same files, and may yet be taken back. The lock isn't
+// kept for the slow reading, where it would hold up colleagues.
+fn survey_between_saves(project: cli.File, spares: [cli.File], scene: Str) -> Survey {
+  _lock = projects.hold_off_saves(project.path(), scene)
+  surveys.survey_quietly(project, spares, scene)
 }
 
 // What's there and can't be read may be a later save. A folder that's away is passed over, since a
