@@ -1428,10 +1428,14 @@ type Step =
   | bring_home(Project)
   | open_folder(Artist, Place)
   | save_folder(Artist, Place)
+  | save_if_changed(Artist, Place, Age, is_from_folder: Bool)
+
+// How many of the scene's saves have been made since the one whose files the artist now has.
+type Age = Int where 0 <= it <= 2
 
 type Steps = List<Step> where it.size <= 30
 
-// A save is known by its turn, which is also the text of its files.
+// A save is known by its turn, which is also the text of its files unless it repeats other work.
 data ModelSave {
   turn: Int,
   artist: Artist?,  // none if there's no telling whose work it is
@@ -1442,9 +1446,10 @@ data ModelSave {
   edited_in: Int? = none,  // the last turn in which somebody saved over its version
   maker: Artist? = none,   // who made the save, whatever has been copied by hand since
   saw: Int? = none,        // the work that was opened, if a working folder gave the --from
+  repeats: Int? = none,    // the earlier work that its files have
 }
 
-fn ModelSave.work(self) -> Int { @edited_in else @turn }
+fn ModelSave.work(self) -> Int { @edited_in else @repeats else @turn }
 
 data ModelFolder { name: Text, opened: Int, opened_side: Int = 0, saw: Int? }
 
@@ -1481,7 +1486,7 @@ fn ModelScene.folders(self) -> Map<Text, Text> {
   for at, made in @main_line { folders[version_name(at + 1)] = "{made.work()}" }
 
   for at, made in @sides {
-    folders[version_name(made.opened, @side_number(at))] = "{made.turn}"
+    folders[version_name(made.opened, @side_number(at))] = "{made.work()}"
   }
 
   folders
@@ -1554,7 +1559,7 @@ fn Model.open_folder(edit self, turn: Int, artist: Artist, place: Place) {
 
   if newest is some(made) and waiting.has(made) {
     expect result.stdout.starts_with("opened {place.scene.name} in {name}, from ")
-    expect opened_in(name) == work_of("{made.turn}")
+    expect opened_in(name) == work_of("{made.work()}")
     ModelSave { opened, opened_side, saw, .. } = made
     @working[(artist.name, place.folder())] = ModelFolder { name, opened, opened_side, saw }
   } else if scene.main_line.last() is some(latest) {
@@ -1578,6 +1583,76 @@ fn Model.save_folder(edit self, turn: Int, artist: Artist, place: Place) {
   options = "--artist {artist.name} --name {place.scene.name}"
   expect homeward_in(place.project, "save {name}/shot.blend {options}").exit_code == 0
   @add(ModelSave { turn, artist, place, opened, opened_side, saw })
+}
+
+// Returns the save that --if-changed compares a new one with, and its name unless it's stranded.
+fn Model.last_save(self, new: ModelSave) -> (ModelSave, Text?)? {
+  var saves = List<(ModelSave, Text?)>()
+  if @has_project[Int(new.place.project)] {
+    scene = @scene(new.place)
+    for at, made in scene.main_line { saves.push((made, version_name(at + 1))) }
+    for at, made in scene.sides {
+      saves.push((made, version_name(made.opened, scene.side_number(at))))
+    }
+  }
+
+  for made in @stranded {
+    if @can_see(made) and made.place == new.place { saves.push((made, none)) }
+  }
+
+  own = saves.filter(((made, _)) => {
+    made.maker == new.artist and made.opened == new.opened and made.opened_side == new.opened_side
+  })
+
+  own.max_by(((made, _)) => made.turn)
+    else saves.first_where(((_, name)) => name == version_name(new.opened, new.opened_side))
+}
+
+fn Model.save_if_changed(
+  edit self,
+  turn: Int,
+  artist: Artist,
+  place: Place,
+  age: Age,
+  is_from_folder: Bool,
+) {
+  scene = @scene(place)
+  earlier = (scene.main_line + scene.sides + @stranded).filter(made => made.place == place)
+  repeats = earlier.sorted_by(made => -made.turn).get(age)?.work()
+
+  key = (artist.name, place.folder())
+  var made = ModelSave { turn, artist, place, opened: @opened.get(key) else 0, repeats }
+  var folder = "work", options = "work/maps --from {version_name(made.opened)}"
+  if is_from_folder and @working.get(key) is some(desk) {
+    made = ModelSave { ..made, opened: desk.opened, opened_side: desk.opened_side, saw: desk.saw }
+    folder = desk.name
+    options = ""
+  }
+
+  write_file("{folder}/shot.blend", "scene {made.work()}")
+  write_file("{folder}/maps/oak.png", "map {made.work()}")
+  who = "--artist {artist.name} --name {place.scene.name}"
+  result = homeward_in(place.project, "save {folder}/shot.blend {options} {who} --if-changed")
+  expect result.exit_code == 0
+
+  if @has_project[Int(place.project)] {
+    @return_saves(other => other.artist == artist and other.place == place)
+  }
+
+  if @last_save(made) is some((last, name))
+      and last.artist is not none
+      and last.edited_in is none
+      and last.work() == made.work() {
+    if name is some(version) {
+      expect result.stdout.ends_with("{place.scene.name} is already saved as {version}\n")
+    } else {
+      expect result.stdout.starts_with("{place.scene.name} is already saved in a fallback: ")
+      expect holds_work(saved_as(result), "{made.work()}")
+    }
+  } else {
+    expect not result.stdout.contains("already")
+    @add(made)
+  }
 }
 
 // Somebody makes the next version's folder themselves, perhaps from a copy of the latest.
@@ -1632,6 +1707,8 @@ fn Model.play(edit self, turn: Int, step: Step) {
     :save_over(place, is_latest) => @save_over(turn, place, is_latest)
     :open_folder(artist, place) => @open_folder(turn, artist, place)
     :save_folder(artist, place) => @save_folder(turn, artist, place)
+    :save_if_changed(artist, place, age, is_from_folder) =>
+      @save_if_changed(turn, artist, place, age, is_from_folder)
     :bring_home(project) => {
       is_there = @has_project[Int(project)]
       is_waiting = @stranded.any(made => @can_see(made) and made.place.project == project)
@@ -1658,7 +1735,7 @@ fn Model.expect_same_folders(self) {
   }
 
   for (folder, is_usb) in [(if @has_usb { "usb" } else { "usb-away" }, true), ("local", false)] {
-    waiting = @stranded.filter(made => made.is_on_usb == is_usb).map(made => "{made.turn}")
+    waiting = @stranded.filter(made => made.is_on_usb == is_usb).map(made => "{made.work()}")
     expect work_by_name(folder).values().sorted() == waiting.sorted()
   }
 }
@@ -1706,6 +1783,8 @@ fn keep_to(only: Place, steps: [Step]) -> List<Step> {
     :bring_home(_) => :bring_home(only.project)
     :open_folder(artist, _) => :open_folder(artist, only)
     :save_folder(artist, _) => :save_folder(artist, only)
+    :save_if_changed(artist, _, age, is_from_folder) =>
+      :save_if_changed(artist, only, age, is_from_folder)
   })
 }
 
@@ -1732,6 +1811,19 @@ test "so does any run that begins with two working folders" (steps: Steps) with 
   ]
 
   compare_with_model(early + keep_to(shot, steps))
+}
+
+// Nor do they often find that nothing has changed.
+test "so does any run in which a timer saves after each step" (steps: Steps) with scenarios {
+  set_time_limit(120s)
+  shot = Place { project: :film, scene: :shot }
+  var timed: List<Step> = [:toggle_project(:film), :save(:bob, shot), :open_folder(:ann, shot)]
+  for at, step in keep_to(shot, steps.first_items(15)) {
+    timed.push(step)
+    timed.push(:save_if_changed(:ann, shot, if at % 3 == 2 { 1 } else { 0 }, is_from_folder: true))
+  }
+
+  compare_with_model(timed)
 }
 
 // The wrong clock leaves a version of the scene, and a stranded save of another one.
