@@ -108,6 +108,21 @@ for action in signal=KILL error=EIO; do
   [ $hits = 6 ] || die "$action met $hits of the version's syncs"
 done
 
+# Work is only already saved if each sync of the last save works, at home or in a fallback.
+with_version() { start_over && expect_exit 0 homeward save work/shot.blend work/maps; }
+in_outage() { with_stranded_save && rm -r film; }
+for set_up in with_version in_outage; do
+  n=1
+  while $set_up && with_fault fsync error=EIO $n save work/shot.blend work/maps --if-changed; do
+    expect_text out 'saved shot '
+    expect_text err 'failed a sync'
+    n=$((n + 1))
+  done
+  expect_text out 'shot is already saved '
+  # Those are its three files and two folders, and the two folders above.
+  [ $n = 8 ] || die "$set_up: $((n - 1)) syncs came before 'already saved'"
+done
+
 # An open that fails leaves nothing, and one that's killed leaves all of the folder or none.
 start_over
 expect_exit 0 homeward save work/shot.blend work/maps

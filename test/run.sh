@@ -29,6 +29,22 @@ expect_opened desk
 expect_text out 'saved odd as v002'
 expect_work film/odd/v002
 
+# --if-changed compares those names too. It goes by the bytes, whatever the size and the date say.
+expect_exit 0 save --name timed
+touch -d 2001-01-01 scene
+expect_exit 0 save --name timed --if-changed
+expect_text out 'timed is already saved as v001'
+echo ONE > scene
+touch -d 2001-01-01 scene
+expect_exit 0 save --name timed --if-changed
+expect_work film/timed/v002
+
+# It doesn't wait on a pipe in place of a saved file.
+rm film/timed/v002/shot.blend
+mkfifo film/timed/v002/shot.blend
+expect_exit 0 timeout 20 "$PROGRAM" -p film save work/shot.blend work/maps --name timed --if-changed
+expect_text out 'saved timed as v000-side1'
+
 # A pipe in a version stops an open, one in place of the memo doesn't stop a save, and neither waits.
 mkdir film/odd/v003
 mkfifo film/odd/v003/pipe
