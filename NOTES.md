@@ -4,8 +4,9 @@
 - **Should `--if-changed` always save while a fallback is missing?** Here it doesn't, or an unplugged
   stick would turn it off. It goes by the folders in reach, as the ticket has it do with the project
   away. The price is that it can't see a newer save on that stick, so going back to the contents
-  before that one is only saved by a run after the stick is back. Nor can it leave a note there, if
-  it syncs a version that was copied from the stick by hand (rule 7).
+  before that one is only saved by a run after the stick is back. It also syncs only a
+  version's name then, since its files may have been copied by hand from that stick, where no note
+  can be left (rule 7). That's not enough if they were moved, and the power fails moments later.
 
 ## Rules that must always hold
 1. If any of my folders can take my save, it's saved, in the first one that can.
@@ -136,5 +137,6 @@
   them has an extra file, since that one may have come home long ago.
 - It syncs the last save and its name before it says "already saved". If that fails, it says so, and
   saves. If a version's fallback copy is still there, it reads both, and syncs only the copy.
+  If a fallback is missing, and so may have that copy, it syncs only the version's name.
 - It waits up to 30 s more for a run that's at the scene in the project, and then compares anyway.
   Two runs that find a change at the same time both save it.

@@ -3159,7 +3159,9 @@ fn Unsynced.leave(self) -> Text {
 
 test "a save that's said to be there already survives a power cut" with scenarios {
   in_studio(() => {
-    folder = each(Unsynced.all).leave()
+    unsynced = each(Unsynced.all)
+    folder = unsynced.leave()
+    if unsynced is not :moved_home and each(false, true) { unplug("local") }
     is_asked = each(true, false)
     if is_asked {
       expect save_if_changed("ann").stdout.starts_with("shot is already saved ")
@@ -3209,7 +3211,8 @@ test "comparing a version that was carried home by hand never costs it its fallb
   set_time_limit(120s)
   in_studio(() => {
     path = carry_home_by_hand()
-    stray = Hold.stray_file.put_on(path) else panic("no file")
+    stray = if each(false, true) { Hold.stray_file.put_on(path) } else { none }
+    if stray is none { unplug("usb") }
     failing = each(0..=30)
     main_host().edit_disk(disk => disk.failing_changes = [failing])
     result = save_if_changed("ann")
@@ -3218,7 +3221,7 @@ test "comparing a version that was carried home by hand never costs it its fallb
       expect left.size == 1 and result == printed("shot is already saved as v001")
     }
 
-    scenarios.remove_file(stray)
+    if stray is some(file) { scenarios.remove_file(file) } else { plug_in("usb") }
     _ = homeward("return")
     lose_what_is_not_synced()
     expect holds_work("film/shot/v001", "one") or holds_work(path, "one")

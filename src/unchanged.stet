@@ -53,26 +53,33 @@ fn confirm(project: Path, survey: Survey, last: Found, record: Record) {
       if not survey.is_complete { save.fail_if_has_stray_file() }
       verify_and_sync(save.fallback, save.name, record)
     }
+    // A version that was copied home by hand is only to be synced under a note in its fallback
+    // copy. Until then, it's that copy which keeps the work safe, even on a stick that's unplugged.
     :stored(version) => {
       scene: Path = "{project}/{record.scene}"
-      save = copies.first() else return verify_and_sync(scene, version.name, record)
-
-      // It may have been copied home by hand, and then it's only to be synced under a note. Until
-      // that's done, it's the fallback copy that keeps the work safe.
-      bundles.verify(io.Folder.open_to_read(scene).subfolder(version.name), record)
-      verify_and_sync(save.fallback, save.name, record)
+      if copies.first() is some(save) {
+        bundles.verify(io.Folder.open_to_read(scene).subfolder(version.name), record)
+        verify_and_sync(save.fallback, save.name, record)
+      } else {
+        verify_and_sync(
+          scene,
+          version.name,
+          record,
+          only_name: not survey.findings.missing.is_empty(),
+        )
+      }
     }
   }
 }
 
-// The run that made the save may have been killed before its last sync, or it may have been moved
-// here by hand.
-fn verify_and_sync(store: Path, name: Str, record: Record) {
+// The run that made the save may have been killed before it synced the name. If the save was moved
+// here by hand, its files need a sync too.
+fn verify_and_sync(store: Path, name: Str, record: Record, only_name: Bool = false) {
   folder = io.Folder.open_to_edit(store)
   bundle = folder.subfolder(name)
   bundles.verify(bundle, record)
   {
-    bundles.sync(bundle, record)
+    if not only_name { bundles.sync(bundle, record) }
     folder.sync()
     io.sync_parent(store)
   } catch e {
