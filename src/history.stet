@@ -198,6 +198,22 @@ fn is_overtaken(save: OwnSave, saves: [OwnSave], now: Int) -> Bool {
 
 // Returns the position of the last of some saves that all came from one version.
 pub fn find_last(saves: [OwnSave], now: Int) -> Int? {
+  claim (result is none) == saves.is_empty()
+
+  // It's the one that was stamped last, unless one is stamped in the future.
+  claim if result is some(at) {
+    0 <= at < saves.size and every other in saves {
+      other.origin.stamp <= saves[at].origin.stamp or other.origin.stamp > now
+    }
+  }
+
+  // Whatever the clock says, stranded work isn't passed over for a version stamped no later.
+  claim if result is some(at) and saves[at].version is not none {
+    every other in saves {
+      if other.version is none { other.origin.stamp < saves[at].origin.stamp }
+    }
+  }
+
   saves.find_max_by(save => {
     side = save.version?.side else 0
     (not is_overtaken(save, saves, now), save.origin.stamp, save.version is none, side)

@@ -153,7 +153,16 @@ fn save(
   options: Save,
 ) {
   claim succeeds == (saving.save returned _ or unchanged.find_same returned some(_))
+
+  // Only --if-changed skips a save. It compares the digests of the files that it would save, once
+  // the stranded saves have had their turn, and it adds no save if they're the same.
   claim if not options.if_changed { unchanged.find_same never called }
+  claim before unchanged.find_same(_, _, record) {
+    returning.catch_up returned _
+      and any sources.Sources.digests returned digests { record.files == digests }
+  }
+
+  claim before saving.save { unchanged.find_same never returned some(_) }
 
   // A --from wins. Without one, a save takes both its working folder's version and its comparison.
   claim before saving.save(_, _, record, _) {

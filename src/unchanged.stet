@@ -2,6 +2,7 @@
 import cli
 import io
 import ./bundles
+import ./fallbacks
 import ./messages { warn }
 import ./projects
 import ./records { Record }
@@ -10,6 +11,39 @@ import ./surveys { Found, Survey }
 // Returns the artist's last save if that holds just the files of the new one. If there's any doubt
 // it returns none, and leaves it to the new save to report what's wrong.
 pub fn find_same(project: cli.File, spares: [cli.File], new: Record) -> Found? {
+  // It opens, locks and syncs, and changes no file.
+  claim never uses files except [
+    files.read,
+    io.Folder.open_to_edit,
+    io.Folder.sync,
+    io.File.lock,
+    io.sync_parent,
+  ]
+
+  // The answer is the last save, and that has been confirmed with just the new one's files.
+  claim if result is some(same) {
+    any surveys.Survey.last_save(_, artist, came_from) returned found {
+      artist == new.origin.artist
+        and came_from == new.origin.came_from
+        and identical(found, some(same))
+    }
+  }
+
+  claim if result is some(same) {
+    any confirm(_, _, confirmed, record) returned _ {
+      identical(confirmed, same) and record.files == new.files
+    }
+  }
+
+  // It read all of each fallback that's there, and only names a version if it read them all.
+  claim if result is not none {
+    any fallbacks.discover returned findings { findings.problems.is_empty() }
+  }
+
+  claim if result is some(:stored(_)) {
+    any projects.list_versions returned listing { listing.problems.is_empty() }
+  }
+
   {
     survey = survey_between_saves(project, spares, new.scene)
     if has_gaps(survey) { return none }
@@ -42,8 +76,43 @@ fn has_gaps(survey: Survey) -> Bool {
   not survey.findings.problems.is_empty() or not (survey.is_complete or is_project_away)
 }
 
+spec fn has_read_back(name: Str, record: Record) -> Bool {
+  any io.Folder.subfolder(_, path) returned bundle {
+    path == name and any bundles.verify(folder, checked) returned _ {
+      identical(folder, bundle) and checked == record
+    }
+  }
+}
+
 // Fails unless the save has its record's bytes, and would survive a power cut.
 fn confirm(project: Path, survey: Survey, last: Found, record: Record) {
+  // The save that will be named has been read back, and no sync has failed.
+  claim if succeeds {
+    match last {
+      :stored(version) => has_read_back(version.name, record)
+      :stranded(save) => has_read_back(save.name, record)
+    }
+  }
+
+  claim if succeeds { verify_and_sync returned _ and bundles.has_no_failed_sync() }
+
+  // A version's files are only synced if no fallback is missing, and none has a copy of the save.
+  claim before verify_and_sync(store, name, _, only_name) {
+    is_copy = any save in survey.findings.saves {
+      identical(save.fallback, store) and save.name == name
+    }
+
+    has_no_copy = survey.findings.missing.is_empty()
+      and every save in survey.findings.saves { save.record.id != record.id }
+
+    last is :stranded(_) or is_copy or only_name or has_no_copy
+  }
+
+  // They're only left unsynced if one is missing.
+  claim before verify_and_sync(_, _, _, only_name) {
+    not only_name or not survey.findings.missing.is_empty()
+  }
+
   copies = survey.findings.saves.filter(save => save.record.id == record.id)
   for save in copies { save.fail_if_in_doubt() }
 
@@ -75,6 +144,17 @@ fn confirm(project: Path, survey: Survey, last: Found, record: Record) {
 // The run that made the save may have been killed before it synced the name. If the save was moved
 // here by hand, its files need a sync too.
 fn verify_and_sync(store: Path, name: Str, record: Record, only_name: Bool = false) {
+  claim bundles.sync never called or not only_name
+  claim if succeeds {
+    any io.Folder.open_to_edit(path) returned folder {
+      has_synced_files = any bundles.sync(bundle, synced) returned _ {
+        bundles.is_subfolder(bundle, folder, name) and synced == record
+      }
+
+      identical(path, store) and bundles.has_synced(folder, "") and (only_name or has_synced_files)
+    }
+  }
+
   folder = io.Folder.open_to_edit(store)
   bundle = folder.subfolder(name)
   bundles.verify(bundle, record)
