@@ -4,9 +4,9 @@
 - **Should `--if-changed` always save while a fallback is missing?** Here it doesn't, or an unplugged
   stick would turn it off. It goes by the folders in reach, as the ticket has it do with the project
   away. The price is that it can't see a newer save on that stick, so going back to the contents
-  before that one is only saved by a run after the stick is back. It also syncs only a
+  before that one is only saved by a run after the stick is back (rule 12). It also syncs only a
   version's name then, since its files may have been copied by hand from that stick, where no note
-  can be left (rule 7). That's not enough if they were moved, and the power fails moments later.
+  can be left (rule 7). If they were moved, a power cut moments later could still lose them (rule 2).
 
 ## Rules that must always hold
 1. If any of my folders can take my save, it's saved, in the first one that can.

@@ -19,6 +19,8 @@ pub data Survey {
 
 // Warns of whatever it can't read, and goes on.
 pub fn survey(project: cli.File, spares: [cli.File], scene: Str) -> Survey {
+  claim before projects.list_versions { fallbacks.discover returned _ }
+
   seen = survey_quietly(project, spares, scene)
   seen.findings.warn_of_gaps()
   for problem in seen.listing.problems { warn(problem) }

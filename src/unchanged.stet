@@ -94,9 +94,13 @@ fn confirm(project: Path, survey: Survey, last: Found, record: Record) {
     }
   }
 
-  claim if succeeds { verify_and_sync returned _ and bundles.has_no_failed_sync() }
+  claim if succeeds {
+    bundles.has_no_failed_sync()
+      and any verify_and_sync(_, _, synced, _) returned _ { synced == record }
+  }
 
   // A version's files are only synced if no fallback is missing, and none has a copy of the save.
+  claim never uses bundles.sync except [verify_and_sync]
   claim before verify_and_sync(store, name, _, only_name) {
     is_copy = any save in survey.findings.saves {
       identical(save.fallback, store) and save.name == name
@@ -145,6 +149,7 @@ fn confirm(project: Path, survey: Survey, last: Found, record: Record) {
 // here by hand, its files need a sync too.
 fn verify_and_sync(store: Path, name: Str, record: Record, only_name: Bool = false) {
   claim bundles.sync never called or not only_name
+  claim if succeeds { has_read_back(name, record) }
   claim if succeeds {
     any io.Folder.open_to_edit(path) returned folder {
       has_synced_files = any bundles.sync(bundle, synced) returned _ {
