@@ -80,3 +80,98 @@ hurt.
   then become side versions, though no colleague has saved.
 - **While the project can't take a save's bytes, `return --every` starts the copy again and prints a
   new line at each poll.** A missing project is only reported once.
+
+## 2027-01-08, a second look, of 88320dd
+The code is as it was above, so those findings still stand. I read it all, and tried what that
+review didn't: files added during a save; overlapping saves by one artist; a project restored from a
+backup, pruned, or deleted in mid-save; a timer's bare environment; closed and full outputs;
+signals; a file-size limit; systems without locks or newer calls (by injected errors); records cut
+short, with `..` or stamped in the future; nested working folders; a 4.2 GB file; 10,000 folders;
+and 1,100 levels of them. Nothing that had been saved was lost, overwritten or brought home twice.
+I didn't try power cuts, a really changed clock or a real share.
+
+Each case starts as above.
+
+### Bugs, worst first
+**1. A save can have the new scene without its new companion, and report success.** The artist works
+on while a `save` is bringing a stranded one home:
+
+    head -c 600M /dev/zero > work/maps/big
+    mv film away; h save work/shot.blend work/maps; mv away film
+    h save work/shot.blend work/maps &
+    # once film/shot/.homeward-tmp-… is there:
+    echo elm > work/maps/elm.png; echo "uses maps/elm.png" > work/shot.blend
+
+v002 should have the old scene, or the new scene and elm.png, or else be refused. Rule 2 says that
+"saved" means the scene and all its companions, and NOTES.md refuses a save whose companion changes
+meanwhile. It printed "saved shot as v002", with no warning. v002 has the new scene and no elm.png,
+which work/ never did. The window was seconds here, and grows with what the outage left stranded.
+
+**2. After a restore from a backup, a stranded save goes on top of a colleague's newer version.**
+
+    h save work/shot.blend work/maps; cp -a film backup                     # v001
+    echo A2 > work/shot.blend; h save work/shot.blend work/maps --from v001 # v002
+    rm -r film                                                              # the server dies
+    echo A3 > work/shot.blend; h save work/shot.blend work/maps --from v002 # stranded
+    mv backup film
+    echo bob > work/shot.blend; h save work/shot.blend work/maps --from v001 --artist bob  # v002
+    h return
+
+It should be a side version. SPEC.md says so "if a colleague has saved since", and so does rule 4.
+Bob's v002 was made after my save, as `history` shows, so mine can't have come from it. It printed
+"shot is home as v003", with no warning, and the latest version has none of Bob's work. The same
+save from a working folder, without `--from`, does go to the side.
+
+**3. Where $USER isn't set, as it may not be for a timer, an artist becomes their own colleague.**
+
+    h save work/shot.blend work/maps; h open shot desk
+    echo B > desk/shot.blend
+    env -u USER homeward -p film -f usb save desk/shot.blend --if-changed   # v002
+    echo C > desk/shot.blend; h save desk/shot.blend                        # v001-side1
+
+The last should be v003, since one user on one host made them all, and NOTES.md says that the artist
+is `user@host`. The timer's save is by `0@host` and the others by `root@host`, even with $LOGNAME
+set. So every later save by hand from desk goes to the side. If the timer's save is stranded, `open`
+gives v001 with no word of it, and `save` doesn't bring it home first.
+
+**4. If two of my saves overlap, the earlier can become the latest, on top of my newer work.**
+
+    h save work/shot.blend work/maps; h open shot d1; h open shot d2
+    head -c 1G /dev/zero > d1/maps/big; echo older > d1/shot.blend
+    h save d1/shot.blend &
+    sleep 0.3; echo newer > d2/shot.blend; h save d2/shot.blend; wait
+
+"newer" should be the latest, by rule 4, as it would be if "older" had been stranded. "newer" is
+v002 and "older" is v003, and `history` gives v003 the earlier time. One folder and a timer will do:
+
+    h save work/shot.blend work/maps; h open shot desk
+    flock film/shot/.homeward-lock sleep 2 &    # stands for a colleague's long save
+    sleep 0.2; h save desk/shot.blend --if-changed &
+    sleep 0.5; echo elm > desk/maps/elm.png; h save desk/shot.blend; wait
+
+In 4 runs of 8, v002 had elm.png, and the timer then added a v003 without it. Nothing warned.
+
+### For the owner to decide
+I saw each of these.
+- **A timer that logs into its working folder saves nothing in an outage.** With
+  `h save desk/shot.blend --if-changed >> desk/save.log 2>&1`, every run adds a version while the
+  project is there. Once it's away, the program's own warning changes the log, and every run ends in
+  "NOT SAVED: no folder could hold the save", though usb is fine. Only the log and exit code say so.
+- **A scene in a subfolder of a working folder is saved alone, with no warning.** Move desk/shot.blend
+  into desk/scenes, and save it. The new latest version is from v000 and has no companions, and
+  `--if-changed` says "already saved" after one is edited. A version that was made by hand with that
+  layout opens well, and its save is v000-side1, with just the scene.
+- **Two different scenes with one file name become one.** seq1/shot.blend is v001, and
+  seq2/shot.blend goes on top as v002, with no warning.
+- **Deleting old versions, as one might in a full project, lets a stale folder bury a colleague's
+  work.** I open v001, Bob saves v002, and I save v003 from that. With v002 deleted, a save from the
+  old folder is v004, where it would have gone to the side.
+- **One save from a clock that was ahead affects the later ones from that version** (I edited its
+  stamp). In the next outage my newest work is stranded and comes home as a side version, and `open`
+  gives the older work with no warning, both before and after. README.md names the gap, but not that
+  `open` is silent.
+- **A v000 that was made by hand isn't protected.** My save with no `--from` goes on top of it as
+  v001. Any other number would send mine to the side.
+- **If a fallback is named by a link, the link's name is synced and the folder's isn't** (by strace).
+  README.md says that it's proved that the folder's own name is. It only matters for a folder that
+  was made just before a power cut.
