@@ -3309,3 +3309,31 @@ test "a timer, a return and a colleague at once lose no work, and bury none" wit
     expect work_at_home().size == if work == "three" { 4 } else { 5 }
   })
 }
+
+fn make_link(at: Str, to: Str) {
+  on_machine(() => file_details.make_symlink_below(io.Folder.open_to_edit("."), at, to))
+}
+
+test "a link to a working folder's scene saves the whole folder" with scenarios {
+  in_studio(() => {
+    _ = save_as("ann")
+    _ = open_as("ann")
+    make_link("shot.blend", to: "desk/shot.blend")
+    for (map, version) in [("elm", "v002"), ("ash", "v003")] {
+      write_file("desk/maps/oak.png", map)
+      expect homeward("save shot.blend --artist ann --if-changed")
+        == printed("saved shot as {version}")
+      expect saved_in("film/shot/{version}") == opened_in("desk")
+      expect came_from("film/shot/{version}") == "v001"
+    }
+  })
+}
+
+test "a companion keeps its path if the scene's file is named by a link" with scenarios {
+  in_studio(() => {
+    on_machine(() => io.make_folders("current"))
+    make_link("current/shot.blend", to: "../work/shot.blend")
+    expect homeward("save current/shot.blend work/maps/oak.png") == printed("saved shot as v001")
+    expect saved_in("film/shot/v001") == work_of("one")
+  })
+}
