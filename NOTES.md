@@ -49,9 +49,13 @@
   $PWD either, nothing is saved, since the save couldn't say where its home is.
 - A fallback that's missing is passed over and never created. `status` and `return` mention it, and
   it doesn't change their exit codes. Nor does a save for another project, which is left alone.
-- A companion below the scene's folder keeps its relative path, whichever links the two are named
-  by. Any other goes beside the scene. Only names and bytes are kept: not modes, times or empty
-  folders.
+- A companion below the scene's folder keeps its relative path, whichever links the two folders are
+  named by. Any other goes beside the scene. Only names and bytes are kept: not modes, times or
+  empty folders. A companion that's a link to a file goes by the link's name and folder.
+- A scene that's named by a link is saved as if I'd named the file itself, but under the link's
+  name. A whole working folder has the file under its own name too. The link's folder only places a
+  companion that isn't below the file's, and is only my working folder if the file's has no hidden
+  file.
 - If a companion folder holds one of the given fallbacks, the project, or this scene's folder in it,
   the saves that are kept there are left out, with a warning.
 - Nothing is saved if a companion is missing or changes during the save, or if a companion folder

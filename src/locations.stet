@@ -1,4 +1,5 @@
 // Works with paths as text, since a folder has to be named even while it's missing.
+import cli
 import file_details
 import io
 import system
@@ -54,6 +55,23 @@ fn last_first(path: Str) -> List<Text> { path.split('/').map(name => copy name).
 pub fn split(path: Str) -> (Str, Str) {
   start = (path.find_last('/') else panic("an absolute path has a slash")) + 1
   (path[..start], path[start..])
+}
+
+// Where a file is, or a link to it.
+pub data Location { path: Path, folder: Path, absolute_path: Text }
+
+// Returns where a file itself is, and then where its link is, if it's named by one.
+pub fn locate(file: cli.File) -> List<Location> {
+  as_named = Location {
+    path: file.path(),
+    folder: "{file.setting().parent_folder()}",
+    absolute_path: absolute(file.text()),
+  }
+
+  if io.stat_no_follow(file.path())?.kind != :link { return [as_named] }
+  real = io.real_path(file.path())
+  folder = system.any_path(split(real).0)
+  [Location { path: system.any_path(real), folder, absolute_path: real }, as_named]
 }
 
 // Returns the path from `top` down to `folder`, such as "" or "maps/", whichever links each is

@@ -166,10 +166,10 @@ fn save(
 
   // A --from wins. Without one, a save takes both its working folder's version and its comparison.
   claim before saving.save(_, _, record, _) {
-    any working.recall returned memo {
+    any working.recall returned folder {
       if options.came_from is some(given) {
         record.origin.came_from == given and record.opened_files is none
-      } else if memo is some(opened) {
+      } else if folder?.memo is some(opened) {
         record.origin.came_from == opened.came_from and record.opened_files == opened.opened_files
       } else {
         record.origin.came_from == versions.blank and record.opened_files is none
@@ -178,8 +178,10 @@ fn save(
   }
 
   name = options.name else default_scene_name(scene)
-  memo = working.recall(scene, project, name)
-  files = sources.gather(scene, companions, stores.find(project, name, spares), memo is not none)
+  scene_file = locations.locate(scene)
+  folder = working.recall(scene_file, project, name)
+  memo = folder?.memo
+  files = sources.gather(scene_file, companions, stores.find(project, name, spares), folder?.path)
   artist = options.artist else default_artist()
   came_from = options.came_from else memo?.came_from else versions.blank
   opened_files = if options.came_from is none { memo?.opened_files } else { none }

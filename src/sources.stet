@@ -3,7 +3,7 @@ import cli
 import error
 import file_details
 import io
-import ./locations
+import ./locations { Location }
 import ./messages { warn }
 import ./records
 import ./stores { Stores }
@@ -20,21 +20,22 @@ pub NameClash is Shown {
 
 // A companion below the scene's folder keeps its path from there, so that the scene's relative
 // references still work. Any other goes beside the scene. A companion may be a folder. With
-// none, a working folder is saved whole.
+// none, a working folder is saved whole. A scene that's named by a link takes the link's name.
 pub fn gather(
-  scene: cli.File,
+  scene: [Location],
   companions: [cli.File],
   stores: Stores,
-  is_in_working_folder: Bool,
+  working_folder: Path?,
 ) -> Sources {
-  scene_path = locations.absolute(scene.text())
-  (scene_folder, scene_name) = locations.split(scene_path)
-  if is_memo(scene_name) { fail error.other("{scene} never goes into a save") }
+  (file, as_named) = (scene[0], scene[scene.size - 1])
+  if scene.any(location => is_memo(location.absolute_path)) {
+    fail error.other("{as_named.path} never goes into a save")
+  }
 
   var sources = Sources { paths: Map() }
-  sources.add(scene_name, scene.path())
-  if is_in_working_folder and companions.is_empty() {
-    sources.add_folder("", "{scene.setting().parent_folder()}", stores)
+  sources.add(locations.split(as_named.absolute_path).1, file.path)
+  if working_folder is some(folder) and companions.is_empty() {
+    sources.add_folder("", folder, stores)
   }
 
   for companion in companions {
@@ -42,15 +43,25 @@ pub fn gather(
     (folder, name) = locations.split(path)
     if io.stat(companion.path())?.kind != :folder {
       if is_memo(name) { continue }
-      sources.add("{locations.way_down(scene_folder, folder) else ""}{name}", companion.path())
+      sources.add("{way_from(scene, folder) else ""}{name}", companion.path())
     } else {
-      prefix = locations.way_down(scene_folder, "{path}/") else "{name}/"
+      prefix = way_from(scene, "{path}/") else "{name}/"
       sources.add_folder(prefix, companion.path(), stores)
     }
   }
 
   sources.fail_if_file_is_folder()
   sources
+}
+
+// Returns the path down to `folder` from the scene's own folder, or else from its link's.
+fn way_from(scene: [Location], folder: Str) -> Text? {
+  for location in scene {
+    top = locations.split(location.absolute_path).0
+    if locations.way_down(top, folder) is some(way) { return way }
+  }
+
+  none
 }
 
 fn is_memo(path: Str) -> Bool { path.split('/').last() == working.memo_name }

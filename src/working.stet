@@ -5,7 +5,7 @@ import io
 import json { Json }
 import ./bundles
 import ./fallbacks
-import ./locations
+import ./locations { Location }
 import ./messages { warn }
 import ./projects
 import ./records { Digests, SceneName }
@@ -93,21 +93,30 @@ fn take_back(folder: cli.File, name: Str, files: Digests) {
   })
 }
 
-// Returns the memo of the folder that a scene's file is in, if that was opened for this project and
-// scene. A memo that can't be used only gets a warning, since it mustn't stop a save.
-pub fn recall(scene_file: cli.File, project: cli.File, scene: Str) -> Memo? {
-  path: Path = "{scene_file.setting().parent_folder()}/{memo_name}"
-  found = read_memo(path) catch e {
-    warn("can't read {path}, so this isn't saved as a working folder: {e}")
+pub data WorkingFolder { path: Path, memo: Memo }
+
+// Returns the folder that a scene's file is in, if that was opened for this project and scene. If
+// it has no memo, the folder of the file's link is tried. A memo that can't be used only gets a
+// warning, since it mustn't stop a save.
+pub fn recall(scene_file: [Location], project: cli.File, scene: Str) -> WorkingFolder? {
+  for location in scene_file {
+    path: Path = "{location.folder}/{memo_name}"
+    found = read_memo(path) catch e {
+      warn("can't read {path}, so this isn't saved as a working folder: {e}")
+      return none
+    }
+
+    memo = found else continue
+    is_same_project = projects.known_paths(project).any(known => memo.project_paths.has(known))
+    if is_same_project and memo.scene == scene {
+      return WorkingFolder { path: location.folder, memo }
+    }
+
+    what: LogLine = if is_same_project { "the scene {memo.scene}" } else { "another project" }
+    warn("{path} is for {what}, so this isn't saved as a working folder")
     return none
   }
 
-  memo = try found
-  is_same_project = projects.known_paths(project).any(known => memo.project_paths.has(known))
-  if is_same_project and memo.scene == scene { return memo }
-
-  what: LogLine = if is_same_project { "the scene {memo.scene}" } else { "another project" }
-  warn("{path} is for {what}, so this isn't saved as a working folder")
   none
 }
 

@@ -9,11 +9,11 @@ expect_exit 0 "$PROGRAM" --help
 expect_text out usage
 
 # The project, a fallback and the scene are each reached through a link.
-mkdir -p server/film stick local work/maps
+mkdir -p server/film stick local scenes work/maps
 ln -s "$PWD/server/film" film
 ln -s stick usb
-echo one > scene
-ln -s ../scene work/shot.blend
+echo one > scenes/shot
+ln -s ../scenes/shot work/shot.blend
 echo odd > "work/maps/$(printf 'not \377 utf-8\nor one line')"
 : > work/maps/empty
 expect_exit 0 homeward init
@@ -31,11 +31,11 @@ expect_work film/odd/v002
 
 # --if-changed compares those names too. It goes by the bytes, whatever the size and the date say.
 expect_exit 0 save --name timed
-touch -d 2001-01-01 scene
+touch -d 2001-01-01 scenes/shot
 expect_exit 0 save --name timed --if-changed
 expect_text out 'timed is already saved as v001'
-echo ONE > scene
-touch -d 2001-01-01 scene
+echo ONE > scenes/shot
+touch -d 2001-01-01 scenes/shot
 expect_exit 0 save --name timed --if-changed
 expect_work film/timed/v002
 
@@ -56,7 +56,7 @@ rm -r desk
 
 # A watcher that starts while the server is away brings the save home when it's back.
 mv server server-away
-echo two > scene
+echo two > scenes/shot
 expect_exit 0 save --from v1
 expect_text out 'saved shot in a fallback: usb/stranded-'
 timeout 60 "$PROGRAM" -p film -f usb -f local return --every 50ms > watched 2>&1 &
@@ -74,7 +74,7 @@ expect_work film/shot/v002
 
 # It also finds a fallback that was unplugged when it started.
 mv server server-away
-echo three > scene
+echo three > scenes/shot
 mkdir late-away
 expect_exit 0 "$PROGRAM" -p film -f late-away save work/shot.blend work/maps --from v2
 kill $watcher
@@ -146,7 +146,7 @@ expect_saved_from_lost desk ../advert ..
 expect_saved_from_lost 'desk (deleted)' ../advert "$top"
 
 # A limit on file sizes is a failure to report, and not a signal to die of.
-head -c 100000 /dev/zero > scene
+head -c 100000 /dev/zero > scenes/shot
 (ulimit -f 50; expect_exit 1 save --from v4)
 expect_text err 'NOT SAVED'
 is_empty stick
