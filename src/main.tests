@@ -3416,3 +3416,39 @@ test "a stranded save whose scene is named by a link keeps its copy for the new 
     expect holds_work(path, "1")
   })
 }
+
+fn tells_of_later(result: CommandResult, version: Str) -> Bool {
+  result.stderr.lines().any(line => line.contains(version) and line.contains("later"))
+}
+
+test "after a restore, stranded saves go to the side of the version that replaced theirs"
+    with scenarios {
+  in_studio(() => {
+    write_save("film/shot/v001", 1, "ann", "v000")
+    write_save("film/shot/v002", 5, each("bob", "ann"), "v001")
+    first = write_stranded("usb", 3, "ann", "v002")
+    second = write_stranded("usb", 4, "ann", "v002")
+    result = homeward("return")
+    expect result.stdout
+      == "shot is home as v002-side1, from {first}\nshot is home as v002-side2, from {second}\n"
+    expect result.exit_code == 0 and tells_of_later(result, "v002")
+    expect homeward("history shot").stdout.ends_with("""
+      v002-side1 from v002 by ann at 2026-01-01T00:03:00.000Z
+      v002-side2 from v002 by ann at 2026-01-01T00:04:00.000Z
+
+      """)
+
+    expect save_as("ann", "--from v002") == printed("saved shot as v003")
+    expect saved_in("film/shot/v002-side1") == work_of("3")
+    expect saved_in("film/shot/v003") == work_of("one")
+  })
+}
+
+test "a stranded save goes on top of its version if that was saved no later" with scenarios {
+  in_studio(() => {
+    write_two_versions()
+    path = write_stranded("usb", 3, "ann", "v002")
+    change_record("film/shot/v002", "00:02:00Z", each("00:02:00Z", "00:03:00Z"))
+    expect homeward("return") == printed("shot is home as v003, from {path}")
+  })
+}
