@@ -1423,6 +1423,7 @@ type Step =
   | save_from(Artist, Place, Source)
   | add_by_hand(Place, copies_record: Bool)
   | save_over(Place, is_latest: Bool)
+  | restore(Place)
   | toggle_project(Project)
   | toggle_usb
   | bring_home(Project)
@@ -1447,7 +1448,11 @@ data ModelSave {
   maker: Artist? = none,   // who made the save, whatever has been copied by hand since
   saw: Int? = none,        // the work that was opened, if a working folder gave the --from
   repeats: Int? = none,    // the earlier work that its files have
+  is_clock_ahead: Bool = false,
 }
+
+// Orders the saves by the times that `history` shows.
+fn ModelSave.time(self) -> (Bool, Int) { (@is_clock_ahead, @turn) }
 
 fn ModelSave.work(self) -> Int { @edited_in else @repeats else @turn }
 
@@ -1456,7 +1461,7 @@ data ModelFolder { name: Text, opened: Int, opened_side: Int = 0, saw: Int? }
 // `main_line[0]` is v001.
 data ModelScene { main_line: List<ModelSave> = [], sides: List<ModelSave> = [] }
 
-fn ModelScene.arrive(edit self, made: ModelSave) {
+fn ModelScene.arrive(edit self, made: ModelSave, was_stranded: Bool) {
   is_from_main_line = made.opened_side == 0 and made.opened <= @main_line.size
   is_next = is_from_main_line and @main_line[made.opened..].all(other => {
     other.artist == made.artist and other.turn < made.turn
@@ -1466,7 +1471,13 @@ fn ModelScene.arrive(edit self, made: ModelSave) {
   buries_change =
     made.opened == @main_line.size and made.saw is some(saw) and @main_line.last()?.work() != saw
 
-  if is_next and not buries_edit and not buries_change {
+  buries_replacement = was_stranded
+    and @main_line.get(made.opened - 1) is some(base)
+    and base.artist is not none
+    and base.time() > made.time()
+    and made.saw != (base.repeats else base.turn)
+
+  if is_next and not buries_edit and not buries_change and not buries_replacement {
     @main_line.push(made)
   } else {
     @sides.push(made)
@@ -1500,6 +1511,7 @@ data Model {
   working: Map<(Text, Text), ModelFolder> = Map(),  // likewise
   has_project: [Bool; 2] = [true, true],
   has_usb: Bool = true,
+  is_clock_ahead: Bool = false,
 }
 
 fn Model.scene(self, place: Place) -> ModelScene { @scenes.get(place.folder()) else ModelScene {} }
@@ -1509,7 +1521,7 @@ fn Model.can_see(self, made: ModelSave) -> Bool { @has_usb or not made.is_on_usb
 fn Model.return_saves(edit self, is_wanted: fn(ModelSave) -> Bool) {
   found = @stranded.filter(made => @can_see(made) and is_wanted(made))
   for made in found {
-    @scenes.get_or_insert(made.place.folder(), ModelScene {}).arrive(made)
+    @scenes.get_or_insert(made.place.folder(), ModelScene {}).arrive(made, was_stranded: true)
   }
 
   @stranded.retain(made => not found.has(made))
@@ -1536,11 +1548,18 @@ fn Model.save(edit self, turn: Int, artist: Artist, place: Place, source: Source
   @add(ModelSave { turn, artist, place, opened, opened_side })
 }
 
-fn Model.add(edit self, made: ModelSave) {
-  @stranded.push(ModelSave { ..made, maker: made.artist, is_on_usb: @has_usb })
-  if @has_project[Int(made.place.project)] {
-    @return_saves(other => other.artist == made.artist and other.place == made.place)
+fn Model.add(edit self, new: ModelSave) {
+  made = ModelSave {
+    ..new,
+    maker: new.artist,
+    is_on_usb: @has_usb,
+    is_clock_ahead: @is_clock_ahead,
   }
+
+  if not @has_project[Int(made.place.project)] { return @stranded.push(made) }
+
+  @return_saves(other => other.artist == made.artist and other.place == made.place)
+  @scenes.get_or_insert(made.place.folder(), ModelScene {}).arrive(made, was_stranded: false)
 }
 
 fn Model.open_folder(edit self, turn: Int, artist: Artist, place: Place) {
@@ -1681,6 +1700,17 @@ fn Model.save_over(edit self, turn: Int, place: Place, is_latest: Bool) {
   line[number - 1].edited_in = turn
 }
 
+// The scene is restored from a backup that lacks its latest version.
+fn Model.restore(edit self, place: Place) {
+  top = "{@project_folder(place.project)}/{place.scene.name}"
+  edit line = @scenes.get_or_insert(place.folder(), ModelScene {}).main_line
+
+  // The model doesn't track which versions share a record, so those that may are kept.
+  if line.last()?.artist is none { return }
+  on_machine(() => io.remove_tree(below_here("{top}/{version_name(line.size)}")))
+  _ = line.pop()
+}
+
 // Colleagues can still reach a project that's away from this machine.
 fn Model.project_folder(self, project: Project) -> Text {
   if @has_project[Int(project)] { project.name } else { "{project.name}-away" }
@@ -1705,6 +1735,7 @@ fn Model.play(edit self, turn: Int, step: Step) {
     :save_from(artist, place, source) => @save(turn, artist, place, source)
     :add_by_hand(place, copies_record) => @add_by_hand(turn, place, copies_record)
     :save_over(place, is_latest) => @save_over(turn, place, is_latest)
+    :restore(place) => @restore(place)
     :open_folder(artist, place) => @open_folder(turn, artist, place)
     :save_folder(artist, place) => @save_folder(turn, artist, place)
     :save_if_changed(artist, place, age, is_from_folder) =>
@@ -1751,6 +1782,7 @@ fn compare_with_model(steps: [Step], early_steps: Int = 0) {
     scenarios.move_clock(24h * 365)
     for turn, step in steps {
       if turn == early_steps { scenarios.move_clock(-24h * 365) }
+      model.is_clock_ahead = turn < early_steps
       model.play(turn, step)
       model.expect_same_folders()
       scenarios.wait(1s)
@@ -1778,6 +1810,7 @@ fn keep_to(only: Place, steps: [Step]) -> List<Step> {
     :save_from(artist, _, source) => :save_from(artist, only, source)
     :add_by_hand(_, copies_record) => :add_by_hand(only, copies_record)
     :save_over(_, is_latest) => :save_over(only, is_latest)
+    :restore(_) => :restore(only)
     :toggle_project(_) => :toggle_project(only.project)
     :toggle_usb => :toggle_usb
     :bring_home(_) => :bring_home(only.project)
@@ -1824,6 +1857,26 @@ test "so does any run in which a timer saves after each step" (steps: Steps) wit
   }
 
   compare_with_model(timed)
+}
+
+// Nor do they often replace the version that stranded saves came from.
+test "so does any run that begins with a restore" (steps: Steps) with scenarios {
+  shot = Place { project: :film, scene: :shot }
+  early: List<Step> = [
+    :toggle_project(:film),
+    :save(:ann, shot),
+    :open_latest(:ann, shot),
+    :open_folder(:bob, shot),
+    :toggle_project(:film),
+    :save(:ann, shot),
+    :save_folder(:bob, shot),
+    :restore(shot),
+    :toggle_usb,
+    :toggle_project(:film),
+    :save(:bob, shot),
+  ]
+
+  compare_with_model(early + keep_to(shot, steps))
 }
 
 // The wrong clock leaves a version of the scene, and a stranded save of another one.
@@ -3450,5 +3503,79 @@ test "a stranded save goes on top of its version if that was saved no later" wit
     path = write_stranded("usb", 3, "ann", "v002")
     change_record("film/shot/v002", "00:02:00Z", each("00:02:00Z", "00:03:00Z"))
     expect homeward("return") == printed("shot is home as v003, from {path}")
+  })
+}
+
+// Checks that the main line's versions were saved in order, by the times that `history` shows.
+fn expect_no_newer_work_buried() {
+  times = homeward("history shot").stdout
+    .lines()
+    .filter(line => line.starts_with("v") and not line.cut(' ').0.contains("side"))
+    .map(line => copy line.cut_last(' ').1 else panic("{line}"))
+
+  expect times.is_sorted()
+}
+
+test "however my save gets home, it doesn't bury a later version with its version's number"
+    with scenarios {
+  set_time_limit(120s)
+  in_studio(() => {
+    write_two_versions()
+    _ = open_as("ann")
+    from = each("--from v2", "")
+    unplug("film")
+    _ = stranded_path(save_desk("ann", from))
+    plug_in("film")
+
+    // The replacement may have all that I opened, and more.
+    on_machine(() => io.remove_tree("film/shot/v002"))
+    write_work(each("2", "new"))
+    write_file("work/maps/elm.png", "elm")
+    replacer = each("bob", "ann")
+    expect run_command(
+      "-p film save work/shot.blend work/maps --from v1 --artist {replacer}"
+    ).exit_code == 0
+
+    result = homeward(each("return", "save work/shot.blend --artist ann --from v9"))
+    expect has_version("v002-side1") and result.stderr.contains("v002")
+    expect_no_newer_work_buried()
+  })
+}
+
+// The lock stands for a colleague's long save.
+fn while_scene_is_locked<R>(f: fn() -> R) -> R {
+  _lock = on_machine(() => io.lock("film/shot/.homeward-lock"))
+  f()
+}
+
+// Starts a command, and gives it time to get as far as it can.
+fn start(arguments: Str) -> scenarios.HostProcess {
+  run = scenarios.start_command("-p film -f usb -f local {arguments}")
+  scenarios.wait(1s)
+  run
+}
+
+test "a direct save doesn't bury a version that took its version's number as it waited"
+    with scenarios {
+  in_studio(() => {
+    _ = save_as("ann")
+    run = while_scene_is_locked(() => {
+      waiting = start("save work/shot.blend --artist ann --from v2")
+      write_save("film/shot/v002", 2, "bob", "v001")
+      change_record("film/shot/v002", "2026-01-01T00:02:00Z", "{on_machine(() => Clock.now())}")
+      waiting
+    })
+
+    expect run.wait_for_exit(1m) == 0 and run.stdout() == "saved shot as v002-side1\n"
+  })
+}
+
+test "a working folder's save goes on top of just what was opened, whatever its clock said"
+    with scenarios {
+  in_studio(() => {
+    write_two_versions()
+    change_record("film/shot/v002", "2026-01-01", "2099-01-01")
+    _ = open_as("ann")
+    expect each(Route.all).travel().stderr == "" and has_version("v003")
   })
 }
