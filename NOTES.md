@@ -73,6 +73,10 @@
   the save is stranded, or stays so.
 - A save from a side version, or from a version beyond the latest, becomes a side version. A new
   scene comes from v000, so its side versions are v000-side1 and so on.
+- A stranded save goes to the side if the version that it came from, whoever's that is, was saved
+  after it, by the times in `history`. Standard error names the version and says "later". So does a
+  direct save, unless that time is in the future. Neither does if a working folder gave the version,
+  and its record lists just what was opened. A version that was made by hand has no time.
 - A save is known to be home by its record. If that version or its record is lost while the fallback
   copy is still there, the save comes home again.
 - A fallback copy that has been edited is kept and reported, and doesn't come home. One with an

@@ -59,6 +59,7 @@ pub type Scene {
   homes: Map<Uuid, Text>,                 // the name of the version that each save became
   pub readonly added: Set<Uuid> = Set(),  // the saves that were added under this lock
 }
+  claim @history.size == @stored.size
 
 pub spec fn Scene.has_save(self, id: Uuid) -> Bool { @homes.has(id) }
 
@@ -243,17 +244,23 @@ pub fn history_of(stored: [Stored], scene: Str) -> List<Entry> {
   })
 }
 
+// How a save gets to the project.
+pub type Arrival = direct(now: Moment) | stranded
+
 // Adds a save as a new version, durably.
 pub fn Scene.add(
   edit self,
   record: Record,
+  arrival: Arrival,
   open_source: fn(Str) -> io.File fails io.Error,
 ) -> Version {
   proved require record.scene == @name
 
-  // The save goes where `place` says, or to the side if the latest version couldn't be verified.
+  // The save goes where `place` says, or to the side if the latest version couldn't be verified or
+  // the one that it came from has been replaced.
   claim if succeeds {
-    if has_failed_check() {
+    is_diverted = has_failed_check() or (old self).has_replacement(record, arrival)
+    if is_diverted {
       result.side > 0
         and result.number == record.origin.came_from.number
         and every entry in old @history { entry.version != result }
@@ -280,6 +287,15 @@ pub fn Scene.add(
     }
   }
 
+  // A stranded --from save never joins the main line if `history` dates that version after it.
+  claim if succeeds and result.side == 0 and arrival is :stranded and record.opened_files is none {
+    every at, each in old @stored {
+      if each.version == record.origin.came_from and (old @history)[at].origin is not none {
+        each.record is none or (each.record is some(base) and base.saved_at <= record.saved_at)
+      }
+    }
+  }
+
   claim if succeeds { bundles.has_no_failed_sync() }
 
   // It counts in the history for the next one.
@@ -302,17 +318,22 @@ pub fn Scene.add(
     if (old self).has_save(id) { @has_save(id) }
   }
 
+  base = record.origin.came_from
   var version = history.place(@history, record.origin), warning: LogLine? = none
   if version.is_main() {
-    (latest, base) = (Version { number: version.number - 1 }, record.origin.came_from)
+    latest = Version { number: version.number - 1 }
     if latest != base {
       warning = @find_edit(latest)
     } else if record.opened_files is some(opened) {
       warning = @find_edit_since_opening(latest, opened)
     }
-
-    if warning is not none { version = history.next_side(@history, base) }
   }
+
+  if warning is none and @has_replacement(record, arrival) {
+    warning = "{base} of {@name} was saved later than this save, which can't have come from it"
+  }
+
+  if warning is not none and version.is_main() { version = history.next_side(@history, base) }
 
   bundles.deposit(@folder, "{version}", record, open_source)
   if warning is some(line) { warn(line) }
@@ -321,6 +342,23 @@ pub fn Scene.add(
   @homes[record.id] = "{version}"
   @added.add(record.id)
   version
+}
+
+// Returns true if the version that a save names as its origin is a later one with that number, as
+// after a restore from a backup. One that was made by hand has no time.
+fn Scene.has_replacement(self, save: Record, arrival: Arrival) -> Bool {
+  for at, each in @stored {
+    if each.version != save.origin.came_from or @history[at].origin is none { continue }
+    base = each.record else continue
+
+    // It may be known to be what was opened, or to have had a clock that was ahead.
+    is_clock_wrong = arrival is :direct(now) and base.saved_at > now
+    if base.saved_at > save.saved_at and base.files != save.opened_files and not is_clock_wrong {
+      return true
+    }
+  }
+
+  false
 }
 
 spec fn has_failed_check() -> Bool {

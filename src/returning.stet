@@ -223,7 +223,7 @@ fn ensure_home(edit scene: Scene, save: Stranded, bundle: io.Folder) -> Text {
   claim scene.name == old scene.name
 
   if scene.home_of(save.record) is some(version) { return version }
-  "{scene.add(save.record, name => bundle.open(name))}"
+  "{scene.add(save.record, :stranded, name => bundle.open(name))}"
 }
 
 data InUse {}

@@ -122,7 +122,7 @@ fn save_at_home(project: Path, edit record: Record, files: Sources) -> Version {
   claim if succeeds { bundles.has_no_failed_sync() }
 
   // It's stamped later than each of the artist's main versions since the one that was opened, too.
-  claim before projects.Scene.add(scene, attempt, _) {
+  claim before projects.Scene.add(scene, attempt, _, _) {
     every entry in scene.history {
       is_since = entry.version.side == 0 and entry.version.number > attempt.origin.came_from.number
       if is_since and entry.origin is some(other) { is_after(attempt.origin, other) }
@@ -131,5 +131,5 @@ fn save_at_home(project: Path, edit record: Record, files: Sources) -> Version {
 
   var scene = projects.lock_scene(projects.open(project), record.scene)
   stamp_after(edit record.origin, history.origins_since(scene.history, record.origin.came_from))
-  scene.add(record, name => files.open(name))
+  scene.add(record, :direct(Clock.now()), name => files.open(name))
 }
