@@ -3579,3 +3579,24 @@ test "a working folder's save goes on top of just what was opened, whatever its 
     expect each(Route.all).travel().stderr == "" and has_version("v003")
   })
 }
+
+// The artist adds a texture, and then saves a scene that uses it.
+fn add_elm() {
+  write_file("work/maps/elm.png", "elm")
+  write_file("work/shot.blend", "uses maps/elm.png")
+}
+
+test "a save that first brings a stranded one home has the new scene's new texture" with scenarios {
+  in_studio(() => {
+    write_save("film/shot/v001", 1, "ann", "v000")
+    _ = write_stranded("usb", 2, "ann", "v001")
+    run = while_scene_is_locked(() => {
+      waiting = start("save work/shot.blend work/maps --artist ann --from v1")
+      add_elm()
+      waiting
+    })
+
+    expect run.wait_for_exit(1m) == 0 and run.stdout().ends_with("saved shot as v003\n")
+    expect saved_in("film/shot/v003") == contents_of("work")
+  })
+}
