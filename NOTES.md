@@ -10,8 +10,9 @@
 
 ## Rules that must always hold
 1. If any of my folders can take my save, it's saved, in the first one that can.
-2. If I'm told "saved" or "already saved", one folder holds my scene and all its companions, synced.
-   An attempt in which any sync failed doesn't count.
+2. If I'm told "saved" or "already saved", one folder holds my scene and all its companions as they
+   stood together, however I named the scene, and synced. An attempt in which any sync failed doesn't
+   count.
 3. Nobody ever sees half of a save.
 4. No version is ever overwritten, and my save never becomes the latest on top of a colleague's
    version that it didn't come from, or on top of my own newer work. But if the clock goes back
@@ -58,8 +59,11 @@
   file.
 - If a companion folder holds one of the given fallbacks, the project, or this scene's folder in it,
   the saves that are kept there are left out, with a warning.
-- Nothing is saved if a companion is missing or changes during the save, or if a companion folder
-  has a link or a pipe in it. A link on the command line is followed.
+- Nothing is saved if a companion is missing, or if a companion folder has a link or a pipe in it.
+  A link on the command line is followed.
+- If my files change while a save waits, brings stranded ones home or tries another folder, it takes
+  them as they then are. It may be refused if they change as they're first read. A change as they're
+  read again or copied, or as the latest version is checked just before that, gets one more try.
 - If two files would have one name, or a file and a folder with files in it would, the save is
   refused before any folder is tried.
 - A version with no readable record, with another scene's, or with the same record as another, was

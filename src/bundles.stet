@@ -290,8 +290,8 @@ pub fn discard<E>(parent: io.Folder, name: Str, last_check: fn() fails E) {
   // A name that's given back is synced, or after a power cut a sweep could delete the bundle.
   claim before io.Folder.rename_new(_, _, to, durable, _) { durable or is_scratch(to) }
 
-  claim before io.Folder.remove_tree {
-    io.Folder.rename_new returned _ and are_renames_synced(parent)
+  claim before io.Folder.remove_tree(_, removed, _) {
+    is_scratch(removed) and io.Folder.rename_new returned _ and are_renames_synced(parent)
   }
 
   scratch = new_scratch_name()

@@ -13,8 +13,7 @@ import ./projects
 import ./records { Record, SceneName }
 import ./returning
 import ./saving
-import ./sources
-import ./stores
+import ./snapshots
 import ./surveys
 import ./unchanged
 import ./versions { Version }
@@ -154,51 +153,45 @@ fn save(
 ) {
   claim succeeds == (saving.save returned _ or unchanged.find_same returned some(_))
 
-  // Only --if-changed skips a save. It compares the digests of the files that it would save, once
-  // the stranded saves have had their turn, and it adds no save if they're the same.
+  // Only --if-changed skips a save. It compares the files once the stranded saves have had their
+  // turn, and it adds no save if they're the same.
   claim if not options.if_changed { unchanged.find_same never called }
-  claim before unchanged.find_same(_, _, record) {
-    returning.catch_up returned _
-      and any sources.Sources.digests returned digests { record.files == digests }
-  }
-
+  claim before unchanged.find_same { returning.catch_up returned _ }
   claim before saving.save { unchanged.find_same never returned some(_) }
 
-  // A --from wins. Without one, a save takes both its working folder's version and its comparison.
-  claim before saving.save(_, _, record, _) {
-    any working.recall returned folder {
-      if options.came_from is some(given) {
-        record.origin.came_from == given and record.opened_files is none
-      } else if folder?.memo is some(opened) {
-        record.origin.came_from == opened.came_from and record.opened_files == opened.opened_files
-      } else {
-        record.origin.came_from == versions.blank and record.opened_files is none
-      }
-    }
-  }
+  // However often the files are read, it's for the --from that was given.
+  claim before snapshots.read(request) { request.came_from == options.came_from }
 
   name = options.name else default_scene_name(scene)
-  scene_file = locations.locate(scene)
-  folder = working.recall(scene_file, project, name)
-  memo = folder?.memo
-  files = sources.gather(scene_file, companions, stores.find(project, name, spares), folder?.path)
   artist = options.artist else default_artist()
-  came_from = options.came_from else memo?.came_from else versions.blank
-  opened_files = if options.came_from is none { memo?.opened_files } else { none }
+  var snapshot = snapshots.read(snapshots.Request {
+    project,
+    spares,
+    scene_file: scene,
+    companions,
+    scene: name,
+    artist,
+    came_from: options.came_from,
+  })
+
+  snapshot.files.warn_of_left_out()
   returning.catch_up(project, spares, name, artist, [scene] + companions)
 
-  home = locations.absolute(project.text())
-  record = saving.new_record(home, name, artist, came_from, opened_files, files)
-  if options.if_changed and unchanged.find_same(project, spares, record) is some(same) {
+  if options.if_changed and unchanged.find_same(project, spares, edit snapshot) is some(same) {
     return match same {
-      :stored(version) => say("{record.scene} is already saved as {version.name}")
-      :stranded(stranded) => say("{record.scene} is already saved in a fallback: {stranded.path()}")
+      :stored(version) => say("{name} is already saved as {version.name}")
+      :stranded(stranded) => say("{name} is already saved in a fallback: {stranded.path()}")
     }
   }
 
-  match saving.save(project.path(), spares, record, files) {
-    :at_home(version) => say("saved {record.scene} as {version}")
-    :stranded(path) => say("saved {record.scene} in a fallback: {path}")
+  // A change as the files are copied gets one more try. Files that never rest would get no end.
+  saved = saving.save(project.path(), spares, edit snapshot) catch snapshots.Changed(_) {
+    saving.save(project.path(), spares, edit snapshot)
+  }
+
+  match saved {
+    :at_home(version) => say("saved {name} as {version}")
+    :stranded(path) => say("saved {name} in a fallback: {path}")
   }
 }
 

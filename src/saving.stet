@@ -1,41 +1,13 @@
 // Makes one save, in the first folder that can hold it.
 import cli
-import uuid
 import ./bundles
 import ./fallbacks
-import ./history { Origin, Stamp }
+import ./history { Origin }
 import ./messages { warn }
 import ./projects
-import ./records { Digests, Record, SceneName }
-import ./sources { Sources }
+import ./records { Record }
+import ./snapshots { Snapshot }
 import ./versions { Version }
-
-pub fn new_record(
-  project: Str,
-  scene: SceneName,
-  artist: Str,
-  came_from: Version,
-  opened_files: Digests?,
-  files: Sources,
-) -> Record {
-  now = Clock.now()
-  stamp = Stamp.of(now.micros()) else 0  // A clock that's before 1970 mustn't stop a save.
-  Record {
-    id: uuid.v4(Random.bytes(16)),
-    project,
-    scene,
-    origin: Origin { artist, stamp, came_from },
-    saved_at: now,
-    files: files.digests(),
-    opened_files,
-  }
-}
-
-// Pass only the saves that this one has to follow. A stamp from a clock that was ahead is handed on
-// to the save, which then looks newer than any later one that can't see it.
-fn stamp_after(edit origin: Origin, earlier: [Origin]) {
-  origin.stamp = history.stamp_after(earlier, origin.artist, origin.stamp)
-}
 
 pub type Saved = at_home(Version) | stranded(path: Text)
 
@@ -55,37 +27,40 @@ spec fn is_after(save: Origin, other: Origin) -> Bool {
   other.artist != save.artist or other.stamp < save.stamp or other.stamp == Int.max_value()
 }
 
-// Every attempt has the same record. So if a failed one can't be taken back, the two copies are
-// still one save, which comes home once.
-pub fn save(project: Path, spares: [cli.File], take record: Record, files: Sources) -> Saved {
+// Every attempt has the same record, unless the files have changed. So if a failed one can't be
+// taken back, the two copies are still one save, which comes home once.
+pub fn save(project: Path, spares: [cli.File], edit snapshot: Snapshot) -> Saved {
   // It reports success exactly when a folder has taken the save, and it tries no more after that.
   claim succeeds == (bundles.deposit returned _)
   claim before bundles.deposit { not bundles.deposit returned _ }
 
-  // It only gives up once it has tried the project and every fallback.
-  claim before fallbacks.strand { save_at_home failed }
-  claim if fails {
-    save_at_home called and fallbacks.strand.calls.size == spares.size
+  // It only gives up on the folders once it has tried the project and every fallback.
+  claim before save_in_fallback { save_at_home failed }
+  claim if not fails snapshots.Changed and fails {
+    save_at_home called and save_in_fallback.calls.size == spares.size
   }
 
   // The fallbacks are tried in the order given, each once the one before it has failed.
-  claim before fallbacks.strand(path, _, _) {
-    turn = fallbacks.strand.calls.size
+  claim before save_in_fallback(path, _, _) {
+    turn = save_in_fallback.calls.size
     turn < spares.size
       and identical(path, spares[turn].path())
-      and fallbacks.strand never returned _
+      and save_in_fallback never returned _
   }
 
   // The result says where the save is.
   claim if succeeds {
     match result {
       :at_home(version) => any save_at_home returned added { added == version }
-      :stranded(path) => any fallbacks.strand returned stored { stored == path }
+      :stranded(path) => any save_in_fallback returned stored { stored == path }
     }
   }
 
-  // Each attempt is of this save, and only its stamp may differ.
-  claim before bundles.deposit(_, _, attempt, _) { is_restamped(attempt, old record) }
+  // Each attempt is of this save or of its files as they were read again, with a stamp no earlier.
+  claim before bundles.deposit(_, _, attempt, _) {
+    is_restamped(attempt, old snapshot.record)
+      or any snapshots.read returned again { is_restamped(attempt, again.record) }
+  }
 
   // It's stamped later than each of the artist's saves of the scene that it found in the fallbacks.
   claim before bundles.deposit(_, _, attempt, _) {
@@ -97,17 +72,24 @@ pub fn save(project: Path, spares: [cli.File], take record: Record, files: Sourc
   }
 
   // A fallback that can't be read mustn't stop the save. The clock then has to keep the order.
-  waiting = fallbacks.discover(spares).saves.filter(each => each.record.scene == record.scene)
-  stamp_after(edit record.origin, waiting.map(each => each.record.origin))
+  waiting = fallbacks.discover(spares).saves
+    .filter(each => each.record.scene == snapshot.record.scene)
+    .map(each => each.record.origin)
 
   {
-    return :at_home(save_at_home(project, edit record, files))
+    return :at_home(save_at_home(project, edit snapshot, waiting))
   } catch e {
+    if e is snapshots.Changed(changed) { fail changed }
     warn("can't save in the project: {e}")
   }
 
   for spare in spares {
-    path = fallbacks.strand(spare.path(), record, name => files.open(name)) catch e {
+    invariant identical(snapshot.request, old snapshot.request)
+    invariant is_restamped(snapshot.record, old snapshot.record)
+      or any snapshots.read returned again { is_restamped(snapshot.record, again.record) }
+
+    path = save_in_fallback(spare.path(), edit snapshot, waiting) catch e {
+      if e is snapshots.Changed(changed) { fail changed }
       warn("can't save in a fallback: {e}")
       continue
     }
@@ -118,8 +100,12 @@ pub fn save(project: Path, spares: [cli.File], take record: Record, files: Sourc
   fail NoFolderLeft {}
 }
 
-fn save_at_home(project: Path, edit record: Record, files: Sources) -> Version {
+fn save_at_home(project: Path, edit snapshot: Snapshot, waiting: [Origin]) -> Version {
   claim if succeeds { bundles.has_no_failed_sync() }
+
+  // The files are listed again once the wait for the scene's lock is over.
+  claim before snapshots.Snapshot.refresh { projects.lock_scene returned _ }
+  claim before bundles.deposit { snapshots.Snapshot.refresh returned _ }
 
   // It's stamped later than each of the artist's main versions since the one that was opened, too.
   claim before projects.Scene.add(scene, attempt, _, _) {
@@ -129,7 +115,26 @@ fn save_at_home(project: Path, edit record: Record, files: Sources) -> Version {
     }
   }
 
-  var scene = projects.lock_scene(projects.open(project), record.scene)
-  stamp_after(edit record.origin, history.origins_since(scene.history, record.origin.came_from))
-  scene.add(record, :direct(Clock.now()), name => files.open(name))
+  var scene = projects.lock_scene(projects.open(project), snapshot.record.scene)
+  snapshot.refresh()
+  since = history.origins_since(scene.history, snapshot.record.origin.came_from)
+  snapshot.stamp_after(waiting + since)
+  snapshot.copy_by(() => {
+    scene.add(snapshot.record, :direct(Clock.now()), name => snapshot.files.open(name))
+  })
+}
+
+fn save_in_fallback(path: Path, edit snapshot: Snapshot, waiting: [Origin]) -> Text {
+  claim before bundles.deposit { snapshots.Snapshot.refresh returned _ }
+
+  // Unless the files have changed, it tries this folder once, and the result is that attempt's.
+  claim before fallbacks.strand(folder, _, _) { identical(folder, path) }
+  claim fails snapshots.Changed or fallbacks.strand.calls.size == 1
+  claim if succeeds {
+    any fallbacks.strand returned stored { stored == result }
+  }
+
+  snapshot.refresh()
+  snapshot.stamp_after(waiting)
+  snapshot.copy_by(() => fallbacks.strand(path, snapshot.record, name => snapshot.files.open(name)))
 }

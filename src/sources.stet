@@ -3,14 +3,31 @@ import cli
 import error
 import file_details
 import io
+import system { FileTime }
 import ./locations { Location }
 import ./messages { warn }
 import ./records
 import ./stores { Stores }
 import ./working
 
-// Each file, by its path in the save.
-pub type Sources { paths: Map<Text, Path> }
+pub type Sources {
+  choice: Choice,
+  files: Map<Text, Source> = Map(),  // by path in the save
+  with_saves: List<Path> = [],       // the folders whose earlier saves were left out
+}
+
+data Choice {
+  scene: List<Location>,
+  companions: List<cli.File>,
+  stores: Stores,
+  working_folder: Path?,
+}
+
+// A file that's missing has no state, and fails when it's read.
+data Source { path: Path, state: State? }
+
+// A program can put back a file's modification time, but not the time of its last change.
+data State { inode: Int, size: Int, modified: FileTime, changed: FileTime }
 
 pub data NameClash { name: Text }
 
@@ -32,7 +49,7 @@ pub fn gather(
     fail error.other("{as_named.path} never goes into a save")
   }
 
-  var sources = Sources { paths: Map() }
+  var sources = Sources { choice: Choice { scene, companions, stores, working_folder } }
   sources.add(locations.split(as_named.absolute_path).1, file.path)
   if working_folder is some(folder) and companions.is_empty() {
     sources.add_folder("", folder, stores)
@@ -68,11 +85,11 @@ fn is_memo(path: Str) -> Bool { path.split('/').last() == working.memo_name }
 
 // No name can be both a file and a folder that leads to another.
 fn Sources.fail_if_file_is_folder(self) {
-  for name, _ in @paths {
+  for name, _ in @files {
     for at, byte in name.bytes {
       if byte != '/' { continue }
       folder = name[..at]
-      if folder == records.file_name or @paths.has(folder) { fail NameClash { name: folder } }
+      if folder == records.file_name or @files.has(folder) { fail NameClash { name: folder } }
     }
   }
 }
@@ -86,7 +103,7 @@ fn Sources.add_folder(edit self, prefix: Str, folder: Path, stores: Stores) {
     not is_save
   })
 
-  if has_saves { warn("leaving out the earlier saves that are in {folder}") }
+  if has_saves { @with_saves.push(folder) }
   for entry in entries {
     name = "{prefix}{entry.name}"
     if is_memo(name) { continue }
@@ -101,21 +118,41 @@ fn Sources.add_folder(edit self, prefix: Str, folder: Path, stores: Stores) {
 }
 
 fn Sources.add(edit self, name: Str, path: Path) {
-  if @paths.get(name) is some(earlier) {
-    if io.is_same_file(earlier, path) { return }
+  if @files.get(name) is some(earlier) {
+    if io.is_same_file(earlier.path, path) { return }
     fail NameClash { name }
   }
 
   if name == records.file_name { fail NameClash { name } }
-  @paths[name] = path
+  state = file_details.metadata(path, follow: true).map(found => State {
+    inode: found.inode,
+    size: found.size,
+    modified: found.modified,
+    changed: found.changed,
+  })
+
+  @files[name] = Source { path, state }
+}
+
+pub fn Sources.warn_of_left_out(self) {
+  for folder in @with_saves { warn("leaving out the earlier saves that are in {folder}") }
+}
+
+// Lists the files again, and returns true if none has come, gone or been changed.
+pub fn Sources.are_unchanged(self) -> Bool {
+  Choice { scene, companions, stores, working_folder } = @choice
+  now = gather(scene, companions, stores, working_folder) catch _ { return false }
+  now.files.size == @files.size
+    and @files.all((name, file) => now.files.get(name) is some(same) and same.state == file.state)
 }
 
 pub fn Sources.open(self, name: Str) -> io.File {
-  file_details.open_regular_file(@paths.get(name) else panic("the name is one of the sources"))
+  file = @files.get(name) else panic("the name is one of the sources")
+  file_details.open_regular_file(file.path)
 }
 
 pub fn Sources.digests(self) -> records.Digests {
   var digests = Map<Text, Text>()
-  for name, _ in @paths { digests[name] = records.digest(@open(name)) }
+  for name, _ in @files { digests[name] = records.digest(@open(name)) }
   digests
 }

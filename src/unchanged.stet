@@ -6,11 +6,13 @@ import ./fallbacks
 import ./messages { warn }
 import ./projects
 import ./records { Record }
+import ./snapshots { Snapshot }
+import ./sources
 import ./surveys { Found, Survey }
 
 // Returns the artist's last save if that holds just the files of the new one. If there's any doubt
 // it returns none, and leaves it to the new save to report what's wrong.
-pub fn find_same(project: cli.File, spares: [cli.File], new: Record) -> Found? {
+pub fn find_same(project: cli.File, spares: [cli.File], edit new: Snapshot) -> Found? {
   // It opens, locks and syncs, and changes no file.
   claim never uses files except [
     files.read,
@@ -23,15 +25,16 @@ pub fn find_same(project: cli.File, spares: [cli.File], new: Record) -> Found? {
   // The answer is the last save, and that has been confirmed with just the new one's files.
   claim if result is some(same) {
     any surveys.Survey.last_save(_, artist, came_from) returned found {
-      artist == new.origin.artist
-        and came_from == new.origin.came_from
+      artist == new.record.origin.artist
+        and came_from == new.record.origin.came_from
         and identical(found, some(same))
     }
   }
 
+  claim if result is not none { last sources.Sources.are_unchanged returned true }
   claim if result is some(same) {
     any confirm(_, _, confirmed, record) returned _ {
-      identical(confirmed, same) and record.files == new.files
+      identical(confirmed, same) and record.files == new.record.files
     }
   }
 
@@ -45,16 +48,17 @@ pub fn find_same(project: cli.File, spares: [cli.File], new: Record) -> Found? {
   }
 
   {
-    survey = survey_between_saves(project, spares, new.scene)
+    survey = survey_between_saves(project, spares, new.record.scene)
     if has_gaps(survey) { return none }
 
-    last = try survey.last_save(new.origin.artist, new.origin.came_from)
+    new.refresh()
+    last = try survey.last_save(new.record.origin.artist, new.record.origin.came_from)
     record = match last {
       :stored(version) => try survey.record_of(version)
       :stranded(save) => save.record
     }
 
-    if record.files != new.files { return none }
+    if record.files != new.record.files { return none }
     confirm(project.path(), survey, last, record)
     last
   } catch _ {

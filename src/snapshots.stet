@@ -1,0 +1,116 @@
+// The artist's files as they stood together at one moment, and the record of that. A save may wait
+// a long time for its turn, and the artist works on meanwhile.
+import cli
+import io
+import uuid
+import ./bundles
+import ./history { Origin, Stamp }
+import ./locations
+import ./records { Record, SceneName }
+import ./sources { Sources }
+import ./stores
+import ./versions { Version }
+import ./working
+
+// What the artist asked to have saved.
+pub data Request {
+  project: cli.File,
+  spares: List<cli.File>,
+  scene_file: cli.File,
+  companions: List<cli.File>,
+  scene: SceneName,
+  artist: Text,
+  came_from: Version?,  // none unless it was given
+}
+
+pub type Snapshot {
+  pub readonly request: Request,
+  pub readonly files: Sources,
+  pub readonly record: Record,
+}
+  claim @record.scene == @request.scene
+
+pub data Changed { problem: LogLine? = none }  // why they couldn't be read again
+
+pub Changed is Shown {
+  fn text(self) -> LogLine { @problem else "the files kept changing as they were read" }
+}
+
+// Lists the files and reads them. They may change between the two, so refresh it before using it.
+pub fn read(request: Request) -> Snapshot {
+  claim if succeeds {
+    identical(result.request, request) and any sources.Sources.digests(files) returned digests {
+      identical(files, result.files) and result.record.files == digests
+    }
+  }
+
+  // A --from wins. Without one, a save takes both its working folder's version and its comparison.
+  claim if succeeds {
+    any working.recall returned folder {
+      record = result.record
+      if request.came_from is some(given) {
+        record.origin.came_from == given and record.opened_files is none
+      } else if folder?.memo is some(opened) {
+        record.origin.came_from == opened.came_from and record.opened_files == opened.opened_files
+      } else {
+        record.origin.came_from == versions.blank and record.opened_files is none
+      }
+    }
+  }
+
+  Request { project, spares, companions, scene, artist, .. } = request
+  scene_file = locations.locate(request.scene_file)
+  folder = working.recall(scene_file, project, scene)
+  files = sources.gather(scene_file, companions, stores.find(project, scene, spares), folder?.path)
+
+  now = Clock.now()
+  stamp = Stamp.of(now.micros()) else 0  // A clock that's before 1970 mustn't stop a save.
+  came_from = request.came_from else folder?.memo.came_from else versions.blank
+  record = Record {
+    id: uuid.v4(Random.bytes(16)),
+    project: locations.absolute(project.text()),
+    scene,
+    origin: Origin { artist, stamp, came_from },
+    saved_at: now,
+    files: files.digests(),
+    opened_files: if request.came_from is none { folder?.memo.opened_files } else { none },
+  }
+
+  Snapshot { request: copy request, files, record }
+}
+
+// Makes sure that the files are as they were before they were read, so that they stood together.
+// If they've changed, it reads them again, as a new save.
+pub fn Snapshot.refresh(edit self) {
+  claim if succeeds {
+    last sources.Sources.are_unchanged(files) returned true and identical(files, @files)
+  }
+
+  claim identical(@request, old @request)
+  claim identical(self, old self) or any read returned again { identical(self, again) }
+
+  if @files.are_unchanged() { return }
+  self = read(@request) catch e { fail Changed { problem: "{e}" } }
+  if not @files.are_unchanged() { fail Changed {} }
+}
+
+// Pass only the saves that this one has to follow. A stamp from a clock that was ahead is handed on
+// to the save, which then looks newer than any later one that can't see it.
+pub fn Snapshot.stamp_after(edit self, earlier: [Origin]) {
+  @record.origin.stamp = history.stamp_after(earlier, @record.origin.artist, @record.origin.stamp)
+}
+
+// Runs an attempt to copy the files, and doesn't let a folder take the blame if they've changed.
+pub fn Snapshot.copy_by<R, E>(self, attempt: fn() -> R fails E | io.Error | bundles.Mismatch) -> R {
+  attempt() catch e {
+    may_be_change = match e {
+      bundles.Mismatch(_) => true
+      // A file is busy if it's replaced or removed just as it's opened.
+      io.Error(cause) => bundles.counts_as_edit(cause) or cause.reason is :busy
+      else => false
+    }
+
+    if may_be_change and not @files.are_unchanged() { fail Changed {} }
+    fail e
+  }
+}
