@@ -3695,3 +3695,29 @@ test "however often my files change while a save waits, it's made" with scenario
     expect states.has(files_of(CommandResult { stdout: run.stdout() }))
   })
 }
+
+// Saves v001, and opens it into the folders d1 and d2.
+fn open_two_folders() {
+  _ = save_as("ann")
+  for folder in ["d1", "d2"] {
+    expect homeward("open shot {folder} --artist ann").exit_code == 0
+  }
+}
+
+test "a slow save doesn't go on top of one that I began later" with scenarios {
+  in_studio(() => {
+    open_two_folders()
+    write_file("d1/shot.blend", "older")
+    write_file("d2/shot.blend", "newer")
+    (older, newer) = sim.pause_at_file_operation(
+      30,  // It's reading its files.
+      1m,
+      () => homeward("save d1/shot.blend --artist ann"),
+      _ => homeward("save d2/shot.blend --artist ann"),
+    )
+
+    expect newer == printed("saved shot as v002") and older == printed("saved shot as v001-side1")
+    expect read_file("film/shot/v002/shot.blend") == "newer"
+    expect read_file("film/shot/v001-side1/shot.blend") == "older"
+  })
+}
