@@ -3721,3 +3721,129 @@ test "a slow save doesn't go on top of one that I began later" with scenarios {
     expect read_file("film/shot/v001-side1/shot.blend") == "older"
   })
 }
+
+// Which of two saves finds the project away.
+type Away = neither | older | newer | both
+
+// The older save is paused before each of its file operations in turn, while the artist saves
+// again.
+fn expect_newest_on_top(is_one_folder: Bool, options: Str, operations: Int) {
+  in_studio(() => {
+    open_two_folders()
+    write_file("d1/shot.blend", "1")
+    away = each(Away.all)
+    if away is :older | :both { unplug("film") }
+
+    operation = each(1..=operations)
+    (older, newer) = sim.pause_at_file_operation(
+      operation,
+      1m,
+      () => homeward("save d1/shot.blend --artist ann {options}"),
+      _ => {
+        scenarios.wait(1s)
+        if away is :older { plug_in("film") } else if away is :newer { unplug("film") }
+        folder = if is_one_folder { "d1" } else { "d2" }
+        write_file("{folder}/maps/elm.png", "elm")
+        write_file("{folder}/shot.blend", "2")
+        run = start("save {folder}/shot.blend --artist ann")
+        if away is :older { unplug("film") } else if away is :newer { plug_in("film") }
+        run
+      },
+    )
+    if operation == operations { expect newer is none }  // So no operation was left out.
+
+    run = newer else return
+    expect run.wait_for_exit(1m) == 0 and not run.stdout().contains("side")
+    if away is :older | :both { plug_in("film") }
+    expect homeward("return").exit_code == 0
+
+    versions = names_in("film/shot")
+    latest = versions.last_where(name => not name.contains("side")) else panic("no version")
+    expect saved_in("film/shot/{latest}") == opened_in(if is_one_folder { "d1" } else { "d2" })
+    if not is_one_folder {
+      expect older.exit_code == 0
+      expect versions.count(name => read_file("film/shot/{name}/shot.blend") == "1") == 1
+    }
+  })
+}
+
+test "however two of my saves overlap, both are kept and the newer is the latest" with scenarios {
+  set_time_limit(120s)
+  expect_newest_on_top(is_one_folder: false, "", 160)
+}
+
+test "so is the newer if the older is a timer's, from the same folder" with scenarios {
+  set_time_limit(120s)
+  expect_newest_on_top(is_one_folder: true, "--if-changed", 220)
+}
+
+test "a timer and a save by hand that wait for the lock leave the new texture on top"
+    with scenarios {
+  in_studio(() => {
+    open_two_folders()
+    runs = while_scene_is_locked(() => {
+      timer = start("save d1/shot.blend --artist ann --if-changed")
+      write_file("d1/maps/elm.png", "elm")
+      by_hand = start("save d1/shot.blend --artist ann")
+      scenarios.wait(10ms * each(0..20))  // This varies which of them gets the lock.
+      [timer, by_hand]
+    })
+
+    expect runs.all(run => run.wait_for_exit(1m) == 0 and not run.stdout().contains("side"))
+    expect names_in("film/shot")[1..].all(name => saved_in("film/shot/{name}") == opened_in("d1"))
+  })
+}
+
+test "a save that's held up and finds newer files isn't buried by one that began after it"
+    with scenarios {
+  set_time_limit(120s)
+  in_studio(() => {
+    open_two_folders()
+    unplug("film")
+    _ = sim.pause_at_file_operation(
+      each(1..=60),
+      1m,
+      () => homeward("save d1/shot.blend --artist ann"),
+      _ => {
+        write_file("d1/shot.blend", "2")
+        expect start("save d1/shot.blend --artist ann").exit_code() == 0
+        write_file("d1/shot.blend", "3")
+      },
+    )
+
+    plug_in("film")
+    expect homeward("return").exit_code == 0
+    scenes = names_in("film/shot")[1..].map(name => read_file("film/shot/{name}/shot.blend"))
+    expect scenes == ["2", "3"] or scenes == ["2"]
+  })
+}
+
+type Meanwhile = edit_before | mode_after | edit_after | removal_after
+
+test "a save that has to read its files again is as new as their last edit" with scenarios {
+  set_time_limit(120s)
+  in_studio(() => {
+    open_two_folders()
+    write_file("d2/shot.blend", "from d2")
+    meanwhile = each(Meanwhile.all)
+    runs = while_scene_is_locked(() => {
+      first = start("save d1/shot.blend --artist ann")
+      if meanwhile is :edit_before { write_file("d1/shot.blend", "from d1") }
+      scenarios.wait(10ms * each(1..10))  // This varies which of them gets the lock.
+      second = start("save d2/shot.blend --artist ann")
+      match meanwhile {
+        :edit_before => {}
+        :mode_after => on_machine(() => file_details.chmod("d1/shot.blend", 0o600))
+        :edit_after => write_file("d1/shot.blend", "from d1")
+        :removal_after => scenarios.remove_file("d1/maps/oak.png")
+      }
+
+      [first, second]
+    })
+
+    expect runs.all(run => run.wait_for_exit(1m) == 0)
+    latest = names_in("film/shot").last() else panic("no version")
+    expect saved_in("film/shot/{latest}")
+      == opened_in(if meanwhile is :edit_before | :mode_after { "d2" } else { "d1" })
+  })
+}
