@@ -15,11 +15,11 @@
    count.
 3. Nobody ever sees half of a save.
 4. No version is ever overwritten, and my save never becomes the latest on top of a colleague's
-   version that it didn't come from, or on top of my own newer work. But if the clock goes back
-   while an earlier save is out of reach, that save counts as the newer, and can become the latest.
+   version that it didn't come from, as far as that can be told. Unless clocks are wrong, it never
+   becomes the latest on top of newer work, mine or a colleague's.
 5. Each of my stranded saves comes home once, and those of a scene that can be read come in the
-   order that I made them. But if the clock goes back while an earlier save is out of reach, the two
-   can come in the wrong order.
+   order that I made them. But if the clock goes back while an earlier save is out of reach, or
+   catches up with one while a later save is under way, the two can come in the wrong order.
 6. A fallback copy stays until the project's copy is synced and its bytes are verified.
 7. If I copy a save home by hand, and that version's sync fails or is cut short, my fallback copy
    stays.
@@ -37,7 +37,9 @@
 - A colleague is anyone with another artist name, which is `user@host` unless it's given. So one
   person on two machines counts as two.
 - A direct save that has missed a colleague's version goes to the side, as a stranded one does.
-- A save that comes home after the artist's own later one goes to the side too.
+- A save that gets to the project after the artist's own later one goes to the side too, whether it
+  was stranded or only slow. A slow one that has just the same files goes on top.
+- A save's time is when the command began, or when its files were last edited, if that was later.
 - Newer saves don't wait for an older one that's damaged or can't be read. They do wait if it's the
   project that can't take the older one.
 - A project is known by its path, so a save through a link belongs to the link. If that's pointed at

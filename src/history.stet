@@ -18,13 +18,8 @@ NoNumberLeft is Shown {
   fn text(self) -> LogLine { "the scene has run out of version numbers" }
 }
 
-fn is_main_since(entry: Entry, base: Version) -> Bool {
+pub fn is_main_since(entry: Entry, base: Version) -> Bool {
   entry.version.is_main() and entry.version.number > base.number
-}
-
-// Returns the known origins of the versions that the main line has gained since `base`.
-pub fn origins_since(history: [Entry], base: Version) -> List<Origin> {
-  history.filter_map(entry => if is_main_since(entry, base) { entry.origin } else { none })
 }
 
 // Returns true if the entry is work that the save would bury by becoming the latest version.
@@ -137,6 +132,7 @@ pub fn next_side(history: [Entry], base: Version) -> Version {
 // saves. Only a forged record has the largest stamp, which nothing can follow.
 pub fn stamp_after(earlier: [Origin], artist: Str, time: Stamp) -> Stamp {
   claim result >= time
+  claim result == time or any origin in earlier { result == origin.stamp + 1 }
   claim every origin in earlier {
     if origin.artist == artist and origin.stamp < Int.max_value() { origin.stamp < result }
   }

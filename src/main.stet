@@ -159,12 +159,13 @@ fn save(
   claim before unchanged.find_same { returning.catch_up returned _ }
   claim before saving.save { unchanged.find_same never returned some(_) }
 
-  // However often the files are read, it's for the --from that was given.
-  claim before snapshots.read(request) { request.came_from == options.came_from }
+  // The save is for the --from that was given, if any.
+  claim before saving.save(_, _, asked) { asked.request.came_from == options.came_from }
 
+  began = Clock.now()
   name = options.name else default_scene_name(scene)
   artist = options.artist else default_artist()
-  var snapshot = snapshots.read(snapshots.Request {
+  request = snapshots.Request {
     project,
     spares,
     scene_file: scene,
@@ -172,8 +173,9 @@ fn save(
     scene: name,
     artist,
     came_from: options.came_from,
-  })
+  }
 
+  var snapshot = snapshots.read(request, began)
   snapshot.files.warn_of_left_out()
   returning.catch_up(project, spares, name, artist, [scene] + companions)
 

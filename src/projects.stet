@@ -54,7 +54,7 @@ pub type Scene {
   pub readonly name: Text,
   folder: io.Folder,
   lock: io.File,
-  stored: List<Stored>,
+  pub readonly stored: List<Stored>,
   pub readonly history: List<Entry>,
   homes: Map<Uuid, Text>,                 // the name of the version that each save became
   pub readonly added: Set<Uuid> = Set(),  // the saves that were added under this lock
@@ -242,6 +242,24 @@ pub fn history_of(stored: [Stored], scene: Str) -> List<Entry> {
     }
     else => Entry { version: each.version, origin: none }
   })
+}
+
+// Returns the records of the main versions since `base`, but for those that were made by hand.
+pub fn Scene.records_since(self, base: Version) -> List<read Record> {
+  claim every at, entry in @history {
+    is_since = entry.version.side == 0 and entry.version.number > base.number
+    if is_since and entry.origin is not none and @stored[at].record is some(record) {
+      any kept in result { identical(kept, record) }
+    }
+  }
+
+  var found = List<read Record>()
+  for at, each in @stored {
+    is_wanted = history.is_main_since(@history[at], base) and @history[at].origin is not none
+    if is_wanted and each.record is some(record) { found.push(record) }
+  }
+
+  found
 }
 
 // How a save gets to the project.

@@ -1,12 +1,11 @@
 // Makes one save, in the first folder that can hold it.
 import cli
 import ./bundles
-import ./fallbacks
-import ./history { Origin }
+import ./fallbacks { Stranded }
 import ./messages { warn }
 import ./projects
 import ./records { Record }
-import ./snapshots { Snapshot }
+import ./snapshots { Snapshot, is_in_order, is_restamped }
 import ./versions { Version }
 
 pub type Saved = at_home(Version) | stranded(path: Text)
@@ -15,16 +14,6 @@ pub data NoFolderLeft {}
 
 pub NoFolderLeft is Shown {
   fn text(self) -> LogLine { "no folder could hold the save" }
-}
-
-spec fn is_restamped(later: Record, first: Record) -> Bool {
-  later.origin.stamp >= first.origin.stamp
-    and later == Record { ..first, origin: Origin { ..first.origin, stamp: later.origin.stamp } }
-}
-
-// Only a forged record has the largest stamp.
-spec fn is_after(save: Origin, other: Origin) -> Bool {
-  other.artist != save.artist or other.stamp < save.stamp or other.stamp == Int.max_value()
 }
 
 // Every attempt has the same record, unless the files have changed. So if a failed one can't be
@@ -62,19 +51,20 @@ pub fn save(project: Path, spares: [cli.File], edit snapshot: Snapshot) -> Saved
       or any snapshots.read returned again { is_restamped(attempt, again.record) }
   }
 
-  // It's stamped later than each of the artist's saves of the scene that it found in the fallbacks.
+  claim identical(snapshot.request, old snapshot.request)
+
+  // It's stamped after the artist's earlier saves of the scene that it found in the fallbacks.
   claim before bundles.deposit(_, _, attempt, _) {
     any fallbacks.discover returned findings {
       every stranded in findings.saves {
-        stranded.record.scene != attempt.scene or is_after(attempt.origin, stranded.record.origin)
+        stranded.record.scene != attempt.scene or is_in_order(attempt, stranded.record)
       }
     }
   }
 
   // A fallback that can't be read mustn't stop the save. The clock then has to keep the order.
-  waiting = fallbacks.discover(spares).saves
-    .filter(each => each.record.scene == snapshot.record.scene)
-    .map(each => each.record.origin)
+  found = fallbacks.discover(spares).saves
+  waiting = records_of(found, snapshot.record.scene)
 
   {
     return :at_home(save_at_home(project, edit snapshot, waiting))
@@ -100,31 +90,49 @@ pub fn save(project: Path, spares: [cli.File], edit snapshot: Snapshot) -> Saved
   fail NoFolderLeft {}
 }
 
-fn save_at_home(project: Path, edit snapshot: Snapshot, waiting: [Origin]) -> Version {
+fn records_of(saves: [Stranded], scene: Str) -> List<read Record> {
+  from saves
+  claim every save in saves {
+    if save.record.scene == scene {
+      any kept in result { identical(kept, save.record) }
+    }
+  }
+
+  var records = List<read Record>()
+  for save in saves {
+    if save.record.scene == scene { records.push(save.record) }
+  }
+
+  records
+}
+
+fn save_at_home(project: Path, edit snapshot: Snapshot, waiting: [read Record]) -> Version {
   claim if succeeds { bundles.has_no_failed_sync() }
+  claim identical(snapshot.request, old snapshot.request)
 
   // The files are listed again once the wait for the scene's lock is over.
   claim before snapshots.Snapshot.refresh { projects.lock_scene returned _ }
   claim before bundles.deposit { snapshots.Snapshot.refresh returned _ }
 
-  // It's stamped later than each of the artist's main versions since the one that was opened, too.
+  // It's stamped after the artist's earlier main versions since the one that was opened, too.
   claim before projects.Scene.add(scene, attempt, _, _) {
-    every entry in scene.history {
+    every at, entry in scene.history {
       is_since = entry.version.side == 0 and entry.version.number > attempt.origin.came_from.number
-      if is_since and entry.origin is some(other) { is_after(attempt.origin, other) }
+      if is_since and entry.origin is not none and scene.stored[at].record is some(other) {
+        is_in_order(attempt, other)
+      }
     }
   }
 
   var scene = projects.lock_scene(projects.open(project), snapshot.record.scene)
   snapshot.refresh()
-  since = history.origins_since(scene.history, snapshot.record.origin.came_from)
-  snapshot.stamp_after(waiting + since)
+  snapshot.stamp_after(waiting + scene.records_since(snapshot.record.origin.came_from))
   snapshot.copy_by(() => {
     scene.add(snapshot.record, :direct(Clock.now()), name => snapshot.files.open(name))
   })
 }
 
-fn save_in_fallback(path: Path, edit snapshot: Snapshot, waiting: [Origin]) -> Text {
+fn save_in_fallback(path: Path, edit snapshot: Snapshot, waiting: [read Record]) -> Text {
   claim before bundles.deposit { snapshots.Snapshot.refresh returned _ }
 
   // Unless the files have changed, it tries this folder once, and the result is that attempt's.

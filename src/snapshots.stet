@@ -37,10 +37,11 @@ pub Changed is Shown {
 }
 
 // Lists the files and reads them. They may change between the two, so refresh it before using it.
-pub fn read(request: Request) -> Snapshot {
+// `began` is when the artist asked for it.
+pub fn read(request: Request, began: Moment) -> Snapshot {
   claim if succeeds {
-    identical(result.request, request) and any sources.Sources.digests(files) returned digests {
-      identical(files, result.files) and result.record.files == digests
+    identical(result.request, request) and any sources.Sources.digests(hashed) returned found {
+      identical(hashed, result.files) and result.record.files == found
     }
   }
 
@@ -63,15 +64,16 @@ pub fn read(request: Request) -> Snapshot {
   folder = working.recall(scene_file, project, scene)
   files = sources.gather(scene_file, companions, stores.find(project, scene, spares), folder?.path)
 
-  now = Clock.now()
-  stamp = Stamp.of(now.micros()) else 0  // A clock that's before 1970 mustn't stop a save.
+  // Saves are ordered by when they began, but one can't be older than the work that it has.
+  saved_at = max(began, min(files.last_edit, Clock.now()))
+  stamp = Stamp.of(saved_at.micros()) else 0  // A clock that's before 1970 mustn't stop a save.
   came_from = request.came_from else folder?.memo.came_from else versions.blank
   record = Record {
     id: uuid.v4(Random.bytes(16)),
     project: locations.absolute(project.text()),
     scene,
     origin: Origin { artist, stamp, came_from },
-    saved_at: now,
+    saved_at,
     files: files.digests(),
     opened_files: if request.came_from is none { folder?.memo.opened_files } else { none },
   }
@@ -86,17 +88,53 @@ pub fn Snapshot.refresh(edit self) {
     last sources.Sources.are_unchanged(files) returned true and identical(files, @files)
   }
 
+  claim before read(request, _) { identical(request, old @request) }
   claim identical(@request, old @request)
   claim identical(self, old self) or any read returned again { identical(self, again) }
 
   if @files.are_unchanged() { return }
-  self = read(@request) catch e { fail Changed { problem: "{e}" } }
+  self = read(@request, @record.saved_at) catch e { fail Changed { problem: "{e}" } }
   if not @files.are_unchanged() { fail Changed {} }
 }
 
-// Pass only the saves that this one has to follow. A stamp from a clock that was ahead is handed on
-// to the save, which then looks newer than any later one that can't see it.
-pub fn Snapshot.stamp_after(edit self, earlier: [Origin]) {
+// Returns true if `other` has other work, and was begun while `save` was under way. One that's
+// dated after `now` was made before the clock went back.
+fn is_newer(other: Record, save: Record, now: Moment) -> Bool {
+  save.saved_at < other.saved_at <= now and other.files != save.files
+}
+
+pub spec fn is_restamped(later: Record, first: Record) -> Bool {
+  later.origin.stamp >= first.origin.stamp
+    and later == Record { ..first, origin: Origin { ..first.origin, stamp: later.origin.stamp } }
+}
+
+// A save is stamped after another of the artist's, unless the clock says that the other began while
+// it was under way. Only a forged record has the largest stamp.
+pub spec fn is_in_order(save: Record, other: Record) -> Bool {
+  began_meanwhile = any Clock.now returned now { save.saved_at < other.saved_at <= now }
+  other.origin.artist != save.origin.artist
+    or other.origin.stamp < save.origin.stamp
+    or other.origin.stamp == Int.max_value()
+    or began_meanwhile
+}
+
+// Stamps this save after those that aren't newer, in case the clock has gone back. Pass only the
+// saves that it has to follow. A stamp from a clock that was ahead is handed on to the save, which
+// then looks newer than any later one that can't see it.
+pub fn Snapshot.stamp_after(edit self, others: [read Record]) {
+  claim identical(@request, old @request) and is_restamped(@record, old @record)
+  claim every other in others { is_in_order(@record, other) }
+
+  // Its stamp only moves to just after a save that isn't newer work.
+  claim @record.origin.stamp == old @record.origin.stamp or any other in others {
+    is_repeat = other.files == @record.files
+    is_ahead = any Clock.now returned time { other.saved_at > time }
+    @record.origin.stamp == other.origin.stamp + 1
+      and (other.saved_at <= @record.saved_at or is_repeat or is_ahead)
+  }
+
+  now = Clock.now()
+  earlier = others.filter(other => not is_newer(other, @record, now)).map(other => other.origin)
   @record.origin.stamp = history.stamp_after(earlier, @record.origin.artist, @record.origin.stamp)
 }
 

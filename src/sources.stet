@@ -14,6 +14,9 @@ pub type Sources {
   choice: Choice,
   files: Map<Text, Source> = Map(),  // by path in the save
   with_saves: List<Path> = [],       // the folders whose earlier saves were left out
+
+  // A folder's time counts too, since it shows when a file came or went.
+  pub readonly last_edit: Moment = Moment.epoch(),
 }
 
 data Choice {
@@ -103,12 +106,13 @@ fn Sources.add_folder(edit self, prefix: Str, folder: Path, stores: Stores) {
     not is_save
   })
 
+  if io.stat(folder) is some(stat) { @note_edit(stat.modified) }
   if has_saves { @with_saves.push(folder) }
   for entry in entries {
     name = "{prefix}{entry.name}"
     if is_memo(name) { continue }
     match entry.stat.kind {
-      :folder => {}
+      :folder => @note_edit(entry.stat.modified)
       // A working folder that began as a copy of a version still has that version's record.
       :file => if name != records.file_name { @add(name, entry.path) }
       :link => fail io.error(entry.path, :link)
@@ -131,11 +135,16 @@ fn Sources.add(edit self, name: Str, path: Path) {
     changed: found.changed,
   })
 
+  if state is some(known) { @note_edit(known.modified) }
   @files[name] = Source { path, state }
 }
 
 pub fn Sources.warn_of_left_out(self) {
   for folder in @with_saves { warn("leaving out the earlier saves that are in {folder}") }
+}
+
+fn Sources.note_edit(edit self, modified: FileTime) {
+  @last_edit = max(@last_edit, modified.moment())
 }
 
 // Lists the files again, and returns true if none has come, gone or been changed.

@@ -22,6 +22,8 @@ pub fn find_same(project: cli.File, spares: [cli.File], edit new: Snapshot) -> F
     io.sync_parent,
   ]
 
+  claim identical(new.request, old new.request)
+
   // The answer is the last save, and that has been confirmed with just the new one's files.
   claim if result is some(same) {
     any surveys.Survey.last_save(_, artist, came_from) returned found {
