@@ -3847,3 +3847,20 @@ test "a save that has to read its files again is as new as their last edit" with
       == opened_in(if meanwhile is :edit_before | :mode_after { "d2" } else { "d1" })
   })
 }
+
+test "a timer with no $USER is the same artist as I am" with scenarios {
+  in_studio(() => {
+    write_file("/etc/passwd", "root:x:0:0:root:/root:/bin/sh\n")
+    by_hand = "USER=root -p film -f usb"
+    expect run_command("{by_hand} save work/shot.blend work/maps").exit_code == 0
+    expect run_command("{by_hand} open shot desk").exit_code == 0
+    write_file("desk/shot.blend", "two")
+    expect homeward("save desk/shot.blend --if-changed") == printed("saved shot as v002")
+    expect run_command("{by_hand} save desk/shot.blend") == printed("saved shot as v003")
+
+    unplug("film")
+    path = stranded_path(homeward("save desk/shot.blend"))
+    plug_in("film")
+    expect run_command("{by_hand} open shot later") == printed("opened shot in later, from {path}")
+  })
+}
