@@ -1,4 +1,5 @@
 // These tests run the real main on a simulated machine.
+import exec { Exec, Script }
 import file_details
 import sim
 import tasks
@@ -3862,5 +3863,33 @@ test "a timer with no $USER is the same artist as I am" with scenarios {
     path = stranded_path(homeward("save desk/shot.blend"))
     plug_in("film")
     expect run_command("{by_hand} open shot later") == printed("opened shot in later, from {path}")
+  })
+}
+
+// Where the account's name is to be found, and what may go wrong in looking.
+type Account = local | in_directory | no_list | nameless | no_lookup | hung_lookup
+
+test "with no $USER, the artist is the account's name, and a number only if it has none"
+    with scenarios {
+  in_studio(() => {
+    account = each(Account.all)
+    others = "#old:x:0:0::/:\n+::0:0:::\nbob:x:10:0:Bj\u{f6}rn:/:\n\ndamaged\ncy:0:1:0::/:\n"
+    own = if account is :local { "ann:x:0:5::/:\nalias:x:0:5::/:" } else { "" }
+    write_file("/etc/passwd", concat([others, [0xff, '\n'], own]))
+    if account is :no_list { scenarios.remove_file("/etc/passwd") }
+    Exec.register("/usr/bin/id", match account {
+      :in_directory | :no_list => Script { steps: [:stdout("ann\n")] }
+      :nameless => Script { steps: [:stdout("0\n")], code: 1 }
+      :hung_lookup => Script { steps: [:sleep(1h)] }
+      :local | :no_lookup => Script { runnable: false }
+    })
+
+    (user, option, given) = each(("", "", none), ("USER=cy", "", "cy@"), ("", "--artist di", "di "))
+    result = run_command("LOGNAME=bob {user} -p film save work/shot.blend {option}")
+    expect result.stdout == "saved shot as v001\n"
+    is_unknown = account is :no_lookup | :hung_lookup
+    expect (result.stderr != "") == (is_unknown and given is none)
+    name = given else if is_unknown or account is :nameless { "0@" } else { "ann@" }
+    expect homeward("history shot").stdout.contains(" by {name}")
   })
 }
