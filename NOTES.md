@@ -36,6 +36,9 @@
 ## Other rules
 - A colleague is anyone with another artist name, which is `user@host` unless it's given. So one
   person on two machines counts as two.
+- The user is $USER if that's set, and otherwise the account's name, or its number if it has none.
+  A name that isn't in /etc/passwd comes from `/usr/bin/id`. If that can't be run or takes over 30 s,
+  the run warns and uses the number. Earlier saves by a number, such as `0@host`, stay a colleague's.
 - A direct save that has missed a colleague's version goes to the side, as a stranded one does.
 - A save that gets to the project after the artist's own later one goes to the side too, whether it
   was stranded or only slow. A slow one that has just the same files goes on top.

@@ -5,3 +5,6 @@ limits src/main.stet
   // Listing the folders would refuse a link to the project that's inside a fallback, as ~/film is
   // inside ~. Every change is made below one of the given folders, by calls that follow no link.
   may edit anything
+  // This names an account that isn't in /etc/passwd, and is only run if $USER is unset.
+  may run /usr/bin/id -un
+  only src/accounts may use programs

@@ -4,6 +4,7 @@ import error
 import io
 import tasks
 import unix { Process }
+import ./accounts
 import ./bundles
 import ./fallbacks
 import ./locations
@@ -79,6 +80,7 @@ claim never uses files except [
   io.File.sync,
   io.File.lock,
   io.sync_parent,
+  accounts.name_in_directory,  // It only runs `id -un`, as package.stet says.
 ]
 
 // A lost print ends the run or changes its exit code. That only suits a listing or the help.
@@ -141,7 +143,7 @@ fn default_scene_name(scene: cli.File) -> SceneName {
 // The host is included because studios often share one login among their workstations.
 fn default_artist() -> Text {
   :ok(host) = Process.host_name() else fail error.other("the host has no name, so give --artist")
-  if Env.get("USER") is some(user) { "{user}@{host}" } else { "{Process.user()}@{host}" }
+  if Env.get("USER") is some(user) { "{user}@{host}" } else { "{accounts.current_name()}@{host}" }
 }
 
 fn save(

@@ -8,6 +8,7 @@ import server/scenarios { CommandResult, main_host, read_file, run_command, writ
 // Runs a test on a machine that has a project, two fallbacks, and a scene with one companion.
 fn in_studio(test_body: fn()) {
   scenarios.run(main, autostart: false, () => {
+    write_file("/etc/passwd", "root:x:0:0:root:/root:/bin/sh\n")
     expect homeward("init") == CommandResult {}
     on_machine(() => for spare in ["usb", "local"] { io.make_folders("./{spare}") })
     write_work("one")
@@ -3851,7 +3852,6 @@ test "a save that has to read its files again is as new as their last edit" with
 
 test "a timer with no $USER is the same artist as I am" with scenarios {
   in_studio(() => {
-    write_file("/etc/passwd", "root:x:0:0:root:/root:/bin/sh\n")
     by_hand = "USER=root -p film -f usb"
     expect run_command("{by_hand} save work/shot.blend work/maps").exit_code == 0
     expect run_command("{by_hand} open shot desk").exit_code == 0

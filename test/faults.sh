@@ -123,6 +123,13 @@ for set_up in with_version in_outage; do
   [ $n = 8 ] || die "$set_up: $((n - 1)) syncs came before 'already saved'"
 done
 
+# An account that can't be found in /etc/passwd is named by the system.
+start_over
+expect_exit 0 env -i "$(command -v strace)" -o trace -P /etc/passwd -e inject=all:error=EIO \
+  "$PROGRAM" -p film save work/shot.blend
+expect_text trace INJECTED
+expect_text film/shot/v001/.homeward.json "\"$(id -un)@"
+
 # An open that fails leaves nothing, and one that's killed leaves all of the folder or none.
 start_over
 expect_exit 0 homeward save work/shot.blend work/maps

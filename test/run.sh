@@ -29,6 +29,11 @@ expect_opened desk
 expect_text out 'saved odd as v002'
 expect_work film/odd/v002
 
+# A timer with an empty environment is the same artist.
+expect_exit 0 env -i "$PROGRAM" -p film save work/shot.blend --name bare
+expect_exit 0 env "USER=$(id -un)" "$PROGRAM" -p film save work/shot.blend --name bare
+expect_text out 'saved bare as v002'
+
 # --if-changed compares those names too. It goes by the bytes, whatever the size and the date say.
 expect_exit 0 save --name timed
 touch -d 2001-01-01 scenes/shot
