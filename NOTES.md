@@ -1,12 +1,12 @@
 # Notes
 
 ## Open questions
-- **Should `--if-changed` always save while a fallback is missing?** Here it doesn't, or an unplugged
-  stick would turn it off. It goes by the folders in reach, as the ticket has it do with the project
-  away. The price is that it can't see a newer save on that stick, so going back to the contents
-  before that one is only saved by a run after the stick is back (rule 12). It also syncs only a
-  version's name then, since its files may have been copied by hand from that stick, where no note
-  can be left (rule 7). If they were moved, a power cut moments later could still lose them (rule 2).
+- **May it run `/usr/bin/id -un`?** It does, with $USER unset, for an account that isn't in
+  /etc/passwd. It's the only program that it runs, and an exception to the claim on how files are
+  changed. Without it, a timer under an LDAP account would still be its artist's colleague.
+- **Is an untouched working folder "older work"?** Here a save is as new as its command. So a timer
+  in a folder that I've left still saves it on top of what I've since saved from another folder of
+  the same version (rule 4).
 
 ## Rules that must always hold
 1. If any of my folders can take my save, it's saved, in the first one that can.
@@ -30,7 +30,8 @@
     and bytes.
 11. Unless I give `--from`, a save from my working folder never goes straight on top of a version
     that has changed since I opened it.
-12. `--if-changed` never skips work that has changed, even if the sizes and dates are the same.
+12. `--if-changed` never skips work that has changed since the last save that's in reach, even if the
+    sizes and dates are the same.
 13. Without `--if-changed`, no save is skipped or compared with my last one.
 
 ## Other rules
@@ -148,8 +149,12 @@
 - It only says "already saved" if that save's record lists just my files, and they read back from
   it. Extra files in the save don't count. So if the save was edited, it saves, as it does if the
   save's record was copied into another version.
-- It can't tell, and saves with no word of why, if a fallback that's there can't all be read, if
-  only some of the versions can, or if a copy of the last save has a note.
+- It goes by the folders in reach, or an unplugged stick would fill the project with copies. When it
+  says "already saved", standard error names each fallback that's missing.
+- It can't tell if a fallback that's there can't all be read, if only some of the versions can, or if
+  a copy of the last save has a note. Nor can it if the save to compare was made by hand or doesn't
+  read back, or if the project can't be read and I've no stranded save. Whenever it can't tell, it
+  saves, and standard error names what stopped it.
 - If none of the versions can be read, it goes by my stranded saves. It can't tell if the last of
   them has an extra file, since that one may have come home long ago.
 - It syncs the last save and its name before it says "already saved". If that fails, it says so, and
