@@ -2912,10 +2912,18 @@ fn save_if_changed(artist: Str, options: Str = "") -> CommandResult {
 }
 
 // Checks that ann is told just that her work is already there, and that no file comes or goes.
-fn expect_already(place: Str, options: Str = "--from v1") {
+fn expect_already(place: Str, options: Str = "--from v1", stderr: Str = "") {
   contents = contents_of(".")
-  expect save_if_changed("ann", options) == printed("shot is already saved {place}")
+  expect save_if_changed("ann", options)
+    == CommandResult { stdout: "shot is already saved {place}\n", stderr }
   expect contents_of(".") == contents
+}
+
+// Checks that a save was made for want of a comparison, and that one line names what stopped that.
+fn expect_saved_in_doubt(result: CommandResult, version: Str, obstacle: Str) {
+  expect result.exit_code == 0 and result.stdout == "saved shot as {version}\n"
+  expect result.stderr.starts_with("homeward: can't tell whether anything has changed: ")
+  expect result.stderr.lines().size == 1 and result.stderr.contains(obstacle)
 }
 
 test "--if-changed only compares my last save, so going back is a change" with scenarios {
@@ -3048,12 +3056,12 @@ test "a version that was made by hand isn't compared, and nor is an older save i
 
     if forgery is :copied_record {
       write_work(each("1", "2"))
-      expect save_if_changed("bob", "--from v1") == printed("saved shot as v001-side1")
+      expect_saved_in_doubt(save_if_changed("bob", "--from v1"), "v001-side1", "v002")
     }
 
     write_work("2")
-    expect save_if_changed("ann", "--from v2")
-      == printed("saved shot as {if forgery is :copied_record { "v002-side1" } else { "v003" }}")
+    version = if forgery is :copied_record { "v002-side1" } else { "v003" }
+    expect_saved_in_doubt(save_if_changed("ann", "--from v2"), version, "v002")
   })
 }
 
@@ -3106,14 +3114,15 @@ test "a project that can't be written to is still compared, along with the stran
   })
 }
 
-test "with the project away and nothing stranded, it saves as it does without --if-changed"
-    with scenarios {
+test "with the project away and nothing stranded, it says so and saves" with scenarios {
   in_studio(() => {
     save_twice()
     unplug("film")
     result = save_if_changed("ann", "--from v1")
     expect holds_work(stranded_path(result), "one")
-    expect result.stderr == save_as("ann", "--from v1").stderr
+    (first_line, rest) = result.stderr.cut('\n')
+    expect first_line.contains("can't tell") and first_line.contains("film")
+    expect rest == save_as("ann", "--from v1").stderr
   })
 }
 
@@ -3121,8 +3130,9 @@ test "a fallback that can't all be read may hide my last save" with scenarios {
   in_studio(() => {
     save_twice()
     path = write_stranded("usb", 3, "ann", "v001")
-    on_machine(() => file_details.chmod(below_here(each("usb", path, "{path}/.homeward.json")), 0))
-    expect save_if_changed("ann", "--from v1") == printed("saved shot as v003")
+    obstacle = each("usb", path, "{path}/.homeward.json")
+    on_machine(() => file_details.chmod(below_here(obstacle), 0))
+    expect_saved_in_doubt(save_if_changed("ann", "--from v1"), "v003", obstacle)
   })
 }
 
@@ -3134,7 +3144,7 @@ test "a missing fallback is passed over, and a save on it counts once it's back"
     plug_in("film")
     unplug("usb")
     write_work("one")
-    expect_already("as v002")
+    expect_already("as v002", stderr: "homeward: the fallback usb is missing\n")
 
     plug_in("usb")
     expect save_if_changed("ann", "--from v1")
@@ -3256,7 +3266,7 @@ test "a version whose sync is in doubt doesn't count as my last save" with scena
       write_file(note_in(path), "x")
     }
 
-    expect save_if_changed("ann") == printed("saved shot as v002")
+    expect_saved_in_doubt(save_if_changed("ann"), "v002", "sync-failed-")
     expect_already("as v002", "")
   })
 }
@@ -3273,7 +3283,9 @@ test "comparing a version that was carried home by hand never costs it its fallb
     result = save_if_changed("ann")
     left = main_host().edit_disk(disk => replace(edit disk.failing_changes, []))
     if failing == 30 {
-      expect left.size == 1 and result == printed("shot is already saved as v001")
+      stderr = if stray is none { "homeward: the fallback usb is missing\n" } else { "" }
+      expect left.size == 1
+      expect result == CommandResult { stdout: "shot is already saved as v001\n", stderr }
     }
 
     if stray is some(file) { scenarios.remove_file(file) } else { plug_in("usb") }
@@ -3891,5 +3903,54 @@ test "with no $USER, the artist is the account's name, and a number only if it h
     expect (result.stderr != "") == (is_unknown and given is none)
     name = given else if is_unknown or account is :nameless { "0@" } else { "ann@" }
     expect homeward("history shot").stdout.contains(" by {name}")
+  })
+}
+
+test "already saved comes with the name of each fallback that's missing" with scenarios {
+  in_studio(() => {
+    write_save("film/shot/v001", 1, "ann", "v000")
+    write_work("1")
+    is_stranded = each(false, true)
+    if is_stranded { unplug("film") }
+    place = if is_stranded { "in a fallback: {strand("1", "--from v1")}" } else { "as v001" }
+    expect_already(
+      place,
+      "--from v1 -f stick -f drive",
+      "homeward: the fallback stick is missing\nhomeward: the fallback drive is missing\n",
+    )
+  })
+}
+
+test "a stranded save whose record is cut short is named as why the work is saved again"
+    with scenarios {
+  in_studio(() => {
+    write_save("film/shot/v001", 1, "ann", "v000")
+    write_work("1")
+    path = write_stranded("usb", 2, "ann", "v001")
+    write_file("{path}/.homeward.json", "\{\"id\": \"0000\n")
+    expect_saved_in_doubt(save_if_changed("ann", "--from v1"), "v002", path)
+    expect saved_in("film/shot/v002") == work_of("1")
+  })
+}
+
+test "whichever call fails, unchanged work is never saved again with no word of why"
+    with scenarios {
+  set_time_limit(120s)
+  in_studio(() => {
+    save_twice()
+    if each(false, true) {
+      unplug("film")
+      _ = strand("one", "--from v1")
+    }
+
+    failing = each(0..=150)
+    main_host().edit_disk(disk => disk.failing_calls = [failing])
+    result = save_if_changed("ann", "--from v1")
+    left = main_host().edit_disk(disk => replace(edit disk.failing_calls, []))
+    if failing == 150 { expect left.size == 1 }  // So no call was left out.
+
+    if result.exit_code == 0 and not result.stdout.contains("already") {
+      expect result.stderr.contains("can't tell whether anything has changed: ")
+    }
   })
 }

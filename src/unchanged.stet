@@ -11,7 +11,7 @@ import ./sources
 import ./surveys { Found, Survey }
 
 // Returns the artist's last save if that holds just the files of the new one. If there's any doubt
-// it returns none, and leaves it to the new save to report what's wrong.
+// it says why, and returns none.
 pub fn find_same(project: cli.File, spares: [cli.File], edit new: Snapshot) -> Found? {
   // It opens, locks and syncs, and changes no file.
   claim never uses files except [
@@ -51,21 +51,32 @@ pub fn find_same(project: cli.File, spares: [cli.File], edit new: Snapshot) -> F
 
   {
     survey = survey_between_saves(project, spares, new.record.scene)
-    if has_gaps(survey) { return none }
+    if has_gaps(survey) {
+      return cannot_tell(survey.findings.problems + survey.listing.problems)
+    }
 
     new.refresh()
-    last = try survey.last_save(new.record.origin.artist, new.record.origin.came_from)
+    last = survey.last_save(new.record.origin.artist, new.record.origin.came_from)
+      else return cannot_tell(survey.listing.problems)  // With none, it's just the first save.
+
     record = match last {
-      :stored(version) => try survey.record_of(version)
+      :stored(version) => survey.record_of(version)
+        else return cannot_tell(["{version.name} was made by hand, or its record can't be read"])
       :stranded(save) => save.record
     }
 
     if record.files != new.record.files { return none }
     confirm(project.path(), survey, last, record)
+    survey.findings.warn_of_gaps()
     last
-  } catch _ {
-    none
+  } catch e {
+    cannot_tell(["{e}"])
   }
+}
+
+fn cannot_tell(reasons: [LogLine]) -> Found? {
+  for reason in reasons { warn("can't tell whether anything has changed: {reason}") }
+  none
 }
 
 // A save that's under way may be of these same files, and may yet be taken back. The lock isn't
