@@ -11,12 +11,12 @@
 ## Rules that must always hold
 1. If any of my folders can take my save, it's saved, in the first one that can.
 2. If I'm told "saved" or "already saved", one folder holds my scene and all its companions as they
-   stood together, however I named the scene, and synced. An attempt in which any sync failed doesn't
-   count.
+   stood together, however I named the scene, and synced. An attempt in which any sync failed
+   doesn't count.
 3. Nobody ever sees half of a save.
 4. No version is ever overwritten, and my save never becomes the latest on top of a colleague's
-   version that it didn't come from, as far as that can be told. Unless clocks are wrong, it never
-   becomes the latest on top of newer work, mine or a colleague's.
+   version that was added after the one that it came from. Unless clocks are wrong, it never becomes
+   the latest on top of newer work, mine or a colleague's, even after a restore from a backup.
 5. Each of my stranded saves comes home once, and those of a scene that can be read come in the
    order that I made them. But if the clock goes back while an earlier save is out of reach, or
    catches up with one while a later save is under way, the two can come in the wrong order.
@@ -30,16 +30,17 @@
     and bytes.
 11. Unless I give `--from`, a save from my working folder never goes straight on top of a version
     that has changed since I opened it.
-12. `--if-changed` never skips work that has changed since the last save that's in reach, even if the
-    sizes and dates are the same.
+12. `--if-changed` never skips work that has changed since the last save that's in reach, even if
+    the sizes and dates are the same.
 13. Without `--if-changed`, no save is skipped or compared with my last one.
 
 ## Other rules
 - A colleague is anyone with another artist name, which is `user@host` unless it's given. So one
   person on two machines counts as two.
-- The user is $USER if that's set, and otherwise the account's name, or its number if it has none.
-  A name that isn't in /etc/passwd comes from `/usr/bin/id`. If that can't be run or takes over 30 s,
-  the run warns and uses the number. Earlier saves by a number, such as `0@host`, stay a colleague's.
+- The user is $USER if that's set, and otherwise the account's name, or its number if it has none. A
+  name that isn't in /etc/passwd comes from `/usr/bin/id`. If that can't be run or takes over 30 s,
+  the run warns and uses the number. Earlier saves by a number, such as `0@host`, stay a
+  colleague's.
 - A direct save that has missed a colleague's version goes to the side, as a stranded one does.
 - A save that gets to the project after the artist's own later one goes to the side too, whether it
   was stranded or only slow. A slow one that has just the same files goes on top.
@@ -60,9 +61,9 @@
   named by. Any other goes beside the scene. Only names and bytes are kept: not modes, times or
   empty folders. A companion that's a link to a file goes by the link's name and folder.
 - A scene that's named by a link is saved as if I'd named the file itself, but under the link's
-  name. A whole working folder has the file under its own name too. The link's folder only places a
-  companion that isn't below the file's, and is only my working folder if the file's has no hidden
-  file.
+  name. A folder that's saved with it has the file under its own name too. The link's folder only
+  places a companion that isn't below the file's, and is only my working folder if the file's has no
+  hidden file.
 - If a companion folder holds one of the given fallbacks, the project, or this scene's folder in it,
   the saves that are kept there are left out, with a warning.
 - Nothing is saved if a companion is missing, or if a companion folder has a link or a pipe in it.
@@ -151,10 +152,10 @@
   save's record was copied into another version.
 - It goes by the folders in reach, or an unplugged stick would fill the project with copies. When it
   says "already saved", standard error names each fallback that's missing.
-- It can't tell if a fallback that's there can't all be read, if only some of the versions can, or if
-  a copy of the last save has a note. Nor can it if the save to compare was made by hand or doesn't
-  read back, or if the project can't be read and I've no stranded save. Whenever it can't tell, it
-  saves, and standard error names what stopped it.
+- It can't tell if a fallback that's there can't all be read, if only some of the versions can, or
+  if a copy of the last save has a note. Nor can it if the save to compare was made by hand or
+  doesn't read back, or if the project can't be read and I've no stranded save. Whenever it can't
+  tell, it saves, and standard error names what stopped it.
 - If none of the versions can be read, it goes by my stranded saves. It can't tell if the last of
   them has an extra file, since that one may have come home long ago.
 - It syncs the last save and its name before it says "already saved". If that fails, it says so, and

@@ -365,6 +365,12 @@ pub fn Scene.add(
 // Returns true if the version that a save names as its origin is a later one with that number, as
 // after a restore from a backup. One that was made by hand has no time.
 fn Scene.has_replacement(self, save: Record, arrival: Arrival) -> Bool {
+  claim not result or any each in @stored {
+    each.version == save.origin.came_from
+      and each.record is some(base)
+      and base.saved_at > save.saved_at
+  }
+
   for at, each in @stored {
     if each.version != save.origin.came_from or @history[at].origin is none { continue }
     base = each.record else continue

@@ -221,6 +221,7 @@ fn kept_line(save: Stranded, version: Str, reason: LogLine) -> LogLine {
 fn ensure_home(edit scene: Scene, save: Stranded, bundle: io.Folder) -> Text {
   proved require save.record.scene == scene.name
   claim scene.name == old scene.name
+  claim before projects.Scene.add(_, _, arrival, _) { arrival is :stranded }
 
   if scene.home_of(save.record) is some(version) { return version }
   "{scene.add(save.record, :stranded, name => bundle.open(name))}"
