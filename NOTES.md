@@ -1,13 +1,5 @@
 # Notes
 
-## Open questions
-- **May it run `/usr/bin/id -un`?** It does, with $USER unset, for an account that isn't in
-  /etc/passwd. It's the only program that it runs, and an exception to the claim on how files are
-  changed. Without it, a timer under an LDAP account would still be its artist's colleague.
-- **Is an untouched working folder "older work"?** Here a save is as new as its command. So a timer
-  in a folder that I've left still saves it on top of what I've since saved from another folder of
-  the same version (rule 4).
-
 ## Rules that must always hold
 1. If any of my folders can take my save, it's saved, in the first one that can.
 2. If I'm told "saved" or "already saved", one folder holds my scene and all its companions as they
@@ -16,7 +8,9 @@
 3. Nobody ever sees half of a save.
 4. No version is ever overwritten, and my save never becomes the latest on top of a colleague's
    version that was added after the one that it came from. Unless clocks are wrong, it never becomes
-   the latest on top of newer work, mine or a colleague's, even after a restore from a backup.
+   the latest on top of newer work, mine or a colleague's, even after a restore from a backup. A
+   save is as new as its command, or its files' last edit if that's later, even if it's from a
+   working folder that I haven't touched.
 5. Each of my stranded saves comes home once, and those of a scene that can be read come in the
    order that I made them. But if the clock goes back while an earlier save is out of reach, or
    catches up with one while a later save is under way, the two can come in the wrong order.
@@ -33,6 +27,8 @@
 12. `--if-changed` never skips work that has changed since the last save that's in reach, even if
     the sizes and dates are the same.
 13. Without `--if-changed`, no save is skipped or compared with my last one.
+14. To learn my account's name, it may read /etc/passwd and run `/usr/bin/id -un`. It runs no other
+    program.
 
 ## Other rules
 - A colleague is anyone with another artist name, which is `user@host` unless it's given. So one
@@ -44,7 +40,6 @@
 - A direct save that has missed a colleague's version goes to the side, as a stranded one does.
 - A save that gets to the project after the artist's own later one goes to the side too, whether it
   was stranded or only slow. A slow one that has just the same files goes on top.
-- A save's time is when the command began, or when its files were last edited, if that was later.
 - Newer saves don't wait for an older one that's damaged or can't be read. They do wait if it's the
   project that can't take the older one.
 - A project is known by its path, so a save through a link belongs to the link. If that's pointed at
