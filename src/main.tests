@@ -31,6 +31,48 @@ fn plug_in(folder: Str) { on_machine(() => io.rename("./{folder}-away", "./{fold
 // This is the worst power cut. `scenarios.power_loss` may spare some of it.
 fn lose_what_is_not_synced() { main_host().edit_disk(disk => disk.restart(0)) }
 
+// Each of the next three tries a command once for every step up to `limit`. It fails the test if
+// the command has more steps than that, since one would then be left out.
+
+// Fails one call to the disk, which may be one that only reads.
+fn fail_each_call(limit: Int, command: fn() -> CommandResult) -> CommandResult {
+  failing = each(0..=limit)
+  main_host().edit_disk(disk => disk.failing_calls = [failing])
+  result = command()
+  left = main_host().edit_disk(disk => replace(edit disk.failing_calls, []))
+  if failing == limit { expect left.size == 1 }
+  result
+}
+
+// Fails one write, sync or other change, and one more after each of the `gaps`, which count good
+// changes. The second result is false if the command was over before any failed.
+fn fail_each_change(
+  limit: Int,
+  command: fn() -> CommandResult,
+  gaps: [Int] = [],
+) -> (CommandResult, Bool) {
+  failing = each(0..=limit)
+  main_host().edit_disk(disk => disk.failing_changes = [failing] + gaps)
+  result = command()
+  left = main_host().edit_disk(disk => replace(edit disk.failing_changes, []))
+  has_failed = left.size <= gaps.size
+  if failing == limit { expect not has_failed }
+  (result, has_failed)
+}
+
+// Does something else just before one file operation. The second result is none if the command was
+// over by then.
+fn pause_at_each_operation<A, B>(
+  limit: Int,
+  command: concurrent fn() -> A,
+  meanwhile: concurrent fn() -> B,
+) -> (A, B?) {
+  operation = each(1..=limit)
+  (result, done) = sim.pause_at_file_operation(operation, 1m, command, _ => meanwhile())
+  if operation == limit { expect done is none }
+  (result, done)
+}
+
 fn homeward(arguments: Str) -> CommandResult { run_command("-p film -f usb -f local {arguments}") }
 
 fn write_work(text: Str) {
@@ -198,14 +240,11 @@ test "a version that's edited during a save keeps the edit, and doesn't strand t
   set_time_limit(120s)
   in_studio(() => {
     save_twice()
-    operation = each(1..=160)
-    (result, edit_made) = sim.pause_at_file_operation(
-      operation,
-      1m,
+    (result, edit_made) = pause_at_each_operation(
+      160,
       () => save_as("ann", "--from v1"),
-      _ => write_file("film/shot/v002/maps/oak.png", "bob's work"),
+      () => write_file("film/shot/v002/maps/oak.png", "bob's work"),
     )
-    if operation == 160 { expect edit_made is none }  // So no operation was left out.
 
     expect saved_as(result) == if tells_of_edit(result, "v002") { "v001-side1" } else { "v003" }
     if edit_made is not none {
@@ -220,11 +259,7 @@ test "a passing failure neither hides an edit nor passes for one" with scenarios
     save_twice()
     is_edited = each(false, true)
     if is_edited { write_file("film/shot/v002/maps/oak.png", "bob's work") }
-    failing = each(0..=160)
-    main_host().edit_disk(disk => disk.failing_calls = [failing])
-    result = save_as("ann", "--from v1")
-    left = main_host().edit_disk(disk => replace(edit disk.failing_calls, []))
-    if failing == 160 { expect left.size == 1 }  // So no call was left out.
+    result = fail_each_call(160, () => save_as("ann", "--from v1"))
 
     // Only a failure to read the artist's own files stops the save.
     if result.exit_code != 0 {
@@ -419,17 +454,14 @@ test "a companion can't take the record's name" with scenarios {
 test "a companion that changes during a save is saved whole, or nothing is" with scenarios {
   set_time_limit(120s)
   in_studio(() => {
-    operation = each(1..=120)
-    (result, has_changed) = sim.pause_at_file_operation(
-      operation,
-      1m,
+    (result, has_changed) = pause_at_each_operation(
+      120,
       () => save_as("ann"),
-      _ => {
+      () => {
         write_file("work/maps/oak.png", "a longer map")
         true
       },
     )
-    if operation == 120 { expect has_changed is none }  // So no operation was left out.
 
     expect names_in("usb").is_empty() and names_in("local").is_empty()
     if result.exit_code == 0 {
@@ -532,12 +564,7 @@ test "whichever write, sync or rename fails in the project, the save is in a fal
   in_studio(() => {
     _ = save_as("ann")
     write_work("two")
-    failing = each(0..40)
-    main_host().edit_disk(disk => disk.failing_changes = [failing])
-    result = save_as("ann")
-    has_failed = main_host().edit_disk(disk => disk.failing_changes.is_empty())
-    if failing == 39 { expect not has_failed }
-    main_host().edit_disk(disk => disk.failing_changes = [])
+    (result, has_failed) = fail_each_change(39, () => save_as("ann"))
     scenarios.power_loss()
 
     expect holds_work(if has_failed { stranded_path(result) } else { "film/shot/v002" }, "two")
@@ -1077,14 +1104,7 @@ fn carry_home_by_hand() -> Text {
 test "a second return doesn't trust a version whose sync failed in the first" with scenarios {
   in_studio(() => {
     path = carry_home_by_hand()
-    failing = each(0..=30)
-    main_host().edit_disk(disk => disk.failing_changes = [failing])
-    _ = homeward("return")
-    if failing == 30 {
-      expect main_host().edit_disk(disk => disk.failing_changes.size) == 1
-    }
-
-    main_host().edit_disk(disk => disk.failing_changes = [])
+    _ = fail_each_change(30, () => homeward("return"))
 
     result = homeward("return")
     lose_what_is_not_synced()
@@ -1109,11 +1129,7 @@ test "wherever a run fails, and whatever it can do after that, work carried home
   in_studio(() => {
     path = carry_home_by_hand()
     if each(false, true) { copy_to_local(path) }
-    (failing, later_failures) = (each(0..=50), each(0, 1, 99))
-    main_host().edit_disk(disk => disk.failing_changes = [failing] + List.filled(later_failures, 0))
-    _ = homeward("return")
-    left = main_host().edit_disk(disk => replace(edit disk.failing_changes, []))
-    if failing == 50 { expect left.size == 1 + later_failures }  // So no change was left out.
+    _ = fail_each_change(50, () => homeward("return"), gaps: List.filled(each(0, 1, 99), 0))
 
     copies = work_in_fallbacks()
     result = homeward(each("return", "save work/shot.blend --artist ann --from v1"))
@@ -1320,14 +1336,8 @@ test "a save comes home once if two changes in a row fail" with scenarios {
   in_studio(() => {
     _ = save_as("ann")
     write_work("two")
-    (first, gap) = (each(0..25), each(0..3))
-    main_host().edit_disk(disk => disk.failing_changes = [first, gap])
-    expect save_as("ann", "--from v1").exit_code == 0
-    if first == 24 {
-      expect main_host().edit_disk(disk => disk.failing_changes.size) == 2
-    }
-
-    main_host().edit_disk(disk => disk.failing_changes = [])
+    (result, _) = fail_each_change(24, () => save_as("ann", "--from v1"), gaps: [each(0..3)])
+    expect result.exit_code == 0
 
     expect homeward("return").exit_code == 0
     scenarios.power_loss()
@@ -1384,18 +1394,15 @@ test "a colleague who ignores the lock isn't overwritten either" with scenarios 
   in_studio(() => {
     _ = save_as("ann")
     write_work("two")
-    operation = each(1..=120)
-    (result, was_first) = sim.pause_at_file_operation(
-      operation,
-      1m,
+    (result, was_first) = pause_at_each_operation(
+      120,
       () => save_as("ann", "--from v1"),
-      _ => {
+      () => {
         is_free = read_file("film/shot/v002/shot.blend") is none
         if is_free { write_file("film/shot/v002/shot.blend", "by hand") }
         is_free
       },
     )
-    if operation == 120 { expect was_first is none }  // So no operation was left out.
 
     expect result.exit_code == 0 and homeward("return").exit_code == 0
     if was_first == true {
@@ -1998,14 +2005,7 @@ test "a save that's home doesn't come again because a read of its version failed
     write_file("{path}/stray", "This keeps the copy after the save has come home.")
     expect homeward("return").exit_code == 1
 
-    failing = each(0..=160)
-    main_host().edit_disk(disk => disk.failing_calls = [failing])
-    _ = homeward("return")
-    if failing == 160 {
-      expect main_host().edit_disk(disk => disk.failing_calls.size) == 1
-    }
-
-    main_host().edit_disk(disk => disk.failing_calls = [])
+    _ = fail_each_call(160, () => homeward("return"))
     expect work_at_home() == ["one"]
   })
 }
@@ -2069,18 +2069,15 @@ test "work that's put in a copy at any point of a return is never deleted" with 
     path = strand("one")
     plug_in("film")
     file = "{path}/{each("shot.blend", "maps/elm.png")}"
-    operation = each(1..=300)
-    (result, has_written) = sim.pause_at_file_operation(
-      operation,
-      1m,
+    (result, has_written) = pause_at_each_operation(
+      300,
       () => run_command("-p film -f usb return"),
-      _ => {
+      () => {
         is_there = read_file("{path}/shot.blend") is not none
         if is_there { write_file(file, "scene new") }
         is_there
       },
     )
-    if operation == 300 { expect has_written is none }  // So no operation was left out.
 
     if has_written == true {
       expect read_file(file) == "scene new" and result.exit_code == 1
@@ -2222,12 +2219,7 @@ test "a failed read doesn't make a version pass for one made by hand, or hide th
   in_studio(() => {
     save_twice()
     whole = homeward("history shot")
-    failing = each(0..=50)
-    main_host().edit_disk(disk => disk.failing_calls = [failing])
-    result = homeward("history shot")
-    left = main_host().edit_disk(disk => replace(edit disk.failing_calls, []))
-    if failing == 50 { expect left.size == 1 }  // So no call was left out.
-
+    result = fail_each_call(50, () => homeward("history shot"))
     expect result == whole or (result.exit_code == 1 and result.stderr != "")
     expect result.stdout.lines().all(line => whole.stdout.contains(line))
     if result.stderr.contains("of shot: ") { expect result.stdout.lines().size == 1 }
@@ -2501,12 +2493,7 @@ test "a call that fails leaves no folder, and doesn't pass for an edit" with sce
     _ = save_as("ann")
     write_file("film/shot/v001/shot.blend1", "a backup")
     names = names_here()
-    failing = each(0..=150)
-    main_host().edit_disk(disk => disk.failing_calls = [failing])
-    result = open_as("ann")
-    left = main_host().edit_disk(disk => replace(edit disk.failing_calls, []))
-    if failing == 150 { expect left.size == 1 }  // So no call was left out.
-
+    result = fail_each_call(150, () => open_as("ann"))
     expect not result.stderr.contains("edited") and not result.stderr.contains("by hand")
     if result.exit_code == 0 {
       expect opened_in("desk") == work_of("one")
@@ -2527,14 +2514,8 @@ test "each of the six syncs keeps a folder from being opened if it fails" with s
   })
 }
 
-// Opens a save, and does something else just before each of its file operations in turn. The second
-// result is none if the run was over by then.
 fn open_while(meanwhile: concurrent fn() -> Bool) -> (CommandResult, Bool?) {
-  operation = each(1..=170)
-  (result, done) =
-    sim.pause_at_file_operation(operation, 1m, () => open_as("ann"), _ => meanwhile())
-  if operation == 170 { expect done is none }  // So no operation was left out.
-  (result, done)
+  pause_at_each_operation(170, () => open_as("ann"), meanwhile)
 }
 
 test "a folder that's made while a save is opened isn't touched" with scenarios {
@@ -2889,12 +2870,7 @@ test "a passing failure neither hides an edit to the opened version nor passes f
     _ = open_as("ann")
     is_edited = each(false, true)
     if is_edited { write_file("film/shot/v002/maps/oak.png", "bob's work") }
-    failing = each(0..=190)
-    main_host().edit_disk(disk => disk.failing_calls = [failing])
-    result = save_desk("ann")
-    left = main_host().edit_disk(disk => replace(edit disk.failing_calls, []))
-    if failing == 190 { expect left.size == 1 }  // So no call was left out.
-
+    result = fail_each_call(190, () => save_desk("ann"))
     expect homeward("return").exit_code == 0
     added = names_in("film/shot").filter(name => name != "v001" and name != "v002")
     if result.exit_code != 0 {
@@ -3188,12 +3164,7 @@ test "a passing failure never has an older save taken for my last" with scenario
     write_save(each("film/shot/v003", "usb/stranded-{save_id(3)}"), 3, "ann", "v001")
     write_work("2")
     on_machine(() => file_details.chmod("film/shot", 0o555))
-    failing = each(0..=240)
-    main_host().edit_disk(disk => disk.failing_calls = [failing])
-    result = save_if_changed("ann", "--from v1")
-    left = main_host().edit_disk(disk => replace(edit disk.failing_calls, []))
-    if failing == 240 { expect left.size == 1 }  // So no call was left out.
-
+    result = fail_each_call(240, () => save_if_changed("ann", "--from v1"))
     expect not result.stdout.contains("already")
     if result.exit_code == 0 { expect holds_work(stranded_path(result), "2") }
   })
@@ -3240,17 +3211,15 @@ test "a save that's said to be there already survives a power cut" with scenario
 test "if any sync of my last save fails, that's told and the work is saved again" with scenarios {
   in_studio(() => {
     folder = each(Unsynced.all).leave()
-    failing = each(0..=7)  // It has three files and two folders, and two more lead to it.
-    main_host().edit_disk(disk => disk.failing_changes = [failing])
-    result = save_if_changed("ann")
-    left = main_host().edit_disk(disk => replace(edit disk.failing_changes, []))
-    expect result.stdout.contains("already") == (left.size == 1)
-    if failing == 7 { expect left.size == 1 }  // So no sync was left out.
+
+    // It has three files and two folders, and two more lead to it.
+    (result, has_failed) = fail_each_change(7, () => save_if_changed("ann"))
+    expect result.stdout.contains("already") == not has_failed
 
     lose_what_is_not_synced()
     place = saved_as(result)
     expect holds_work(if place.contains("/") { place } else { "film/shot/{place}" }, "one")
-    if left.is_empty() {
+    if has_failed {
       expect result.stderr.lines().any(line => line.contains(folder) and line.contains("a sync"))
     }
   })
@@ -3278,13 +3247,9 @@ test "comparing a version that was carried home by hand never costs it its fallb
     path = carry_home_by_hand()
     stray = if each(false, true) { Hold.stray_file.put_on(path) } else { none }
     if stray is none { unplug("usb") }
-    failing = each(0..=30)
-    main_host().edit_disk(disk => disk.failing_changes = [failing])
-    result = save_if_changed("ann")
-    left = main_host().edit_disk(disk => replace(edit disk.failing_changes, []))
-    if failing == 30 {
+    (result, has_failed) = fail_each_change(30, () => save_if_changed("ann"))
+    if not has_failed {
       stderr = if stray is none { "homeward: the fallback usb is missing\n" } else { "" }
-      expect left.size == 1
       expect result == CommandResult { stdout: "shot is already saved as v001\n", stderr }
     }
 
@@ -3318,19 +3283,16 @@ test "a timer that fires again while its last save is being copied in waits for 
     _ = save_as("ann")
     write_work("two")
     command = "-p film save work/shot.blend work/maps --artist ann --from v1 --if-changed"
-    operation = each(1..=220)
-    (first, second) = sim.pause_at_file_operation(
-      operation,
-      1m,
+    (first, second) = pause_at_each_operation(
+      220,
       () => run_command(command),
-      _ => {
+      () => {
         is_copying = on_machine(() => io.list_names("film/shot")).size > 2
         run = scenarios.start_command(command)
         scenarios.wait(5s)
         (is_copying, run)
       },
     )
-    if operation == 220 { expect second is none }  // So no operation was left out.
 
     expect first.exit_code == 0
     (is_copying, run) = second else return
@@ -3648,14 +3610,12 @@ fn expect_one_state_saved(errand: Errand, operations: Int) {
     if errand is :falls_back { unplug("film") }
     options = if errand is :compares { "--if-changed" } else { "" }
 
-    (rework, operation) = (each(Rework.all), each(1..=operations))
-    (result, states) = sim.pause_at_file_operation(
-      operation,
-      1m,
+    rework = each(Rework.all)
+    (result, states) = pause_at_each_operation(
+      operations,
       () => homeward("save work/shot.blend work/maps --artist ann --from v2 {options}"),
-      _ => rework.carry_out(),
+      () => rework.carry_out(),
     )
-    if operation == operations { expect states is none }  // So no operation was left out.
 
     if result.exit_code == 0 {
       expect (states else [work_of("one")]).has(files_of(result))
@@ -3748,12 +3708,10 @@ fn expect_newest_on_top(is_one_folder: Bool, options: Str, operations: Int) {
     away = each(Away.all)
     if away is :older | :both { unplug("film") }
 
-    operation = each(1..=operations)
-    (older, newer) = sim.pause_at_file_operation(
-      operation,
-      1m,
+    (older, newer) = pause_at_each_operation(
+      operations,
       () => homeward("save d1/shot.blend --artist ann {options}"),
-      _ => {
+      () => {
         scenarios.wait(1s)
         if away is :older { plug_in("film") } else if away is :newer { unplug("film") }
         folder = if is_one_folder { "d1" } else { "d2" }
@@ -3764,7 +3722,6 @@ fn expect_newest_on_top(is_one_folder: Bool, options: Str, operations: Int) {
         run
       },
     )
-    if operation == operations { expect newer is none }  // So no operation was left out.
 
     run = newer else return
     expect run.wait_for_exit(1m) == 0 and not run.stdout().contains("side")
@@ -3943,12 +3900,7 @@ test "whichever call fails, unchanged work is never saved again with no word of 
       _ = strand("one", "--from v1")
     }
 
-    failing = each(0..=150)
-    main_host().edit_disk(disk => disk.failing_calls = [failing])
-    result = save_if_changed("ann", "--from v1")
-    left = main_host().edit_disk(disk => replace(edit disk.failing_calls, []))
-    if failing == 150 { expect left.size == 1 }  // So no call was left out.
-
+    result = fail_each_call(150, () => save_if_changed("ann", "--from v1"))
     if result.exit_code == 0 and not result.stdout.contains("already") {
       expect result.stderr.contains("can't tell whether anything has changed: ")
     }
