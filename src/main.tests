@@ -109,8 +109,7 @@ test "saves become numbered versions, which record where they came from" with sc
     write_work("two")
     expect save_as("bob", "--from v1") == printed("saved shot as v002")
     expect holds_work("film/shot/v001", "one") and holds_work("film/shot/v002", "two")
-    expect read_file("film/shot/v002/.homeward.json") is some(record)
-      and record.contains(`"came_from": "v001"`)
+    expect record_in("film/shot/v002").contains(`"came_from": "v001"`)
   })
 }
 
@@ -127,7 +126,7 @@ test "a version that was made or copied by hand is a colleague's" with scenarios
     _ = save_as("ann")
     write_file("film/shot/v002/shot.blend", "by hand")
     if each(true, false) {
-      record = read_file("film/shot/v001/.homeward.json") else panic("no record")
+      record = record_in("film/shot/v001")
       write_file("film/shot/v002/.homeward.json", each(record, "damaged"))
     }
 
@@ -139,7 +138,7 @@ test "a version that was copied from another scene is a colleague's" with scenar
   in_studio(() => {
     _ = save_as("ann")
     _ = save_as("ann", "--name prop")
-    record = read_file("film/prop/v001/.homeward.json") else panic("no record")
+    record = record_in("film/prop/v001")
     write_file("film/shot/v002/.homeward.json", record)
     write_file("film/shot/v002/shot.blend", "bob's work")
     expect save_as("ann", "--from v1") == printed("saved shot as v001-side1")
@@ -152,8 +151,9 @@ fn save_twice() {
   expect save_as("ann", "--from v1") == printed("saved shot as v002")
 }
 
-fn tells_of_edit(result: CommandResult, version: Str) -> Bool {
-  result.stderr.lines().any(line => line.contains(version) and line.contains("edited"))
+// Returns true if one line of standard error has both the save's name and the word.
+fn warns_of(result: CommandResult, save_name: Str, word: Str) -> Bool {
+  result.stderr.lines().any(line => line.contains(save_name) and line.contains(word))
 }
 
 test "a save goes to the side of a version that was edited, unless it came from it" with scenarios {
@@ -161,7 +161,7 @@ test "a save goes to the side of a version that was edited, unless it came from 
     save_twice()
     write_file("film/shot/v002/shot.blend", "bob's work")
     result = save_as("ann", "--from v1")
-    expect saved_as(result) == "v001-side1" and tells_of_edit(result, "v002")
+    expect saved_as(result) == "v001-side1" and warns_of(result, "v002", "edited")
     expect save_as("ann", "--from v2") == printed("saved shot as v003")
   })
 }
@@ -174,7 +174,7 @@ test "stranded saves come home to the side of a version that has lost a file" wi
     plug_in("film")
     scenarios.remove_file("film/shot/v002/maps/oak.png")
     result = homeward("return")
-    expect result.exit_code == 0 and tells_of_edit(result, "v002")
+    expect result.exit_code == 0 and warns_of(result, "v002", "edited")
     expect result.stdout
       == "shot is home as v001-side1, from {first}\nshot is home as v001-side2, from {second}\n"
   })
@@ -204,7 +204,7 @@ fn Damage.do_to(self, version: Str, name: Str) {
     :folder => write_file("{path}/inner", text)
     :link => on_machine(() => file_details.make_symlink("/here/work/shot.blend", below_here(path)))
     :misnamed_in_record => {
-      record = read_file("{version}/.homeward.json") else panic("no record")
+      record = record_in(version)
       write_file("{version}/.homeward.json", record.replace(name, "../{name}"))
     }
   }
@@ -229,7 +229,7 @@ test "however the latest version differs from its record, no save buries it" wit
       result = homeward("return")
     }
 
-    expect result.exit_code == 0 and tells_of_edit(result, latest)
+    expect result.exit_code == 0 and warns_of(result, latest, "edited")
     expect names_in("film/shot") == (["v001", "v001-side1", latest].map(name => copy name)).sorted()
   })
 }
@@ -246,7 +246,8 @@ test "a version that's edited during a save keeps the edit, and doesn't strand t
       () => write_file("film/shot/v002/maps/oak.png", "bob's work"),
     )
 
-    expect saved_as(result) == if tells_of_edit(result, "v002") { "v001-side1" } else { "v003" }
+    expect saved_as(result)
+      == if warns_of(result, "v002", "edited") { "v001-side1" } else { "v003" }
     if edit_made is not none {
       expect read_file("film/shot/v002/maps/oak.png") == "bob's work"
     }
@@ -296,7 +297,7 @@ test "a clock that's before 1970 doesn't stop a save" with scenarios {
     _ = save_as("ann")
     scenarios.move_clock(-24h * 365 * 60)
     expect save_as("ann") == printed("saved shot as v002")
-    expect read_file("film/shot/v002/.homeward.json") is some(record) and record.contains(`"1967-`)
+    expect record_in("film/shot/v002").contains(`"1967-`)
   })
 }
 
@@ -502,8 +503,7 @@ test "a save falls back, whole, however the project fails" (outage: Outage) with
     path = stranded_path(result)
     expect result.stderr.contains("homeward: can't save in the project: ")
     expect path.starts_with("usb/") and holds_work(path, "one")
-    expect read_file("{path}/.homeward.json") is some(record)
-      and record.contains(`"came_from": "v007"`)
+    expect record_in(path).contains(`"came_from": "v007"`)
     expect names_in("local").is_empty()
     expect not on_machine(
       () => io.exists(if outage is :missing { "film" } else { "film/shot/v007-side1" })
@@ -991,7 +991,7 @@ test "a version that's copied by hand doesn't keep its save's fallback copy ther
     expect homeward("return").exit_code == 1
     scenarios.remove_file("{path}/stray")
 
-    record = read_file("film/shot/v001/.homeward.json") else panic("no record")
+    record = record_in("film/shot/v001")
     write_file("film/shot/v002/.homeward.json", record)
     write_file("film/shot/v002/shot.blend", "by hand")
     expect homeward("return") == printed("shot is home as v001, from {path}")
@@ -1075,7 +1075,7 @@ test "status marks another project's save, and no name can forge a line" with sc
     expect run_command("-p advert -f usb status").stdout
       .ends_with(", for the project /here/film: {path}\n")
 
-    record = read_file("{path}/.homeward.json") else panic("no record")
+    record = record_in(path)
     write_file("{path}/.homeward.json", record.replace(`"ann"`, `"ann\nshot from v009"`))
     expect lists_in_order([path])
   })
@@ -1188,8 +1188,7 @@ test "a save that was carried home by hand is synced before its fallback copy go
     expect homeward("return") == printed("shot is home as v001, from {path}")
     lose_what_is_not_synced()
     expect work_at_home() == ["one"] and work_in_fallbacks().is_empty()
-    expect read_file("film/shot/v001/.homeward.json") is some(record)
-      and record.contains(`"artist": "ann"`)
+    expect record_in("film/shot/v001").contains(`"artist": "ann"`)
   })
 }
 
@@ -2116,8 +2115,12 @@ fn write_stranded(spare: Str, minute: Int, artist: Str, came_from: Str) -> Text 
   path
 }
 
+fn record_in(folder: Str) -> Text {
+  read_file("{folder}/.homeward.json") else panic("{folder} has no record")
+}
+
 fn change_record(folder: Str, from: Str, to: Str) {
-  record = read_file("{folder}/.homeward.json") else panic("no record")
+  record = record_in(folder)
   expect record.contains(from)
   write_file("{folder}/.homeward.json", record.replace(from, to))
 }
@@ -2237,12 +2240,15 @@ fn contents_of(folder: Str) -> Map<Text, Text> {
   )
 }
 
-// Returns all that's in a working folder but its memo.
-fn opened_in(folder: Str) -> Map<Text, Text> {
+// Returns all that's in a folder but the program's own file, which has to be there.
+fn contents_besides(own_file: Str, folder: Str) -> Map<Text, Text> {
   var contents = contents_of(folder)
-  expect contents.swap_remove(".homeward-opened.json") is not none
+  expect contents.swap_remove(own_file) is not none
   contents
 }
+
+fn saved_in(folder: Str) -> Map<Text, Text> { contents_besides(".homeward.json", folder) }
+fn opened_in(folder: Str) -> Map<Text, Text> { contents_besides(".homeward-opened.json", folder) }
 
 fn work_of(text: Str) -> Map<Text, Text> {
   Map.of_pairs([("shot.blend", "scene {text}"), ("maps/oak.png", "map {text}")])
@@ -2309,7 +2315,7 @@ test "a version that doesn't match its record is opened as it is, if it all can 
 
     result = homeward("open shot desk")
     expect result.exit_code == 0 and result.stdout == "opened shot v002 in desk\n"
-    expect tells_of_edit(result, "v002")
+    expect warns_of(result, "v002", "edited")
     var expected = contents_of("film/shot/v002")
     _ = expected.swap_remove(".homeward.json")
     expect opened_in("desk") == expected
@@ -2443,7 +2449,7 @@ test "a version from a clock that was ahead doesn't hide later work that's stran
     _ = save_as("ann")
     scenarios.move_clock(-24h * 365)
     if each(false, true) {
-      record = read_file("film/shot/v001/.homeward.json") else panic("no record")
+      record = record_in("film/shot/v001")
       write_file("film/shot/v002/.homeward.json", record)
     }
 
@@ -2460,7 +2466,8 @@ test "a stranded save that was edited is opened as it is" with scenarios {
     write_file("{path}/shot.blend", "scene new")
     write_file("{path}/maps/oak.png", "map new")
     result = open_as("ann")
-    expect result.stdout == "opened shot in desk, from {path}\n" and tells_of_edit(result, path)
+    expect result.stdout == "opened shot in desk, from {path}\n"
+      and warns_of(result, path, "edited")
     expect opened_in("desk") == work_of("new")
   })
 }
@@ -2546,7 +2553,7 @@ test "an edit that's made while a version is opened never gets in unannounced" w
 
     if result.exit_code != 0 {
       expect not has_desk()
-    } else if tells_of_edit(result, "v001") {
+    } else if warns_of(result, "v001", "edited") {
       expect read_file("desk/maps/oak.png") == "bob's work"
     } else {
       expect opened_in("desk") == work_of("one")
@@ -2621,13 +2628,6 @@ test "work that's put in a folder whose name then fails its sync isn't removed w
 
 fn save_desk(artist: Str, options: Str = "") -> CommandResult {
   homeward("save desk/shot.blend --artist {artist} {options}")
-}
-
-// Returns all that's in a save but its record.
-fn saved_in(folder: Str) -> Map<Text, Text> {
-  var contents = contents_of(folder)
-  expect contents.swap_remove(".homeward.json") is not none
-  contents
 }
 
 fn came_from(folder: Str) -> Text {
@@ -2756,7 +2756,7 @@ test "a fallback inside a working folder doesn't put earlier saves in a new one"
   })
 }
 
-test "a day's work in working folders goes as the ticket tells it" with scenarios {
+test "one working folder's save goes on top, and another's to the side of an edit" with scenarios {
   in_studio(() => {
     write_two_versions()
     write_file("film/shot/v002/shot.blend1", "a backup")
@@ -2769,7 +2769,7 @@ test "a day's work in working folders goes as the ticket tells it" with scenario
     write_file("film/shot/v003/maps/oak.png", "repainted")
     write_file("second/shot.blend", "four")
     result = homeward("save second/shot.blend --artist cy")
-    expect result.stdout == "saved shot as v003-side1\n" and tells_of_edit(result, "v003")
+    expect result.stdout == "saved shot as v003-side1\n" and warns_of(result, "v003", "edited")
     expect_not_opened("shot desk --version v001 --artist ann", "desk")
   })
 }
@@ -2808,7 +2808,7 @@ test "however the opened version has changed, no save from the folder goes on to
     damage = each(Damage.changed, :emptied, :missing, :unreadable, :folder, :link)
     damage.do_to("film/shot/v002", each("shot.blend", "maps/oak.png"))
     result = each(Route.all).travel()
-    expect result.exit_code == 0 and tells_of_edit(result, "v002")
+    expect result.exit_code == 0 and warns_of(result, "v002", "edited")
     expect saved_in("film/shot/v002-side1") == work_of("2") and not has_version("v003")
   })
 }
@@ -2832,7 +2832,8 @@ test "a version is compared with what was opened, whatever its record says" with
     if is_replaced { write_save("film/shot/v002", 3, "bob", "v001") }
 
     result = each(Route.all).travel()
-    expect tells_of_edit(result, "v002") == is_replaced and has_version("v003") == not is_replaced
+    expect warns_of(result, "v002", "edited") == is_replaced
+      and has_version("v003") == not is_replaced
   })
 }
 
@@ -2843,8 +2844,7 @@ test "a save that's given --from isn't compared, and nor is a folder that's open
     _ = open_as("ann")
     write_file("film/shot/v002/shot.blend", "bob's work")
     expect each(Route.all).travel("--from v2").stderr == ""
-    expect read_file("film/shot/v003/.homeward.json") is some(record)
-      and not record.contains("opened_files")
+    expect not record_in("film/shot/v003").contains("opened_files")
   })
 }
 
@@ -2858,7 +2858,7 @@ test "a later save from a working folder only checks the latest version" with sc
 
     write_file("film/shot/v004/shot.blend", "bob's work")
     result = save_desk("ann")
-    expect saved_as(result) == "v002-side1" and tells_of_edit(result, "v004")
+    expect saved_as(result) == "v002-side1" and warns_of(result, "v004", "edited")
   })
 }
 
@@ -3219,9 +3219,7 @@ test "if any sync of my last save fails, that's told and the work is saved again
     lose_what_is_not_synced()
     place = saved_as(result)
     expect holds_work(if place.contains("/") { place } else { "film/shot/{place}" }, "one")
-    if has_failed {
-      expect result.stderr.lines().any(line => line.contains(folder) and line.contains("a sync"))
-    }
+    if has_failed { expect warns_of(result, folder, "a sync") }
   })
 }
 
@@ -3446,10 +3444,6 @@ test "a stranded save whose scene is named by a link keeps its copy for the new 
   })
 }
 
-fn tells_of_later(result: CommandResult, version: Str) -> Bool {
-  result.stderr.lines().any(line => line.contains(version) and line.contains("later"))
-}
-
 test "after a restore, stranded saves go to the side of the version that replaced theirs"
     with scenarios {
   in_studio(() => {
@@ -3460,7 +3454,7 @@ test "after a restore, stranded saves go to the side of the version that replace
     result = homeward("return")
     expect result.stdout
       == "shot is home as v002-side1, from {first}\nshot is home as v002-side2, from {second}\n"
-    expect result.exit_code == 0 and tells_of_later(result, "v002")
+    expect result.exit_code == 0 and warns_of(result, "v002", "later")
     expect homeward("history shot").stdout.ends_with("""
       v002-side1 from v002 by ann at 2026-01-01T00:03:00.000Z
       v002-side2 from v002 by ann at 2026-01-01T00:04:00.000Z
