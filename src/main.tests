@@ -4,103 +4,23 @@ import file_details
 import sim
 import tasks
 import server/scenarios { CommandResult, main_host, read_file, run_command, write_file }
-
-// Runs a test on a machine that has a project, two fallbacks, and a scene with one companion.
-fn in_studio(test_body: fn()) {
-  scenarios.run(main, autostart: false, () => {
-    write_file("/etc/passwd", "root:x:0:0:root:/root:/bin/sh\n")
-    expect homeward("init") == CommandResult {}
-    on_machine(() => for spare in ["usb", "local"] { io.make_folders("./{spare}") })
-    write_work("one")
-    test_body()
-  })
+import ./tests/helpers/checks {
+  came_from, contents_of, expect_already, expect_home, expect_next_versions, expect_not_opened,
+  files_below, has_version, holds_work, lists_in_order, names_here, names_in, opened_in, printed,
+  saved_as, saved_in, stranded_path, warns_of, work_at_home, work_by_name, work_in_fallbacks,
+  work_of,
 }
-
-fn on_machine<R>(f: fn() -> R fails io.Error) -> R {
-  main_host().run_function(() => f() catch e { panic("{e}") })
+import ./tests/helpers/faults {
+  fail_each_call, fail_each_change, lose_what_is_not_synced, pause_at_each_operation,
+  while_scene_is_locked,
 }
-
-fn below_here(path: Str) -> Path {
-  if path == "." { return "." }
-  Path.inside(".", path) else panic("{path} isn't below the working folder")
+import ./tests/helpers/fixtures {
+  Damage, Hold, Route, carry_home_by_hand, change_record, copy_to_local, note_in, record_in,
+  save_id, write_save, write_stranded, write_two_versions,
 }
-
-fn unplug(folder: Str) { on_machine(() => io.rename("./{folder}", "./{folder}-away")) }
-fn plug_in(folder: Str) { on_machine(() => io.rename("./{folder}-away", "./{folder}")) }
-
-// This is the worst power cut. `scenarios.power_loss` may spare some of it.
-fn lose_what_is_not_synced() { main_host().edit_disk(disk => disk.restart(0)) }
-
-// Each of the next three tries a command once for every step up to `limit`. It fails the test if
-// the command has more steps than that, since one would then be left out.
-
-// Fails one call to the disk, which may be one that only reads.
-fn fail_each_call(limit: Int, command: fn() -> CommandResult) -> CommandResult {
-  failing = each(0..=limit)
-  main_host().edit_disk(disk => disk.failing_calls = [failing])
-  result = command()
-  left = main_host().edit_disk(disk => replace(edit disk.failing_calls, []))
-  if failing == limit { expect left.size == 1 }
-  result
-}
-
-// Fails one write, sync or other change, and one more after each of the `gaps`, which count good
-// changes. The second result is false if the command was over before any failed.
-fn fail_each_change(
-  limit: Int,
-  command: fn() -> CommandResult,
-  gaps: [Int] = [],
-) -> (CommandResult, Bool) {
-  failing = each(0..=limit)
-  main_host().edit_disk(disk => disk.failing_changes = [failing] + gaps)
-  result = command()
-  left = main_host().edit_disk(disk => replace(edit disk.failing_changes, []))
-  has_failed = left.size <= gaps.size
-  if failing == limit { expect not has_failed }
-  (result, has_failed)
-}
-
-// Does something else just before one file operation. The second result is none if the command was
-// over by then.
-fn pause_at_each_operation<A, B>(
-  limit: Int,
-  command: concurrent fn() -> A,
-  meanwhile: concurrent fn() -> B,
-) -> (A, B?) {
-  operation = each(1..=limit)
-  (result, done) = sim.pause_at_file_operation(operation, 1m, command, _ => meanwhile())
-  if operation == limit { expect done is none }
-  (result, done)
-}
-
-fn homeward(arguments: Str) -> CommandResult { run_command("-p film -f usb -f local {arguments}") }
-
-fn write_work(text: Str) {
-  write_file("work/shot.blend", "scene {text}")
-  write_file("work/maps/oak.png", "map {text}")
-}
-
-fn save_as(artist: Str, options: Str = "") -> CommandResult {
-  homeward("save work/shot.blend work/maps/oak.png --artist {artist} {options}")
-}
-
-fn printed(line: Str) -> CommandResult { CommandResult { stdout: "{line}\n" } }
-
-fn holds_work(folder: Str, text: Str) -> Bool {
-  read_file("{folder}/shot.blend") == "scene {text}"
-    and read_file("{folder}/maps/oak.png") == "map {text}"
-}
-
-// Returns the names in a folder that aren't hidden.
-fn names_in(folder: Path) -> List<Text> {
-  on_machine(() => io.list_names(folder)).filter(name => not name.starts_with("."))
-}
-
-// Returns the folder that a save says it fell back to.
-fn stranded_path(result: CommandResult) -> Text {
-  expect result.exit_code == 0
-  path = result.stdout.strip_prefix("saved shot in a fallback: ") else panic("{result.stdout}")
-  path.trim()
+import ./tests/helpers/studio {
+  below_here, each_spelling_of_work, homeward, in_studio, on_machine, open_as, plug_in, save_as,
+  save_desk, save_if_changed, save_twice, start, strand, strand_two_saves, unplug, write_work,
 }
 
 test "saves become numbered versions, which record where they came from" with scenarios {
@@ -145,17 +65,6 @@ test "a version that was copied from another scene is a colleague's" with scenar
   })
 }
 
-// Ann saves v001, and then v002 from it.
-fn save_twice() {
-  expect save_as("ann") == printed("saved shot as v001")
-  expect save_as("ann", "--from v1") == printed("saved shot as v002")
-}
-
-// Returns true if one line of standard error has both the save's name and the word.
-fn warns_of(result: CommandResult, save_name: Str, word: Str) -> Bool {
-  result.stderr.lines().any(line => line.contains(save_name) and line.contains(word))
-}
-
 test "a save goes to the side of a version that was edited, unless it came from it" with scenarios {
   in_studio(() => {
     save_twice()
@@ -188,26 +97,6 @@ test "an edit to an earlier version doesn't count, and nor does an extra file" w
     write_file("film/shot/v003/shot.blend1", "a backup")
     expect save_as("ann", "--from v1") == printed("saved shot as v004")
   })
-}
-
-type Damage = changed | emptied | missing | unreadable | folder | link | misnamed_in_record
-
-fn Damage.do_to(self, version: Str, name: Str) {
-  path = "{version}/{name}"
-  text = read_file(path) else panic("no {path}")
-  if self is :missing | :folder | :link { scenarios.remove_file(path) }
-  match self {
-    :changed => write_file(path, text.upper_ascii())
-    :emptied => write_file(path, "")
-    :missing => {}
-    :unreadable => on_machine(() => file_details.chmod(below_here(path), 0))
-    :folder => write_file("{path}/inner", text)
-    :link => on_machine(() => file_details.make_symlink("/here/work/shot.blend", below_here(path)))
-    :misnamed_in_record => {
-      record = record_in(version)
-      write_file("{version}/.homeward.json", record.replace(name, "../{name}"))
-    }
-  }
 }
 
 test "however the latest version differs from its record, no save buries it" with scenarios {
@@ -395,19 +284,6 @@ test "a companion keeps its path if only the scene is named through a link" with
     expect homeward("save link/shot.blend work/maps/oak.png") == printed("saved shot as v001")
     expect holds_work("film/shot/v001", "one")
   })
-}
-
-// Makes some links, and returns each of several ways to name the folder `work`.
-fn each_spelling_of_work() -> Text {
-  if not on_machine(() => io.exists("link")) {
-    on_machine(() => {
-      file_details.make_symlink("work", "link")
-      file_details.make_symlink("/here/work/maps", "maps-link")
-      file_details.make_symlink("maps-link", "chain")
-    })
-  }
-
-  each("work", "/here/usb/../work/.", "link", "link/maps/..", "maps-link/..", "chain/../../link")
 }
 
 test "a save is laid out the same, however its files are named" with scenarios {
@@ -607,19 +483,6 @@ test "a fallback inside a companion folder doesn't put earlier saves in a new on
   })
 }
 
-// Returns the version or the path that a save ends by telling.
-fn saved_as(result: CommandResult) -> Text {
-  expect result.exit_code == 0
-  result.stdout.trim().cut_last(' ').1 else panic("{result.stdout}")
-}
-
-// Returns the files below a folder, but not the program's hidden ones.
-fn files_below(folder: Str) -> List<Text> {
-  on_machine(() => io.walk(below_here(folder), _ => true))
-    .filter(entry => entry.stat.kind == :file and not entry.name.contains(".homeward"))
-    .map(entry => entry.name)
-}
-
 test "wherever saves are kept, each holds all of the artist's files and no other" with scenarios {
   set_time_limit(120s)
   in_studio(() => {
@@ -662,17 +525,6 @@ test "a scene's own folder is saved without its versions, and another's with the
     expect files_below("film/shot/v002")
       == ["prop/v001/maps/oak.png", "prop/v001/shot.blend", "shot.blend"]
   })
-}
-
-// Saves new work while the project is away, and returns where it went.
-fn strand(text: Str, options: Str = "") -> Text {
-  write_work(text)
-  stranded_path(save_as("ann", options))
-}
-
-fn lists_in_order(paths: [Text]) -> Bool {
-  lines = homeward("status").stdout.lines().map(line => copy line)
-  lines.size == paths.size and every i in 0..paths.size { lines[i].contains(paths[i]) }
 }
 
 test "stranded saves keep their order across fallbacks, though the clock goes back" with scenarios {
@@ -747,29 +599,6 @@ test "a damaged record is reported, and hides no other save" with scenarios {
   })
 }
 
-// Saves v001, and then strands "two" on usb and "three" on local, both from v001. Returns their
-// paths, with the project and both fallbacks back.
-fn strand_two_saves() -> (Text, Text) {
-  expect save_as("ann") == printed("saved shot as v001")
-  unplug("film")
-  first = strand("two", "--from v1")
-  on_machine(() => file_details.chmod("usb", 0o555))
-  second = strand("three", "--from v1")
-  on_machine(() => file_details.chmod("usb", 0o755))
-  plug_in("film")
-  (first, second)
-}
-
-fn expect_home(first: Str, second: Str) {
-  expect holds_work("film/shot/{first}", "two") and holds_work("film/shot/{second}", "three")
-  expect names_in("usb").is_empty() and names_in("local").is_empty()
-}
-
-fn expect_next_versions() {
-  expect names_in("film/shot") == ["v001", "v002", "v003"]
-  expect_home("v002", "v003")
-}
-
 test "stranded saves come home as the next versions, once" with scenarios {
   in_studio(() => {
     (first, second) = strand_two_saves()
@@ -779,13 +608,6 @@ test "stranded saves come home as the next versions, once" with scenarios {
     expect homeward("return") == CommandResult {}
     expect_next_versions()
   })
-}
-
-fn copy_to_local(path: Str) {
-  for name in ["shot.blend", "maps/oak.png", ".homeward.json"] {
-    contents = read_file("{path}/{name}") else panic("the save has no {name}")
-    write_file("{path.replace("usb/", "local/")}/{name}", contents)
-  }
 }
 
 test "a save that's in two fallbacks comes home once, in one return or in two" with scenarios {
@@ -1081,25 +903,6 @@ test "status marks another project's save, and no name can forge a line" with sc
   })
 }
 
-// Strands a save, and copies it into the project as an artist might, with no sync. Returns the path
-// of its fallback copy.
-fn carry_home_by_hand() -> Text {
-  unplug("film")
-  path = strand("one")
-  plug_in("film")
-  bundle_name = path.trim_prefix("usb/")
-  on_machine(() => {
-    bundle = io.Folder.open_to_read("usb/{bundle_name}")
-    project = io.Folder.open_to_edit("film")
-    project.make_folders("shot/v001/maps", durable: false)
-    for name in ["shot.blend", "maps/oak.png", ".homeward.json"] {
-      project.create_new("shot/v001/{name}", replacing: none).add(bundle.read(name))
-    }
-  })
-
-  path
-}
-
 // The bytes that a failed sync dropped still read back, and the next sync succeeds without them.
 test "a second return doesn't trust a version whose sync failed in the first" with scenarios {
   in_studio(() => {
@@ -1271,23 +1074,6 @@ test "a save falls back if a colleague's run never gives up the scene's lock" wi
   })
 }
 
-fn work_in(folder: Str) -> Text {
-  scene = read_file("{folder}/shot.blend") else panic("{folder} has no scene")
-  text = scene.trim_prefix("scene ")
-  expect holds_work(folder, text)
-  text
-}
-
-// Returns the work in each version, in the order of their names. Each has to be whole.
-fn work_at_home() -> List<Text> {
-  names_in("film/shot").map(name => work_in("film/shot/{name}"))
-}
-
-fn work_in_fallbacks() -> List<Text> {
-  names_in("usb").map(name => work_in("usb/{name}"))
-    + names_in("local").map(name => work_in("local/{name}"))
-}
-
 test "whatever fails in a save, it's whole or absent, and kept if it was reported" with scenarios {
   in_studio(() => {
     _ = save_as("ann")
@@ -1414,7 +1200,9 @@ test "a colleague who ignores the lock isn't overwritten either" with scenarios 
 }
 
 type Artist = ann | bob
+
 type Project = film | advert
+
 type Shot = shot | prop
 
 // Both projects have a scene of each name.
@@ -1758,13 +1546,6 @@ fn Model.play(edit self, turn: Int, step: Step) {
   }
 }
 
-// Returns the work in each of a folder's saves, by the save's name.
-fn work_by_name(folder: Str) -> Map<Text, Text> {
-  path = below_here(folder)
-  if not on_machine(() => io.exists(path)) { return Map() }
-  Map.of(names_in(path), name => (name, work_in("{folder}/{name}")))
-}
-
 fn Model.expect_same_folders(self) {
   for project in Project.all {
     for scene in Shot.all {
@@ -1919,27 +1700,6 @@ test "with --every, saves come home by themselves, and an outage is told once" w
   })
 }
 
-// What can keep a fallback copy there once its save is home.
-type Hold = stray_file | stray_file_below | note | read_only_fallback
-
-fn note_in(path: Str) -> Text { "{path}/sync-failed-{path.trim_prefix("usb/stranded-")}.txt" }
-
-// Returns the file that holds the copy, if it's a file that does.
-fn Hold.put_on(self, path: Str) -> Text? {
-  file = match self {
-    :stray_file => "{path}/.DS_Store"
-    :stray_file_below => "{path}/maps/.DS_Store"
-    :note => note_in(path)
-    :read_only_fallback => {
-      on_machine(() => file_details.chmod("usb", 0o555))
-      return none
-    }
-  }
-
-  write_file(file, "x")
-  file
-}
-
 test "whatever keeps a copy, only the runs that add it and remove it say that it's home"
     with scenarios {
   in_studio(() => {
@@ -2086,45 +1846,6 @@ test "work that's put in a copy at any point of a return is never deleted" with 
   })
 }
 
-fn save_id(minute: Int) -> Text { "00000000-0000-4000-8000-{minute.zero_pad(12)}" }
-
-fn digest_of(path: Str) -> Text { on_machine(() => records.digest(io.open(below_here(path)))) }
-
-// Writes a save of shot with a record like those of earlier releases. It was made at the given
-// minute of 2026, which is also its id and the text of its files.
-fn write_save(folder: Str, minute: Int, artist: Str, came_from: Str) {
-  write_file("{folder}/shot.blend", "scene {minute}")
-  write_file("{folder}/maps/oak.png", "map {minute}")
-  stamp = 1_767_225_600_000_000 + minute * 60_000_000
-  write_file(
-    "{folder}/.homeward.json",
-    """
-      \{"id": "{save_id(minute)}", "project": "/here/film", "scene": "shot",
-        "origin": \{"artist": "{artist}", "stamp": {stamp}, "came_from": "{came_from}"},
-        "saved_at": "2026-01-01T00:{minute.zero_pad(2)}:00Z",
-        "files": \{"shot.blend": "{digest_of("{folder}/shot.blend")}",
-          "maps/oak.png": "{digest_of("{folder}/maps/oak.png")}"}}
-      """,
-  )
-}
-
-// Returns the save's path.
-fn write_stranded(spare: Str, minute: Int, artist: Str, came_from: Str) -> Text {
-  path = "{spare}/stranded-{save_id(minute)}"
-  write_save(path, minute, artist, came_from)
-  path
-}
-
-fn record_in(folder: Str) -> Text {
-  read_file("{folder}/.homeward.json") else panic("{folder} has no record")
-}
-
-fn change_record(folder: Str, from: Str, to: Str) {
-  record = record_in(folder)
-  expect record.contains(from)
-  write_file("{folder}/.homeward.json", record.replace(from, to))
-}
-
 // Runs a command, and checks that it tries no write, sync or other change.
 fn only_reading(arguments: Str) -> CommandResult {
   changes = main_host().edit_disk(disk => disk.changes_tried)
@@ -2227,46 +1948,6 @@ test "a failed read doesn't make a version pass for one made by hand, or hide th
     expect result.stdout.lines().all(line => whole.stdout.contains(line))
     if result.stderr.contains("of shot: ") { expect result.stdout.lines().size == 1 }
   })
-}
-
-// Returns the text of every file below a folder, hidden ones too.
-fn contents_of(folder: Str) -> Map<Text, Text> {
-  files = on_machine(() => io.walk(below_here(folder), _ => true))
-    .filter(entry => entry.stat.kind == :file)
-
-  Map.of(
-    files,
-    entry => (entry.name, read_file("{folder}/{entry.name}") else panic("{entry.name}")),
-  )
-}
-
-// Returns all that's in a folder but the program's own file, which has to be there.
-fn contents_besides(own_file: Str, folder: Str) -> Map<Text, Text> {
-  var contents = contents_of(folder)
-  expect contents.swap_remove(own_file) is not none
-  contents
-}
-
-fn saved_in(folder: Str) -> Map<Text, Text> { contents_besides(".homeward.json", folder) }
-fn opened_in(folder: Str) -> Map<Text, Text> { contents_besides(".homeward-opened.json", folder) }
-
-fn work_of(text: Str) -> Map<Text, Text> {
-  Map.of_pairs([("shot.blend", "scene {text}"), ("maps/oak.png", "map {text}")])
-}
-
-fn names_here() -> List<Text> { on_machine(() => io.list_names(".")) }
-
-// Checks that `open` says why it fails, and leaves nothing, not even a draft.
-fn expect_not_opened(arguments: Str, reason: Str) {
-  (names, contents) = (names_here(), contents_of("."))
-  result = homeward("open {arguments}")
-  expect result.exit_code == 1 and result.stdout == "" and result.stderr.contains(reason)
-  expect names_here() == names and contents_of(".") == contents
-}
-
-fn write_two_versions() {
-  write_save("film/shot/v001", 1, "ann", "v000")
-  write_save("film/shot/v002", 2, "bob", "v001")
 }
 
 test "open copies just the recorded files of the latest main version" with scenarios {
@@ -2381,10 +2062,6 @@ test "open only makes a folder whose name is free, and that's no part of a save"
     expect_not_opened("shot {stranded}/desk", "part of")
     expect homeward("open shot {each("film", "film/shot", "usb")}/desk").exit_code == 0
   })
-}
-
-fn open_as(artist: Str, options: Str = "") -> CommandResult {
-  homeward("open shot desk --artist {artist} {options}")
 }
 
 test "open takes the artist's newest save if it's stranded, even with the project away"
@@ -2626,18 +2303,6 @@ test "work that's put in a folder whose name then fails its sync isn't removed w
   })
 }
 
-fn save_desk(artist: Str, options: Str = "") -> CommandResult {
-  homeward("save desk/shot.blend --artist {artist} {options}")
-}
-
-fn came_from(folder: Str) -> Text {
-  record = on_machine(() => records.read(io.Folder.open_to_read(below_here(folder))) catch e {
-    panic("{e}")
-  })
-
-  "{record.origin.came_from}"
-}
-
 test "every save from a working folder comes from what was opened, and has the whole folder"
     with scenarios {
   in_studio(() => {
@@ -2774,31 +2439,6 @@ test "one working folder's save goes on top, and another's to the side of an edi
   })
 }
 
-// How a save from the working folder gets to the project.
-type Route = direct | returned | ahead_of_a_save | opened_again
-
-// Saves the working folder, and returns the result of the run that adds its version.
-fn Route.travel(self, options: Str = "") -> CommandResult {
-  if self is :direct { return save_desk("ann", options) }
-
-  unplug("film")
-  path = stranded_path(save_desk("ann", options))
-  if self is :opened_again {
-    on_machine(() => io.remove_tree("desk"))
-    expect open_as("ann").stdout == "opened shot in desk, from {path}\n"
-    on_machine(() => io.remove_tree(below_here(path)))
-  }
-
-  plug_in("film")
-  match self {
-    :returned => homeward("return")
-    :ahead_of_a_save => save_as("ann", "--from v9")
-    else => save_desk("ann")
-  }
-}
-
-fn has_version(name: Str) -> Bool { names_in("film/shot").has(name) }
-
 test "however the opened version has changed, no save from the folder goes on top of it"
     with scenarios {
   set_time_limit(120s)
@@ -2881,18 +2521,6 @@ test "a passing failure neither hides an edit to the opened version nor passes f
       expect added == [if is_edited { "v002-side1" } else { "v003" }]
     }
   })
-}
-
-fn save_if_changed(artist: Str, options: Str = "") -> CommandResult {
-  homeward("save work/shot.blend work/maps --artist {artist} --if-changed {options}")
-}
-
-// Checks that ann is told just that her work is already there, and that no file comes or goes.
-fn expect_already(place: Str, options: Str = "--from v1", stderr: Str = "") {
-  contents = contents_of(".")
-  expect save_if_changed("ann", options)
-    == CommandResult { stdout: "shot is already saved {place}\n", stderr }
-  expect contents_of(".") == contents
 }
 
 // Checks that a save was made for want of a comparison, and that one line names what stopped that.
@@ -3510,19 +3138,6 @@ test "however my save gets home, it doesn't bury a later version with its versio
     expect has_version("v002-side1") and result.stderr.contains("v002")
     expect_no_newer_work_buried()
   })
-}
-
-// The lock stands for a colleague's long save.
-fn while_scene_is_locked<R>(f: fn() -> R) -> R {
-  _lock = on_machine(() => io.lock("film/shot/.homeward-lock"))
-  f()
-}
-
-// Starts a command, and gives it time to get as far as it can.
-fn start(arguments: Str) -> scenarios.HostProcess {
-  run = scenarios.start_command("-p film -f usb -f local {arguments}")
-  scenarios.wait(1s)
-  run
 }
 
 test "a direct save doesn't bury a version that took its version's number as it waited"
