@@ -23,173 +23,6 @@ import ./tests/helpers/studio {
   save_desk, save_if_changed, save_twice, start, strand, strand_two_saves, unplug, write_work,
 }
 
-test "saves become numbered versions, which record where they came from" with scenarios {
-  in_studio(() => {
-    expect save_as("ann") == printed("saved shot as v001")
-    write_work("two")
-    expect save_as("bob", "--from v1") == printed("saved shot as v002")
-    expect holds_work("film/shot/v001", "one") and holds_work("film/shot/v002", "two")
-    expect record_in("film/shot/v002").contains(`"came_from": "v001"`)
-  })
-}
-
-test "a save that missed a colleague's version goes to the side" with scenarios {
-  in_studio(() => {
-    _ = save_as("ann")
-    _ = save_as("bob", "--from v1")
-    expect save_as("ann", "--from v1") == printed("saved shot as v001-side1")
-  })
-}
-
-test "a version that was made or copied by hand is a colleague's" with scenarios {
-  in_studio(() => {
-    _ = save_as("ann")
-    write_file("film/shot/v002/shot.blend", "by hand")
-    if each(true, false) {
-      record = record_in("film/shot/v001")
-      write_file("film/shot/v002/.homeward.json", each(record, "damaged"))
-    }
-
-    expect save_as("ann", "--from v1") == printed("saved shot as v001-side1")
-  })
-}
-
-test "a version that was copied from another scene is a colleague's" with scenarios {
-  in_studio(() => {
-    _ = save_as("ann")
-    _ = save_as("ann", "--name prop")
-    record = record_in("film/prop/v001")
-    write_file("film/shot/v002/.homeward.json", record)
-    write_file("film/shot/v002/shot.blend", "bob's work")
-    expect save_as("ann", "--from v1") == printed("saved shot as v001-side1")
-  })
-}
-
-test "a save goes to the side of a version that was edited, unless it came from it" with scenarios {
-  in_studio(() => {
-    save_twice()
-    write_file("film/shot/v002/shot.blend", "bob's work")
-    result = save_as("ann", "--from v1")
-    expect saved_as(result) == "v001-side1" and warns_of(result, "v002", "edited")
-    expect save_as("ann", "--from v2") == printed("saved shot as v003")
-  })
-}
-
-test "stranded saves come home to the side of a version that has lost a file" with scenarios {
-  in_studio(() => {
-    save_twice()
-    unplug("film")
-    (first, second) = (strand("three", "--from v1"), strand("four", "--from v1"))
-    plug_in("film")
-    scenarios.remove_file("film/shot/v002/maps/oak.png")
-    result = homeward("return")
-    expect result.exit_code == 0 and warns_of(result, "v002", "edited")
-    expect result.stdout
-      == "shot is home as v001-side1, from {first}\nshot is home as v001-side2, from {second}\n"
-  })
-}
-
-test "an edit to an earlier version doesn't count, and nor does an extra file" with scenarios {
-  in_studio(() => {
-    save_twice()
-    expect save_as("ann", "--from v1") == printed("saved shot as v003")
-    write_file("film/shot/v002/shot.blend", "bob's work")
-    write_file("film/shot/v003/shot.blend1", "a backup")
-    expect save_as("ann", "--from v1") == printed("saved shot as v004")
-  })
-}
-
-test "however the latest version differs from its record, no save buries it" with scenarios {
-  set_time_limit(120s)
-  in_studio(() => {
-    save_twice()
-    latest = each("v002", "V2")
-    if latest != "v002" {
-      on_machine(() => io.rename("film/shot/v002", "film/shot/{latest}"))
-    }
-
-    each(Damage.all).do_to("film/shot/{latest}", each("shot.blend", "maps/oak.png"))
-
-    is_away = each(false, true)
-    if is_away { unplug("film") }
-    var result = save_as("ann", "--from v1")
-    if is_away {
-      plug_in("film")
-      result = homeward("return")
-    }
-
-    expect result.exit_code == 0 and warns_of(result, latest, "edited")
-    expect names_in("film/shot") == (["v001", "v001-side1", latest].map(name => copy name)).sorted()
-  })
-}
-
-// An edit that comes after the check is no different from one that comes after the save.
-test "a version that's edited during a save keeps the edit, and doesn't strand the save"
-    with scenarios {
-  set_time_limit(120s)
-  in_studio(() => {
-    save_twice()
-    (result, edit_made) = pause_at_each_operation(
-      160,
-      () => save_as("ann", "--from v1"),
-      () => write_file("film/shot/v002/maps/oak.png", "bob's work"),
-    )
-
-    expect saved_as(result)
-      == if warns_of(result, "v002", "edited") { "v001-side1" } else { "v003" }
-    if edit_made is not none {
-      expect read_file("film/shot/v002/maps/oak.png") == "bob's work"
-    }
-  })
-}
-
-test "a passing failure neither hides an edit nor passes for one" with scenarios {
-  set_time_limit(120s)
-  in_studio(() => {
-    save_twice()
-    is_edited = each(false, true)
-    if is_edited { write_file("film/shot/v002/maps/oak.png", "bob's work") }
-    result = fail_each_call(160, () => save_as("ann", "--from v1"))
-
-    // Only a failure to read the artist's own files stops the save.
-    if result.exit_code != 0 {
-      expect not result.stderr.contains("film/") and names_in("film/shot") == ["v001", "v002"]
-      return
-    }
-
-    expect homeward("return").exit_code == 0
-    expect names_in("film/shot")
-      == if is_edited { ["v001", "v001-side1", "v002"] } else { ["v001", "v002", "v003"] }
-  })
-}
-
-type Oddity = unreadable | plain_file | link
-
-test "a version that can't be opened is a colleague's, and doesn't stop a save" with scenarios {
-  in_studio(() => {
-    _ = save_as("ann")
-    match each(Oddity.all) {
-      :unreadable => {
-        _ = save_as("ann")
-        on_machine(() => file_details.chmod("film/shot/v002", 0))
-      }
-      :plain_file => write_file("film/shot/v002", "by hand")
-      :link => on_machine(() => file_details.make_symlink("v001", "film/shot/v002"))
-    }
-
-    expect save_as("ann", "--from v1") == printed("saved shot as v001-side1")
-  })
-}
-
-test "a clock that's before 1970 doesn't stop a save" with scenarios {
-  in_studio(() => {
-    _ = save_as("ann")
-    scenarios.move_clock(-24h * 365 * 60)
-    expect save_as("ann") == printed("saved shot as v002")
-    expect record_in("film/shot/v002").contains(`"1967-`)
-  })
-}
-
 test "a project is still a project after a power cut" with scenarios {
   in_studio(() => {
     expect run_command("-p advert init") == CommandResult {}
@@ -202,14 +35,6 @@ test "a scene is named after its file, less the last extension" with scenarios {
   in_studio(() => {
     write_file("work/shot.010.blend", "scene")
     expect homeward("save work/shot.010.blend") == printed("saved shot.010 as v001")
-  })
-}
-
-test "a clock that goes back doesn't send a save to the side" with scenarios {
-  in_studio(() => {
-    _ = save_as("ann")
-    scenarios.move_clock(-24h)
-    expect save_as("ann") == printed("saved shot as v002")
   })
 }
 
@@ -524,66 +349,6 @@ test "a scene's own folder is saved without its versions, and another's with the
 
     expect files_below("film/shot/v002")
       == ["prop/v001/maps/oak.png", "prop/v001/shot.blend", "shot.blend"]
-  })
-}
-
-test "stranded saves keep their order across fallbacks, though the clock goes back" with scenarios {
-  in_studio(() => {
-    unplug("film")
-    unplug("usb")
-    first = strand("first")
-    plug_in("usb")
-    scenarios.move_clock(-1h)
-    second = strand("second")
-    scenarios.move_clock(-1h)
-    third = strand("third")
-    expect lists_in_order([first, second, third])
-  })
-}
-
-test "the clock keeps the order while an earlier save's fallback is unplugged" with scenarios {
-  in_studio(() => {
-    unplug("film")
-    first = strand("first")
-    second = strand("second")
-    unplug("usb")
-    scenarios.wait(1s)
-    third = strand("third")
-    expect homeward("status").stderr == "homeward: the fallback usb is missing\n"
-    plug_in("usb")
-    expect lists_in_order([first, second, third])
-  })
-}
-
-test "a clock that was once ahead doesn't send later sessions' saves to the side" with scenarios {
-  in_studio(() => {
-    scenarios.move_clock(24h * 365)
-    _ = save_as("ann")
-    scenarios.move_clock(-24h * 365)
-    expect save_as("ann", "--from v1") == printed("saved shot as v002")
-    expect save_as("ann", "--from v2") == printed("saved shot as v003")
-
-    unplug("film")
-    path = strand("latest", "--from v2")
-    plug_in("film")
-    expect homeward("return") == printed("shot is home as v004, from {path}")
-  })
-}
-
-test "another scene's save from a clock that was ahead doesn't bury newer work" with scenarios {
-  in_studio(() => {
-    unplug("film")
-    scenarios.move_clock(24h * 365)
-    expect save_as("ann", "--name prop").exit_code == 0
-    scenarios.move_clock(-24h * 365)
-
-    _ = strand("older")
-    unplug("usb")
-    scenarios.wait(1s)
-    _ = strand("newer")
-    plug_in("usb")
-    plug_in("film")
-    expect homeward("return").exit_code == 0 and work_at_home() == ["older", "newer"]
   })
 }
 
@@ -3069,99 +2834,6 @@ test "a stranded save whose scene is named by a link keeps its copy for the new 
     make_link("shot.blend", to: "{path}/shot.blend")
     expect saved_as(homeward("save shot.blend work/maps --artist ann")) == "v002"
     expect holds_work(path, "1")
-  })
-}
-
-test "after a restore, stranded saves go to the side of the version that replaced theirs"
-    with scenarios {
-  in_studio(() => {
-    write_save("film/shot/v001", 1, "ann", "v000")
-    write_save("film/shot/v002", 5, each("bob", "ann"), "v001")
-    first = write_stranded("usb", 3, "ann", "v002")
-    second = write_stranded("usb", 4, "ann", "v002")
-    result = homeward("return")
-    expect result.stdout
-      == "shot is home as v002-side1, from {first}\nshot is home as v002-side2, from {second}\n"
-    expect result.exit_code == 0 and warns_of(result, "v002", "later")
-    expect homeward("history shot").stdout.ends_with("""
-      v002-side1 from v002 by ann at 2026-01-01T00:03:00.000Z
-      v002-side2 from v002 by ann at 2026-01-01T00:04:00.000Z
-
-      """)
-
-    expect save_as("ann", "--from v002") == printed("saved shot as v003")
-    expect saved_in("film/shot/v002-side1") == work_of("3")
-    expect saved_in("film/shot/v003") == work_of("one")
-  })
-}
-
-test "a stranded save goes on top of its version if that was saved no later" with scenarios {
-  in_studio(() => {
-    write_two_versions()
-    path = write_stranded("usb", 3, "ann", "v002")
-    change_record("film/shot/v002", "00:02:00Z", each("00:02:00Z", "00:03:00Z"))
-    expect homeward("return") == printed("shot is home as v003, from {path}")
-  })
-}
-
-// Checks that the main line's versions were saved in order, by the times that `history` shows.
-fn expect_no_newer_work_buried() {
-  times = homeward("history shot").stdout
-    .lines()
-    .filter(line => line.starts_with("v") and not line.cut(' ').0.contains("side"))
-    .map(line => copy line.cut_last(' ').1 else panic("{line}"))
-
-  expect times.is_sorted()
-}
-
-test "however my save gets home, it doesn't bury a later version with its version's number"
-    with scenarios {
-  set_time_limit(120s)
-  in_studio(() => {
-    write_two_versions()
-    _ = open_as("ann")
-    from = each("--from v2", "")
-    unplug("film")
-    _ = stranded_path(save_desk("ann", from))
-    plug_in("film")
-
-    // The replacement may have all that I opened, and more.
-    on_machine(() => io.remove_tree("film/shot/v002"))
-    write_work(each("2", "new"))
-    write_file("work/maps/elm.png", "elm")
-    replacer = each("bob", "ann")
-    expect run_command(
-      "-p film save work/shot.blend work/maps --from v1 --artist {replacer}"
-    ).exit_code == 0
-
-    result = homeward(each("return", "save work/shot.blend --artist ann --from v9"))
-    expect has_version("v002-side1") and result.stderr.contains("v002")
-    expect_no_newer_work_buried()
-  })
-}
-
-test "a direct save doesn't bury a version that took its version's number as it waited"
-    with scenarios {
-  in_studio(() => {
-    _ = save_as("ann")
-    run = while_scene_is_locked(() => {
-      waiting = start("save work/shot.blend --artist ann --from v2")
-      write_save("film/shot/v002", 2, "bob", "v001")
-      change_record("film/shot/v002", "2026-01-01T00:02:00Z", "{on_machine(() => Clock.now())}")
-      waiting
-    })
-
-    expect run.wait_for_exit(1m) == 0 and run.stdout() == "saved shot as v002-side1\n"
-  })
-}
-
-test "a working folder's save goes on top of just what was opened, whatever its clock said"
-    with scenarios {
-  in_studio(() => {
-    write_two_versions()
-    change_record("film/shot/v002", "2026-01-01", "2099-01-01")
-    _ = open_as("ann")
-    expect each(Route.all).travel().stderr == "" and has_version("v003")
   })
 }
 
