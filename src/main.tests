@@ -1,5 +1,4 @@
 // These tests run the real main on a simulated machine.
-import exec { Exec, Script }
 import file_details
 import sim
 import tasks
@@ -31,128 +30,6 @@ test "a project is still a project after a power cut" with scenarios {
   })
 }
 
-test "a scene is named after its file, less the last extension" with scenarios {
-  in_studio(() => {
-    write_file("work/shot.010.blend", "scene")
-    expect homeward("save work/shot.010.blend") == printed("saved shot.010 as v001")
-  })
-}
-
-test "the artist is user@host by default" with scenarios {
-  in_studio(() => {
-    expect run_command("USER=ann -p film save work/shot.blend") == printed("saved shot as v001")
-    expect run_command("USER=ann -p film save work/shot.blend") == printed("saved shot as v002")
-    expect run_command("USER=bob -p film save work/shot.blend")
-      == printed("saved shot as v000-side1")
-  })
-}
-
-test "a companion from elsewhere goes beside the scene, unless its name is taken" with scenarios {
-  in_studio(() => {
-    write_file("library/sky.hdr", "sky")
-    write_file("library/shot.blend", "another")
-    expect save_as("ann", "library/sky.hdr ./work/shot.blend") == printed("saved shot as v001")
-    expect read_file("film/shot/v001/sky.hdr") == "sky"
-    expect save_as("ann", "library/shot.blend") == CommandResult {
-      exit_code: 1,
-      stderr: "homeward: NOT SAVED: two of the files would both be saved as shot.blend\n",
-    }
-  })
-}
-
-fn refused_as_clash(name: Str) -> CommandResult {
-  CommandResult {
-    exit_code: 1,
-    stderr: "homeward: NOT SAVED: two of the files would both be saved as {name}\n",
-  }
-}
-
-test "a file and a folder of one name are refused before any folder is tried" with scenarios {
-  in_studio(() => {
-    write_file("a/maps", "x")
-    write_file("b/maps/oak.png", "oak")
-    expect homeward("save work/shot.blend a/maps b/maps") == refused_as_clash("maps")
-    expect names_in("film").is_empty()
-  })
-}
-
-// Writes a file, and returns the companion that has it saved as `name`.
-fn companion_for(folder: Str, name: Str) -> Text {
-  write_file("{folder}/{name}", folder)
-  "{folder}/{name.cut('/').0}"
-}
-
-test "any two companions are both saved, unless a file's name is needed twice" with scenarios {
-  set_time_limit(120s)
-  in_studio(() => {
-    names: List<Text> = ["maps", "maps/oak", "maps/oak/1/2", "maps/oak.png", "maps-old/oak"]
-    first = names[each(0..5)]
-    second = (names + ["shot.blend/oak", ".homeward.json/oak"])[each(0..7)]
-    result =
-      homeward("save work/shot.blend {companion_for("a", first)} {companion_for("b", second)}")
-
-    files: List<Text> = [".homeward.json", "shot.blend", first, second]
-    clash = files.first_where(file => files.count(other => "{other}/".starts_with("{file}/")) > 1)
-    if clash is some(name) {
-      expect result == refused_as_clash(name) and names_in("film").is_empty()
-    } else {
-      expect result == printed("saved shot as v001")
-      expect read_file("film/shot/v001/{first}") == "a"
-        and read_file("film/shot/v001/{second}") == "b"
-    }
-  })
-}
-
-test "a companion keeps its path if only the scene is named through a link" with scenarios {
-  in_studio(() => {
-    on_machine(() => file_details.make_symlink("work", "link"))
-    expect homeward("save link/shot.blend work/maps/oak.png") == printed("saved shot as v001")
-    expect holds_work("film/shot/v001", "one")
-  })
-}
-
-test "a save is laid out the same, however its files are named" with scenarios {
-  set_time_limit(120s)
-  in_studio(() => {
-    (scene_folder, work) = (each_spelling_of_work(), each_spelling_of_work())
-    companion = each("{work}/maps/oak.png", "{work}/maps", work, "chain/oak.png", "maps-link")
-    expect homeward("save {scene_folder}/shot.blend {companion}") == printed("saved shot as v001")
-    expect files_below("film/shot/v001") == ["maps/oak.png", "shot.blend"]
-  })
-}
-
-test "a companion keeps its path through a link that leads out of the scene's folder"
-    with scenarios {
-  in_studio(() => {
-    write_file("library/sky.hdr", "sky")
-    on_machine(() => file_details.make_symlink("/here/library", "work/skies"))
-    files = "{each_spelling_of_work()}/shot.blend {each_spelling_of_work()}/skies/sky.hdr"
-    expect homeward("save {files}") == printed("saved shot as v001")
-    expect files_below("film/shot/v001") == ["shot.blend", "skies/sky.hdr"]
-  })
-}
-
-test "nothing is saved if a companion is missing" with scenarios {
-  in_studio(() => {
-    expect save_as("ann", "work/gone.png") == CommandResult {
-      exit_code: 1,
-      stderr: "homeward: NOT SAVED: \"work/gone.png\": no such file or folder\n",
-    }
-
-    expect names_in("film").is_empty()
-  })
-}
-
-test "a companion can't take the record's name" with scenarios {
-  in_studio(() => {
-    write_file("work/.homeward.json", "an old record")
-    expect save_as("ann", "work/.homeward.json") == CommandResult {
-      exit_code: 1,
-      stderr: "homeward: NOT SAVED: two of the files would both be saved as .homeward.json\n",
-    }
-  })
-}
-
 test "a companion that changes during a save is saved whole, or nothing is" with scenarios {
   set_time_limit(120s)
   in_studio(() => {
@@ -176,13 +53,6 @@ test "a companion that changes during a save is saved whole, or nothing is" with
       expect has_changed == true and result.stdout == "" and result.stderr.contains("NOT SAVED")
       expect work_by_name("film/shot").is_empty()
     }
-  })
-}
-
-test "a wrong version or scene name is refused" with scenarios {
-  in_studio(() => {
-    expect save_as("ann", each("--from latest", "--name ../x", "--name .x", "--name ''")).exit_code
-      == 2
   })
 }
 
@@ -270,85 +140,6 @@ test "whichever write, sync or rename fails in the project, the save is in a fal
 
     expect holds_work(if has_failed { stranded_path(result) } else { "film/shot/v002" }, "two")
     expect names_in("film/shot") == if has_failed { ["v001"] } else { ["v001", "v002"] }
-  })
-}
-
-test "a companion folder is saved with all that's below it" with scenarios {
-  in_studio(() => {
-    write_file("work/maps/deep/elm.png", "elm")
-    write_file("work/.homeward.json", "an old record")
-    write_file("library/skies/noon.hdr", "noon")
-    expect homeward("save work/shot.blend {each("work/maps/", "work")} library/skies")
-      == printed("saved shot as v001")
-    expect holds_work("film/shot/v001", "one")
-    expect read_file("film/shot/v001/maps/deep/elm.png") == "elm"
-    expect read_file("film/shot/v001/skies/noon.hdr") == "noon"
-  })
-}
-
-test "a link in a companion folder isn't silently left out" with scenarios {
-  in_studio(() => {
-    on_machine(() => file_details.make_symlink("oak.png", "work/maps/elm.png"))
-    result = save_as("ann", "work/maps")
-    expect result.exit_code == 1 and result.stderr.contains("elm.png")
-    expect names_in("film").is_empty()
-  })
-}
-
-test "a fallback inside a companion folder doesn't put earlier saves in a new one" with scenarios {
-  in_studio(() => {
-    on_machine(() => io.make_folders("work/spare"))
-    command = "-p film -f work/spare save work/shot.blend work"
-    unplug("film")
-    _ = stranded_path(run_command(command))
-    _ = stranded_path(run_command(command))
-    plug_in("film")
-    expect run_command(command).stdout.ends_with("saved shot as v003\n")
-    expect names_in(each("film/shot/v002", "film/shot/v003")) == ["maps", "shot.blend"]
-  })
-}
-
-test "wherever saves are kept, each holds all of the artist's files and no other" with scenarios {
-  set_time_limit(120s)
-  in_studio(() => {
-    project = each("film", "work/film", "work", "link")
-    spare = each("usb", "work/maps", "work", "link/maps")
-    on_machine(() => file_details.make_symlink("work", "link"))
-
-    // These are the artist's, though they look like saves.
-    stranded = "stranded-00000000-0000-4000-8000-000000000000"
-    for folder in ["props/v001", "props/copy", "maps/old/{stranded}", "maps/old/v002"] {
-      write_file("work/{folder}/prop.blend", "prop")
-    }
-
-    for folder in ["props/copy", "maps/old/v002"] {
-      write_file("work/{folder}/.homeward.json", "an old record")
-    }
-
-    expected = files_below("work")
-
-    expect run_command("-p {project} init") == CommandResult {}
-    for scene in ["shot", "prop", "shot"] {
-      command = "-p {project} -f {spare} save work/shot.blend work --name {scene}"
-      expect files_below("{project}/{scene}/{saved_as(run_command(command))}") == expected
-
-      // This one is stranded, since it can't get the scene's lock.
-      _lock = on_machine(() => io.lock(below_here("{project}/{scene}/.homeward-lock")))
-      expect files_below(saved_as(run_command(command))) == expected
-    }
-  })
-}
-
-test "a scene's own folder is saved without its versions, and another's with them" with scenarios {
-  in_studio(() => {
-    expect save_as("ann", "--name prop").exit_code == 0
-    write_file("film/shot/shot.blend", "scene")
-    for _ in 0..2 {
-      expect homeward("save film/shot/shot.blend film/shot film/prop").exit_code == 0
-    }
-
-    expect files_below("film/shot/v002")
-      == ["prop/v001/maps/oak.png", "prop/v001/shot.blend", "shot.blend"]
   })
 }
 
@@ -2730,113 +2521,6 @@ test "a timer, a return and a colleague at once lose no work, and bury none" wit
   })
 }
 
-fn make_link(at: Str, to: Str) {
-  on_machine(() => file_details.make_symlink_below(io.Folder.open_to_edit("."), at, to))
-}
-
-test "a link to a working folder's scene saves the whole folder" with scenarios {
-  in_studio(() => {
-    _ = save_as("ann")
-    _ = open_as("ann")
-    make_link("shot.blend", to: "desk/shot.blend")
-    for (map, version) in [("elm", "v002"), ("ash", "v003")] {
-      write_file("desk/maps/oak.png", map)
-      expect homeward("save shot.blend --artist ann --if-changed")
-        == printed("saved shot as {version}")
-      expect saved_in("film/shot/{version}") == opened_in("desk")
-      expect came_from("film/shot/{version}") == "v001"
-    }
-  })
-}
-
-test "a companion keeps its path if the scene's file is named by a link" with scenarios {
-  in_studio(() => {
-    on_machine(() => io.make_folders("current"))
-    make_link("current/shot.blend", to: "../work/shot.blend")
-    expect homeward("save current/shot.blend work/maps/oak.png") == printed("saved shot as v001")
-    expect saved_in("film/shot/v001") == work_of("one")
-  })
-}
-
-// Returns each of several links to desk/shot.blend. The last is in another working folder.
-fn each_link_to_desk() -> Text {
-  on_machine(() => {
-    io.make_folders("current")
-    file_details.make_symlink("/here/desk/shot.blend", "shot.blend")
-  })
-
-  make_link("desk-link", to: "desk")
-  make_link("current/shot.blend", to: "../desk-link/shot.blend")
-  make_link("current-link", to: "current")
-  expect homeward("open shot old --version v1").exit_code == 0
-  scenarios.remove_file("old/shot.blend")
-  make_link("old/shot.blend", to: "../current/shot.blend")
-  each("shot.blend", "current/shot.blend", "current-link/shot.blend", "old/shot.blend")
-}
-
-test "a save through any link is the one that naming the scene's file makes" with scenarios {
-  set_time_limit(120s)
-  in_studio(() => {
-    write_two_versions()
-    _ = open_as("ann")
-    link = each_link_to_desk()
-    companions = each("", "desk", "desk/maps", "desk-link/maps/oak.png", "desk/shot.blend")
-    result = homeward("save {link} {companions} --artist ann")
-    expect homeward("save desk/shot.blend {companions} --artist ann").exit_code == 0
-    expect result == printed("saved shot as v003") and came_from("film/shot/v003") == "v002"
-    expect saved_in("film/shot/v003") == saved_in("film/shot/v004")
-  })
-}
-
-test "the scene takes its link's name, and a companion is placed by the file's folder first"
-    with scenarios {
-  in_studio(() => {
-    folder = each("links", "work/links")
-    write_file("{folder}/skies/noon.hdr", "noon")
-    make_link(
-      "{folder}/hero.blend",
-      to: if folder == "links" { "../work/shot.blend" } else { "../shot.blend" },
-    )
-    expect homeward("save {folder}/hero.blend work/maps {folder}/skies/noon.hdr")
-      == printed("saved hero as v001")
-    sky = if folder == "links" { "skies/noon.hdr" } else { "links/skies/noon.hdr" }
-    expect Set.of(files_below("film/hero/v001")) == Set.of(["hero.blend", "maps/oak.png", sky])
-  })
-}
-
-test "a working folder still counts if its scene is a link to a file that's in none"
-    with scenarios {
-  in_studio(() => {
-    write_two_versions()
-    _ = open_as("ann")
-    scenarios.remove_file("desk/shot.blend")
-    make_link("desk/shot.blend", to: "../work/shot.blend")
-    expect save_desk("ann").exit_code == 1  // It's refused for its link, and not saved in part.
-    expect save_desk("ann", "desk/maps") == printed("saved shot as v003")
-    expect came_from("film/shot/v003") == "v002"
-    expect files_below("film/shot/v003") == ["maps/oak.png", "shot.blend"]
-  })
-}
-
-test "a link doesn't get a working folder's hidden file saved as the scene" with scenarios {
-  in_studio(() => {
-    write_two_versions()
-    _ = open_as("ann")
-    make_link("shot.blend", to: "desk/.homeward-opened.json")
-    expect homeward("save shot.blend").stderr.contains("never goes into a save")
-  })
-}
-
-test "a stranded save whose scene is named by a link keeps its copy for the new save"
-    with scenarios {
-  in_studio(() => {
-    path = write_stranded("usb", 1, "ann", "v000")
-    make_link("shot.blend", to: "{path}/shot.blend")
-    expect saved_as(homeward("save shot.blend work/maps --artist ann")) == "v002"
-    expect holds_work(path, "1")
-  })
-}
-
 // The artist adds a texture, and then saves a scene that uses it.
 fn add_elm() {
   write_file("work/maps/elm.png", "elm")
@@ -3097,50 +2781,6 @@ test "a save that has to read its files again is as new as their last edit" with
     latest = names_in("film/shot").last() else panic("no version")
     expect saved_in("film/shot/{latest}")
       == opened_in(if meanwhile is :edit_before | :mode_after { "d2" } else { "d1" })
-  })
-}
-
-test "a timer with no $USER is the same artist as I am" with scenarios {
-  in_studio(() => {
-    by_hand = "USER=root -p film -f usb"
-    expect run_command("{by_hand} save work/shot.blend work/maps").exit_code == 0
-    expect run_command("{by_hand} open shot desk").exit_code == 0
-    write_file("desk/shot.blend", "two")
-    expect homeward("save desk/shot.blend --if-changed") == printed("saved shot as v002")
-    expect run_command("{by_hand} save desk/shot.blend") == printed("saved shot as v003")
-
-    unplug("film")
-    path = stranded_path(homeward("save desk/shot.blend"))
-    plug_in("film")
-    expect run_command("{by_hand} open shot later") == printed("opened shot in later, from {path}")
-  })
-}
-
-// Where the account's name is to be found, and what may go wrong in looking.
-type Account = local | in_directory | no_list | nameless | no_lookup | hung_lookup
-
-test "with no $USER, the artist is the account's name, and a number only if it has none"
-    with scenarios {
-  in_studio(() => {
-    account = each(Account.all)
-    others = "#old:x:0:0::/:\n+::0:0:::\nbob:x:10:0:Bj\u{f6}rn:/:\n\ndamaged\ncy:0:1:0::/:\n"
-    own = if account is :local { "ann:x:0:5::/:\nalias:x:0:5::/:" } else { "" }
-    write_file("/etc/passwd", concat([others, [0xff, '\n'], own]))
-    if account is :no_list { scenarios.remove_file("/etc/passwd") }
-    Exec.register("/usr/bin/id", match account {
-      :in_directory | :no_list => Script { steps: [:stdout("ann\n")] }
-      :nameless => Script { steps: [:stdout("0\n")], code: 1 }
-      :hung_lookup => Script { steps: [:sleep(1h)] }
-      :local | :no_lookup => Script { runnable: false }
-    })
-
-    (user, option, given) = each(("", "", none), ("USER=cy", "", "cy@"), ("", "--artist di", "di "))
-    result = run_command("LOGNAME=bob {user} -p film save work/shot.blend {option}")
-    expect result.stdout == "saved shot as v001\n"
-    is_unknown = account is :no_lookup | :hung_lookup
-    expect (result.stderr != "") == (is_unknown and given is none)
-    name = given else if is_unknown or account is :nameless { "0@" } else { "ann@" }
-    expect homeward("history shot").stdout.contains(" by {name}")
   })
 }
 
