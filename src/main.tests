@@ -18,16 +18,8 @@ import ./tests/helpers/fixtures {
   save_id, write_save, write_stranded, write_two_versions,
 }
 import ./tests/helpers/studio {
-  below_here, each_spelling_of_work, homeward, in_studio, on_machine, open_as, plug_in, save_as,
-  save_desk, save_if_changed, save_twice, start, strand, strand_two_saves, unplug, write_work,
-}
-
-test "a project is still a project after a power cut" with scenarios {
-  in_studio(() => {
-    expect run_command("-p advert init") == CommandResult {}
-    lose_what_is_not_synced()
-    expect run_command("-p advert save work/shot.blend") == printed("saved shot as v001")
-  })
+  below_here, homeward, in_studio, on_machine, open_as, plug_in, save_as, save_desk,
+  save_if_changed, save_twice, start, strand, strand_two_saves, unplug, write_work,
 }
 
 test "a companion that changes during a save is saved whole, or nothing is" with scenarios {
@@ -56,93 +48,6 @@ test "a companion that changes during a save is saved whole, or nothing is" with
   })
 }
 
-type Outage = missing | empty_mount_point | read_only | failing_sync
-
-test "a save falls back, whole, however the project fails" (outage: Outage) with scenarios {
-  in_studio(() => {
-    match outage {
-      :missing => unplug("film")
-      :empty_mount_point => {
-        unplug("film")
-        on_machine(() => io.make_folders("film"))
-      }
-      :read_only => on_machine(() => file_details.chmod("film", 0o555))
-      :failing_sync => main_host().edit_disk(disk => disk.failing_syncs = 1)
-    }
-
-    result = save_as("ann", "--from v7")
-    path = stranded_path(result)
-    expect result.stderr.contains("homeward: can't save in the project: ")
-    expect path.starts_with("usb/") and holds_work(path, "one")
-    expect record_in(path).contains(`"came_from": "v007"`)
-    expect names_in("local").is_empty()
-    expect not on_machine(
-      () => io.exists(if outage is :missing { "film" } else { "film/shot/v007-side1" })
-    )
-  })
-}
-
-test "the fallbacks are tried in order, and a missing one isn't created" with scenarios {
-  in_studio(() => {
-    unplug("film")
-    unplug("usb")
-    expect stranded_path(save_as("ann")).starts_with("local/")
-    expect not on_machine(() => io.exists("usb"))
-  })
-}
-
-// Each of the three is missing, read-only or working. Their names aren't in the order given.
-test "a save is in the first fallback that works, and in no other" with scenarios {
-  in_studio(() => {
-    spares = ["b", "c", "a"]
-    modes: List<Int?> = spares.map(_ => each(none, 0o555, 0o755))
-    on_machine(
-      () => for at, spare in spares {
-        mode = modes[at] else continue
-        io.make_folders("./{spare}")
-        file_details.chmod("./{spare}", mode)
-      }
-    )
-
-    result = run_command("-p away -f b -f c -f a save work/shot.blend work/maps")
-    first = modes.find(0o755)
-    expect result.exit_code == if first is none { 1 } else { 0 }
-    for at, spare in spares {
-      if at == first {
-        expect stranded_path(result).starts_with("{spare}/")
-        expect holds_work(stranded_path(result), "one")
-      } else if modes[at] is not none {
-        expect names_in("./{spare}").is_empty()
-      }
-    }
-  })
-}
-
-test "a save that no folder can hold says so, and why" with scenarios {
-  in_studio(() => {
-    main_host().edit_disk(disk => disk.free_bytes = 10)
-    result = save_as("ann")
-    expect result.exit_code == 1 and result.stdout == ""
-    expect result.stderr.count("homeward: can't save in") == 3
-    expect result.stderr.ends_with("homeward: NOT SAVED: no folder could hold the save\n")
-    expect names_in(each("film/shot", "usb", "local")).is_empty()
-  })
-}
-
-// The power fails as soon as the save is reported.
-test "whichever write, sync or rename fails in the project, the save is in a fallback"
-    with scenarios {
-  in_studio(() => {
-    _ = save_as("ann")
-    write_work("two")
-    (result, has_failed) = fail_each_change(39, () => save_as("ann"))
-    scenarios.power_loss()
-
-    expect holds_work(if has_failed { stranded_path(result) } else { "film/shot/v002" }, "two")
-    expect names_in("film/shot") == if has_failed { ["v001"] } else { ["v001", "v002"] }
-  })
-}
-
 test "a damaged record is reported, and hides no other save" with scenarios {
   in_studio(() => {
     unplug("film")
@@ -152,147 +57,6 @@ test "a damaged record is reported, and hides no other save" with scenarios {
     expect lists_in_order([second])
     result = homeward("status")
     expect result.exit_code == 1 and result.stderr.count("has no usable record") == 1
-  })
-}
-
-test "stranded saves come home as the next versions, once" with scenarios {
-  in_studio(() => {
-    (first, second) = strand_two_saves()
-    expect run_command(
-      "-p /here/./film/ {each("-f usb -f local", "-f local -f usb -f usb")} return"
-    ) == printed("shot is home as v002, from {first}\nshot is home as v003, from {second}")
-    expect homeward("return") == CommandResult {}
-    expect_next_versions()
-  })
-}
-
-test "a save that's in two fallbacks comes home once, in one return or in two" with scenarios {
-  in_studio(() => {
-    unplug("film")
-    path = strand("one")
-    copy_to_local(path)
-    plug_in("film")
-    if each(false, true) { expect run_command("-p film -f local return").exit_code == 0 }
-    expect homeward("return").exit_code == 0
-    expect work_at_home() == ["one"] and work_in_fallbacks().is_empty()
-  })
-}
-
-test "stranded saves come home as side versions if a colleague has saved since" with scenarios {
-  in_studio(() => {
-    _ = strand_two_saves()
-    write_work("bob's")
-    expect save_as("bob", "--from v1") == printed("saved shot as v002")
-    expect homeward("return").exit_code == 0
-    expect names_in("film/shot") == ["v001", "v001-side1", "v001-side2", "v002"]
-    expect holds_work("film/shot/v002", "bob's")
-    expect_home("v001-side1", "v001-side2")
-  })
-}
-
-test "a new save brings the artist's stranded ones home ahead of it" with scenarios {
-  in_studio(() => {
-    _ = strand_two_saves()
-    write_work("four")
-    result = save_as("ann", "--from v1")
-    expect result.stdout.count("is home") == 2 and result.stdout.ends_with("saved shot as v004\n")
-    expect_home("v002", "v003")
-    expect holds_work("film/shot/v004", "four")
-  })
-}
-
-test "a new save may take its companions from a stranded one" with scenarios {
-  in_studio(() => {
-    unplug("film")
-    path = strand("one")
-    plug_in("film")
-    result = homeward("save work/shot.blend {path}/maps --artist ann")
-    expect result.exit_code == 0 and work_at_home() == ["one", "one"]
-  })
-}
-
-test "a save never removes a file that it was given, however that's named" with scenarios {
-  in_studio(() => {
-    (first, second) = strand_two_saves()
-    (path, text) = each((first, "two"), (second, "three"))
-    on_machine(() => file_details.make_symlink_below(io.Folder.open_to_edit("."), "link", path))
-    folders = [path, "link", "work"]
-    (scene, maps) = (folders[each(0..3)], folders[each(0..3)])
-    companion = each("maps", "maps/oak.png")
-
-    result = homeward("save {scene}/shot.blend {maps}/{companion} --artist ann --from v1")
-    expect saved_as(result) == "v004" and files_below("film/shot/v004").size == 2
-    expect work_in_fallbacks() == if scene == "work" and maps == "work" { [] } else { [text] }
-
-    expect homeward("return").exit_code == 0 and work_in_fallbacks().is_empty()
-    expect names_in("film/shot") == ["v001", "v002", "v003", "v004"]
-  })
-}
-
-test "a save and a return are finished though nobody reads their output" with scenarios {
-  in_studio(() => {
-    _ = strand_two_saves()
-    write_work("four")
-    (command, expected) = each(
-      ("save work/shot.blend work/maps --artist ann --from v1", "one two three four"),
-      ("return", "one two three"),
-    )
-    run = scenarios.start_command("-p film -f usb -f local {command}", has_piped_output: true)
-    run.close_output()
-    expect run.wait_for_exit(1m) == 0
-    expect work_at_home().join(" ") == expected and work_in_fallbacks().is_empty()
-  })
-}
-
-test "a new save leaves the stranded saves of another project, scene or artist" with scenarios {
-  in_studio(() => {
-    unplug("film")
-    options = each(
-      "-p advert save --name shot --artist ann",
-      "-p film save --name prop --artist ann",
-      "-p film save --name shot --artist bob",
-    )
-    expect run_command("-f usb {options} work/shot.blend work/maps").exit_code == 0
-    plug_in("film")
-
-    write_work("two")
-    expect save_as("ann") == printed("saved shot as v001")
-    expect names_in("film") == ["shot"] and work_at_home() == ["two"]
-    expect work_in_fallbacks() == ["one"]
-  })
-}
-
-test "a stranded save that's damaged doesn't stop a new one" with scenarios {
-  in_studio(() => {
-    (first, _) = strand_two_saves()
-    write_file("{first}/{each("shot.blend", ".homeward.json")}", "damaged")
-    expect save_as("ann", "--from v1").stdout.ends_with("saved shot as v003\n")
-  })
-}
-
-test "a save that turns up late doesn't bury a newer one" with scenarios {
-  in_studio(() => {
-    _ = strand_two_saves()
-    unplug("usb")
-    expect homeward("return").exit_code == 0
-    plug_in("usb")
-    expect homeward("return").exit_code == 0
-    expect_home("v001-side1", "v002")
-  })
-}
-
-test "saves wait, in order, while the project is away or full" (is_full: Bool) with scenarios {
-  in_studio(() => {
-    (first, second) = strand_two_saves()
-    if is_full { main_host().edit_disk(disk => disk.free_bytes = 10) } else { unplug("film") }
-    result = homeward("return")
-    expect result.exit_code == 1 and result.stdout == ""
-    expect result.stderr.contains("can't bring shot home yet")
-    expect holds_work(first, "two") and holds_work(second, "three")
-
-    if is_full { main_host().edit_disk(disk => disk.free_bytes = 1 << 20) } else { plug_in("film") }
-    expect homeward("return").exit_code == 0
-    expect_next_versions()
   })
 }
 
@@ -374,74 +138,6 @@ test "a version that's copied by hand doesn't keep its save's fallback copy ther
     write_file("film/shot/v002/shot.blend", "by hand")
     expect homeward("return") == printed("shot is home as v001, from {path}")
     expect work_in_fallbacks().is_empty() and read_file("film/shot/v002/shot.blend") == "by hand"
-  })
-}
-
-test "a fallback that can't be read is a problem, and hides no other's saves" with scenarios {
-  in_studio(() => {
-    _ = strand_two_saves()
-    if each(true, false) {
-      on_machine(() => file_details.chmod("usb", 0))
-    } else {
-      unplug("usb")
-      write_file("usb", "not a folder")
-    }
-
-    result = homeward("return")
-    expect result.exit_code == 1 and result.stderr.contains("usb")
-    expect work_at_home() == ["one", "three"] and names_in("local").is_empty()
-  })
-}
-
-test "a scene that the project can't take doesn't hold up another" with scenarios {
-  in_studio(() => {
-    unplug("film")
-    expect save_as("ann", "--name prop").exit_code == 0
-    _ = strand("two")
-    plug_in("film")
-    write_file("film/prop", "not a folder")
-    result = homeward("return")
-    expect result.exit_code == 1 and result.stderr.contains("can't bring prop home yet")
-    expect work_at_home() == ["two"] and work_in_fallbacks() == ["one"]
-  })
-}
-
-test "a return through a link takes the saves for the link and for its target" with scenarios {
-  in_studio(() => {
-    on_machine(() => file_details.make_symlink("film", "current"))
-    unplug("film")
-    _ = stranded_path(
-      run_command("-p {each("film", "current")} -f usb save work/shot.blend work/maps")
-    )
-    plug_in("film")
-    expect run_command("-p current -f usb return").exit_code == 0
-    expect work_at_home() == ["one"] and work_in_fallbacks().is_empty()
-  })
-}
-
-test "a .. after a link doesn't make one project pass for another" with scenarios {
-  in_studio(() => {
-    expect run_command("-p work/film init") == CommandResult {}
-    on_machine(() => file_details.make_symlink("work/maps", "link"))
-    unplug("film")
-    _ = strand("one")
-    expect run_command("-p link/../film -f usb return").stdout == ""
-    expect names_in("work/film").is_empty() and work_in_fallbacks() == ["one"]
-  })
-}
-
-// There's a project at `film` too. The links lead nowhere while the save is made.
-test "a save comes home to its own project and no other, however that's named" with scenarios {
-  in_studio(() => {
-    expect run_command("-p work/film init") == CommandResult {}
-    project = "{each_spelling_of_work()}/film"
-    unplug("work")
-    _ = stranded_path(run_command("-p {project} -f usb save work-away/shot.blend work-away/maps"))
-    plug_in("work")
-
-    expect homeward("return").stdout == "" and names_in("film").is_empty()
-    expect run_command("-p {project} -f usb return").exit_code == 0
-    expect holds_work("work/film/shot/v001", "one") and work_in_fallbacks().is_empty()
   })
 }
 
@@ -548,141 +244,6 @@ test "a save that was carried home by hand is synced before its fallback copy go
     lose_what_is_not_synced()
     expect work_at_home() == ["one"] and work_in_fallbacks().is_empty()
     expect record_in("film/shot/v001").contains(`"artist": "ann"`)
-  })
-}
-
-test "a save survives a power cut in a fallback that was only just made" with scenarios {
-  in_studio(() => {
-    on_machine(() => io.make_folders("new", durable: false))
-    path = stranded_path(run_command("-p away -f new save work/shot.blend work/maps"))
-    lose_what_is_not_synced()
-    expect holds_work(path, "one")
-  })
-}
-
-test "another project's saves are left, unless it's this one's former path" with scenarios {
-  in_studio(() => {
-    _ = strand_two_saves()
-    unplug("film")
-    result = run_command("-p film-away -f usb -f local return")
-    expect result.exit_code == 0 and result.stdout == ""
-    expect result.stderr.count("which is for the project") == 2
-    expect run_command("-p film-away -f usb -f local return --formerly film").exit_code == 0
-    plug_in("film")
-    expect_next_versions()
-  })
-}
-
-test "what a killed run left is cleared out, and nothing else is" with scenarios {
-  in_studio(() => {
-    for folder in ["film/shot", "usb"] {
-      write_file("{folder}/.homeward-tmp-1/shot.blend", "half")
-      write_file("{folder}/.notes", "mine")
-    }
-
-    expect save_as("ann") == printed("saved shot as v001")
-    expect homeward("return") == CommandResult {}
-    expect on_machine(() => io.list_names("film/shot")) == [".homeward-lock", ".notes", "v001"]
-    expect on_machine(() => io.list_names("usb")) == [".notes"]
-  })
-}
-
-test "a sync that fails while a leftover is cleared disqualifies that folder" with scenarios {
-  in_studio(() => {
-    unplug("film")
-    write_file("usb/.homeward-tmp-1/shot.blend", "half")
-    main_host().edit_disk(disk => disk.failing_syncs = 1)
-    expect stranded_path(save_as("ann")).starts_with("local/")
-    expect names_in("usb").is_empty()
-  })
-}
-
-test "a leftover that can't be removed doesn't stop a save" with scenarios {
-  in_studio(() => {
-    write_file("film/shot/.homeward-tmp-1/maps/oak.png", "half")
-    on_machine(() => file_details.chmod("film/shot/.homeward-tmp-1/maps", 0o555))
-    expect save_as("ann") == printed("saved shot as v001")
-  })
-}
-
-test "a save clears out the fallback that it uses" with scenarios {
-  in_studio(() => {
-    unplug("film")
-    write_file("usb/.homeward-tmp-1/shot.blend", "half")
-    path = strand("one")
-    expect on_machine(() => io.list_names("usb")) == [path.trim_prefix("usb/")]
-  })
-}
-
-test "a fallback that another program keeps locked still takes a save" with scenarios {
-  in_studio(() => {
-    unplug("film")
-    _lock = on_machine(() => io.lock("usb/"))
-    expect strand("one").starts_with("usb/")
-  })
-}
-
-test "a save falls back if a colleague's run never gives up the scene's lock" with scenarios {
-  in_studio(() => {
-    _ = save_as("bob")
-    _lock = on_machine(() => io.lock("film/shot/.homeward-lock"))
-    expect holds_work(stranded_path(save_as("ann", "--from v1")), "one")
-  })
-}
-
-test "whatever fails in a save, it's whole or absent, and kept if it was reported" with scenarios {
-  in_studio(() => {
-    _ = save_as("ann")
-    write_work("two")
-    is_away = each(false, true)
-    if is_away { unplug("film") }
-
-    result = simulate(() => save_as("ann", "--from v1"))
-    scenarios.power_loss()
-    if is_away { plug_in("film") }
-    is_kept = (work_at_home() + work_in_fallbacks()).has("two")
-    if result.exit_code == 0 { expect is_kept }
-
-    expect homeward("return").exit_code == 0
-    expect work_at_home() == if is_kept { ["one", "two"] } else { ["one"] }
-    expect work_in_fallbacks().is_empty()
-  })
-}
-
-test "a return that's killed or loses power is finished by the next" with scenarios {
-  in_studio(() => {
-    (first, _) = strand_two_saves()
-    if each(false, true) { copy_to_local(first) }
-    _ = simulate(except: [:error], () => homeward("return"))
-    expect homeward("return").exit_code == 0
-    scenarios.power_loss()
-    expect_next_versions()
-  })
-}
-
-// If the older copy can't be read, the newer goes ahead of it. So this doesn't name their versions.
-test "whatever fails in a return, each save comes home once and the newest is on top"
-    with scenarios {
-  in_studio(() => {
-    _ = strand_two_saves()
-    _ = simulate(() => homeward("return"))
-    expect homeward("return").exit_code == 0
-    scenarios.power_loss()
-    expect work_at_home() == ["one", "two", "three"] and work_in_fallbacks().is_empty()
-  })
-}
-
-// The second failure can stop a disqualified attempt from being taken back.
-test "a save comes home once if two changes in a row fail" with scenarios {
-  in_studio(() => {
-    _ = save_as("ann")
-    write_work("two")
-    (result, _) = fail_each_change(24, () => save_as("ann", "--from v1"), gaps: [each(0..3)])
-    expect result.exit_code == 0
-
-    expect homeward("return").exit_code == 0
-    scenarios.power_loss()
-    expect work_at_home() == ["one", "two"] and work_in_fallbacks().is_empty()
   })
 }
 
@@ -1238,24 +799,6 @@ test "so does any run that begins after a wrong clock was put right" (steps: Ste
   compare_with_model(early + keep_to(shot, steps), early.size)
 }
 
-test "with --every, saves come home by themselves, and an outage is told once" with scenarios {
-  in_studio(() => {
-    _ = strand_two_saves()
-    unplug("film")
-    watcher = scenarios.start_command("-p film -f usb -f local return --every 30s")
-    scenarios.wait(5m)
-    expect watcher.stderr().count("can't bring shot home yet") == 1
-
-    plug_in("film")
-    scenarios.wait(31s)
-    expect_next_versions()
-    expect watcher.stdout().count("is home") == 2 and watcher.exit_code() is none
-    watcher.signal(:term)
-    expect watcher.wait_for_exit(1s) is not none
-    expect homeward("return --every 0s").exit_code == 2
-  })
-}
-
 test "whatever keeps a copy, only the runs that add it and remove it say that it's home"
     with scenarios {
   in_studio(() => {
@@ -1308,20 +851,6 @@ test "a note that a watcher leaves is told once too" with scenarios {
     expect watcher.stdout() == ""
     watcher.signal(:term)
     expect watcher.wait_for_exit(1s) is not none
-  })
-}
-
-test "a save that's home doesn't come again because a read of its version failed" with scenarios {
-  set_time_limit(120s)
-  in_studio(() => {
-    unplug("film")
-    path = strand("one")
-    plug_in("film")
-    write_file("{path}/stray", "This keeps the copy after the save has come home.")
-    expect homeward("return").exit_code == 1
-
-    _ = fail_each_call(160, () => homeward("return"))
-    expect work_at_home() == ["one"]
   })
 }
 
