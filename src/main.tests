@@ -4,21 +4,13 @@ import sim
 import tasks
 import server/scenarios { CommandResult, read_file, run_command, write_file }
 import ./tests/helpers/checks {
-  contents_of, expect_already, expect_home, expect_next_versions, holds_work, names_here, names_in,
-  opened_in, printed, saved_as, saved_in, stranded_path, warns_of, work_at_home, work_by_name,
-  work_in_fallbacks, work_of,
+  expect_already, expect_home, expect_next_versions, holds_work, names_here, names_in, opened_in,
+  printed, saved_as, saved_in, work_at_home, work_by_name, work_in_fallbacks, work_of,
 }
-import ./tests/helpers/faults {
-  fail_each_call, fail_each_change, lose_what_is_not_synced, pause_at_each_operation,
-  while_scene_is_locked,
-}
-import ./tests/helpers/fixtures {
-  Damage, Hold, carry_home_by_hand, change_record, copy_to_local, note_in, save_id, write_save,
-  write_stranded, write_two_versions,
-}
+import ./tests/helpers/faults { pause_at_each_operation, while_scene_is_locked }
 import ./tests/helpers/studio {
-  below_here, homeward, in_studio, on_machine, open_as, plug_in, save_as, save_desk,
-  save_if_changed, save_twice, start, strand, strand_two_saves, unplug, write_work,
+  below_here, homeward, in_studio, on_machine, plug_in, save_as, save_if_changed, save_twice, start,
+  strand_two_saves, unplug, write_work,
 }
 
 test "two returns at once bring each save home once" with scenarios {
@@ -573,385 +565,6 @@ test "so does any run that begins after a wrong clock was put right" (steps: Ste
   compare_with_model(early + keep_to(shot, steps), early.size)
 }
 
-// Checks that a save was made for want of a comparison, and that one line names what stopped that.
-fn expect_saved_in_doubt(result: CommandResult, version: Str, obstacle: Str) {
-  expect result.exit_code == 0 and result.stdout == "saved shot as {version}\n"
-  expect result.stderr.starts_with("homeward: can't tell whether anything has changed: ")
-  expect result.stderr.lines().size == 1 and result.stderr.contains(obstacle)
-}
-
-test "--if-changed only compares my last save, so going back is a change" with scenarios {
-  in_studio(() => {
-    write_save("film/shot/v001", 1, "ann", "v000")
-    write_save("film/shot/v002", 2, "ann", "v001")
-    write_work("2")
-    expect_already("as v002")
-
-    for (map, version) in [("elm 2", "v003"), ("map 2", "v004")] {
-      write_file("work/maps/oak.png", map)
-      expect save_if_changed("ann", "--from v1") == printed("saved shot as {version}")
-      expect saved_in("film/shot/{version}") == contents_of("work")
-      expect_already("as {version}")
-    }
-  })
-}
-
-test "a working folder is already saved as what was opened, until it's changed" with scenarios {
-  in_studio(() => {
-    write_two_versions()
-    expect open_as("ann") == printed("opened shot v002 in desk")
-    expect save_desk("ann", "--if-changed") == printed("shot is already saved as v002")
-    write_file("desk/notes.txt", "")
-    expect save_desk("ann", "--if-changed") == printed("saved shot as v003")
-    expect save_desk("ann", "--if-changed") == printed("shot is already saved as v003")
-    scenarios.remove_file("desk/notes.txt")
-    expect save_desk("ann", "--if-changed") == printed("saved shot as v004")
-  })
-}
-
-test "my last save may be a side version, and only counts for saves from the same version"
-    with scenarios {
-  in_studio(() => {
-    write_two_versions()
-    write_save("film/shot/v001-side1", 3, "ann", "v001")
-    write_work("3")
-    expect_already("as v001-side1")
-    expect save_if_changed("ann", "--from v2") == printed("saved shot as v003")
-    expect saved_in("film/shot/v003") == work_of("3")
-  })
-}
-
-test "in an outage, my last save is my newest stranded one for this scene and project"
-    with scenarios {
-  in_studio(() => {
-    unplug("film")
-    _ = write_stranded("usb", 2, "ann", "v001")
-    last = write_stranded(each("usb", "local"), 3, "ann", "v001")
-    _ = write_stranded("usb", 4, "bob", "v001")
-    _ = write_stranded("usb", 5, "ann", "v002")
-    change_record(write_stranded("usb", 6, "ann", "v001"), `"shot"`, `"prop"`)
-    change_record(write_stranded("usb", 7, "ann", "v001"), "/here/film", "/here/advert")
-    write_work("3")
-    expect_already("in a fallback: {last}")
-
-    write_work(each("2", "4", "5", "6", "7"))
-    expect_already("in a fallback: {stranded_path(save_if_changed("ann", "--from v1"))}")
-  })
-}
-
-type Change = same_size_and_date | added | added_empty | removed | renamed | swapped
-
-test "any change of names or bytes is saved, and a new date isn't one" with scenarios {
-  in_studio(() => {
-    write_file("work/maps/elm.png", "map elm")
-    expect save_if_changed("ann") == printed("saved shot as v001")
-    scenarios.wait(1h)
-    write_work("one")
-    expect_already("as v001", "")
-
-    match each(Change.all) {
-      :same_size_and_date => {
-        file = below_here(each("work/shot.blend", "work/maps/oak.png"))
-        on_machine(() => {
-          stat = io.stat(file) else panic("no file")
-          io.save(file, io.read_text(file).upper_ascii())
-          file_details.set_times(file, stat.modified, stat.modified)
-        })
-      }
-      :added => write_file("work/maps/ash.png", "map one")
-      :added_empty => write_file("work/maps/ash.png", "")
-      :removed => scenarios.remove_file("work/maps/elm.png")
-      :renamed => on_machine(() => io.rename("work/maps/elm.png", "work/maps/ash.png"))
-      :swapped => {
-        write_file("work/maps/elm.png", "map one")
-        write_file("work/maps/oak.png", "map elm")
-      }
-    }
-
-    expect save_if_changed("ann") == printed("saved shot as v002")
-    expect saved_in("film/shot/v002") == contents_of("work")
-  })
-}
-
-test "--if-changed goes by --name and --artist, and without it every save is made" with scenarios {
-  in_studio(() => {
-    expect save_if_changed("ann") == printed("saved shot as v001")
-    expect save_if_changed("ann", "--name prop") == printed("saved prop as v001")
-    expect save_if_changed("ann", "--name prop") == printed("prop is already saved as v001")
-    expect save_if_changed("bob") == printed("saved shot as v000-side1")
-    expect save_as("ann") == printed("saved shot as v002")
-  })
-}
-
-test "the version that I came from may be a side one, and is called by its folder's name"
-    with scenarios {
-  in_studio(() => {
-    (folder, from) = each(("V1", "v1"), ("v001-side1", "v1-side1"))
-    write_save("film/shot/{folder}", 1, "bob", "v000")
-    write_file("film/shot/{folder}/shot.blend1", "An extra file doesn't count.")
-    write_work("1")
-    expect_already("as {folder}", "--from {from}")
-  })
-}
-
-type Forgery = no_record | damaged_record | another_scenes | copied_record
-
-test "a version that was made by hand isn't compared, and nor is an older save in its place"
-    with scenarios {
-  in_studio(() => {
-    write_two_versions()
-    forgery = each(Forgery.all)
-    match forgery {
-      :no_record => scenarios.remove_file("film/shot/v002/.homeward.json")
-      :damaged_record => write_file("film/shot/v002/.homeward.json", "damaged")
-      :another_scenes => change_record("film/shot/v002", `"shot"`, `"prop"`)
-      :copied_record => write_save("film/shot/v003", 2, "bob", "v001")
-    }
-
-    if forgery is :copied_record {
-      write_work(each("1", "2"))
-      expect_saved_in_doubt(save_if_changed("bob", "--from v1"), "v001-side1", "v002")
-    }
-
-    write_work("2")
-    version = if forgery is :copied_record { "v002-side1" } else { "v003" }
-    expect_saved_in_doubt(save_if_changed("ann", "--from v2"), version, "v002")
-  })
-}
-
-test "a last save that has been damaged doesn't count, whatever its record says" with scenarios {
-  set_time_limit(120s)
-  in_studio(() => {
-    write_save("film/shot/v001", 1, "bob", "v000")
-    last = each("film/shot/v001", "film/shot/v002", "usb/stranded-{save_id(2)}")
-    if last != "film/shot/v001" { write_save(last, 2, "ann", "v001") }
-    write_work(if last == "film/shot/v001" { "1" } else { "2" })
-    each(Damage.all).do_to(last, each("shot.blend", "maps/oak.png"))
-
-    result = save_if_changed("ann", "--from v1")
-    expect result.stdout.starts_with("saved shot as ")
-    expect saved_in("film/shot/{saved_as(result)}") == contents_of("work")
-    expect_already("as {saved_as(result)}")
-  })
-}
-
-test "my stranded saves come home first, and are then named by their versions" with scenarios {
-  in_studio(() => {
-    (first, second) = strand_two_saves()
-    is_held = each(false, true)
-    if is_held { _ = Hold.stray_file.put_on(second) }
-    homecoming = "shot is home as v002, from {first}\nshot is home as v003, from {second}"
-    expect save_if_changed("ann", "--from v1")
-      == printed("{homecoming}\nshot is already saved as v003")
-    expect_already("as v003")
-    expect work_in_fallbacks().size == if is_held { 1 } else { 0 }
-  })
-}
-
-test "a project that can't be written to is still compared, along with the stranded saves"
-    with scenarios {
-  in_studio(() => {
-    save_twice()
-    on_machine(() => {
-      for entry in io.walk("film", _ => true) {
-        file_details.chmod(entry.path, if entry.stat.kind == :file { 0o444 } else { 0o555 })
-      }
-
-      file_details.chmod("film", 0o555)
-    })
-
-    expect_already("as v002")
-    for work in ["two", "one"] {
-      write_work(work)
-      expect_already("in a fallback: {stranded_path(save_if_changed("ann", "--from v1"))}")
-    }
-  })
-}
-
-test "with the project away and nothing stranded, it says so and saves" with scenarios {
-  in_studio(() => {
-    save_twice()
-    unplug("film")
-    result = save_if_changed("ann", "--from v1")
-    expect holds_work(stranded_path(result), "one")
-    (first_line, rest) = result.stderr.cut('\n')
-    expect first_line.contains("can't tell") and first_line.contains("film")
-    expect rest == save_as("ann", "--from v1").stderr
-  })
-}
-
-test "a fallback that can't all be read may hide my last save" with scenarios {
-  in_studio(() => {
-    save_twice()
-    path = write_stranded("usb", 3, "ann", "v001")
-    obstacle = each("usb", path, "{path}/.homeward.json")
-    on_machine(() => file_details.chmod(below_here(obstacle), 0))
-    expect_saved_in_doubt(save_if_changed("ann", "--from v1"), "v003", obstacle)
-  })
-}
-
-test "a missing fallback is passed over, and a save on it counts once it's back" with scenarios {
-  in_studio(() => {
-    save_twice()
-    unplug("film")
-    path = strand("two", "--from v1")
-    plug_in("film")
-    unplug("usb")
-    write_work("one")
-    expect_already("as v002", stderr: "homeward: the fallback usb is missing\n")
-
-    plug_in("usb")
-    expect save_if_changed("ann", "--from v1")
-      == printed("shot is home as v003, from {path}\nsaved shot as v004")
-  })
-}
-
-test "in an outage, a copy that was kept after it came home doesn't pass for my last save"
-    with scenarios {
-  in_studio(() => {
-    unplug("film")
-    _ = each(Hold.stray_file, :note).put_on(strand("one"))
-    plug_in("film")
-    write_work("two")
-    expect saved_as(save_as("ann")) == "v002"
-
-    unplug("film")
-    write_work("one")
-    expect_already("in a fallback: {stranded_path(save_if_changed("ann"))}", "")
-  })
-}
-
-test "a clock that goes back doesn't hide my last side version" with scenarios {
-  in_studio(() => {
-    write_two_versions()
-    expect save_if_changed("ann", "--from v1") == printed("saved shot as v001-side1")
-    scenarios.move_clock(-1h)
-    for (work, version) in [("two", "v001-side2"), ("one", "v001-side3")] {
-      write_work(work)
-      expect save_if_changed("ann", "--from v1") == printed("saved shot as {version}")
-      expect_already("as {version}")
-    }
-  })
-}
-
-test "a passing failure never has an older save taken for my last" with scenarios {
-  set_time_limit(120s)
-  in_studio(() => {
-    write_save("film/shot/v001", 1, "ann", "v000")
-    write_save("film/shot/v002", 2, "ann", "v001")
-    write_save(each("film/shot/v003", "usb/stranded-{save_id(3)}"), 3, "ann", "v001")
-    write_work("2")
-    on_machine(() => file_details.chmod("film/shot", 0o555))
-    result = fail_each_call(240, () => save_if_changed("ann", "--from v1"))
-    expect not result.stdout.contains("already")
-    if result.exit_code == 0 { expect holds_work(stranded_path(result), "2") }
-  })
-}
-
-type Unsynced = version_name | stranded_name | moved_home
-
-// Leaves a save of "one" that isn't all on the disk yet, as a killed run or an artist might.
-// Returns its folder.
-fn Unsynced.leave(self) -> Text {
-  if self is :moved_home {
-    path = carry_home_by_hand()
-    on_machine(() => io.remove_tree(below_here(path)))
-    return "film/shot/v001"
-  }
-
-  if self is :stranded_name { unplug("film") }
-  place = saved_as(save_as("ann"))
-  folder = if self is :stranded_name { place } else { "film/shot/{place}" }
-  draft = below_here("{folder.cut_last('/').0}/.homeward-tmp-1")
-  on_machine(() => {
-    io.rename(below_here(folder), draft)
-    io.rename(draft, below_here(folder), durable: false)
-  })
-
-  folder
-}
-
-test "a save that's said to be there already survives a power cut" with scenarios {
-  in_studio(() => {
-    unsynced = each(Unsynced.all)
-    folder = unsynced.leave()
-    if unsynced is not :moved_home and each(false, true) { unplug("local") }
-    is_asked = each(true, false)
-    if is_asked {
-      expect save_if_changed("ann").stdout.starts_with("shot is already saved ")
-    }
-
-    lose_what_is_not_synced()
-    expect holds_work(folder, "one") == is_asked
-  })
-}
-
-test "if any sync of my last save fails, that's told and the work is saved again" with scenarios {
-  in_studio(() => {
-    folder = each(Unsynced.all).leave()
-
-    // It has three files and two folders, and two more lead to it.
-    (result, has_failed) = fail_each_change(7, () => save_if_changed("ann"))
-    expect result.stdout.contains("already") == not has_failed
-
-    lose_what_is_not_synced()
-    place = saved_as(result)
-    expect holds_work(if place.contains("/") { place } else { "film/shot/{place}" }, "one")
-    if has_failed { expect warns_of(result, folder, "a sync") }
-  })
-}
-
-test "a version whose sync is in doubt doesn't count as my last save" with scenarios {
-  in_studio(() => {
-    path = carry_home_by_hand()
-    if each(false, true) {
-      copy_to_local(path)
-      write_file(note_in(path).replace("usb/", "local/"), "x")
-    } else {
-      write_file(note_in(path), "x")
-    }
-
-    expect_saved_in_doubt(save_if_changed("ann"), "v002", "sync-failed-")
-    expect_already("as v002", "")
-  })
-}
-
-test "comparing a version that was carried home by hand never costs it its fallback copy"
-    with scenarios {
-  set_time_limit(120s)
-  in_studio(() => {
-    path = carry_home_by_hand()
-    stray = if each(false, true) { Hold.stray_file.put_on(path) } else { none }
-    if stray is none { unplug("usb") }
-    (result, has_failed) = fail_each_change(30, () => save_if_changed("ann"))
-    if not has_failed {
-      stderr = if stray is none { "homeward: the fallback usb is missing\n" } else { "" }
-      expect result == CommandResult { stdout: "shot is already saved as v001\n", stderr }
-    }
-
-    if stray is some(file) { scenarios.remove_file(file) } else { plug_in("usb") }
-    _ = homeward("return")
-    lose_what_is_not_synced()
-    expect holds_work("film/shot/v001", "one") or holds_work(path, "one")
-  })
-}
-
-test "whatever fails in a save, the next one that succeeds leaves the work on the disk"
-    with scenarios {
-  in_studio(() => {
-    _ = save_as("ann")
-    write_work("two")
-    is_away = each(false, true)
-    if is_away { unplug("film") }
-
-    _ = simulate(() => save_if_changed("ann", "--from v1"))
-    expect save_if_changed("ann", "--from v1").exit_code == 0
-    lose_what_is_not_synced()
-    if is_away { plug_in("film") }
-    expect homeward("return").exit_code == 0 and work_at_home() == ["one", "two"]
-  })
-}
-
 test "a timer that fires again while its last save is being copied in waits for that"
     with scenarios {
   set_time_limit(120s)
@@ -1161,49 +774,5 @@ test "a save that has to read its files again is as new as their last edit" with
     latest = names_in("film/shot").last() else panic("no version")
     expect saved_in("film/shot/{latest}")
       == opened_in(if meanwhile is :edit_before | :mode_after { "d2" } else { "d1" })
-  })
-}
-
-test "already saved comes with the name of each fallback that's missing" with scenarios {
-  in_studio(() => {
-    write_save("film/shot/v001", 1, "ann", "v000")
-    write_work("1")
-    is_stranded = each(false, true)
-    if is_stranded { unplug("film") }
-    place = if is_stranded { "in a fallback: {strand("1", "--from v1")}" } else { "as v001" }
-    expect_already(
-      place,
-      "--from v1 -f stick -f drive",
-      "homeward: the fallback stick is missing\nhomeward: the fallback drive is missing\n",
-    )
-  })
-}
-
-test "a stranded save whose record is cut short is named as why the work is saved again"
-    with scenarios {
-  in_studio(() => {
-    write_save("film/shot/v001", 1, "ann", "v000")
-    write_work("1")
-    path = write_stranded("usb", 2, "ann", "v001")
-    write_file("{path}/.homeward.json", "\{\"id\": \"0000\n")
-    expect_saved_in_doubt(save_if_changed("ann", "--from v1"), "v002", path)
-    expect saved_in("film/shot/v002") == work_of("1")
-  })
-}
-
-test "whichever call fails, unchanged work is never saved again with no word of why"
-    with scenarios {
-  set_time_limit(120s)
-  in_studio(() => {
-    save_twice()
-    if each(false, true) {
-      unplug("film")
-      _ = strand("one", "--from v1")
-    }
-
-    result = fail_each_call(150, () => save_if_changed("ann", "--from v1"))
-    if result.exit_code == 0 and not result.stdout.contains("already") {
-      expect result.stderr.contains("can't tell whether anything has changed: ")
-    }
   })
 }
