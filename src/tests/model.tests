@@ -1,9 +1,11 @@
-// These tests run the real main on a simulated machine.
+// Compares generated runs with a simple model of the studio. The model shares no code with the
+// program, so that one slip can't change both.
+import io
 import server/scenarios { CommandResult, read_file, run_command, write_file }
-import ./tests/helpers/checks {
+import ./helpers/checks {
   holds_work, names_here, opened_in, saved_as, work_by_name, work_in_fallbacks, work_of,
 }
-import ./tests/helpers/studio {
+import ./helpers/studio {
   below_here, in_studio, on_machine, plug_in, save_if_changed, unplug, write_work,
 }
 
