@@ -3,7 +3,7 @@ import file_details
 import io
 import server/scenarios { CommandResult, main_host, run_command, write_file }
 import ./helpers/checks {
-  holds_work, names_in, printed, stranded_path, work_at_home, work_in_fallbacks,
+  holds_work, names_in, printed, saved_in, stranded_path, work_at_home, work_in_fallbacks, work_of,
 }
 import ./helpers/faults { fail_each_change, lose_what_is_not_synced }
 import ./helpers/fixtures { record_in }
@@ -95,6 +95,22 @@ test "whichever write, sync or rename fails in the project, the save is in a fal
 
     expect holds_work(if has_failed { stranded_path(result) } else { "film/shot/v002" }, "two")
     expect names_in("film/shot") == if has_failed { ["v001"] } else { ["v001", "v002"] }
+  })
+}
+
+test "a folder takes no save until it's set up as a project" with scenarios {
+  in_studio(() => {
+    write_file("advert/notes.txt", "not a project")
+    save = "-p advert -f stick save work/shot.blend work/maps --artist ann"
+    result = run_command(save)
+    expect result.exit_code == 1 and result.stdout == "" and result.stderr.contains("NOT SAVED")
+
+    expect run_command("-p advert init") == CommandResult {}
+    expect run_command("{save} --name hero") == printed("saved hero as v001")
+    expect saved_in("advert/hero/v001") == work_of("one")
+
+    refusal = run_command("{save} --from latest")
+    expect refusal.exit_code == 2 and refusal.stdout == "" and refusal.stderr.contains("version")
   })
 }
 
