@@ -5,10 +5,11 @@ import sim
 import tasks
 import server/scenarios { read_file, run_command, write_file }
 import ./helpers/checks {
-  expect_already, expect_home, expect_next_versions, holds_work, names_in, opened_in, printed,
-  saved_as, saved_in, work_at_home, work_in_fallbacks,
+  expect_already, expect_home, expect_next_versions, has_version, holds_work, names_in, opened_in,
+  printed, saved_as, saved_in, work_at_home, work_in_fallbacks,
 }
 import ./helpers/faults { pause_at_each_operation, while_scene_is_locked }
+import ./helpers/fixtures { change_record, write_save }
 import ./helpers/studio {
   homeward, in_studio, on_machine, plug_in, save_as, save_twice, start, strand_two_saves, unplug,
   write_work,
@@ -256,6 +257,32 @@ test "a timer that fires again while its last save is being copied in waits for 
     if is_copying {
       expect run.stdout() == "shot is already saved as v002\n" and work_at_home() == ["one", "two"]
     }
+  })
+}
+
+// Another run gets the scene's lock if it can, names a version with the timer's files, and then
+// takes that back, as it would if the name failed its sync.
+test "a timer never names a version that another run is about to take back" with scenarios {
+  set_time_limit(120s)
+  in_studio(() => {
+    _ = save_as("ann")
+    write_work("2")
+    (timer, lock) = pause_at_each_operation(
+      220,
+      () => start("save work/shot.blend work/maps --artist ann --from v1 --if-changed"),
+      () => {
+        held = on_machine(() => io.lock("film/shot/.homeward-lock", wait: 0s) catch _ { none })
+        if held is none or has_version("v002") { return none }
+        write_save("film/shot/v002", 2, "ann", "v001")
+        change_record("film/shot/v002", `"stamp": 1`, `"stamp": 2`)  // So it's the last save.
+        held
+      },
+    )
+
+    if lock is some(some(_)) { on_machine(() => io.remove_tree("film/shot/v002")) }
+    drop(lock)
+    expect timer.wait_for_exit(1m) == 0 and timer.stdout() == "saved shot as v002\n"
+    expect work_at_home() == ["one", "2"]
   })
 }
 
