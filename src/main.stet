@@ -226,12 +226,10 @@ fn list_history(project: cli.File, spares: [cli.File], scene: SceneName) -> u8 {
 
   survey = surveys.survey(project, spares, scene)
   stored = survey.listing.stored
-  entries = projects.history_of(stored, scene)
-  for at, each in stored {
-    if entries[at].origin is not none and each.record is some(record) {
-      list("{each.name} {describe(record)}")
-    } else {
-      list("{each.name} made by hand")
+  for each in stored {
+    match each.made {
+      :by_save(record) => list("{each.name} {describe(record)}")
+      :by_hand(_) => list("{each.name} made by hand")
     }
   }
 

@@ -121,7 +121,7 @@ fn find_version(project: cli.File, survey: Survey, version: Version) -> Source {
   }
 
   stored = survey.find(version) else fail error.other("{scene} has no version {version}")
-  (name, record) = (stored.name, survey.record_of(stored))
+  (name, record) = (stored.name, stored.record())
   Source { store: project.path(), below: "{scene}/{name}", name, record, came_from: version }
 }
 

@@ -4,7 +4,7 @@ import io
 import json
 import uuid { Uuid }
 import ./bundles
-import ./history { Entry, Origin }
+import ./history
 import ./locations
 import ./messages { warn }
 import ./records { Digests, Record }
@@ -55,13 +55,12 @@ pub type Scene {
   folder: io.Folder,
   lock: io.File,
   pub readonly stored: List<Stored>,
-  pub readonly history: List<Entry>,
-  homes: Map<Uuid, Text>,                 // the name of the version that each save became
   pub readonly added: Set<Uuid> = Set(),  // the saves that were added under this lock
 }
-  claim @history.size == @stored.size
 
-pub spec fn Scene.has_save(self, id: Uuid) -> Bool { @homes.has(id) }
+pub spec fn Scene.has_save(self, id: Uuid) -> Bool {
+  any each in @stored { each.found_record()?.id == id }
+}
 
 pub spec fn Scene.has_synced_names(self) -> Bool { bundles.has_synced(@folder, "") }
 
@@ -79,10 +78,8 @@ pub fn lock_scene(project: io.Folder, name: Str) -> Scene {
   // It lists the versions under the lock, and knows the save in each record that it reads.
   claim before io.Folder.list_names { io.File.lock returned _ }
   claim if succeeds {
-    any read_versions(listed) returned found {
-      identical(listed, result.folder)
-        and identical(result.stored, found)
-        and result.history == history_of(found, name)
+    read_record never failed and any read_versions(listed, scene, _) returned found {
+      identical(listed, result.folder) and scene == name and identical(result.stored, found)
     }
   }
 
@@ -90,9 +87,9 @@ pub fn lock_scene(project: io.Folder, name: Str) -> Scene {
 
   // A version only counts as an artist's own if it has the record of their save of this scene.
   claim if succeeds {
-    every entry in result.history {
-      entry.origin is none or any read_record returned some(record) {
-        record.scene == name and entry.origin == record.origin
+    every each in result.stored {
+      each.record() is none or any read_record returned some(record) {
+        record.scene == name and each.record() == record
       }
     }
   }
@@ -103,13 +100,9 @@ pub fn lock_scene(project: io.Folder, name: Str) -> Scene {
   lock.lock(lock_wait)
   bundles.sweep(folder)
 
-  stored = read_versions(folder)
-  var homes = Map<Uuid, Text>()
-  for each in stored {
-    if each.record is some(record) and not homes.has(record.id) { homes[record.id] = each.name }
-  }
-
-  Scene { name, folder, lock, history: history_of(stored, name), stored, homes }
+  // A version that's left out could be buried, or its save could come home again.
+  stored = read_versions(folder, name, (_, cause) => fail cause)
+  Scene { name, folder, lock, stored }
 }
 
 // Waits for the run that has the scene's lock, and keeps others out until the result is dropped. It
@@ -124,44 +117,81 @@ pub fn hold_off_saves(path: Path, scene: Str) -> io.File? {
   }
 }
 
-pub data Stored { name: Text, version: Version, record: Record? }
+// One of a scene's versions, and the name of its folder.
+pub data Stored { name: Text, version: Version, made: Made }
+
+pub type Made =
+  | by_save(Record)
+  | by_hand(copied: Record?)  // A record that was copied in doesn't say whose work is there now.
+
+// Returns the record that says whose work this is, or none if it was made by hand.
+pub fn Stored.record(self) -> read Record? {
+  if @made is :by_save(record) { record } else { none }
+}
+
+// Returns any record that's in the folder. Even a copied one shows that its save has been here.
+pub fn Stored.found_record(self) -> read Record? {
+  match @made {
+    :by_save(record) | :by_hand(some(record)) => record
+    :by_hand(none) => none
+  }
+}
 
 spec fn is_listed(stored: [Stored], name: Str) -> Bool {
   version = versions.parse(name) else return true
   any each in stored { each.name == name and each.version == version }
 }
 
-fn read_versions(scene: io.Folder) -> List<Stored> {
-  // No version is left out, and nor is its record.
-  claim if succeeds {
-    any io.Folder.list_names(folder, _) returned listed {
-      identical(folder, scene) and every name in listed { is_listed(result, name) }
+// Reads the versions, in the order of their names. One that can't be read just now is left out, and
+// its name goes to `on_failure`.
+fn read_versions<E>(
+  folder: io.Folder,
+  scene: Str,
+  on_failure: fn(Str, io.Error) fails E | io.Error,
+) -> List<Stored> {
+  // No other version is left out, and nor is its record.
+  claim if succeeds and read_record never failed {
+    any io.Folder.list_names(parent, _) returned listed {
+      identical(parent, folder) and every name in listed { is_listed(result, name) }
     }
   }
 
   claim if succeeds {
     every each in result {
       any read_record(_, name) returned record {
-        name == each.name and identical(record, each.record)
+        name == each.name and identical(record, each.found_record())
       }
     }
   }
 
   claim if succeeds {
     every read_record returned record {
-      any each in result { identical(each.record, record) }
+      any each in result { identical(each.found_record(), record) }
     }
   }
 
+  claim if succeeds { are_told_apart(result, scene) }
+
   var stored = List<Stored>()
-  names = scene.list_names()
+  names = folder.list_names()
   for at, name in names {
-    invariant every done in names[..at] { is_listed(stored, done) }
+    invariant read_record failed or every done in names[..at] { is_listed(stored, done) }
 
     version = versions.parse(name) else continue
-    stored.push(Stored { name, version, record: read_record(scene, name) })
+    found = read_record(folder, name) catch cause {
+      on_failure(name, cause)
+      continue
+    }
+
+    made: Made = match take found {
+      some(record) => :by_save(record)
+      none => :by_hand(none)
+    }
+
+    stored.push(Stored { name, version, made })
   }
 
+  mark_copies(edit stored, scene)
   stored
 }
 
@@ -178,16 +208,9 @@ pub fn list_versions(path: Path, scene: Str) -> Listing {
     project = io.Folder.open_to_read(path)
     fail_if_unmarked(project)
     if not project.exists(scene) { return listing }
-    folder = project.subfolder(scene)
-    for name in folder.list_names() {
-      version = versions.parse(name) else continue
-      record = read_record(folder, name) catch e {
-        listing.problems.push("can't read {name} of {scene}: {e}")
-        continue
-      }
-
-      listing.stored.push(Stored { name, version, record })
-    }
+    listing.stored = read_versions(project.subfolder(scene), scene, (name, cause) => {
+      listing.problems.push("can't read {name} of {scene}: {cause}")
+    })
   } catch e {
     listing.problems.push("can't read the project: {e}")
   }
@@ -212,51 +235,47 @@ fn read_record(scene: io.Folder, name: Str) -> Record? {
 }
 
 spec fn count_copies(stored: [Stored], id: Uuid) -> Int {
-  stored.count(each => each.record?.id == id)
+  stored.count(each => each.found_record()?.id == id)
 }
 
-spec fn origin_of(version: Stored, stored: [Stored], scene: Str) -> Origin? {
-  record = version.record else return none
-  if record.scene == scene and count_copies(stored, record.id) == 1 { record.origin } else { none }
+// A version counts as a save's exactly if it has a record of this scene that no other version has.
+spec fn are_told_apart(stored: [Stored], scene: Str) -> Bool {
+  every each in stored {
+    (each.made is :by_save(_))
+      == (each.found_record() is some(record)
+        and record.scene == scene
+        and count_copies(stored, record.id) == 1)
+  }
 }
 
 // If two versions have one record, or one has another scene's, somebody has copied a folder by
-// hand, and the record doesn't say whose work is in it now.
-pub fn history_of(stored: [Stored], scene: Str) -> List<Entry> {
-  claim result.size == stored.size
-  claim every at, each in stored {
-    result[at].version == each.version and result[at].origin == origin_of(each, stored, scene)
-  }
-
+// hand.
+fn mark_copies(edit stored: List<Stored>, scene: Str) {
   var copies = Map<Uuid, Int>()
   for at, each in stored {
     invariant every id: Uuid { (copies.get(id) else 0) == count_copies(stored[..at], id) }
 
-    if each.record is some(record) { copies.increment(record.id) }
+    if each.found_record() is some(record) { copies.increment(record.id) }
   }
 
-  stored.map(each => match each.record {
-    some(record) if record.scene == scene and copies.get(record.id) == 1 => Entry {
-      version: each.version,
-      origin: record.origin,
-    }
-    else => Entry { version: each.version, origin: none }
-  })
+  for edit each in stored {
+    record = each.record() else continue
+    if record.scene != scene or copies.get(record.id) != 1 { each.made = :by_hand(record) }
+  }
 }
 
 // Returns the records of the main versions since `base`, but for those that were made by hand.
 pub fn Scene.records_since(self, base: Version) -> List<read Record> {
-  claim every at, entry in @history {
-    is_since = entry.version.side == 0 and entry.version.number > base.number
-    if is_since and entry.origin is not none and @stored[at].record is some(record) {
+  claim every each in @stored {
+    is_since = each.version.side == 0 and each.version.number > base.number
+    if is_since and each.record() is some(record) {
       any kept in result { identical(kept, record) }
     }
   }
 
   var found = List<read Record>()
-  for at, each in @stored {
-    is_wanted = history.is_main_since(@history[at], base) and @history[at].origin is not none
-    if is_wanted and each.record is some(record) { found.push(record) }
+  for each in @stored {
+    if history.is_main_since(each, base) and each.record() is some(record) { found.push(record) }
   }
 
   found
@@ -281,9 +300,9 @@ pub fn Scene.add(
     if is_diverted {
       result.side > 0
         and result.number == record.origin.came_from.number
-        and every entry in old @history { entry.version != result }
+        and every each in old @stored { each.version != result }
     } else {
-      result == history.place(old @history, record.origin)
+      result == history.place(old @stored, record.origin)
     }
   }
 
@@ -291,7 +310,7 @@ pub fn Scene.add(
   claim if succeeds and result.side == 0 and result.number - 1 > record.origin.came_from.number {
     every each in old @stored {
       if each.version.side == 0 and each.version.number == result.number - 1 {
-        each.record is none or has_matched(@folder, each)
+        each.found_record() is none or has_matched(@folder, each)
       }
     }
   }
@@ -307,9 +326,9 @@ pub fn Scene.add(
 
   // A stranded --from save never joins the main line if `history` dates that version after it.
   claim if succeeds and result.side == 0 and arrival is :stranded and record.opened_files is none {
-    every at, each in old @stored {
-      if each.version == record.origin.came_from and (old @history)[at].origin is not none {
-        each.record is none or (each.record is some(base) and base.saved_at <= record.saved_at)
+    every each in old @stored {
+      if each.version == record.origin.came_from and each.record() is some(base) {
+        base.saved_at <= record.saved_at
       }
     }
   }
@@ -318,11 +337,8 @@ pub fn Scene.add(
 
   // It counts in the history for the next one.
   claim if succeeds {
-    @stored == old @stored + [Stored { name: result.text(), version: result, record }]
-  }
-
-  claim if succeeds {
-    @history == old @history + [Entry { version: result, origin: record.origin }]
+    @stored
+      == old @stored + [Stored { name: result.text(), version: result, made: :by_save(record) }]
   }
 
   claim if succeeds {
@@ -337,7 +353,7 @@ pub fn Scene.add(
   }
 
   base = record.origin.came_from
-  var version = history.place(@history, record.origin), warning: LogLine? = none
+  var version = history.place(@stored, record.origin), warning: LogLine? = none
   if version.is_main() {
     latest = Version { number: version.number - 1 }
     if latest != base {
@@ -351,13 +367,11 @@ pub fn Scene.add(
     warning = "{base} of {@name} was saved later than this save, which can't have come from it"
   }
 
-  if warning is not none and version.is_main() { version = history.next_side(@history, base) }
+  if warning is not none and version.is_main() { version = history.next_side(@stored, base) }
 
   bundles.deposit(@folder, "{version}", record, open_source)
   if warning is some(line) { warn(line) }
-  @stored.push(Stored { name: "{version}", version, record })
-  @history.push(Entry { version, origin: record.origin })
-  @homes[record.id] = "{version}"
+  @stored.push(Stored { name: "{version}", version, made: :by_save(record) })
   @added.add(record.id)
   version
 }
@@ -367,13 +381,13 @@ pub fn Scene.add(
 fn Scene.has_replacement(self, save: Record, arrival: Arrival) -> Bool {
   claim not result or any each in @stored {
     each.version == save.origin.came_from
-      and each.record is some(base)
+      and each.record() is some(base)
       and base.saved_at > save.saved_at
   }
 
-  for at, each in @stored {
-    if each.version != save.origin.came_from or @history[at].origin is none { continue }
-    base = each.record else continue
+  for each in @stored {
+    if each.version != save.origin.came_from { continue }
+    base = each.record() else continue
 
     // It may be known to be what was opened, or to have had a clock that was ahead.
     is_clock_wrong = arrival is :direct(now) and base.saved_at > now
@@ -391,7 +405,7 @@ spec fn has_failed_check() -> Bool {
 
 spec fn has_matched(scene: io.Folder, stored: Stored) -> Bool {
   any bundles.verify(bundle, record) returned _ {
-    bundles.is_subfolder(bundle, scene, stored.name) and stored.record == record
+    bundles.is_subfolder(bundle, scene, stored.name) and stored.found_record() == record
   }
 }
 
@@ -401,13 +415,13 @@ fn Scene.find_edit(self, version: Version) -> LogLine? {
   claim if succeeds { (result is not none) == has_failed_check() }
   claim if succeeds and result is none {
     every each in @stored {
-      if each.version == version { each.record is none or has_matched(@folder, each) }
+      if each.version == version { each.found_record() is none or has_matched(@folder, each) }
     }
   }
 
   for each in @stored {
     if each.version != version { continue }
-    record = each.record else continue
+    record = each.found_record() else continue
     bundles.verify(@folder.subfolder(each.name), record) catch e {
       if e is io.Error(cause) and not bundles.counts_as_edit(cause) { fail cause }
       return "{each.name} of {@name} was edited or can't be read, so counts as a colleague's: {e}"
@@ -444,7 +458,9 @@ fn Scene.find_edit_since_opening(self, version: Version, opened: Digests) -> Log
 }
 
 // Returns the name of the version that a save has already become.
-pub fn Scene.home_of(self, record: Record) -> Text? { @homes.get(record.id) }
+pub fn Scene.home_of(self, record: Record) -> Text? {
+  @stored.first_where(each => each.found_record()?.id == record.id)?.name
+}
 
 // A version's contents or its name couldn't be synced.
 pub data NotSynced { cause: io.Error }

@@ -116,11 +116,9 @@ fn save_at_home(project: Path, edit snapshot: Snapshot, waiting: [read Record]) 
 
   // It's stamped after the artist's earlier main versions since the one that was opened, too.
   claim before projects.Scene.add(scene, attempt, _, _) {
-    every at, entry in scene.history {
-      is_since = entry.version.side == 0 and entry.version.number > attempt.origin.came_from.number
-      if is_since and entry.origin is not none and scene.stored[at].record is some(other) {
-        is_in_order(attempt, other)
-      }
+    every each in scene.stored {
+      is_since = each.version.side == 0 and each.version.number > attempt.origin.came_from.number
+      if is_since and each.record() is some(other) { is_in_order(attempt, other) }
     }
   }
 

@@ -36,7 +36,7 @@ pub fn survey_quietly(project: cli.File, spares: [cli.File], scene: Str) -> Surv
   findings = fallbacks.discover(spares)
   listing = projects.list_versions(project.path(), scene)
 
-  homes = Set.of(listing.stored.filter_map(each => each.record?.id))
+  homes = Set.of(listing.stored.filter_map(each => each.found_record()?.id))
   waiting = findings.saves.filter(save => {
     record = save.record
     known_paths.has(record.project) and record.scene == scene and not homes.has(record.id)
@@ -53,7 +53,7 @@ pub type Found = stored(Stored) | stranded(Stranded)
 fn Survey.saves_by(self, artist: Str, came_from: Version? = none) -> (List<Found>, List<OwnSave>) {
   var found = List<Found>(), saves = List<OwnSave>(), seen = Set<Uuid>()
   for each in @listing.stored {
-    record = each.record else continue
+    record = each.found_record() else continue
     if record.scene != @scene or not is_by(record, artist, came_from) { continue }
     if seen.has(record.id) { continue }
     seen.add(record.id)
@@ -90,16 +90,6 @@ pub fn Survey.last_save(self, artist: Str, came_from: Version) -> Found? {
 pub fn Survey.find(self, version: Version) -> Stored? {
   @listing.stored.first_where(each => each.name == "{version}")
     else @listing.stored.first_where(each => each.version == version)
-}
-
-// Returns none if the version counts as made by hand.
-pub fn Survey.record_of(self, version: Stored) -> Record? {
-  at = try @listing.stored.find_where(each => each.name == version.name)
-  if projects.history_of(@listing.stored, @scene)[at].origin is none {
-    none
-  } else {
-    version.record
-  }
 }
 
 pub fn Survey.latest_main(self) -> Version? {

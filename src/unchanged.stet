@@ -60,7 +60,7 @@ pub fn find_same(project: cli.File, spares: [cli.File], edit new: Snapshot) -> F
       else return cannot_tell(survey.listing.problems)  // With none, it's just the first save.
 
     record = match last {
-      :stored(version) => survey.record_of(version)
+      :stored(version) => version.record()
         else return cannot_tell(["{version.name} was made by hand, or its record can't be read"])
       :stranded(save) => save.record
     }
