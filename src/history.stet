@@ -1,6 +1,6 @@
 // Decides which version a save becomes, and which of an artist's saves is the newest. It knows
 // nothing of folders, so its rules can be proved.
-import ./projects { Stored }
+import ./catalog
 import ./versions { Number, Version }
 
 // Puts one artist's saves of a scene in order. A later save has a larger stamp.
@@ -15,19 +15,19 @@ NoNumberLeft is Shown {
   fn text(self) -> LogLine { "the scene has run out of version numbers" }
 }
 
-pub fn is_main_since(stored: Stored, base: Version) -> Bool {
+pub fn is_main_since(stored: catalog.Stored, base: Version) -> Bool {
   stored.version.is_main() and stored.version.number > base.number
 }
 
 // Returns true if the version is work that the save would bury by becoming the latest version.
-fn would_bury(save: Origin, stored: Stored) -> Bool {
+fn would_bury(save: Origin, stored: catalog.Stored) -> Bool {
   if not is_main_since(stored, save.came_from) { return false }
   theirs = stored.record()?.origin else return true
   theirs.artist != save.artist or theirs.stamp > save.stamp
 }
 
 // Returns the number of the latest version on the main line, or 0 if there's none.
-fn latest_main(stored: [Stored]) -> Number {
+fn latest_main(stored: [catalog.Stored]) -> Number {
   var latest: Number = 0
   for each in stored {
     if each.version.is_main() and each.version.number > latest { latest = each.version.number }
@@ -36,7 +36,7 @@ fn latest_main(stored: [Stored]) -> Number {
   latest
 }
 
-fn latest_side(stored: [Stored], number: Number) -> Number {
+fn latest_side(stored: [catalog.Stored], number: Number) -> Number {
   claim every each in stored {
     if each.version.number == number { each.version.side <= result }
   }
@@ -53,11 +53,11 @@ fn latest_side(stored: [Stored], number: Number) -> Number {
 
 fn successor(number: Number) -> Number { number.checked_add(1) else fail NoNumberLeft {} }
 
-spec fn has_main(stored: [Stored], number: Int) -> Bool {
+spec fn has_main(stored: [catalog.Stored], number: Int) -> Bool {
   number == 0 or any each in stored { each.version.side == 0 and each.version.number == number }
 }
 
-spec fn continues_main_line(stored: [Stored], save: Origin) -> Bool {
+spec fn continues_main_line(stored: [catalog.Stored], save: Origin) -> Bool {
   base = save.came_from
   is_reached = base.number == 0 or any each in stored {
     each.version.side == 0 and each.version.number >= base.number
@@ -75,7 +75,7 @@ spec fn continues_main_line(stored: [Stored], save: Origin) -> Bool {
 // Returns the version that a save becomes: the next one if that buries nothing, and otherwise a
 // side version of the one that it came from. A save from a version beyond the latest, as after a
 // restore from a backup, goes to the side too, since nothing says what that version included.
-pub fn place(stored: [Stored], save: Origin) -> Version {
+pub fn place(stored: [catalog.Stored], save: Origin) -> Version {
   // The name is free, and there always is one until the numbers run out.
   claim if succeeds {
     every each in stored { each.version != result }
@@ -115,7 +115,7 @@ pub fn place(stored: [Stored], save: Origin) -> Version {
 }
 
 // Returns the next side version for a save that came from `base`.
-pub fn next_side(stored: [Stored], base: Version) -> Version {
+pub fn next_side(stored: [catalog.Stored], base: Version) -> Version {
   claim if succeeds {
     result.side > 0
       and result.number == base.number

@@ -1,4 +1,5 @@
 import uuid
+import ./catalog
 import ./records { Record }
 
 fn version(name: Str) -> Version { versions.parse(name) else panic("not a version") }
@@ -7,7 +8,7 @@ fn save(artist: Str, stamp: Stamp, came_from: Str) -> Origin {
   Origin { artist, stamp, came_from: version(came_from) }
 }
 
-fn entry(name: Str, artist: Str, stamp: Stamp) -> Stored {
+fn entry(name: Str, artist: Str, stamp: Stamp) -> catalog.Stored {
   record = Record {
     id: uuid.nil,
     project: "/film",
@@ -17,7 +18,7 @@ fn entry(name: Str, artist: Str, stamp: Stamp) -> Stored {
     files: Map.of_pairs([("shot.blend", "a digest")]),
   }
 
-  Stored { name, version: version(name), made: :by_save(record) }
+  catalog.Stored { name, version: version(name), made: :by_save(record) }
 }
 
 test "a new scene begins at v001" { expect place([], save("ann", 5, "v0")) == version("v1") }
@@ -46,7 +47,7 @@ test "a colleague's version counts even if the artist has saved on top of it" {
 test "a version with no record counts as a colleague's" {
   history = [
     entry("v1", "ann", 1),
-    Stored { name: "v2", version: version("v2"), made: :by_hand(none) },
+    catalog.Stored { name: "v2", version: version("v2"), made: :by_hand(none) },
   ]
   expect place(history, save("ann", 5, "v1")) == version("v1-side1")
 }

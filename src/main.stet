@@ -14,6 +14,7 @@ import ./projects
 import ./records { Record, SceneName }
 import ./returning
 import ./saving
+import ./scenes
 import ./snapshots
 import ./surveys
 import ./unchanged
@@ -29,8 +30,8 @@ spec fn is_for_this_project(record: Record) -> Bool {
 }
 
 // A save only gets into the project as it's made, or by way of `ensure_home`.
-claim never uses bundles.deposit except [projects.Scene.add, fallbacks.strand]
-claim never uses projects.Scene.add except [saving.save_at_home, returning.ensure_home]
+claim never uses bundles.deposit except [scenes.Scene.add, fallbacks.strand]
+claim never uses scenes.Scene.add except [saving.save_at_home, returning.ensure_home]
 claim never uses returning.ensure_home except [returning.return_scene]
 
 // The only other draft that gets a name is a working folder's.
@@ -38,7 +39,7 @@ claim never uses bundles.publish except [bundles.deposit, working.create]
 
 // A fallback copy is only removed once the project's copy of that same save has been confirmed.
 claim before fallbacks.Stranded.remove(stranded) {
-  any projects.Scene.confirm(_, _, record, _) returned _ { record == stranded.record }
+  any scenes.Scene.confirm(_, _, record, _) returned _ { record == stranded.record }
 }
 
 // A version that was already there is only synced where the claims about its note apply, or where

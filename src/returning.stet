@@ -5,10 +5,12 @@ import cli
 import io
 import uuid { Uuid }
 import ./bundles
+import ./catalog
 import ./fallbacks { Stranded }
 import ./messages { say, warn }
-import ./projects { Scene }
+import ./projects
 import ./records
+import ./scenes
 
 pub type Report {
   pub notes: List<LogLine> = [],     // what was passed over, and may be just as it should be
@@ -118,7 +120,7 @@ pub fn catch_up(
 }
 
 spec fn is_home(id: Uuid) -> Bool {
-  was_there = any projects.read_record returned found { found?.id == id }
+  was_there = any catalog.read_record returned found { found?.id == id }
   was_there or any bundles.deposit(_, _, added, _) returned _ { added.id == id }
 }
 
@@ -136,7 +138,7 @@ fn return_scene(
 
   // A save is only added if no version has its record: none that was there, and none from this run.
   claim before bundles.deposit(_, _, record, _) {
-    projects.lock_scene returned _ and not is_home(record.id)
+    scenes.lock_scene returned _ and not is_home(record.id)
   }
 
   // It adds them oldest first, and none once the project has refused one.
@@ -163,7 +165,7 @@ fn return_scene(
     every save in saves { is_settled(save) }
   }
 
-  var scene = projects.lock_scene(projects.open(project), name)
+  var scene = scenes.lock_scene(projects.open(project), name)
   for at, save in saves {
     invariant scene.name == name
     invariant bundles.deposit never failed
@@ -171,7 +173,7 @@ fn return_scene(
       every later in saves[at..] { added.origin.stamp <= later.record.origin.stamp }
     }
 
-    invariant projects.knows_what_was_read(scene)
+    invariant scenes.knows_what_was_read(scene)
     invariant every bundles.deposit(_, _, added, _) returned _ { scene.has_save(added.id) }
     invariant every id in scene.added {
       any bundles.deposit(_, _, added, _) returned _ { added.id == id }
@@ -218,10 +220,10 @@ fn kept_line(save: Stranded, version: Str, reason: LogLine) -> LogLine {
 }
 
 // Returns the name of the save's version, which it adds unless there's one already.
-fn ensure_home(edit scene: Scene, save: Stranded, bundle: io.Folder) -> Text {
+fn ensure_home(edit scene: scenes.Scene, save: Stranded, bundle: io.Folder) -> Text {
   proved require save.record.scene == scene.name
   claim scene.name == old scene.name
-  claim before projects.Scene.add(_, _, arrival, _) { arrival is :stranded }
+  claim before scenes.Scene.add(_, _, arrival, _) { arrival is :stranded }
 
   if scene.home_of(save.record) is some(version) { return version }
   "{scene.add(save.record, :stranded, name => bundle.open(name))}"
@@ -234,12 +236,12 @@ InUse is Shown {
 }
 
 // A save is announced by the run that adds its version, or else by the one that removes its copy.
-fn finish(scene: Scene, version: Str, save: Stranded, was_there: Bool, inputs: [cli.File]) {
+fn finish(scene: scenes.Scene, version: Str, save: Stranded, was_there: Bool, inputs: [cli.File]) {
   proved require save.record.scene == scene.name
 
-  claim before say { projects.Scene.confirm returned _ }
+  claim before say { scenes.Scene.confirm returned _ }
   claim before say { not was_there or fallbacks.Stranded.remove returned _ }
-  claim before projects.Scene.confirm { fallbacks.Stranded.fail_if_in_doubt returned _ }
+  claim before scenes.Scene.confirm { fallbacks.Stranded.fail_if_in_doubt returned _ }
 
   save.fail_if_in_doubt()
   if scene.added.has(save.record.id) {
@@ -264,7 +266,7 @@ NoNote is Shown {
 // A version that was already there may have been copied in by hand, and never synced. If its sync
 // fails, the bytes may be gone from the disk, though a later run could sync them and read them
 // back. So the copy has a note for as long as that can't be ruled out.
-fn confirm_under_note(scene: Scene, version: Str, save: Stranded) {
+fn confirm_under_note(scene: scenes.Scene, version: Str, save: Stranded) {
   proved require save.record.scene == scene.name
 
   // Once the syncs have begun, the note only goes if they all succeed.
@@ -274,7 +276,7 @@ fn confirm_under_note(scene: Scene, version: Str, save: Stranded) {
   }
 
   save.leave_note() catch cause { fail NoNote { cause } }
-  scene.confirm(version, save.record, () => save.remove_note()) catch projects.NotSynced(failure) {
+  scene.confirm(version, save.record, () => save.remove_note()) catch scenes.NotSynced(failure) {
     warn("{version} of {scene.name} failed a sync, so it may not be on the disk: {failure}")
     fail save.in_doubt()
   }

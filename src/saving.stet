@@ -5,6 +5,7 @@ import ./fallbacks { Stranded }
 import ./messages { warn }
 import ./projects
 import ./records { Record }
+import ./scenes
 import ./snapshots { Snapshot, is_in_order, is_restamped }
 import ./versions { Version }
 
@@ -111,18 +112,18 @@ fn save_at_home(project: Path, edit snapshot: Snapshot, waiting: [read Record]) 
   claim identical(snapshot.request, old snapshot.request)
 
   // The files are listed again once the wait for the scene's lock is over.
-  claim before snapshots.Snapshot.refresh { projects.lock_scene returned _ }
+  claim before snapshots.Snapshot.refresh { scenes.lock_scene returned _ }
   claim before bundles.deposit { snapshots.Snapshot.refresh returned _ }
 
   // It's stamped after the artist's earlier main versions since the one that was opened, too.
-  claim before projects.Scene.add(scene, attempt, _, _) {
+  claim before scenes.Scene.add(scene, attempt, _, _) {
     every each in scene.stored {
       is_since = each.version.side == 0 and each.version.number > attempt.origin.came_from.number
       if is_since and each.record() is some(other) { is_in_order(attempt, other) }
     }
   }
 
-  var scene = projects.lock_scene(projects.open(project), snapshot.record.scene)
+  var scene = scenes.lock_scene(projects.open(project), snapshot.record.scene)
   snapshot.refresh()
   snapshot.stamp_after(waiting + scene.records_since(snapshot.record.origin.came_from))
   snapshot.copy_by(() => {

@@ -2,16 +2,17 @@
 // lock.
 import cli
 import uuid { Uuid }
+import ./catalog
 import ./fallbacks { Findings, Stranded }
 import ./history { OwnSave }
 import ./messages { warn }
-import ./projects { Listing, Stored }
+import ./projects
 import ./records { Record }
 import ./versions { Version }
 
 pub data Survey {
   scene: Text,
-  listing: Listing,
+  listing: catalog.Listing,
   findings: Findings,
   waiting: List<Stranded>,  // the stranded saves that aren't known to be home, oldest first
   is_complete: Bool,  // false if the project, or a fallback that's there, couldn't all be read
@@ -19,7 +20,7 @@ pub data Survey {
 
 // Warns of whatever it can't read, and goes on.
 pub fn survey(project: cli.File, spares: [cli.File], scene: Str) -> Survey {
-  claim before projects.list_versions { fallbacks.discover returned _ }
+  claim before catalog.list_versions { fallbacks.discover returned _ }
 
   seen = survey_quietly(project, spares, scene)
   seen.findings.warn_of_gaps()
@@ -30,11 +31,11 @@ pub fn survey(project: cli.File, spares: [cli.File], scene: Str) -> Survey {
 pub fn survey_quietly(project: cli.File, spares: [cli.File], scene: Str) -> Survey {
   // A save that comes home meanwhile is seen in one place or the other, if they're read in this
   // order.
-  claim before projects.list_versions { fallbacks.discover returned _ }
+  claim before catalog.list_versions { fallbacks.discover returned _ }
 
   known_paths = projects.known_paths(project)
   findings = fallbacks.discover(spares)
-  listing = projects.list_versions(project.path(), scene)
+  listing = catalog.list_versions(project.path(), scene)
 
   homes = Set.of(listing.stored.filter_map(each => each.found_record()?.id))
   waiting = findings.saves.filter(save => {
@@ -46,7 +47,7 @@ pub fn survey_quietly(project: cli.File, spares: [cli.File], scene: Str) -> Surv
   Survey { scene, listing, findings, waiting, is_complete }
 }
 
-pub type Found = stored(Stored) | stranded(Stranded)
+pub type Found = stored(catalog.Stored) | stranded(Stranded)
 
 // It goes by the records. One that was copied by hand still shows that the artist made that save,
 // which counts once, as the first version that has it.
@@ -87,7 +88,7 @@ pub fn Survey.last_save(self, artist: Str, came_from: Version) -> Found? {
 }
 
 // If two folders have the version's number, it prefers the one that's named as we would name it.
-pub fn Survey.find(self, version: Version) -> Stored? {
+pub fn Survey.find(self, version: Version) -> catalog.Stored? {
   @listing.stored.first_where(each => each.name == "{version}")
     else @listing.stored.first_where(each => each.version == version)
 }

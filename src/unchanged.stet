@@ -2,10 +2,11 @@
 import cli
 import io
 import ./bundles
+import ./catalog
 import ./fallbacks
 import ./messages { warn }
-import ./projects
 import ./records { Record }
+import ./scenes
 import ./snapshots { Snapshot }
 import ./sources
 import ./surveys { Found, Survey }
@@ -46,7 +47,7 @@ pub fn find_same(project: cli.File, spares: [cli.File], edit new: Snapshot) -> F
   }
 
   claim if result is some(:stored(_)) {
-    any projects.list_versions returned listing { listing.problems.is_empty() }
+    any catalog.list_versions returned listing { listing.problems.is_empty() }
   }
 
   {
@@ -82,7 +83,7 @@ fn cannot_tell(reasons: [LogLine]) -> Found? {
 // A save that's under way may be of these same files, and may yet be taken back. The lock isn't
 // kept for the slow reading, where it would hold up colleagues.
 fn survey_between_saves(project: cli.File, spares: [cli.File], scene: Str) -> Survey {
-  _lock = projects.hold_off_saves(project.path(), scene)
+  _lock = scenes.hold_off_saves(project.path(), scene)
   surveys.survey_quietly(project, spares, scene)
 }
 
