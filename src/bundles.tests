@@ -1,5 +1,5 @@
 import system { FakeDisk }
-import ./history { Origin }
+import ./ordering { Origin }
 import ./versions
 
 fn disk_with_work() -> FakeDisk {

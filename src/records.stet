@@ -4,7 +4,7 @@ import io
 import json { Json }
 import sha256
 import uuid { Uuid }
-import ./history { Origin }
+import ./ordering { Origin }
 
 pub const file_name = ".homeward.json"
 

@@ -4,8 +4,8 @@ import io
 import uuid { Uuid }
 import ./bundles
 import ./catalog { Stored }
-import ./history
 import ./messages { warn }
+import ./placing
 import ./records { Digests, Record }
 import ./versions { Version }
 
@@ -93,7 +93,7 @@ pub fn Scene.records_since(self, base: Version) -> List<read Record> {
 
   var found = List<read Record>()
   for each in @stored {
-    if history.is_main_since(each, base) and each.record() is some(record) { found.push(record) }
+    if placing.is_main_since(each, base) and each.record() is some(record) { found.push(record) }
   }
 
   found
@@ -120,7 +120,7 @@ pub fn Scene.add(
         and result.number == record.origin.came_from.number
         and every each in old @stored { each.version != result }
     } else {
-      result == history.place(old @stored, record.origin)
+      result == placing.place(old @stored, record.origin)
     }
   }
 
@@ -171,7 +171,7 @@ pub fn Scene.add(
   }
 
   base = record.origin.came_from
-  var version = history.place(@stored, record.origin), warning: LogLine? = none
+  var version = placing.place(@stored, record.origin), warning: LogLine? = none
   if version.is_main() {
     latest = Version { number: version.number - 1 }
     if latest != base {
@@ -185,7 +185,7 @@ pub fn Scene.add(
     warning = "{base} of {@name} was saved later than this save, which can't have come from it"
   }
 
-  if warning is not none and version.is_main() { version = history.next_side(@stored, base) }
+  if warning is not none and version.is_main() { version = placing.next_side(@stored, base) }
 
   bundles.deposit(@folder, "{version}", record, open_source)
   if warning is some(line) { warn(line) }

@@ -4,8 +4,8 @@ import cli
 import io
 import uuid
 import ./bundles
-import ./history { Origin, Stamp }
 import ./locations
+import ./ordering { Origin, Stamp }
 import ./records { Record, SceneName }
 import ./sources { Sources }
 import ./stores
@@ -135,7 +135,7 @@ pub fn Snapshot.stamp_after(edit self, others: [read Record]) {
 
   now = Clock.now()
   earlier = others.filter(other => not is_newer(other, @record, now)).map(other => other.origin)
-  @record.origin.stamp = history.stamp_after(earlier, @record.origin.artist, @record.origin.stamp)
+  @record.origin.stamp = ordering.stamp_after(earlier, @record.origin.artist, @record.origin.stamp)
 }
 
 // Runs an attempt to copy the files, and doesn't let a folder take the blame if they've changed.

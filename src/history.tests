@@ -1,121 +1,0 @@
-import uuid
-import ./catalog
-import ./records { Record }
-
-fn version(name: Str) -> Version { versions.parse(name) else panic("not a version") }
-
-fn save(artist: Str, stamp: Stamp, came_from: Str) -> Origin {
-  Origin { artist, stamp, came_from: version(came_from) }
-}
-
-fn entry(name: Str, artist: Str, stamp: Stamp) -> catalog.Stored {
-  record = Record {
-    id: uuid.nil,
-    project: "/film",
-    scene: "shot",
-    origin: save(artist, stamp, "v0"),
-    saved_at: Moment.epoch(),
-    files: Map.of_pairs([("shot.blend", "a digest")]),
-  }
-
-  catalog.Stored { name, version: version(name), made: :by_save(record) }
-}
-
-test "a new scene begins at v001" { expect place([], save("ann", 5, "v0")) == version("v1") }
-
-test "a save from the latest version is the next one, whatever order the history is in" {
-  history = [entry("v10", "bob", 9), entry("v2", "bob", 1), entry("v10-side1", "cy", 9)]
-  expect place(history, save("ann", 5, "v10")) == version("v11")
-}
-
-test "a save follows the artist's own earlier saves, even at a tie" {
-  history = [entry("v1", "bob", 1), entry("v2", "ann", each(4, 5))]
-  expect place(history, save("ann", 5, "v1")) == version("v3")
-}
-
-test "a save goes to the side of a colleague's version, whatever their clock said" {
-  history = [entry("v1", "ann", 1), entry("v2", "bob", each(0, 5, Int.max_value()))]
-  expect place(history, save("ann", 5, "v1")) == version("v1-side1")
-  expect place(history, save("ann", 5, "v0")) == version("v0-side1")
-}
-
-test "a colleague's version counts even if the artist has saved on top of it" {
-  history = [entry("v1", "ann", 1), entry("v2", "bob", 2), entry("v3", "ann", 3)]
-  expect place(history, save("ann", 5, "v1")) == version("v1-side1")
-}
-
-test "a version with no record counts as a colleague's" {
-  history = [
-    entry("v1", "ann", 1),
-    catalog.Stored { name: "v2", version: version("v2"), made: :by_hand(none) },
-  ]
-  expect place(history, save("ann", 5, "v1")) == version("v1-side1")
-}
-
-test "a save goes to the side of the artist's own newer work" {
-  history = [entry("v1", "ann", 1), entry("v2", "ann", 6)]
-  expect place(history, save("ann", 5, "v1")) == version("v1-side1")
-}
-
-test "a save from a side version stays at the side" {
-  history = [entry("v1", "ann", 1), entry("v1-side3", "ann", 2)]
-  expect place(history, save("ann", 5, "v1-side3")) == version("v1-side4")
-}
-
-test "a save from a version that the project never reached goes to the side" {
-  expect place([entry("v1", "ann", 1)], save("ann", 5, "v7")) == version("v7-side1")
-}
-
-test "the largest number has no successor" {
-  last = "v{Int.max_value()}"
-  expect place([entry(last, "ann", 1)], save("ann", 5, last)) fails NoNumberLeft {}
-}
-
-test "a stamp follows the artist's own saves, and ignores a colleague's clock" {
-  earlier = [save("ann", 70, "v0"), save("bob", 900, "v0"), save("ann", 50, "v0")]
-  expect stamp_after(earlier, "ann", 100) == 100
-  expect stamp_after(earlier, "ann", each(0, 50, 70)) == 71
-}
-
-fn own(name: Str, stamp: Stamp, came_from: Str) -> OwnSave {
-  OwnSave { origin: save("ann", stamp, came_from), version: versions.parse(name) }
-}
-
-test "the newest save is the one stamped last, and at a tie the stranded one" {
-  now = each(0, 5, 9)
-  expect find_newest([], now) is none
-  expect find_newest([own("v2", 5, "v1"), own("stranded", each(5, 6), "v1")], now) == 1
-  expect find_newest([own("v2", 5, "v1"), own("stranded", 4, "v1")], now) == 0
-  expect find_newest([own("v1-side1", 7, "v1"), own("v2", 5, "v1")], now) == 0
-}
-
-test "a version is older than work that came after it, though its clock was ahead" {
-  saves = [own("v1", Int.max_value(), "v0"), own("stranded", 4, each("v1", "v2"))]
-  expect find_newest(saves, 9) == 1
-}
-
-test "a save from a version that the project hadn't reached doesn't count as later" {
-  expect find_newest([own("v2", 5, "v1"), own("stranded", 4, each("v2", "v7"))], 9) == 0
-}
-
-test "the last save from a version is the one stamped last, though an older one came home later" {
-  expect find_last([], 9) is none
-  expect find_last([own(each("v2", "v1-side1"), 5, "v1"), own("v1-side2", 4, "v1")], 9) == 0
-  expect find_last([own("v2", 5, "v1"), own("stranded", 4, "v1")], 9) == 0
-  expect find_last([own("v2", 5, "v1"), own("v3", 6, "v1")], each(0, 9)) == 1
-}
-
-test "at a tie, the last save is the one that arrives later" {
-  saves = [own(each("v2", "v1-side1"), 5, "v1"), own(each("v1-side2", "stranded"), 5, "v1")]
-  expect find_last(saves, 9) == 1 and find_last(saves.reversed(), 9) == 0
-}
-
-test "a version from a clock that was ahead doesn't stay the last save" {
-  ahead = each(10, Int.max_value())
-  expect find_last([own("v1-side1", ahead, "v1"), own("v1-side2", 4, "v1")], 9) == 1
-  expect find_last([own(each("v2", "v1-side1"), ahead, "v1"), own("stranded", 4, "v1")], 9) == 1
-}
-
-test "a version from a clock that was ahead is the last save until another follows it" {
-  expect find_last([own("v1-side1", 4, "v1"), own(each("v2", "v1-side2"), 10, "v1")], 9) == 1
-}
