@@ -1,7 +1,88 @@
-// Decides which version a save becomes.
+// Decides which version a save becomes. It's the next one on the main line, unless one of these
+// sends it to the side of the version that it came from:
+// - It came from a side version, or from one beyond the latest (`place_by_records`).
+// - It would bury a colleague's version, or the artist's own newer one (`place_by_records`).
+// - The version that it would go on top of has been edited (`find_edit`).
+// - Later work has taken the number of the version that it came from (`has_replacement`).
+import io
+import ./bundles
 import ./catalog { Stored }
 import ./ordering { Origin }
+import ./records { Digests, Record }
 import ./versions { Number, Version }
+
+// How a save gets to the project.
+pub type Arrival = direct(now: Moment) | stranded
+
+// The artist is warned of an edit or a replacement, since the list of versions doesn't show those.
+pub data Placement { version: Version, warning: LogLine? = none }
+
+// `stored` has all the versions in `folder`, which is the scene's.
+pub fn place(folder: io.Folder, stored: [Stored], save: Record, arrival: Arrival) -> Placement {
+  claim never uses files except [files.read]
+
+  // The save goes where the records say, or to the side if the latest version couldn't be verified
+  // or the one that it came from has been replaced.
+  claim if succeeds {
+    if has_failed_check() or has_replacement(stored, save, arrival) {
+      result.version.side > 0
+        and result.version.number == save.origin.came_from.number
+        and every each in stored { each.version != result.version }
+    } else {
+      result.version == place_by_records(stored, save.origin)
+    }
+  }
+
+  // It only goes on top of a version that it didn't come from once that has matched its record.
+  claim if succeeds
+      and result.version.side == 0
+      and result.version.number - 1 > save.origin.came_from.number {
+    every each in stored {
+      if each.version.side == 0 and each.version.number == result.version.number - 1 {
+        each.found_record() is none or has_matched(folder, each)
+      }
+    }
+  }
+
+  // It only goes straight on top of a version that was opened once that has matched what was
+  // opened.
+  claim if succeeds and result.version.side == 0 and save.opened_files is some(opened) {
+    every each in stored {
+      is_below = each.version.side == 0 and each.version.number == result.version.number - 1
+      if is_below and each.version == save.origin.came_from { has_files(folder, each, opened) }
+    }
+  }
+
+  // A stranded --from save never joins the main line if `history` dates that version after it.
+  claim if succeeds
+      and result.version.side == 0
+      and arrival is :stranded
+      and save.opened_files is none {
+    every each in stored {
+      if each.version == save.origin.came_from and each.record() is some(base) {
+        base.saved_at <= save.saved_at
+      }
+    }
+  }
+
+  base = save.origin.came_from
+  proposed = place_by_records(stored, save.origin)
+  if proposed.is_main() {
+    latest = Version { number: proposed.number - 1 }
+    if find_edit(folder, stored, latest, save) is some(warning) {
+      return Placement { version: next_side(stored, base), warning }
+    }
+  }
+
+  if has_replacement(stored, save, arrival) {
+    return Placement {
+      version: next_side(stored, base),
+      warning: "{base} of {save.scene} was saved later than this save, which can't have come from it",
+    }
+  }
+
+  Placement { version: proposed }
+}
 
 pub data NoNumberLeft {}
 
@@ -66,10 +147,10 @@ spec fn continues_main_line(stored: [Stored], save: Origin) -> Bool {
   }
 }
 
-// Returns the version that a save becomes: the next one if that buries nothing, and otherwise a
-// side version of the one that it came from. A save from a version beyond the latest, as after a
-// restore from a backup, goes to the side too, since nothing says what that version included.
-pub fn place(stored: [Stored], save: Origin) -> Version {
+// Returns the next version if the records show that it buries nothing, and otherwise a side
+// version. A save from a version beyond the latest, as after a restore from a backup, goes to the
+// side too, since nothing says what that version included.
+fn place_by_records(stored: [Stored], save: Origin) -> Version {
   // The name is free, and there always is one until the numbers run out.
   claim if succeeds {
     every each in stored { each.version != result }
@@ -109,7 +190,7 @@ pub fn place(stored: [Stored], save: Origin) -> Version {
 }
 
 // Returns the next side version for a save that came from `base`.
-pub fn next_side(stored: [Stored], base: Version) -> Version {
+fn next_side(stored: [Stored], base: Version) -> Version {
   claim if succeeds {
     result.side > 0
       and result.number == base.number
@@ -117,4 +198,93 @@ pub fn next_side(stored: [Stored], base: Version) -> Version {
   }
 
   Version { number: base.number, side: successor(latest_side(stored, base.number)) }
+}
+
+spec fn has_failed_check() -> Bool {
+  bundles.verify failed or bundles.verify_files failed or io.Folder.subfolder failed
+}
+
+spec fn has_matched(scene: io.Folder, stored: Stored) -> Bool {
+  any bundles.verify(bundle, record) returned _ {
+    bundles.is_subfolder(bundle, scene, stored.name) and stored.found_record() == record
+  }
+}
+
+spec fn has_files(scene: io.Folder, stored: Stored, files: Digests) -> Bool {
+  any bundles.verify_files(bundle, checked) returned _ {
+    bundles.is_subfolder(bundle, scene, stored.name) and checked == files
+  }
+}
+
+// Reads the version that a save would go on top of, and returns a warning if it has been edited. If
+// the save came from it, it's compared with what was opened, where that's known. If not, it's
+// compared with its own record.
+fn find_edit(folder: io.Folder, stored: [Stored], latest: Version, save: Record) -> LogLine? {
+  claim if succeeds { (result is not none) == has_failed_check() }
+  claim if succeeds and result is none and latest != save.origin.came_from {
+    every each in stored {
+      if each.version == latest { each.found_record() is none or has_matched(folder, each) }
+    }
+  }
+
+  claim if succeeds and result is none and latest == save.origin.came_from {
+    every each in stored {
+      if each.version == latest and save.opened_files is some(opened) {
+        has_files(folder, each, opened)
+      }
+    }
+  }
+
+  is_base = latest == save.origin.came_from
+  for each in stored {
+    if each.version != latest { continue }
+    {
+      if is_base and save.opened_files is some(opened) {
+        bundles.verify_files(folder.subfolder(each.name), opened)
+      } else if not is_base and each.found_record() is some(record) {
+        bundles.verify(folder.subfolder(each.name), record)
+      }
+    } catch e {
+      // As with a record, a passing failure to read it says nothing about whose work it is.
+      if e is io.Error(cause) and not bundles.counts_as_edit(cause) { fail cause }
+      finding: LogLine = if is_base {
+        "was edited since it was opened, or can't be read"
+      } else {
+        "was edited or can't be read, so counts as a colleague's"
+      }
+
+      return "{each.name} of {save.scene} {finding}: {e}"
+    }
+  }
+
+  none
+}
+
+// Returns true if the version that a save names as its origin is a later one with that number, as
+// after a restore from a backup. One that was made by hand has no time.
+fn has_replacement(stored: [Stored], save: Record, arrival: Arrival) -> Bool {
+  claim not result or any each in stored {
+    each.version == save.origin.came_from
+      and each.record() is some(base)
+      and base.saved_at > save.saved_at
+  }
+
+  for each in stored {
+    if each.version != save.origin.came_from { continue }
+    base = each.record() else continue
+    if base.saved_at <= save.saved_at { continue }
+
+    // A working folder knows what it opened. If the record lists just that, this is the very
+    // version that the save came from, whatever the two clocks said.
+    if base.files == save.opened_files { continue }
+
+    // A version can only have replaced a direct save's in the time that the save has taken. If it's
+    // dated in the future, its clock was ahead, and it would send every save to the side until
+    // then.
+    if arrival is :direct(now) and base.saved_at > now { continue }
+
+    return true
+  }
+
+  false
 }

@@ -5,8 +5,8 @@ import uuid { Uuid }
 import ./bundles
 import ./catalog { Stored }
 import ./messages { warn }
-import ./placing
-import ./records { Digests, Record }
+import ./placing { Arrival, Placement }
+import ./records { Record }
 import ./versions { Version }
 
 // This is a file, since a lock on a folder may not keep out other machines on NFS or SMB.
@@ -99,9 +99,6 @@ pub fn Scene.records_since(self, base: Version) -> List<read Record> {
   found
 }
 
-// How a save gets to the project.
-pub type Arrival = direct(now: Moment) | stranded
-
 // Adds a save as a new version, durably.
 pub fn Scene.add(
   edit self,
@@ -111,49 +108,20 @@ pub fn Scene.add(
 ) -> Version {
   proved require record.scene == @name
 
-  // The save goes where `place` says, or to the side if the latest version couldn't be verified or
-  // the one that it came from has been replaced.
+  // The save goes where `place` says, given all of this folder's versions.
   claim if succeeds {
-    is_diverted = has_failed_check() or (old self).has_replacement(record, arrival)
-    if is_diverted {
-      result.side > 0
-        and result.number == record.origin.came_from.number
-        and every each in old @stored { each.version != result }
-    } else {
-      result == placing.place(old @stored, record.origin)
-    }
-  }
-
-  // It only goes on top of a version that it didn't come from once that has matched its record.
-  claim if succeeds and result.side == 0 and result.number - 1 > record.origin.came_from.number {
-    every each in old @stored {
-      if each.version.side == 0 and each.version.number == result.number - 1 {
-        each.found_record() is none or has_matched(@folder, each)
-      }
-    }
-  }
-
-  // It only goes straight on top of a version that was opened once that has matched what was
-  // opened.
-  claim if succeeds and result.side == 0 and record.opened_files is some(opened) {
-    every each in old @stored {
-      is_below = each.version.side == 0 and each.version.number == result.number - 1
-      if is_below and each.version == record.origin.came_from { has_files(@folder, each, opened) }
-    }
-  }
-
-  // A stranded --from save never joins the main line if `history` dates that version after it.
-  claim if succeeds and result.side == 0 and arrival is :stranded and record.opened_files is none {
-    every each in old @stored {
-      if each.version == record.origin.came_from and each.record() is some(base) {
-        base.saved_at <= record.saved_at
-      }
+    any placing.place(folder, stored, save, arrived) returned placement {
+      identical(folder, @folder)
+        and identical(stored, old @stored)
+        and save == record
+        and arrived == arrival
+        and result == placement.version
     }
   }
 
   claim if succeeds { bundles.has_no_failed_sync() }
 
-  // It counts in the history for the next one.
+  // It counts among the versions for the next one.
   claim if succeeds {
     @stored
       == old @stored + [Stored { name: result.text(), version: result, made: :by_save(record) }]
@@ -170,109 +138,12 @@ pub fn Scene.add(
     if (old self).has_save(id) { @has_save(id) }
   }
 
-  base = record.origin.came_from
-  var version = placing.place(@stored, record.origin), warning: LogLine? = none
-  if version.is_main() {
-    latest = Version { number: version.number - 1 }
-    if latest != base {
-      warning = @find_edit(latest)
-    } else if record.opened_files is some(opened) {
-      warning = @find_edit_since_opening(latest, opened)
-    }
-  }
-
-  if warning is none and @has_replacement(record, arrival) {
-    warning = "{base} of {@name} was saved later than this save, which can't have come from it"
-  }
-
-  if warning is not none and version.is_main() { version = placing.next_side(@stored, base) }
-
+  Placement { version, warning } = placing.place(@folder, @stored, record, arrival)
   bundles.deposit(@folder, "{version}", record, open_source)
   if warning is some(line) { warn(line) }
   @stored.push(Stored { name: "{version}", version, made: :by_save(record) })
   @added.add(record.id)
   version
-}
-
-// Returns true if the version that a save names as its origin is a later one with that number, as
-// after a restore from a backup. One that was made by hand has no time.
-fn Scene.has_replacement(self, save: Record, arrival: Arrival) -> Bool {
-  claim not result or any each in @stored {
-    each.version == save.origin.came_from
-      and each.record() is some(base)
-      and base.saved_at > save.saved_at
-  }
-
-  for each in @stored {
-    if each.version != save.origin.came_from { continue }
-    base = each.record() else continue
-
-    // It may be known to be what was opened, or to have had a clock that was ahead.
-    is_clock_wrong = arrival is :direct(now) and base.saved_at > now
-    if base.saved_at > save.saved_at and base.files != save.opened_files and not is_clock_wrong {
-      return true
-    }
-  }
-
-  false
-}
-
-spec fn has_failed_check() -> Bool {
-  bundles.verify failed or bundles.verify_files failed or io.Folder.subfolder failed
-}
-
-spec fn has_matched(scene: io.Folder, stored: Stored) -> Bool {
-  any bundles.verify(bundle, record) returned _ {
-    bundles.is_subfolder(bundle, scene, stored.name) and stored.found_record() == record
-  }
-}
-
-// Compares a version with its record, and returns a warning if they differ. As with a record, a
-// passing failure to read it says nothing about whose work it is.
-fn Scene.find_edit(self, version: Version) -> LogLine? {
-  claim if succeeds { (result is not none) == has_failed_check() }
-  claim if succeeds and result is none {
-    every each in @stored {
-      if each.version == version { each.found_record() is none or has_matched(@folder, each) }
-    }
-  }
-
-  for each in @stored {
-    if each.version != version { continue }
-    record = each.found_record() else continue
-    bundles.verify(@folder.subfolder(each.name), record) catch e {
-      if e is io.Error(cause) and not bundles.counts_as_edit(cause) { fail cause }
-      return "{each.name} of {@name} was edited or can't be read, so counts as a colleague's: {e}"
-    }
-  }
-
-  none
-}
-
-spec fn has_files(scene: io.Folder, stored: Stored, files: Digests) -> Bool {
-  any bundles.verify_files(bundle, checked) returned _ {
-    bundles.is_subfolder(bundle, scene, stored.name) and checked == files
-  }
-}
-
-// Compares a version with the files that were opened from it. It needn't have a record.
-fn Scene.find_edit_since_opening(self, version: Version, opened: Digests) -> LogLine? {
-  claim if succeeds { (result is not none) == has_failed_check() }
-  claim if succeeds and result is none {
-    every each in @stored {
-      if each.version == version { has_files(@folder, each, opened) }
-    }
-  }
-
-  for each in @stored {
-    if each.version != version { continue }
-    bundles.verify_files(@folder.subfolder(each.name), opened) catch e {
-      if e is io.Error(cause) and not bundles.counts_as_edit(cause) { fail cause }
-      return "{each.name} of {@name} was edited since it was opened, or can't be read: {e}"
-    }
-  }
-
-  none
 }
 
 // Returns the name of the version that a save has already become.
