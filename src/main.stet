@@ -163,7 +163,7 @@ fn save(
   claim before saving.save { unchanged.find_same never returned some(_) }
 
   // The save is for the --from that was given, if any.
-  claim before saving.save(_, _, asked) { asked.request.came_from == options.came_from }
+  claim before saving.save(asked) { asked.request.came_from == options.came_from }
 
   began = Clock.now()
   name = options.name else default_scene_name(scene)
@@ -180,9 +180,9 @@ fn save(
 
   var snapshot = snapshots.read(request, began)
   snapshot.files.warn_of_left_out()
-  returning.catch_up(project, spares, name, artist, [scene] + companions)
+  returning.catch_up(request)
 
-  if options.if_changed and unchanged.find_same(project, spares, edit snapshot) is some(same) {
+  if options.if_changed and unchanged.find_same(edit snapshot) is some(same) {
     return match same {
       :stored(version) => say("{name} is already saved as {version.name}")
       :stranded(stranded) => say("{name} is already saved in a fallback: {stranded.path()}")
@@ -190,9 +190,7 @@ fn save(
   }
 
   // A change as the files are copied gets one more try. Files that never rest would get no end.
-  saved = saving.save(project.path(), spares, edit snapshot) catch snapshots.Changed(_) {
-    saving.save(project.path(), spares, edit snapshot)
-  }
+  saved = saving.save(edit snapshot) catch snapshots.Changed(_) { saving.save(edit snapshot) }
 
   match saved {
     :at_home(version) => say("saved {name} as {version}")

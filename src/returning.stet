@@ -11,6 +11,7 @@ import ./messages { say, warn }
 import ./projects
 import ./records
 import ./scenes
+import ./snapshots { Request }
 
 pub type Report {
   pub notes: List<LogLine> = [],     // what was passed over, and may be just as it should be
@@ -94,18 +95,13 @@ fn group_by_scene(saves: [Stranded]) -> Map<Text, List<Stranded>> {
 // Brings home one artist's saves of a scene, ahead of a new one. If that got there first, they
 // could only be side versions. Whatever goes wrong here mustn't stop the new save. It only tells of
 // a version that may not be on the disk, and the next `bring_home` reports the rest. A copy that
-// holds one of the new save's `inputs` is left for later.
-pub fn catch_up(
-  project: cli.File,
-  spares: [cli.File],
-  scene: Str,
-  artist: Str,
-  inputs: [cli.File],
-) {
+// holds one of the new save's files is left for later.
+pub fn catch_up(request: Request) {
   claim before ensure_home(_, save, _) {
-    save.record.scene == scene and save.record.origin.artist == artist
+    save.record.scene == request.scene and save.record.origin.artist == request.artist
   }
 
+  Request { project, spares, scene, artist, .. } = request
   known_paths = projects.known_paths(project)
   saves = fallbacks.discover(spares).saves.filter(save => {
     record = save.record
@@ -115,6 +111,7 @@ pub fn catch_up(
   if saves.is_empty() { return }
 
   var report = Report {}
+  inputs = [request.scene_file] + request.companions
   return_scene(project.path(), scene, saves, inputs, edit report) catch _ {}
   for problem in report.unsynced { warn(problem) }
 }

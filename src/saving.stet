@@ -1,5 +1,4 @@
 // Makes one save, in the first folder that can hold it.
-import cli
 import ./bundles
 import ./fallbacks { Stranded }
 import ./messages { warn }
@@ -19,7 +18,7 @@ pub NoFolderLeft is Shown {
 
 // Every attempt has the same record, unless the files have changed. So if a failed one can't be
 // taken back, the two copies are still one save, which comes home once.
-pub fn save(project: Path, spares: [cli.File], edit snapshot: Snapshot) -> Saved {
+pub fn save(edit snapshot: Snapshot) -> Saved {
   // It reports success exactly when a folder has taken the save, and it tries no more after that.
   claim succeeds == (bundles.deposit returned _)
   claim before bundles.deposit { not bundles.deposit returned _ }
@@ -27,12 +26,12 @@ pub fn save(project: Path, spares: [cli.File], edit snapshot: Snapshot) -> Saved
   // It only gives up on the folders once it has tried the project and every fallback.
   claim before save_in_fallback { save_at_home failed }
   claim if not fails snapshots.Changed and fails {
-    save_at_home called and save_in_fallback.calls.size == spares.size
+    save_at_home called and save_in_fallback.calls.size == old snapshot.request.spares.size
   }
 
   // The fallbacks are tried in the order given, each once the one before it has failed.
   claim before save_in_fallback(path, _, _) {
-    turn = save_in_fallback.calls.size
+    (spares, turn) = (old snapshot.request.spares, save_in_fallback.calls.size)
     turn < spares.size
       and identical(path, spares[turn].path())
       and save_in_fallback never returned _
@@ -64,11 +63,12 @@ pub fn save(project: Path, spares: [cli.File], edit snapshot: Snapshot) -> Saved
   }
 
   // A fallback that can't be read mustn't stop the save. The clock then has to keep the order.
+  spares = snapshot.request.spares
   found = fallbacks.discover(spares).saves
   waiting = records_of(found, snapshot.record.scene)
 
   {
-    return :at_home(save_at_home(project, edit snapshot, waiting))
+    return :at_home(save_at_home(edit snapshot, waiting))
   } catch e {
     if e is snapshots.Changed(changed) { fail changed }
     warn("can't save in the project: {e}")
@@ -107,7 +107,7 @@ fn records_of(saves: [Stranded], scene: Str) -> List<read Record> {
   records
 }
 
-fn save_at_home(project: Path, edit snapshot: Snapshot, waiting: [read Record]) -> Version {
+fn save_at_home(edit snapshot: Snapshot, waiting: [read Record]) -> Version {
   claim if succeeds { bundles.has_no_failed_sync() }
   claim identical(snapshot.request, old snapshot.request)
 
@@ -123,7 +123,8 @@ fn save_at_home(project: Path, edit snapshot: Snapshot, waiting: [read Record]) 
     }
   }
 
-  var scene = scenes.lock_scene(projects.open(project), snapshot.record.scene)
+  project = projects.open(snapshot.request.project.path())
+  var scene = scenes.lock_scene(project, snapshot.record.scene)
   snapshot.refresh()
   snapshot.stamp_after(waiting + scene.records_since(snapshot.record.origin.came_from))
   snapshot.copy_by(() => {

@@ -1,5 +1,4 @@
 // Finds out whether a save would only repeat the artist's last one.
-import cli
 import io
 import ./bundles
 import ./catalog
@@ -7,13 +6,13 @@ import ./fallbacks
 import ./messages { warn }
 import ./records { Record }
 import ./scenes
-import ./snapshots { Snapshot }
+import ./snapshots { Request, Snapshot }
 import ./sources
 import ./surveys { Found, Survey }
 
 // Returns the artist's last save if that holds just the files of the new one. If there's any doubt
 // it says why, and returns none.
-pub fn find_same(project: cli.File, spares: [cli.File], edit new: Snapshot) -> Found? {
+pub fn find_same(edit new: Snapshot) -> Found? {
   // It opens, locks and syncs, and changes no file.
   claim never uses files except [
     files.read,
@@ -51,7 +50,7 @@ pub fn find_same(project: cli.File, spares: [cli.File], edit new: Snapshot) -> F
   }
 
   {
-    survey = survey_between_saves(project, spares, new.record.scene)
+    survey = survey_between_saves(new.request)
     if has_gaps(survey) {
       return cannot_tell(survey.findings.problems + survey.listing.problems)
     }
@@ -67,7 +66,7 @@ pub fn find_same(project: cli.File, spares: [cli.File], edit new: Snapshot) -> F
     }
 
     if record.files != new.record.files { return none }
-    confirm(project.path(), survey, last, record)
+    confirm(new.request.project.path(), survey, last, record)
     survey.findings.warn_of_gaps()
     last
   } catch e {
@@ -82,7 +81,8 @@ fn cannot_tell(reasons: [LogLine]) -> Found? {
 
 // A save that's under way may be of these same files, and may yet be taken back. The lock isn't
 // kept for the slow reading, where it would hold up colleagues.
-fn survey_between_saves(project: cli.File, spares: [cli.File], scene: Str) -> Survey {
+fn survey_between_saves(request: Request) -> Survey {
+  Request { project, spares, scene, .. } = request
   _lock = scenes.hold_off_saves(project.path(), scene)
   surveys.survey_quietly(project, spares, scene)
 }
