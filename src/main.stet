@@ -189,10 +189,7 @@ fn save(
     }
   }
 
-  // A change as the files are copied gets one more try. Files that never rest would get no end.
-  saved = saving.save(edit snapshot) catch snapshots.Changed(_) { saving.save(edit snapshot) }
-
-  match saved {
+  match saving.save(edit snapshot) {
     :at_home(version) => say("saved {name} as {version}")
     :stranded(path) => say("saved {name} in a fallback: {path}")
   }

@@ -1,7 +1,8 @@
-// Makes one save, in the first folder that can hold it.
+// Makes one save, in the first folder that can hold it. changes.stet says what happens if the files
+// change meanwhile.
 import ./bundles
+import ./changes
 import ./fallbacks { Stranded }
-import ./messages { warn }
 import ./projects
 import ./records { Record }
 import ./scenes
@@ -16,16 +17,31 @@ pub NoFolderLeft is Shown {
   fn text(self) -> LogLine { "no folder could hold the save" }
 }
 
+pub fn save(edit snapshot: Snapshot) -> Saved {
+  // It only starts over if the files have changed, and it's still what the artist asked for.
+  claim before try_each_folder(asked) {
+    identical(asked.request, old snapshot.request)
+      and (try_each_folder never called or try_each_folder failed changes.Changed(_))
+  }
+
+  claim succeeds == (try_each_folder returned _)
+  claim if succeeds {
+    any try_each_folder returned saved { saved == result }
+  }
+
+  changes.try_twice(() => try_each_folder(edit snapshot))
+}
+
 // Every attempt has the same record, unless the files have changed. So if a failed one can't be
 // taken back, the two copies are still one save, which comes home once.
-pub fn save(edit snapshot: Snapshot) -> Saved {
+fn try_each_folder(edit snapshot: Snapshot) -> Saved {
   // It reports success exactly when a folder has taken the save, and it tries no more after that.
   claim succeeds == (bundles.deposit returned _)
   claim before bundles.deposit { not bundles.deposit returned _ }
 
   // It only gives up on the folders once it has tried the project and every fallback.
   claim before save_in_fallback { save_at_home failed }
-  claim if not fails snapshots.Changed and fails {
+  claim if not fails changes.Changed and fails {
     save_at_home called and save_in_fallback.calls.size == old snapshot.request.spares.size
   }
 
@@ -67,25 +83,17 @@ pub fn save(edit snapshot: Snapshot) -> Saved {
   found = fallbacks.discover(spares).saves
   waiting = records_of(found, snapshot.record.scene)
 
-  {
-    return :at_home(save_at_home(edit snapshot, waiting))
-  } catch e {
-    if e is snapshots.Changed(changed) { fail changed }
-    warn("can't save in the project: {e}")
-  }
+  at_home = changes.try_folder("the project", () => save_at_home(edit snapshot, waiting))
+  if at_home is some(version) { return :at_home(version) }
 
   for spare in spares {
     invariant identical(snapshot.request, old snapshot.request)
     invariant is_restamped(snapshot.record, old snapshot.record)
       or any snapshots.read returned again { is_restamped(snapshot.record, again.record) }
 
-    path = save_in_fallback(spare.path(), edit snapshot, waiting) catch e {
-      if e is snapshots.Changed(changed) { fail changed }
-      warn("can't save in a fallback: {e}")
-      continue
-    }
-
-    return :stranded(path)
+    stranded =
+      changes.try_folder("a fallback", () => save_in_fallback(spare.path(), edit snapshot, waiting))
+    if stranded is some(path) { return :stranded(path) }
   }
 
   fail NoFolderLeft {}
@@ -112,8 +120,8 @@ fn save_at_home(edit snapshot: Snapshot, waiting: [read Record]) -> Version {
   claim identical(snapshot.request, old snapshot.request)
 
   // The files are listed again once the wait for the scene's lock is over.
-  claim before snapshots.Snapshot.refresh { scenes.lock_scene returned _ }
-  claim before bundles.deposit { snapshots.Snapshot.refresh returned _ }
+  claim before changes.refresh { scenes.lock_scene returned _ }
+  claim before bundles.deposit { changes.refresh returned _ }
 
   // It's stamped after the artist's earlier main versions since the one that was opened, too.
   claim before scenes.Scene.add(scene, attempt, _, _) {
@@ -125,24 +133,27 @@ fn save_at_home(edit snapshot: Snapshot, waiting: [read Record]) -> Version {
 
   project = projects.open(snapshot.request.project.path())
   var scene = scenes.lock_scene(project, snapshot.record.scene)
-  snapshot.refresh()
+  changes.refresh(edit snapshot)
   snapshot.stamp_after(waiting + scene.records_since(snapshot.record.origin.came_from))
-  snapshot.copy_by(() => {
+  changes.copy_files(snapshot, () => {
     scene.add(snapshot.record, :direct(Clock.now()), name => snapshot.files.open(name))
   })
 }
 
 fn save_in_fallback(path: Path, edit snapshot: Snapshot, waiting: [read Record]) -> Text {
-  claim before bundles.deposit { snapshots.Snapshot.refresh returned _ }
+  claim before bundles.deposit { changes.refresh returned _ }
 
   // Unless the files have changed, it tries this folder once, and the result is that attempt's.
   claim before fallbacks.strand(folder, _, _) { identical(folder, path) }
-  claim fails snapshots.Changed or fallbacks.strand.calls.size == 1
+  claim fails changes.Changed or fallbacks.strand.calls.size == 1
   claim if succeeds {
     any fallbacks.strand returned stored { stored == result }
   }
 
-  snapshot.refresh()
+  changes.refresh(edit snapshot)
   snapshot.stamp_after(waiting)
-  snapshot.copy_by(() => fallbacks.strand(path, snapshot.record, name => snapshot.files.open(name)))
+  changes.copy_files(
+    snapshot,
+    () => fallbacks.strand(path, snapshot.record, name => snapshot.files.open(name)),
+  )
 }

@@ -1,9 +1,7 @@
 // The artist's files as they stood together at one moment, and the record of that. A save may wait
 // a long time for its turn, and the artist works on meanwhile.
 import cli
-import io
 import uuid
-import ./bundles
 import ./locations
 import ./ordering { Origin, Stamp }
 import ./records { Record, SceneName }
@@ -30,14 +28,8 @@ pub type Snapshot {
 }
   claim @record.scene == @request.scene
 
-pub data Changed { problem: LogLine? = none }  // why they couldn't be read again
-
-pub Changed is Shown {
-  fn text(self) -> LogLine { @problem else "the files kept changing as they were read" }
-}
-
-// Lists the files and reads them. They may change between the two, so refresh it before using it.
-// `began` is when the artist asked for it.
+// Lists the files and reads them. They may change between the two, so have `changes.refresh`
+// check it before it's used. `began` is when the artist asked for it.
 pub fn read(request: Request, began: Moment) -> Snapshot {
   claim if succeeds {
     identical(result.request, request) and any sources.Sources.digests(hashed) returned found {
@@ -81,22 +73,6 @@ pub fn read(request: Request, began: Moment) -> Snapshot {
   Snapshot { request: copy request, files, record }
 }
 
-// Makes sure that the files are as they were before they were read, so that they stood together.
-// If they've changed, it reads them again, as a new save.
-pub fn Snapshot.refresh(edit self) {
-  claim if succeeds {
-    last sources.Sources.are_unchanged(files) returned true and identical(files, @files)
-  }
-
-  claim before read(request, _) { identical(request, old @request) }
-  claim identical(@request, old @request)
-  claim identical(self, old self) or any read returned again { identical(self, again) }
-
-  if @files.are_unchanged() { return }
-  self = read(@request, @record.saved_at) catch e { fail Changed { problem: "{e}" } }
-  if not @files.are_unchanged() { fail Changed {} }
-}
-
 // Returns true if `other` has other work, and was begun while `save` was under way. One that's
 // dated after `now` was made before the clock went back.
 fn is_newer(other: Record, save: Record, now: Moment) -> Bool {
@@ -136,19 +112,4 @@ pub fn Snapshot.stamp_after(edit self, others: [read Record]) {
   now = Clock.now()
   earlier = others.filter(other => not is_newer(other, @record, now)).map(other => other.origin)
   @record.origin.stamp = ordering.stamp_after(earlier, @record.origin.artist, @record.origin.stamp)
-}
-
-// Runs an attempt to copy the files, and doesn't let a folder take the blame if they've changed.
-pub fn Snapshot.copy_by<R, E>(self, attempt: fn() -> R fails E | io.Error | bundles.Mismatch) -> R {
-  attempt() catch e {
-    may_be_change = match e {
-      bundles.Mismatch(_) => true
-      // A file is busy if it's replaced or removed just as it's opened.
-      io.Error(cause) => bundles.counts_as_edit(cause) or cause.reason is :busy
-      else => false
-    }
-
-    if may_be_change and not @files.are_unchanged() { fail Changed {} }
-    fail e
-  }
 }

@@ -2,6 +2,7 @@
 import io
 import ./bundles
 import ./catalog
+import ./changes
 import ./fallbacks
 import ./messages { warn }
 import ./records { Record }
@@ -55,7 +56,7 @@ pub fn find_same(edit new: Snapshot) -> Found? {
       return cannot_tell(survey.findings.problems + survey.listing.problems)
     }
 
-    new.refresh()
+    changes.refresh(edit new)
     last = survey.last_save(new.record.origin.artist, new.record.origin.came_from)
       else return cannot_tell(survey.listing.problems)  // With none, it's just the first save.
 
