@@ -60,23 +60,38 @@ pub fn split(path: Str) -> (Str, Str) {
 // Where a file is, or a link to it.
 pub data Location { path: Path, folder: Path, absolute_path: Text }
 
-// Returns where a file itself is, and then where its link is, if it's named by one.
-pub fn locate(file: cli.File) -> List<Location> {
+// Where a scene's file itself is, and where its link is, if it's named by one.
+pub data SceneFile { real: Location, link: Location? = none }
+
+pub fn SceneFile.as_named(self) -> read Location { @link else @real }
+
+pub fn locate(file: cli.File) -> SceneFile {
   as_named = Location {
     path: file.path(),
     folder: "{file.setting().parent_folder()}",
     absolute_path: absolute(file.text()),
   }
 
-  if io.stat_no_follow(file.path())?.kind != :link { return [as_named] }
+  if io.stat_no_follow(file.path())?.kind != :link { return SceneFile { real: as_named } }
   real = io.real_path(file.path())
   folder = system.any_path(split(real).0)
-  [Location { path: system.any_path(real), folder, absolute_path: real }, as_named]
+  SceneFile {
+    real: Location { path: system.any_path(real), folder, absolute_path: real },
+    link: as_named,
+  }
+}
+
+// Returns the path down to `folder` from the one that the scene's file is in, or else from its
+// link's.
+pub fn SceneFile.way_to(self, folder: Str) -> Text? {
+  if way_down(split(@real.absolute_path).0, folder) is some(way) { return way }
+  link = try @link
+  way_down(split(link.absolute_path).0, folder)
 }
 
 // Returns the path from `top` down to `folder`, such as "" or "maps/", whichever links each is
 // named by. Both are absolute, and end with a slash.
-pub fn way_down(top: Str, folder: Str) -> Text? {
+fn way_down(top: Str, folder: Str) -> Text? {
   if folder.strip_prefix(top) is some(way) { return way }
 
   // The way may go on through a link that leads out again, so as little is resolved as will do.

@@ -4,7 +4,7 @@ import error
 import file_details
 import io
 import system { FileTime }
-import ./locations { Location }
+import ./locations { SceneFile }
 import ./messages { warn }
 import ./records
 import ./stores { Stores }
@@ -19,12 +19,7 @@ pub type Sources {
   pub readonly last_edit: Moment = Moment.epoch(),
 }
 
-data Choice {
-  scene: List<Location>,
-  companions: List<cli.File>,
-  stores: Stores,
-  working_folder: Path?,
-}
+data Choice { scene: SceneFile, companions: List<cli.File>, stores: Stores, working_folder: Path? }
 
 // A file that's missing has no state, and fails when it's read.
 data Source { path: Path, state: State? }
@@ -42,18 +37,18 @@ pub NameClash is Shown {
 // references still work. Any other goes beside the scene. A companion may be a folder. With
 // none, a working folder is saved whole. A scene that's named by a link takes the link's name.
 pub fn gather(
-  scene: [Location],
+  scene: SceneFile,
   companions: [cli.File],
   stores: Stores,
   working_folder: Path?,
 ) -> Sources {
-  (file, as_named) = (scene[0], scene[scene.size - 1])
-  if scene.any(location => is_memo(location.absolute_path)) {
+  as_named = scene.as_named()
+  if is_memo(scene.real.absolute_path) or is_memo(as_named.absolute_path) {
     fail error.other("{as_named.path} never goes into a save")
   }
 
   var sources = Sources { choice: Choice { scene, companions, stores, working_folder } }
-  sources.add(locations.split(as_named.absolute_path).1, file.path)
+  sources.add(locations.split(as_named.absolute_path).1, scene.real.path)
   if working_folder is some(folder) and companions.is_empty() {
     sources.add_folder("", folder, stores)
   }
@@ -63,25 +58,15 @@ pub fn gather(
     (folder, name) = locations.split(path)
     if io.stat(companion.path())?.kind != :folder {
       if is_memo(name) { continue }
-      sources.add("{way_from(scene, folder) else ""}{name}", companion.path())
+      sources.add("{scene.way_to(folder) else ""}{name}", companion.path())
     } else {
-      prefix = way_from(scene, "{path}/") else "{name}/"
+      prefix = scene.way_to("{path}/") else "{name}/"
       sources.add_folder(prefix, companion.path(), stores)
     }
   }
 
   sources.fail_if_file_is_folder()
   sources
-}
-
-// Returns the path down to `folder` from the scene's own folder, or else from its link's.
-fn way_from(scene: [Location], folder: Str) -> Text? {
-  for location in scene {
-    top = locations.split(location.absolute_path).0
-    if locations.way_down(top, folder) is some(way) { return way }
-  }
-
-  none
 }
 
 fn is_memo(path: Str) -> Bool { path.split('/').last() == working.memo_name }

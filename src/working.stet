@@ -5,7 +5,7 @@ import io
 import json { Json }
 import ./bundles
 import ./fallbacks
-import ./locations { Location }
+import ./locations { SceneFile }
 import ./messages { warn }
 import ./projects
 import ./records { Digests, SceneName }
@@ -98,29 +98,34 @@ pub data WorkingFolder { path: Path, memo: Memo }
 // Returns the folder that a scene's file is in, if that was opened for this project and scene. If
 // it has no memo, the folder of the file's link is tried. A memo that can't be used only gets a
 // warning, since it mustn't stop a save.
-pub fn recall(scene_file: [Location], project: cli.File, scene: Str) -> WorkingFolder? {
-  for location in scene_file {
-    path: Path = "{location.folder}/{memo_name}"
-    found = read_memo(path) catch e {
-      warn("can't read {path}, so this isn't saved as a working folder: {e}")
-      return none
-    }
-
-    memo = found else continue
-    is_same_project = projects.known_paths(project).any(known => memo.project_paths.has(known))
-    if is_same_project and memo.scene == scene {
-      return WorkingFolder { path: location.folder, memo }
-    }
-
-    what: LogLine = if is_same_project { "the scene {memo.scene}" } else { "another project" }
-    warn("{path} is for {what}, so this isn't saved as a working folder")
+pub fn recall(scene_file: SceneFile, project: cli.File, scene: Str) -> WorkingFolder? {
+  found = (look_in(scene_file.real.folder) else look_in(try scene_file.link?.folder)) catch e {
+    warn("can't read {e.path}, so this isn't saved as a working folder: {e.problem}")
     return none
   }
 
+  folder = try found
+  memo = folder.memo
+  is_same_project = projects.known_paths(project).any(known => memo.project_paths.has(known))
+  if is_same_project and memo.scene == scene { return folder }
+
+  what: LogLine = if is_same_project { "the scene {memo.scene}" } else { "another project" }
+  warn("{memo_in(folder.path)} is for {what}, so this isn't saved as a working folder")
   none
 }
 
-fn read_memo(path: Path) -> Memo? {
-  if io.stat_no_follow(path) is none { return none }
-  json.decode_saved<Memo>(file_details.open_regular_file(path).read_all())
+fn memo_in(folder: Path) -> Path { "{folder}/{memo_name}" }
+
+data Unreadable { path: Path, problem: LogLine }
+
+// Returns none if the folder has no memo.
+fn look_in(folder: Path) -> WorkingFolder? {
+  path = memo_in(folder)
+  {
+    if io.stat_no_follow(path) is none { return none }
+    memo = json.decode_saved<Memo>(file_details.open_regular_file(path).read_all())
+    WorkingFolder { path: folder, memo }
+  } catch e {
+    fail Unreadable { path, problem: "{e}" }
+  }
 }
