@@ -92,6 +92,10 @@ pub data Listing {
   problems: List<LogLine> = [],  // why some or all of them are left out
 }
 
+// Returns true if some versions were read and others weren't. It's false if none could be read, as
+// when the project is away.
+pub fn Listing.is_partial(self) -> Bool { not @problems.is_empty() and not @stored.is_empty() }
+
 // One version that can't be read doesn't hide the others.
 pub fn list_versions(path: Path, scene: Str) -> Listing {
   var listing = Listing {}

@@ -179,7 +179,8 @@ pub type Findings {
   pub problems: List<LogLine> = [],  // what's there and couldn't be read
 }
 
-pub fn Findings.warn_of_gaps(self) {
+// Names each fallback that's missing, and whatever couldn't be read.
+pub fn Findings.warn_of_unseen(self) {
   for path in @missing { warn("the fallback {path} is missing") }
   for problem in @problems { warn(problem) }
 }

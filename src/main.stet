@@ -213,7 +213,7 @@ fn status(project: cli.File, spares: [cli.File]) -> u8 {
     }
   }
 
-  findings.warn_of_gaps()
+  findings.warn_of_unseen()
   if findings.problems.is_empty() { 0 } else { 1 }
 }
 
@@ -221,6 +221,7 @@ fn list_history(project: cli.File, spares: [cli.File], scene: SceneName) -> u8 {
   claim never uses files except [files.read]
 
   survey = surveys.survey(project, spares, scene)
+  survey.warn_of_unseen()
   stored = survey.listing.stored
   for each in stored {
     match each.made {
@@ -237,7 +238,7 @@ fn list_history(project: cli.File, spares: [cli.File], scene: SceneName) -> u8 {
     fail error.other("found no save of {scene}")
   }
 
-  if survey.is_complete { 0 } else { 1 }
+  if survey.is_complete() { 0 } else { 1 }
 }
 
 fn open(project: cli.File, spares: [cli.File], scene: SceneName, folder: cli.File, options: Open) {

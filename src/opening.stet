@@ -51,9 +51,12 @@ pub fn open(
     fail error.other("{folder} would be part of a version or a stranded save")
   }
 
+  // A version that's asked for can only be in the project.
+  survey = surveys.survey(project, if wanted is :version(_) { [] } else { spares }, scene)
+  survey.warn_of_unseen()
   source = match wanted {
-    :version(version) => find_version(project, surveys.survey(project, [], scene), version)
-    :latest(artist) => find_latest(project, surveys.survey(project, spares, scene), artist)
+    :version(version) => find_version(project, survey, version)
+    :latest(artist) => find_latest(project, survey, artist)
   }
 
   (files, warning) = choose_files(source)

@@ -15,20 +15,9 @@ pub data Survey {
   listing: catalog.Listing,
   findings: Findings,
   waiting: List<Stranded>,  // the stranded saves that aren't known to be home, oldest first
-  is_complete: Bool,  // false if the project, or a fallback that's there, couldn't all be read
 }
 
-// Warns of whatever it can't read, and goes on.
 pub fn survey(project: cli.File, spares: [cli.File], scene: Str) -> Survey {
-  claim before catalog.list_versions { fallbacks.discover returned _ }
-
-  seen = survey_quietly(project, spares, scene)
-  seen.findings.warn_of_gaps()
-  for problem in seen.listing.problems { warn(problem) }
-  seen
-}
-
-pub fn survey_quietly(project: cli.File, spares: [cli.File], scene: Str) -> Survey {
   // A save that comes home meanwhile is seen in one place or the other, if they're read in this
   // order.
   claim before catalog.list_versions { fallbacks.discover returned _ }
@@ -43,8 +32,17 @@ pub fn survey_quietly(project: cli.File, spares: [cli.File], scene: Str) -> Surv
     known_paths.has(record.project) and record.scene == scene and not homes.has(record.id)
   })
 
-  is_complete = findings.problems.is_empty() and listing.problems.is_empty()
-  Survey { scene, listing, findings, waiting, is_complete }
+  Survey { scene, listing, findings, waiting }
+}
+
+// Returns false if the project, or a fallback that's there, couldn't all be read.
+pub fn Survey.is_complete(self) -> Bool {
+  @findings.problems.is_empty() and @listing.problems.is_empty()
+}
+
+pub fn Survey.warn_of_unseen(self) {
+  @findings.warn_of_unseen()
+  for problem in @listing.problems { warn(problem) }
 }
 
 pub type Found = stored(catalog.Stored) | stranded(Stranded)

@@ -52,13 +52,15 @@ pub fn find_same(edit new: Snapshot) -> Found? {
 
   {
     survey = survey_between_saves(new.request)
-    if has_gaps(survey) {
+    if may_hide_later_save(survey) {
       return cannot_tell(survey.findings.problems + survey.listing.problems)
     }
 
     changes.refresh(edit new)
-    last = survey.last_save(new.record.origin.artist, new.record.origin.came_from)
-      else return cannot_tell(survey.listing.problems)  // With none, it's just the first save.
+    last = survey.last_save(new.record.origin.artist, new.record.origin.came_from) else {
+      is_first_save = survey.is_complete()
+      return if is_first_save { none } else { cannot_tell(survey.listing.problems) }
+    }
 
     record = match last {
       :stored(version) => version.record()
@@ -68,7 +70,7 @@ pub fn find_same(edit new: Snapshot) -> Found? {
 
     if record.files != new.record.files { return none }
     confirm(new.request.project.path(), survey, last, record)
-    survey.findings.warn_of_gaps()
+    survey.findings.warn_of_unseen()
     last
   } catch e {
     cannot_tell(["{e}"])
@@ -76,23 +78,25 @@ pub fn find_same(edit new: Snapshot) -> Found? {
 }
 
 fn cannot_tell(reasons: [LogLine]) -> Found? {
+  proved require not reasons.is_empty()
+
   for reason in reasons { warn("can't tell whether anything has changed: {reason}") }
   none
 }
 
-// A save that's under way may be of these same files, and may yet be taken back. The lock isn't
-// kept for the slow reading, where it would hold up colleagues.
+// A save that's under way may already have named a version of these same files, and may yet take it
+// back. So the scene's lock is held until the versions have been listed, where `_ =` would drop it
+// at once. It isn't kept for the slow reading, where it would hold up colleagues.
 fn survey_between_saves(request: Request) -> Survey {
   Request { project, spares, scene, .. } = request
   _lock = scenes.hold_off_saves(project.path(), scene)
-  surveys.survey_quietly(project, spares, scene)
+  surveys.survey(project, spares, scene)
 }
 
 // What's there and can't be read may be a later save. A folder that's away is passed over, since a
 // timer has to be of use in an outage too, and with a stick unplugged.
-fn has_gaps(survey: Survey) -> Bool {
-  is_project_away = survey.listing.stored.is_empty()
-  not survey.findings.problems.is_empty() or not (survey.is_complete or is_project_away)
+fn may_hide_later_save(survey: Survey) -> Bool {
+  not survey.findings.problems.is_empty() or survey.listing.is_partial()
 }
 
 spec fn has_read_back(name: Str, record: Record) -> Bool {
@@ -114,13 +118,14 @@ fn confirm(project: Path, survey: Survey, last: Found, record: Record) {
   }
 
   claim if succeeds {
-    bundles.has_no_failed_sync()
-      and any verify_and_sync(_, _, synced, _) returned _ { synced == record }
+    is_synced = any verify_and_sync(_, _, synced) returned _ { synced == record }
+    is_name_synced = any verify_and_sync_name(_, _, synced) returned _ { synced == record }
+    bundles.has_no_failed_sync() and (is_synced or is_name_synced)
   }
 
   // A version's files are only synced if no fallback is missing, and none has a copy of the save.
   claim never uses bundles.sync except [verify_and_sync]
-  claim before verify_and_sync(store, name, _, only_name) {
+  claim before verify_and_sync(store, name, _) {
     is_copy = any save in survey.findings.saves {
       identical(save.fallback, store) and save.name == name
     }
@@ -128,46 +133,37 @@ fn confirm(project: Path, survey: Survey, last: Found, record: Record) {
     has_no_copy = survey.findings.missing.is_empty()
       and every save in survey.findings.saves { save.record.id != record.id }
 
-    last is :stranded(_) or is_copy or only_name or has_no_copy
+    last is :stranded(_) or is_copy or has_no_copy
   }
 
   // They're only left unsynced if one is missing.
-  claim before verify_and_sync(_, _, _, only_name) {
-    not only_name or not survey.findings.missing.is_empty()
-  }
+  claim before verify_and_sync_name { not survey.findings.missing.is_empty() }
 
   copies = survey.findings.saves.filter(save => save.record.id == record.id)
   for save in copies { save.fail_if_in_doubt() }
 
+  scene: Path = "{project}/{record.scene}"
   match last {
     :stranded(save) => {
       // Such a copy stays once it's home, where later saves may have followed it.
-      if not survey.is_complete { save.fail_if_has_stray_file() }
+      if not survey.is_complete() { save.fail_if_has_stray_file() }
       verify_and_sync(save.fallback, save.name, record)
     }
-    // A version that was copied home by hand is only to be synced under a note in its fallback
-    // copy. Until then, it's that copy which keeps the work safe, even on a stick that's unplugged.
-    :stored(version) => {
-      scene: Path = "{project}/{record.scene}"
-      if copies.first() is some(save) {
-        bundles.verify(io.Folder.open_to_read(scene).subfolder(version.name), record)
-        verify_and_sync(save.fallback, save.name, record)
-      } else {
-        verify_and_sync(
-          scene,
-          version.name,
-          record,
-          only_name: not survey.findings.missing.is_empty(),
-        )
-      }
+    // The version may have been copied home by hand, and is then only to be synced under a note in
+    // its fallback copy. Until that's done, it's the copy that keeps the work safe.
+    :stored(version) if copies.first() is some(save) => {
+      bundles.verify(io.Folder.open_to_read(scene).subfolder(version.name), record)
+      verify_and_sync(save.fallback, save.name, record)
     }
+    // Such a copy may be on a stick that's unplugged.
+    :stored(version) if not survey.findings.missing.is_empty() =>
+      verify_and_sync_name(scene, version.name, record)
+    :stored(version) => verify_and_sync(scene, version.name, record)
   }
 }
 
-// The run that made the save may have been killed before it synced the name. If the save was moved
-// here by hand, its files need a sync too.
-fn verify_and_sync(store: Path, name: Str, record: Record, only_name: Bool = false) {
-  claim bundles.sync never called or not only_name
+// Its files need a sync if the save was moved here by hand.
+fn verify_and_sync(store: Path, name: Str, record: Record) {
   claim if succeeds { has_read_back(name, record) }
   claim if succeeds {
     any io.Folder.open_to_edit(path) returned folder {
@@ -175,19 +171,47 @@ fn verify_and_sync(store: Path, name: Str, record: Record, only_name: Bool = fal
         bundles.is_subfolder(bundle, folder, name) and synced == record
       }
 
-      identical(path, store) and bundles.has_synced(folder, "") and (only_name or has_synced_files)
+      identical(path, store) and bundles.has_synced(folder, "") and has_synced_files
     }
   }
 
+  (folder, bundle) = read_back(store, name, record)
+  warn_if_fails(bundle, () => {
+    bundles.sync(bundle, record)
+    sync_names(store, folder)
+  })
+}
+
+// The run that made the save may have been killed before it synced the name.
+fn verify_and_sync_name(store: Path, name: Str, record: Record) {
+  claim if succeeds { has_read_back(name, record) }
+  claim if succeeds {
+    any io.Folder.open_to_edit(path) returned folder {
+      identical(path, store) and bundles.has_synced(folder, "")
+    }
+  }
+
+  (folder, bundle) = read_back(store, name, record)
+  warn_if_fails(bundle, () => sync_names(store, folder))
+}
+
+// Returns the folder that the save is in, and the save's own.
+fn read_back(store: Path, name: Str, record: Record) -> (io.Folder, io.Folder) {
   folder = io.Folder.open_to_edit(store)
   bundle = folder.subfolder(name)
   bundles.verify(bundle, record)
-  {
-    if not only_name { bundles.sync(bundle, record) }
-    folder.sync()
-    io.sync_parent(store)
-  } catch e {
-    // The system only tells of a failed sync once.
+  (folder, bundle)
+}
+
+// Syncs the names in a folder, and its own.
+fn sync_names(path: Path, folder: io.Folder) {
+  folder.sync()
+  io.sync_parent(path)
+}
+
+// The system only tells of a failed sync once.
+fn warn_if_fails(bundle: io.Folder, sync: fn() fails io.Error) {
+  sync() catch e {
     warn("{bundle.name} failed a sync, so it may not be on the disk: {e}")
     fail e
   }
