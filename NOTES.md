@@ -48,7 +48,7 @@
 - A project that hangs doesn't count as failed. The save waits as long as the mount does.
 - A scene's folder in the project can't be a link. Its saves stay stranded, and `return` says why.
 - A folder without `init`'s marker counts as a missing project, since an unmounted share looks so.
-- If the working folder is gone, a relative path to the project is taken to start from $PWD. With no
+- If the current directory is gone, a relative path to the project is taken to start from $PWD. With no
   $PWD either, nothing is saved, since the save couldn't say where its home is.
 - A fallback that's missing is passed over and never created. `status` and `return` mention it, and
   it doesn't change their exit codes. Nor does a save for another project, which is left alone.

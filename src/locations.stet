@@ -9,12 +9,12 @@ const max_links = 40  // This is Linux's limit.
 // Returns the absolute form of a path, with no `.`, `..` or spare slashes. It only follows a link
 // that comes before a `..`, which leads to the folder above the link's target.
 pub fn absolute(path: Str) -> Text {
-  full = if path.starts_with("/") { copy path } else { "{working_folder()}/{path}" }
+  full = if path.starts_with("/") { copy path } else { "{current_directory()}/{path}" }
   normalize(full, link => link_target(link))
 }
 
 // The shell still knows the path of one that's gone, as when it was in the project.
-fn working_folder() -> Text {
+fn current_directory() -> Text {
   io.real_path(".") catch e {
     last_known = Env.get("PWD") else fail e
     if not last_known.starts_with("/") { fail e }

@@ -29,23 +29,24 @@ pub fn stamp_after(earlier: [Origin], artist: Str, time: Stamp) -> Stamp {
 // One of an artist's saves of a scene. It has no version if it's stranded.
 pub data OwnSave { origin: Origin, version: Version? }
 
-// A version that's stamped later than `now` had a clock that was ahead. It's older than a save that
-// came from it, or from a later one.
-fn is_surpassed(save: OwnSave, saves: [OwnSave], now: Int) -> Bool {
+// A version that's stamped later than `now` had a clock that was ahead. Returns true if this is
+// such a version, and another save came from it or from a later one, and so is newer.
+fn is_misdated_ancestor(save: OwnSave, saves: [OwnSave], now: Int) -> Bool {
   version = save.version else return false
   save.origin.stamp > now
     and version.is_main()
     and saves.any(other => other.origin.came_from.number >= version.number)
 }
 
-// Returns the position of the newest save. At a tie, a stranded save is newer, as it is when it
-// comes home.
-pub fn find_newest(saves: [OwnSave], now: Int) -> Int? {
+// Returns the position of the newest of an artist's saves, whichever versions they came from. It's
+// the one that `open` asks for. At a tie, a stranded save is newer, as it is when it comes home.
+pub fn find_newest_in_scene(saves: [OwnSave], now: Int) -> Int? {
   claim (result is none) == saves.is_empty()
   claim if result is some(at) {
     0 <= at < saves.size and every other in saves {
-      if not is_surpassed(other, saves, now) {
-        not is_surpassed(saves[at], saves, now) and other.origin.stamp <= saves[at].origin.stamp
+      if not is_misdated_ancestor(other, saves, now) {
+        not is_misdated_ancestor(saves[at], saves, now)
+          and other.origin.stamp <= saves[at].origin.stamp
       }
     }
   }
@@ -58,13 +59,14 @@ pub fn find_newest(saves: [OwnSave], now: Int) -> Int? {
   }
 
   saves.find_max_by(save => {
-    (not is_surpassed(save, saves, now), save.origin.stamp, save.version is none)
+    (not is_misdated_ancestor(save, saves, now), save.origin.stamp, save.version is none)
   })
 }
 
-// A save isn't stamped to follow the side versions, or a project that can't be locked. So where one
-// of those is stamped later than `now`, its stamp doesn't show that it's the newer.
-fn is_overtaken(save: OwnSave, saves: [OwnSave], now: Int) -> Bool {
+// Returns true if this version is stamped later than `now`, and a sibling is stranded or has a
+// later side number. Such a sibling may be the newer, since a save isn't stamped to follow the side
+// versions, or a project that can't be locked.
+fn is_misdated_sibling(save: OwnSave, saves: [OwnSave], now: Int) -> Bool {
   version = save.version else return false
   save.origin.stamp > now and saves.any(other => match other.version {
     some(later) => 0 < version.side < later.side
@@ -72,8 +74,10 @@ fn is_overtaken(save: OwnSave, saves: [OwnSave], now: Int) -> Bool {
   })
 }
 
-// Returns the position of the last of some saves that all came from one version.
-pub fn find_last(saves: [OwnSave], now: Int) -> Int? {
+// Returns the position of the newest of some siblings, which are saves that all came from one
+// version. It's the one that --if-changed compares. None came from another, so where the stamps
+// can't be trusted, it goes by the order in which they reach the project.
+pub fn find_newest_sibling(saves: [OwnSave], now: Int) -> Int? {
   claim (result is none) == saves.is_empty()
 
   // It's the one that was stamped last, unless one is stamped in the future.
@@ -92,6 +96,6 @@ pub fn find_last(saves: [OwnSave], now: Int) -> Int? {
 
   saves.find_max_by(save => {
     side = save.version?.side else 0
-    (not is_overtaken(save, saves, now), save.origin.stamp, save.version is none, side)
+    (not is_misdated_sibling(save, saves, now), save.origin.stamp, save.version is none, side)
   })
 }

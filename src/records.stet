@@ -25,7 +25,12 @@ pub data Record {
   project: Text,  // the absolute path of the project folder
   scene: SceneName,
   origin: Origin,
-  saved_at: Moment,  // This is only for people. The origin's stamp decides the order.
+
+  // When the command began, or its files were last edited if that was later. The origin's stamp
+  // puts one artist's saves in order. This says whether two of them overlapped, and whether the
+  // version that a save came from has been replaced, so it can send a save to the side.
+  saved_at: Moment,
+
   files: Digests,
 
   // The files that were opened from the version that it came from, if a working folder named that.

@@ -75,13 +75,13 @@ fn is_by(record: Record, artist: Str, came_from: Version?) -> Bool {
 
 pub fn Survey.newest_save(self, artist: Str) -> Found? {
   (found, saves) = @saves_by(artist)
-  found[try ordering.find_newest(saves, Clock.now().micros())]
+  found[try ordering.find_newest_in_scene(saves, Clock.now().micros())]
 }
 
 // Returns the artist's last save from a version, or else that version.
-pub fn Survey.last_save(self, artist: Str, came_from: Version) -> Found? {
+pub fn Survey.last_save_from(self, artist: Str, came_from: Version) -> Found? {
   (found, saves) = @saves_by(artist, came_from)
-  if ordering.find_last(saves, Clock.now().micros()) is some(at) { return found[at] }
+  if ordering.find_newest_sibling(saves, Clock.now().micros()) is some(at) { return found[at] }
   :stored(try @find(came_from))
 }
 

@@ -27,7 +27,7 @@ pub fn find_same(edit new: Snapshot) -> Found? {
 
   // The answer is the last save, and that has been confirmed with just the new one's files.
   claim if result is some(same) {
-    any surveys.Survey.last_save(_, artist, came_from) returned found {
+    any surveys.Survey.last_save_from(_, artist, came_from) returned found {
       artist == new.record.origin.artist
         and came_from == new.record.origin.came_from
         and identical(found, some(same))
@@ -57,7 +57,7 @@ pub fn find_same(edit new: Snapshot) -> Found? {
     }
 
     changes.refresh(edit new)
-    last = survey.last_save(new.record.origin.artist, new.record.origin.came_from) else {
+    last = survey.last_save_from(new.record.origin.artist, new.record.origin.came_from) else {
       is_first_save = survey.is_complete()
       return if is_first_save { none } else { cannot_tell(survey.listing.problems) }
     }

@@ -129,8 +129,8 @@ expect_exit 0 logged homeward open shot logged
 expect_text err 'opened shot'
 rm -r local/stranded-*
 
-# The working folder goes missing, with the project or without it. However the project is named, the
-# save is made, and ends up there.
+# The current directory goes missing, with the project or without it. However the project is named,
+# the save is made, and ends up there.
 top=$PWD
 save_from_lost() (
   "$PROGRAM" -p advert init

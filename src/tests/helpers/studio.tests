@@ -22,7 +22,7 @@ pub fn on_machine<R>(f: fn() -> R fails io.Error) -> R {
 
 pub fn below_here(path: Str) -> Path {
   if path == "." { return "." }
-  Path.inside(".", path) else panic("{path} isn't below the working folder")
+  Path.inside(".", path) else panic("{path} isn't below the current directory")
 }
 
 pub fn unplug(folder: Str) { on_machine(() => io.rename("./{folder}", "./{folder}-away")) }
