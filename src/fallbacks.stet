@@ -187,14 +187,14 @@ pub fn Findings.warn_of_unseen(self) {
 
 // Finds the stranded saves of every project. One folder or save that can't be read doesn't hide the
 // others.
-pub fn discover(spares: [cli.File]) -> Findings {
+pub fn discover(fallback_folders: [cli.File]) -> Findings {
   claim is_oldest_first(result.saves)
 
   var findings = Findings {}
-  for spare in spares {
-    findings.search(spare.path()) catch e {
+  for fallback in fallback_folders {
+    findings.search(fallback.path()) catch e {
       if e.reason is :missing {
-        findings.missing.push(spare.path())
+        findings.missing.push(fallback.path())
       } else {
         findings.problems.push("{e}")
       }

@@ -89,8 +89,8 @@ claim never uses Console.print except [status, list_history, cli.read, cli.repor
 
 // Saves scenes as versions in a project folder, or in a fallback folder when that fails.
 data Homeward {
-  project: cli.File,       // the studio's project folder
-  spares: List<cli.File>,  // a spare folder; repeat it, in the order to try them
+  project: cli.File,                 // the studio's project folder
+  fallback_folders: List<cli.File>,  // a spare folder; repeat it, in the order to try them
   command: Command,
 }
 
@@ -123,7 +123,7 @@ type Interval = Duration where it > 0s, "must be more than 0s"
 
 Homeward is cli.Cli {
   project as "-p --project FOLDER"
-  spares as "-f --fallback FOLDER"
+  fallback_folders as "-f --fallback FOLDER"
   command as "COMMAND"
 }
 
@@ -149,7 +149,7 @@ fn default_artist() -> Text {
 
 fn save(
   project: cli.File,
-  spares: [cli.File],
+  fallback_folders: [cli.File],
   scene: cli.File,
   companions: [cli.File],
   options: Save,
@@ -170,7 +170,7 @@ fn save(
   artist = options.artist else default_artist()
   request = snapshots.Request {
     project,
-    spares,
+    fallback_folders,
     scene_file: scene,
     companions,
     scene: name,
@@ -199,11 +199,11 @@ fn describe(record: Record) -> Text {
   "from {record.origin.came_from} by {record.origin.artist} at {record.saved_at}"
 }
 
-fn status(project: cli.File, spares: [cli.File]) -> u8 {
+fn status(project: cli.File, fallback_folders: [cli.File]) -> u8 {
   claim never uses files except [files.read]
 
   known_paths = projects.known_paths(project)
-  findings = fallbacks.discover(spares)
+  findings = fallbacks.discover(fallback_folders)
   for stranded in findings.saves {
     summary = "{stranded.record.scene} {describe(stranded.record)}"
     if known_paths.has(stranded.record.project) {
@@ -217,10 +217,10 @@ fn status(project: cli.File, spares: [cli.File]) -> u8 {
   if findings.problems.is_empty() { 0 } else { 1 }
 }
 
-fn list_history(project: cli.File, spares: [cli.File], scene: SceneName) -> u8 {
+fn list_history(project: cli.File, fallback_folders: [cli.File], scene: SceneName) -> u8 {
   claim never uses files except [files.read]
 
-  survey = surveys.survey(project, spares, scene)
+  survey = surveys.survey(project, fallback_folders, scene)
   survey.warn_of_unseen()
   stored = survey.listing.stored
   for each in stored {
@@ -241,24 +241,30 @@ fn list_history(project: cli.File, spares: [cli.File], scene: SceneName) -> u8 {
   if survey.is_complete() { 0 } else { 1 }
 }
 
-fn open(project: cli.File, spares: [cli.File], scene: SceneName, folder: cli.File, options: Open) {
+fn open(
+  project: cli.File,
+  fallback_folders: [cli.File],
+  scene: SceneName,
+  folder: cli.File,
+  options: Open,
+) {
   wanted: opening.Wanted = match options.version {
     some(version) => :version(version)
     none => :latest(options.artist else default_artist())
   }
 
-  opening.open(project, spares, scene, folder, wanted)
+  opening.open(project, fallback_folders, scene, folder, wanted)
 }
 
 // With --every, this polls, since inotify sees neither a mount nor space coming free on a server.
-fn bring_home(project: cli.File, spares: [cli.File], options: Return) -> u8 {
+fn bring_home(project: cli.File, fallback_folders: [cli.File], options: Return) -> u8 {
   claim if succeeds {
     last returning.bring_home returned outcome and (result == 0) == outcome.problems.is_empty()
   }
 
   var already_said = Set<Text>()
   loop {
-    report = returning.bring_home(project, spares, options.formerly)
+    report = returning.bring_home(project, fallback_folders, options.formerly)
     lines = report.lines()
     for line in lines {
       if not already_said.has("{line}") { warn(line) }
@@ -277,23 +283,27 @@ fn main() -> u8 {
   claim if bring_home failed { result == 1 }
   claim every bring_home returned exit_code { result == exit_code }
 
-  Homeward { project, spares, command } = cli.read<Homeward>("homeward") catch e {
+  Homeward { project, fallback_folders, command } = cli.read<Homeward>("homeward") catch e {
     return cli.report(e)
   }
 
   match command {
     :init => projects.init(project.path()) catch e { return io.report(1, "homeward: {e}") }
-    :status => return status(project, spares) catch e { io.report(1, "homeward: {e}") }
-    :history(scene) => return list_history(project, spares, scene) catch e {
+    :status => return status(project, fallback_folders) catch e { io.report(1, "homeward: {e}") }
+    :history(scene) => return list_history(project, fallback_folders, scene) catch e {
       io.report(1, "homeward: {e}")
     }
-    :open(scene, folder, options) => open(project, spares, scene, folder, options) catch e {
+    :open(scene, folder, options) => open(
+      project, fallback_folders, scene, folder, options,
+    ) catch e {
       return io.report(1, "homeward: NOT OPENED: {e}")
     }
-    :bring_home(options) => return bring_home(project, spares, options) catch e {
+    :bring_home(options) => return bring_home(project, fallback_folders, options) catch e {
       io.report(1, "homeward: {e}")
     }
-    :save(scene, companions, options) => save(project, spares, scene, companions, options) catch e {
+    :save(scene, companions, options) => save(
+      project, fallback_folders, scene, companions, options,
+    ) catch e {
       return io.report(1, "homeward: NOT SAVED: {e}")
     }
   }

@@ -16,7 +16,7 @@ pub type Wanted = version(Version) | latest(artist: Text)
 
 pub fn open(
   project: cli.File,
-  spares: [cli.File],
+  fallback_folders: [cli.File],
   scene: SceneName,
   folder: cli.File,
   wanted: Wanted,
@@ -47,12 +47,12 @@ pub fn open(
   }
 
   if io.stat_no_follow(folder.path()) is not none { fail io.error(folder.path(), :exists) }
-  if stores.find(project, scene, spares).would_be_in_save(real_path_of_new(folder)) {
+  if stores.find(project, scene, fallback_folders).would_be_in_save(real_path_of_new(folder)) {
     fail error.other("{folder} would be part of a version or a stranded save")
   }
 
   // A version that's asked for can only be in the project.
-  survey = surveys.survey(project, if wanted is :version(_) { [] } else { spares }, scene)
+  survey = surveys.survey(project, if wanted is :version(_) { [] } else { fallback_folders }, scene)
   survey.warn_of_unseen()
   source = match wanted {
     :version(version) => find_version(project, survey, version)

@@ -28,7 +28,7 @@ spec fn is_settled(save: Stranded) -> Bool {
 }
 
 // Prints a line for each save as it comes home.
-pub fn bring_home(project: cli.File, spares: [cli.File], former_paths: [Text]) -> Report {
+pub fn bring_home(project: cli.File, fallback_folders: [cli.File], former_paths: [Text]) -> Report {
   // Unless it reports a problem, it has dealt with every save that it found for this project.
   claim if succeeds and result.problems.is_empty() {
     any fallbacks.discover returned found {
@@ -41,11 +41,11 @@ pub fn bring_home(project: cli.File, spares: [cli.File], former_paths: [Text]) -
   }
 
   known_paths = projects.known_paths(project, former_paths)
-  for spare in spares {
-    fallbacks.sweep(spare.path()) catch e { bundles.warn_of_leftover(e) }
+  for fallback in fallback_folders {
+    fallbacks.sweep(fallback.path()) catch e { bundles.warn_of_leftover(e) }
   }
 
-  findings = fallbacks.discover(spares)
+  findings = fallbacks.discover(fallback_folders)
   var report = Report { problems: findings.problems }
   for path in findings.missing { report.notes.push("the fallback {path} is missing") }
 
@@ -101,9 +101,9 @@ pub fn catch_up(request: Request) {
     save.record.scene == request.scene and save.record.origin.artist == request.artist
   }
 
-  Request { project, spares, scene, artist, .. } = request
+  Request { project, fallback_folders, scene, artist, .. } = request
   known_paths = projects.known_paths(project)
-  saves = fallbacks.discover(spares).saves.filter(save => {
+  saves = fallbacks.discover(fallback_folders).saves.filter(save => {
     record = save.record
     known_paths.has(record.project) and record.scene == scene and record.origin.artist == artist
   })

@@ -42,14 +42,15 @@ fn try_each_folder(edit snapshot: Snapshot) -> Saved {
   // It only gives up on the folders once it has tried the project and every fallback.
   claim before save_in_fallback { save_at_home failed }
   claim if not fails changes.Changed and fails {
-    save_at_home called and save_in_fallback.calls.size == old snapshot.request.spares.size
+    save_at_home called
+      and save_in_fallback.calls.size == old snapshot.request.fallback_folders.size
   }
 
   // The fallbacks are tried in the order given, each once the one before it has failed.
   claim before save_in_fallback(path, _, _) {
-    (spares, turn) = (old snapshot.request.spares, save_in_fallback.calls.size)
-    turn < spares.size
-      and identical(path, spares[turn].path())
+    (fallback_folders, turn) = (old snapshot.request.fallback_folders, save_in_fallback.calls.size)
+    turn < fallback_folders.size
+      and identical(path, fallback_folders[turn].path())
       and save_in_fallback never returned _
   }
 
@@ -79,20 +80,22 @@ fn try_each_folder(edit snapshot: Snapshot) -> Saved {
   }
 
   // A fallback that can't be read mustn't stop the save. The clock then has to keep the order.
-  spares = snapshot.request.spares
-  found = fallbacks.discover(spares).saves
+  fallback_folders = snapshot.request.fallback_folders
+  found = fallbacks.discover(fallback_folders).saves
   waiting = records_of(found, snapshot.record.scene)
 
   at_home = changes.try_folder("the project", () => save_at_home(edit snapshot, waiting))
   if at_home is some(version) { return :at_home(version) }
 
-  for spare in spares {
+  for fallback in fallback_folders {
     invariant identical(snapshot.request, old snapshot.request)
     invariant is_restamped(snapshot.record, old snapshot.record)
       or any snapshots.read returned again { is_restamped(snapshot.record, again.record) }
 
-    stranded =
-      changes.try_folder("a fallback", () => save_in_fallback(spare.path(), edit snapshot, waiting))
+    stranded = changes.try_folder(
+      "a fallback",
+      () => save_in_fallback(fallback.path(), edit snapshot, waiting),
+    )
     if stranded is some(path) { return :stranded(path) }
   }
 

@@ -13,7 +13,7 @@ import ./working
 // What the artist asked to have saved.
 pub data Request {
   project: cli.File,
-  spares: List<cli.File>,
+  fallback_folders: List<cli.File>,
   scene_file: cli.File,
   companions: List<cli.File>,
   scene: SceneName,
@@ -51,10 +51,15 @@ pub fn read(request: Request, began: Moment) -> Snapshot {
     }
   }
 
-  Request { project, spares, companions, scene, artist, .. } = request
+  Request { project, fallback_folders, companions, scene, artist, .. } = request
   scene_file = locations.locate(request.scene_file)
   folder = working.recall(scene_file, project, scene)
-  files = sources.gather(scene_file, companions, stores.find(project, scene, spares), folder?.path)
+  files = sources.gather(
+    scene_file,
+    companions,
+    stores.find(project, scene, fallback_folders),
+    folder?.path,
+  )
 
   // Saves are ordered by when they began, but one can't be older than the work that it has.
   saved_at = max(began, min(files.last_edit, Clock.now()))

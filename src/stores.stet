@@ -9,10 +9,14 @@ import ./records
 import ./versions
 
 // The paths have their links resolved. A folder that's away isn't inside any companion.
-pub type Stores { project: Text?, scene: Text, spares: List<Text> }
+pub type Stores { project: Text?, scene: Text, fallbacks: List<Text> }
 
-pub fn find(project: cli.File, scene: Str, spares: [cli.File]) -> Stores {
-  Stores { project: resolve(project), scene, spares: spares.filter_map(spare => resolve(spare)) }
+pub fn find(project: cli.File, scene: Str, fallback_folders: [cli.File]) -> Stores {
+  Stores {
+    project: resolve(project),
+    scene,
+    fallbacks: fallback_folders.filter_map(folder => resolve(folder)),
+  }
 }
 
 fn resolve(folder: cli.File) -> Text? {
@@ -23,7 +27,7 @@ fn resolve(folder: cli.File) -> Text? {
 pub fn Stores.has_save_at(self, companion: Path, below: Str) -> Bool {
   top = io.real_path(companion)
   (parent, name) = locations.split("{top}/{below}")
-  is_in_fallback = @spares.any(spare => parent == "{spare}/")
+  is_in_fallback = @fallbacks.any(fallback => parent == "{fallback}/")
   is_in_scene = @is_scene_folder(parent, top)
   if name.starts_with(bundles.scratch_prefix) { return is_in_fallback or is_in_scene }
   if fallbacks.is_stranded_name(name) { return is_in_fallback }
@@ -35,8 +39,8 @@ pub fn Stores.has_save_at(self, companion: Path, below: Str) -> Bool {
 
 // Returns true if a new folder would be inside a save, or pass for one. `path` has no links.
 pub fn Stores.would_be_in_save(self, path: Str) -> Bool {
-  is_in_fallback = @spares.any(spare => {
-    path.strip_prefix("{spare}/") is some(below) and fallbacks.is_stranded_name(below.cut('/').0)
+  is_in_fallback = @fallbacks.any(fallback => {
+    path.strip_prefix("{fallback}/") is some(below) and fallbacks.is_stranded_name(below.cut('/').0)
   })
 
   project = @project else return is_in_fallback

@@ -17,13 +17,13 @@ pub data Survey {
   waiting: List<Stranded>,  // the stranded saves that aren't known to be home, oldest first
 }
 
-pub fn survey(project: cli.File, spares: [cli.File], scene: Str) -> Survey {
+pub fn survey(project: cli.File, fallback_folders: [cli.File], scene: Str) -> Survey {
   // A save that comes home meanwhile is seen in one place or the other, if they're read in this
   // order.
   claim before catalog.list_versions { fallbacks.discover returned _ }
 
   known_paths = projects.known_paths(project)
-  findings = fallbacks.discover(spares)
+  findings = fallbacks.discover(fallback_folders)
   listing = catalog.list_versions(project.path(), scene)
 
   homes = Set.of(listing.stored.filter_map(each => each.found_record()?.id))

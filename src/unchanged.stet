@@ -88,9 +88,9 @@ fn cannot_tell(reasons: [LogLine]) -> Found? {
 // back. So the scene's lock is held until the versions have been listed, where `_ =` would drop it
 // at once. It isn't kept for the slow reading, where it would hold up colleagues.
 fn survey_between_saves(request: Request) -> Survey {
-  Request { project, spares, scene, .. } = request
+  Request { project, fallback_folders, scene, .. } = request
   _lock = scenes.hold_off_saves(project.path(), scene)
-  surveys.survey(project, spares, scene)
+  surveys.survey(project, fallback_folders, scene)
 }
 
 // What's there and can't be read may be a later save. A folder that's away is passed over, since a

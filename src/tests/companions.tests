@@ -106,8 +106,8 @@ test "a companion can't take the record's name" with scenarios {
 
 test "a fallback inside a companion folder doesn't put earlier saves in a new one" with scenarios {
   in_studio(() => {
-    on_machine(() => io.make_folders("work/spare"))
-    command = "-p film -f work/spare save work/shot.blend work"
+    on_machine(() => io.make_folders("work/fallback"))
+    command = "-p film -f work/fallback save work/shot.blend work"
     unplug("film")
     _ = stranded_path(run_command(command))
     _ = stranded_path(run_command(command))
@@ -121,7 +121,7 @@ test "wherever saves are kept, each holds all of the artist's files and no other
   set_time_limit(120s)
   in_studio(() => {
     project = each("film", "work/film", "work", "link")
-    spare = each("usb", "work/maps", "work", "link/maps")
+    fallback = each("usb", "work/maps", "work", "link/maps")
     on_machine(() => file_details.make_symlink("work", "link"))
 
     // These are the artist's, though they look like saves.
@@ -138,7 +138,7 @@ test "wherever saves are kept, each holds all of the artist's files and no other
 
     expect run_command("-p {project} init") == CommandResult {}
     for scene in ["shot", "prop", "shot"] {
-      command = "-p {project} -f {spare} save work/shot.blend work --name {scene}"
+      command = "-p {project} -f {fallback} save work/shot.blend work --name {scene}"
       expect files_below("{project}/{scene}/{saved_as(run_command(command))}") == expected
 
       // This one is stranded, since it can't get the scene's lock.

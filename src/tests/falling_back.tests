@@ -49,25 +49,25 @@ test "the fallbacks are tried in order, and a missing one isn't created" with sc
 // Each of the three is missing, read-only or working. Their names aren't in the order given.
 test "a save is in the first fallback that works, and in no other" with scenarios {
   in_studio(() => {
-    spares = ["b", "c", "a"]
-    modes: List<Int?> = spares.map(_ => each(none, 0o555, 0o755))
+    fallback_folders = ["b", "c", "a"]
+    modes: List<Int?> = fallback_folders.map(_ => each(none, 0o555, 0o755))
     on_machine(
-      () => for at, spare in spares {
+      () => for at, fallback in fallback_folders {
         mode = modes[at] else continue
-        io.make_folders("./{spare}")
-        file_details.chmod("./{spare}", mode)
+        io.make_folders("./{fallback}")
+        file_details.chmod("./{fallback}", mode)
       }
     )
 
     result = run_command("-p away -f b -f c -f a save work/shot.blend work/maps")
     first = modes.find(0o755)
     expect result.exit_code == if first is none { 1 } else { 0 }
-    for at, spare in spares {
+    for at, fallback in fallback_folders {
       if at == first {
-        expect stranded_path(result).starts_with("{spare}/")
+        expect stranded_path(result).starts_with("{fallback}/")
         expect holds_work(stranded_path(result), "one")
       } else if modes[at] is not none {
-        expect names_in("./{spare}").is_empty()
+        expect names_in("./{fallback}").is_empty()
       }
     }
   })

@@ -123,10 +123,10 @@ test "a fallback inside a working folder doesn't put earlier saves in a new one"
   in_studio(() => {
     write_two_versions()
     _ = open_as("ann")
-    on_machine(() => io.make_folders("desk/spare"))
+    on_machine(() => io.make_folders("desk/fallback"))
     unplug("film")
     for _ in 0..2 {
-      path = stranded_path(run_command("-p film -f desk/spare save desk/shot.blend"))
+      path = stranded_path(run_command("-p film -f desk/fallback save desk/shot.blend"))
       expect saved_in(path) == work_of("2")
     }
   })

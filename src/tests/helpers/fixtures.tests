@@ -31,8 +31,8 @@ pub fn write_save(folder: Str, minute: Int, artist: Str, came_from: Str) {
 }
 
 // Returns the save's path.
-pub fn write_stranded(spare: Str, minute: Int, artist: Str, came_from: Str) -> Text {
-  path = "{spare}/stranded-{save_id(minute)}"
+pub fn write_stranded(fallback: Str, minute: Int, artist: Str, came_from: Str) -> Text {
+  path = "{fallback}/stranded-{save_id(minute)}"
   write_save(path, minute, artist, came_from)
   path
 }

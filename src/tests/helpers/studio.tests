@@ -10,7 +10,7 @@ pub fn in_studio(test_body: fn()) {
   scenarios.run(main.main, autostart: false, () => {
     write_file("/etc/passwd", "root:x:0:0:root:/root:/bin/sh\n")
     expect homeward("init") == CommandResult {}
-    on_machine(() => for spare in ["usb", "local"] { io.make_folders("./{spare}") })
+    on_machine(() => for fallback in ["usb", "local"] { io.make_folders("./{fallback}") })
     write_work("one")
     test_body()
   })
