@@ -10,7 +10,7 @@ import ./records { Digests, Record, SceneName }
 import ./stores
 import ./surveys { Survey }
 import ./versions { Version }
-import ./working { Memo }
+import ./working { HiddenFile }
 
 pub type Wanted = version(Version) | latest(artist: Text)
 
@@ -34,14 +34,14 @@ pub fn open(
   }
 
   // Saves from it are compared with the files that it got, or as the stranded save would have been.
-  claim before working.create(_, memo, files, _) {
+  claim before working.create(_, hidden_file, files, _) {
     any choose_files(source) returned _ {
       if source.is_stranded {
         source.record is some(record)
-          and memo.came_from == record.origin.came_from
-          and memo.opened_files == record.opened_files
+          and hidden_file.came_from == record.origin.came_from
+          and hidden_file.opened_files == record.opened_files
       } else {
-        memo.came_from == source.came_from and memo.opened_files == files
+        hidden_file.came_from == source.came_from and hidden_file.opened_files == files
       }
     }
   }
@@ -60,7 +60,7 @@ pub fn open(
   }
 
   (files, warning) = choose_files(source)
-  memo = Memo {
+  hidden_file = HiddenFile {
     project_paths: projects.known_paths(project),
     scene,
     came_from: source.came_from,
@@ -69,7 +69,7 @@ pub fn open(
 
   // A save loses its name before any of its files. So if it still has it, none was missed above.
   bundle = source.open()
-  working.create(folder, memo, files, name => bundle.open(name))
+  working.create(folder, hidden_file, files, name => bundle.open(name))
   if warning is some(line) { warn(line) }
   if source.is_stranded {
     say("opened {scene} in {folder.text()}, from {source.name}")
@@ -148,7 +148,7 @@ fn choose_files(source: Source) -> (Digests, LogLine?) {
 fn files_as_they_are(bundle: io.Folder) -> Digests {
   var files = Map<Text, Text>()
   for entry in bundle.walk(enter: _ => true) {
-    is_ours = entry.name == records.file_name or entry.name == working.memo_name
+    is_ours = entry.name == records.file_name or entry.name == working.hidden_file_name
     if entry.stat.kind != :folder and not is_ours {
       files[entry.name] = records.digest(bundle.open(entry.name))
     }

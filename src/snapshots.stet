@@ -43,7 +43,7 @@ pub fn read(request: Request, began: Moment) -> Snapshot {
       record = result.record
       if request.came_from is some(given) {
         record.origin.came_from == given and record.opened_files is none
-      } else if folder?.memo is some(opened) {
+      } else if folder?.hidden_file is some(opened) {
         record.origin.came_from == opened.came_from and record.opened_files == opened.opened_files
       } else {
         record.origin.came_from == versions.blank and record.opened_files is none
@@ -64,7 +64,7 @@ pub fn read(request: Request, began: Moment) -> Snapshot {
   // Saves are ordered by when they began, but one can't be older than the work that it has.
   saved_at = max(began, min(files.last_edit, Clock.now()))
   stamp = Stamp.of(saved_at.micros()) else 0  // A clock that's before 1970 mustn't stop a save.
-  came_from = request.came_from else folder?.memo.came_from else versions.blank
+  came_from = request.came_from else folder?.hidden_file.came_from else versions.blank
   record = Record {
     id: uuid.v4(Random.bytes(16)),
     project: locations.absolute(project.text()),
@@ -72,7 +72,7 @@ pub fn read(request: Request, began: Moment) -> Snapshot {
     origin: Origin { artist, stamp, came_from },
     saved_at,
     files: files.digests(),
-    opened_files: if request.came_from is none { folder?.memo.opened_files } else { none },
+    opened_files: if request.came_from is none { folder?.hidden_file.opened_files } else { none },
   }
 
   Snapshot { request: copy request, files, record }

@@ -43,7 +43,7 @@ pub fn gather(
   working_folder: Path?,
 ) -> Sources {
   as_named = scene.as_named()
-  if is_memo(scene.real.absolute_path) or is_memo(as_named.absolute_path) {
+  if is_hidden_file(scene.real.absolute_path) or is_hidden_file(as_named.absolute_path) {
     fail error.other("{as_named.path} never goes into a save")
   }
 
@@ -57,7 +57,7 @@ pub fn gather(
     path = locations.absolute(companion.text())
     (folder, name) = locations.split(path)
     if io.stat(companion.path())?.kind != :folder {
-      if is_memo(name) { continue }
+      if is_hidden_file(name) { continue }
       sources.add("{scene.way_to(folder) else ""}{name}", companion.path())
     } else {
       prefix = scene.way_to("{path}/") else "{name}/"
@@ -69,7 +69,7 @@ pub fn gather(
   sources
 }
 
-fn is_memo(path: Str) -> Bool { path.split('/').last() == working.memo_name }
+fn is_hidden_file(path: Str) -> Bool { path.split('/').last() == working.hidden_file_name }
 
 // No name can be both a file and a folder that leads to another.
 fn Sources.fail_if_file_is_folder(self) {
@@ -95,7 +95,7 @@ fn Sources.add_folder(edit self, prefix: Str, folder: Path, stores: Stores) {
   if has_saves { @with_saves.push(folder) }
   for entry in entries {
     name = "{prefix}{entry.name}"
-    if is_memo(name) { continue }
+    if is_hidden_file(name) { continue }
     match entry.stat.kind {
       :folder => @note_edit(entry.stat.modified)
       // A working folder that began as a copy of a version still has that version's record.

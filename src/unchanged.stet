@@ -85,8 +85,8 @@ fn cannot_tell(reasons: [LogLine]) -> Found? {
 }
 
 // A save that's under way may already have named a version of these same files, and may yet take it
-// back. So the scene's lock is held until the versions have been listed, where `_ =` would drop it
-// at once. It isn't kept for the slow reading, where it would hold up colleagues.
+// back. So `_lock` keeps saves out until the versions have been listed. It isn't kept for the slow
+// reading, where it would hold up colleagues.
 fn survey_between_saves(request: Request) -> Survey {
   Request { project, fallback_folders, scene, .. } = request
   _lock = scenes.hold_off_saves(project.path(), scene)

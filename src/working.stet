@@ -1,4 +1,4 @@
-// A working folder: a copy of a save, with a hidden memo of what was opened.
+// A working folder: a copy of a save, with a hidden file that says what was opened.
 import cli
 import file_details
 import io
@@ -11,29 +11,31 @@ import ./projects
 import ./records { Digests, SceneName }
 import ./versions { Version }
 
-pub const memo_name = ".homeward-opened.json"
+pub const hidden_file_name = ".homeward-opened.json"
 
-pub data Memo {
+pub data HiddenFile {
   project_paths: List<Text>,  // the paths that the project was known by
   scene: SceneName,
   came_from: Version,
   opened_files: Digests?,  // that version's files, unless a stranded save didn't record them
 }
 
-pub Memo is Json { is_saved = true }
+pub HiddenFile is Json { is_saved = true }
 
 // Makes a working folder, which appears whole or not at all. It replaces nothing. If it succeeds,
 // the folder is durable.
 pub fn create(
   folder: cli.File,
-  memo: Memo,
+  hidden_file: HiddenFile,
   files: Digests,
   open_source: fn(Str) -> io.File fails io.Error,
 ) {
   claim if succeeds { io.File.sync never failed and io.Folder.sync never failed }
 
-  // It writes no other files than these and the memo.
-  claim before io.Folder.create_new(_, name, _, _, _) { name == memo_name or files.has(name) }
+  // It writes no other files than these and the hidden file.
+  claim before io.Folder.create_new(_, name, _, _, _) {
+    name == hidden_file_name or files.has(name)
+  }
 
   // What gets the name is the very draft that was written, synced and read back.
   claim before io.Folder.rename_new(parent, from, _, _, _) {
@@ -54,7 +56,13 @@ pub fn create(
   parent = open_parent(folder)
   _lock = fallbacks.hold_off_sweeps(parent)  // It may be a fallback, as a home folder often is.
   bundles.publish(parent, name, draft => {
-    bundles.write_synced(draft, files, memo_name, "{json.pretty(json.encode(memo))}\n", open_source)
+    bundles.write_synced(
+      draft,
+      files,
+      hidden_file_name,
+      "{json.pretty(json.encode(hidden_file))}\n",
+      open_source,
+    )
     bundles.verify_files(draft, files)
   })
 
@@ -67,7 +75,7 @@ pub fn create(
 spec fn is_finished_draft(parent: io.Folder, name: Str, files: Digests) -> Bool {
   any io.Folder.subfolder(folder, path) returned draft {
     is_written = any bundles.write_synced(target, written, label_name, _, _) returned _ {
-      identical(target, draft) and written == files and label_name == memo_name
+      identical(target, draft) and written == files and label_name == hidden_file_name
     }
 
     is_verified = any bundles.verify_files(target, checked) returned _ {
@@ -89,15 +97,15 @@ fn take_back(folder: cli.File, name: Str, files: Digests) {
   made = parent.subfolder(name)
   bundles.discard(parent, name, () => {
     bundles.verify_files(made, files)
-    bundles.fail_if_stray_file_in(made, files, memo_name)
+    bundles.fail_if_stray_file_in(made, files, hidden_file_name)
   })
 }
 
-pub data WorkingFolder { path: Path, memo: Memo }
+pub data WorkingFolder { path: Path, hidden_file: HiddenFile }
 
 // Returns the folder that a scene's file is in, if that was opened for this project and scene. If
-// it has no memo, the folder of the file's link is tried. A memo that can't be used only gets a
-// warning, since it mustn't stop a save.
+// it has no hidden file, the folder of the file's link is tried. A hidden file that can't be used
+// only gets a warning, since it mustn't stop a save.
 pub fn recall(scene_file: SceneFile, project: cli.File, scene: Str) -> WorkingFolder? {
   found = (look_in(scene_file.real.folder) else look_in(try scene_file.link?.folder)) catch e {
     warn("can't read {e.path}, so this isn't saved as a working folder: {e.problem}")
@@ -105,26 +113,26 @@ pub fn recall(scene_file: SceneFile, project: cli.File, scene: Str) -> WorkingFo
   }
 
   folder = try found
-  memo = folder.memo
-  is_same_project = projects.known_paths(project).any(known => memo.project_paths.has(known))
-  if is_same_project and memo.scene == scene { return folder }
+  hidden_file = folder.hidden_file
+  is_same_project = projects.known_paths(project).any(known => hidden_file.project_paths.has(known))
+  if is_same_project and hidden_file.scene == scene { return folder }
 
-  what: LogLine = if is_same_project { "the scene {memo.scene}" } else { "another project" }
-  warn("{memo_in(folder.path)} is for {what}, so this isn't saved as a working folder")
+  what: LogLine = if is_same_project { "the scene {hidden_file.scene}" } else { "another project" }
+  warn("{hidden_file_in(folder.path)} is for {what}, so this isn't saved as a working folder")
   none
 }
 
-fn memo_in(folder: Path) -> Path { "{folder}/{memo_name}" }
+fn hidden_file_in(folder: Path) -> Path { "{folder}/{hidden_file_name}" }
 
 data Unreadable { path: Path, problem: LogLine }
 
-// Returns none if the folder has no memo.
+// Returns none if the folder has no hidden file.
 fn look_in(folder: Path) -> WorkingFolder? {
-  path = memo_in(folder)
+  path = hidden_file_in(folder)
   {
     if io.stat_no_follow(path) is none { return none }
-    memo = json.decode_saved<Memo>(file_details.open_regular_file(path).read_all())
-    WorkingFolder { path: folder, memo }
+    hidden_file = json.decode_saved<HiddenFile>(file_details.open_regular_file(path).read_all())
+    WorkingFolder { path: folder, hidden_file }
   } catch e {
     fail Unreadable { path, problem: "{e}" }
   }

@@ -50,7 +50,8 @@ mkfifo film/timed/v002/shot.blend
 expect_exit 0 timeout 20 "$PROGRAM" -p film save work/shot.blend work/maps --name timed --if-changed
 expect_text out 'saved timed as v000-side1'
 
-# A pipe in a version stops an open, one in place of the memo doesn't stop a save, and neither waits.
+# A pipe in a version stops an open, one in place of the hidden file doesn't stop a save, and
+# neither waits.
 mkdir film/odd/v003
 mkfifo film/odd/v003/pipe
 expect_exit 1 timeout 20 "$PROGRAM" -p film open odd piped

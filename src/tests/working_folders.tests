@@ -46,7 +46,7 @@ test "a save from a working folder goes to the side of a colleague's" with scena
   })
 }
 
-test "companions that are named are the only ones, and the memo is never among them"
+test "companions that are named are the only ones, and the hidden file is never among them"
     with scenarios {
   in_studio(() => {
     write_two_versions()
@@ -64,23 +64,29 @@ test "companions that are named are the only ones, and the memo is never among t
   })
 }
 
-type Stranger = project | name | damaged_memo | unreadable_memo | dangling_memo | file_below
+type Stranger =
+  | project
+  | name
+  | damaged_hidden_file
+  | unreadable_hidden_file
+  | dangling_hidden_file
+  | file_below
 
 test "a folder that isn't known to be this scene's is saved as any other" with scenarios {
   in_studio(() => {
     write_two_versions()
     _ = open_as("ann")
     var project = "film", name = "shot", file = "desk/shot.blend"
-    memo: Path = "desk/.homeward-opened.json"
+    hidden_file: Path = "desk/.homeward-opened.json"
     stranger = each(Stranger.all)
     match stranger {
       :project => project = "advert"
       :name => name = "prop"
-      :damaged_memo => write_file("desk/.homeward-opened.json", each("", "\{}", "[1"))
-      :unreadable_memo => on_machine(() => file_details.chmod(memo, 0))
-      :dangling_memo => on_machine(() => {
-        io.remove(memo)
-        file_details.make_symlink("nowhere", memo)
+      :damaged_hidden_file => write_file("desk/.homeward-opened.json", each("", "\{}", "[1"))
+      :unreadable_hidden_file => on_machine(() => file_details.chmod(hidden_file, 0))
+      :dangling_hidden_file => on_machine(() => {
+        io.remove(hidden_file)
+        file_details.make_symlink("nowhere", hidden_file)
       })
       :file_below => file = "desk/maps/oak.png"
     }
