@@ -143,9 +143,23 @@ spec fn are_told_apart(stored: [Stored], scene: Str) -> Bool {
   }
 }
 
+spec fn is_same_folder(one: Stored, other: Stored) -> Bool {
+  one.name == other.name
+    and one.version == other.version
+    and identical(one.found_record(), other.found_record())
+}
+
 // If two versions have one record, or one has another scene's, somebody has copied a folder by
 // hand.
 fn mark_copies(edit stored: List<Stored>, scene: Str) {
+  proved require every each in stored { each.made is not :by_hand(some(_)) }
+
+  claim are_told_apart(stored, scene)
+
+  // It changes nothing else.
+  claim stored.size == old stored.size
+  claim every at, each in stored { is_same_folder(each, (old stored)[at]) }
+
   var copies = Map<Uuid, Int>()
   for at, each in stored {
     invariant every id: Uuid { (copies.get(id) else 0) == count_copies(stored[..at], id) }

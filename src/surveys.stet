@@ -80,6 +80,8 @@ pub fn Survey.newest_save(self, artist: Str) -> Found? {
 
 // Returns the artist's last save from a version, or else that version.
 pub fn Survey.last_save_from(self, artist: Str, came_from: Version) -> Found? {
+  claim if result is some(:stored(_)) { not @listing.stored.is_empty() }
+
   (found, saves) = @saves_by(artist, came_from)
   if ordering.find_newest_sibling(saves, Clock.now().micros()) is some(at) { return found[at] }
   :stored(try @find(came_from))
