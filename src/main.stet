@@ -22,17 +22,18 @@ import ./versions { Version }
 import ./working
 
 // Another project's save is never brought home, and its fallback copy is never removed.
-claim before returning.ensure_home(_, stranded, _) { is_for_this_project(stranded.record) }
+claim before returning.add_version(_, stranded, _) { is_for_this_project(stranded.record) }
+claim before returning.finish(_, _, stranded, _, _) { is_for_this_project(stranded.record) }
 claim before fallbacks.Stranded.remove(stranded) { is_for_this_project(stranded.record) }
 
 spec fn is_for_this_project(record: Record) -> Bool {
   any projects.known_paths returned paths { paths.has(record.project) }
 }
 
-// A save only gets into the project as it's made, or by way of `ensure_home`.
+// A save only gets into the project as it's made, or by way of `add_version`.
 claim never uses bundles.deposit except [scenes.Scene.add, fallbacks.strand]
-claim never uses scenes.Scene.add except [saving.save_at_home, returning.ensure_home]
-claim never uses returning.ensure_home except [returning.return_scene]
+claim never uses scenes.Scene.add except [saving.save_at_home, returning.add_version]
+claim never uses returning.add_version except [returning.return_scene]
 
 // The only other draft that gets a name is a working folder's.
 claim never uses bundles.publish except [bundles.deposit, working.create]

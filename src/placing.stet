@@ -101,16 +101,6 @@ fn would_bury(save: Origin, stored: Stored) -> Bool {
   theirs.artist != save.artist or theirs.stamp > save.stamp
 }
 
-// Returns the number of the latest version on the main line, or 0 if there's none.
-fn latest_main(stored: [Stored]) -> Number {
-  var latest: Number = 0
-  for each in stored {
-    if each.version.is_main() and each.version.number > latest { latest = each.version.number }
-  }
-
-  latest
-}
-
 fn latest_side(stored: [Stored], number: Number) -> Number {
   claim every each in stored {
     if each.version.number == number { each.version.side <= result }
@@ -180,13 +170,15 @@ fn place_by_records(stored: [Stored], save: Origin) -> Version {
     }
   }
 
-  latest = latest_main(stored)
   base = save.came_from
-  if base.is_main() and base.number <= latest and not stored.any(each => would_bury(save, each)) {
-    return Version { number: successor(latest) }
+  var latest: Number = 0
+  for each in stored {
+    if would_bury(save, each) { return next_side(stored, base) }
+    if each.version.is_main() and each.version.number > latest { latest = each.version.number }
   }
 
-  next_side(stored, base)
+  if not base.is_main() or base.number > latest { return next_side(stored, base) }
+  Version { number: successor(latest) }
 }
 
 // Returns the next side version for a save that came from `base`.

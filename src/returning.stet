@@ -92,14 +92,17 @@ fn group_by_scene(saves: [Stranded]) -> Map<Text, List<Stranded>> {
   saves.group_by(save => save.record.scene)
 }
 
+spec fn is_own(save: Stranded, request: Request) -> Bool {
+  save.record.scene == request.scene and save.record.origin.artist == request.artist
+}
+
 // Brings home one artist's saves of a scene, ahead of a new one. If that got there first, they
 // could only be side versions. Whatever goes wrong here mustn't stop the new save. It only tells of
 // a version that may not be on the disk, and the next `bring_home` reports the rest. A copy that
 // holds one of the new save's files is left for later.
 pub fn catch_up(request: Request) {
-  claim before ensure_home(_, save, _) {
-    save.record.scene == request.scene and save.record.origin.artist == request.artist
-  }
+  claim before add_version(_, save, _) { is_own(save, request) }
+  claim before finish(_, _, save, _, _) { is_own(save, request) }
 
   Request { project, fallback_folders, scene, artist, .. } = request
   known_paths = projects.known_paths(project)
@@ -190,7 +193,7 @@ fn return_scene(
     }
 
     bundle = opened else continue
-    version = ensure_home(edit scene, save, bundle)
+    version = home else add_version(edit scene, save, bundle)
     finish(scene, version, save, was_there: home is not none, inputs) catch e {
       problem = kept_line(save, version, "{e}")
       if e is NoNote(_) { report.unsynced.push(problem) }
@@ -216,13 +219,12 @@ fn kept_line(save: Stranded, version: Str, reason: LogLine) -> LogLine {
   "kept {save.path()}, whose version is {version}: {reason}"
 }
 
-// Returns the name of the save's version, which it adds unless there's one already.
-fn ensure_home(edit scene: scenes.Scene, save: Stranded, bundle: io.Folder) -> Text {
+// Returns the name of the new version.
+fn add_version(edit scene: scenes.Scene, save: Stranded, bundle: io.Folder) -> Text {
   proved require save.record.scene == scene.name
   claim scene.name == old scene.name
   claim before scenes.Scene.add(_, _, arrival, _) { arrival is :stranded }
 
-  if scene.home_of(save.record) is some(version) { return version }
   "{scene.add(save.record, :stranded, name => bundle.open(name))}"
 }
 
