@@ -75,10 +75,9 @@ pub fn place(folder: io.Folder, stored: [Stored], save: Record, arrival: Arrival
   }
 
   if has_replacement(stored, save, arrival) {
-    return Placement {
-      version: next_side(stored, base),
-      warning: "{base} of {save.scene} was saved later than this save, which can't have come from it",
-    }
+    warning: LogLine =
+      "{base} of {save.scene} was saved later than this save, which can't have come from it"
+    return Placement { version: next_side(stored, base), warning }
   }
 
   Placement { version: proposed }
@@ -259,6 +258,15 @@ fn has_replacement(stored: [Stored], save: Record, arrival: Arrival) -> Bool {
     each.version == save.origin.came_from
       and each.record() is some(base)
       and base.saved_at > save.saved_at
+  }
+
+  // A stranded --from save gets neither of the exceptions below.
+  claim if not result and arrival is :stranded and save.opened_files is none {
+    every each in stored {
+      if each.version == save.origin.came_from and each.record() is some(base) {
+        base.saved_at <= save.saved_at
+      }
+    }
   }
 
   for each in stored {
