@@ -75,7 +75,8 @@
 - For rule 7, the latest version is compared with its record, or else with just the files that were
   opened. If one is changed or missing, the save goes to the side, and standard error names the
   version and says "edited". Extra files don't count. A folder that's opened from a stranded save
-  takes that save's `--from` and its comparison, and one that was given `--from` has none to hand on.
+  takes that save's `--from` and its comparison, and one that was given `--from` has none to hand
+  on.
 - A version's record or file that can't be read for a lasting reason, such as its permissions or a
   link in its place, counts as missing. Any other failure is the project's, so the save is stranded,
   or stays so.
